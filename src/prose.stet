@@ -1,0 +1,195 @@
+// Reads the markup inside one paragraph: links, embeds, tags, code, addresses and emphasis.
+import unicode
+
+// A range of bytes in a text.
+pub data Span { start: Size, end: Size }
+
+pub fn Span.of(self, text: Str) -> Str { text[@start..@end] }
+
+// `target` is what was written before any `|`, such as "Deploys#Rollback".
+pub data Link { span: Span, target: Text, is_embed: Bool = false }
+
+// What's literal is never a mention.
+pub table MarkKind | is_literal: Bool {
+  code             | true
+  address          | true
+  tag              | true
+  strong           | false
+  emphasis         | false
+}
+
+pub data Mark { span: Span, kind: MarkKind }
+
+// `text` is what the reader sees, without its markup. The links are in order, and don't overlap.
+pub data Prose { text: Text = "", links: List<Link> = [], marks: List<Mark> = [] }
+
+// Returns the tags, without their `#`.
+pub fn Prose.tags(self) -> List<Text> {
+  @marks.filter(mark => mark.kind is :tag).map(mark => "{mark.span.of(@text)[1..]}")
+}
+
+type Role =
+  | plain
+  | literal(MarkKind)
+  | link(target: Str, is_embed: Bool)
+  | delimiter(can_open: Bool, can_close: Bool)
+
+// What one stretch of the source shows, and where in the source it ends.
+type Piece { shown: Str, role: Role, end: Size }
+
+const escapable = ascii_set("\\`*_[]#!|")
+const address_ends = ascii_set(" []<>`*")
+const scheme_letters = ascii_set_where(c => c is 'a'..='z')
+
+pub fn parse(source: Str) -> Prose {
+  pieces = split(source)
+  partners = pair_delimiters(pieces)
+  var prose = Prose {}, starts = List<Size>()
+  for index, piece in pieces {
+    start = prose.text.size
+    starts.push(start)
+    if partners.get(index) is some(partner) {
+      kind: MarkKind = if piece.shown.size == 1 { :emphasis } else { :strong }
+      if partner < index {
+        prose.marks.push(Mark { span: Span { start: starts[partner], end: start }, kind })
+      }
+
+      continue
+    }
+
+    prose.text.add(piece.shown)
+    span = Span { start, end: prose.text.size }
+    match piece.role {
+      :literal(kind) => prose.marks.push(Mark { span, kind })
+      :link(target, is_embed) => prose.links.push(Link { span, target, is_embed })
+      :plain | :delimiter(_, _) => {}
+    }
+  }
+
+  prose
+}
+
+fn split(source: Str) -> List<Piece> {
+  var pieces = List<Piece>(), plain_start: Size = 0, at: Size = 0
+  while at < source.size {
+    piece = markup_at(source, at) else {
+      at += 1
+      continue
+    }
+
+    pieces.push(Piece { shown: source[plain_start..at], role: :plain, end: at })
+    (plain_start, at) = (piece.end, piece.end)
+    pieces.push(piece)
+  }
+
+  pieces.push(Piece { shown: source[plain_start..], role: :plain, end: source.size })
+  pieces
+}
+
+fn markup_at(source: Str, at: Size) -> Piece? {
+  match source[at] {
+    '\\' if source.get(at + 1) is some(next) and escapable.has(next) => Piece {
+      shown: source[at + 1..at + 2],
+      role: :plain,
+      end: at + 2,
+    }
+    '`' => code_at(source, at)
+    '[' => link_at(source, at, is_embed: false)
+    '!' => link_at(source, at + 1, is_embed: true)
+    '#' => tag_at(source, at)
+    '*' | '_' => delimiter_at(source, at)
+    '(' if source[..at].ends_with("]") => address_from(source, at)
+    'a'..='z' if starts_address(source, at) => address_from(source, at)
+    else => none
+  }
+}
+
+// Returns where the run of the byte at `at` ends.
+fn run_end(source: Str, at: Size) -> Size {
+  var end = at
+  while source.get(end) == source[at] { end += 1 }
+  end
+}
+
+// Code ends at the next run of as many backticks as opened it.
+fn code_at(source: Str, at: Size) -> Piece {
+  start = run_end(source, at)
+  var end = start
+  while source[end..].find('`') is some(distance) {
+    close = end + distance
+    end = run_end(source, close)
+    if end - close == start - at {
+      return Piece { shown: source[start..close], role: :literal(:code), end }
+    }
+  }
+
+  Piece { shown: source[at..start], role: :plain, end: start }
+}
+
+fn link_at(source: Str, at: Size, is_embed: Bool) -> Piece? {
+  rest = try source[at..].strip_prefix("[[")
+  inside = try rest.cut_text("[[").0.find_bytes("]]").map(size => rest[..size])
+  (written, label) = inside.cut('|')
+  target = unicode.trim(written.trim_suffix("\\"))  // In a table, the bar is written \|.
+  if target.is_empty() { return none }
+
+  shown = if label is some(text) and not text.is_blank() { text.trim() } else { target }
+  Piece { shown, role: :link(target, is_embed), end: at + inside.size + 4 }
+}
+
+// A number such as #12 isn't a tag.
+fn tag_at(source: Str, at: Size) -> Piece? {
+  if at > 0 and not source[at - 1] is ' ' | '(' | '*' { return none }
+  (written, _) =
+    unicode.split_prefix_where(source[at + 1..], c => is_alphanumeric(c) or c is '_' | '-' | '/')
+  name = written.trim_end_chars("/")
+  if name.bytes.all(byte => byte.is_digit() or byte is '-' | '/') { return none }
+
+  end = at + 1 + name.size
+  Piece { shown: source[at..end], role: :literal(:tag), end }
+}
+
+fn is_alphanumeric(c: Char) -> Bool {
+  unicode.is_letter(c)
+    or unicode.is_digit(c)
+    or unicode.category(c) is :nonspacing_mark | :spacing_mark
+}
+
+fn starts_address(source: Str, at: Size) -> Bool {
+  if at > 0 and source[at - 1].is_letter() { return false }
+  source[source.skip(at, scheme_letters)..].starts_with("://")
+}
+
+// Reads a URL, or the (destination) of a Markdown link.
+fn address_from(source: Str, at: Size) -> Piece {
+  var address = source[at..].cut_in(address_ends).0
+  if source[at] == '(' and address.find(')') is some(close) { address = address[..close + 1] }
+  Piece { shown: address, role: :literal(:address), end: at + address.size }
+}
+
+// A run of * or _ counts only at the edge of a word, so snake_case and 2 * 3 stay as they are.
+fn delimiter_at(source: Str, at: Size) -> Piece {
+  end = run_end(source, at)
+  var before = source[..at], after = source[end..]
+  previous = before.next_back() else ' '
+  next = after.next_char() else ' '
+  can_open = not next.is_space() and not is_alphanumeric(previous)
+  can_close = not previous.is_space() and not is_alphanumeric(next)
+  Piece { shown: source[at..end], role: :delimiter(can_open, can_close), end }
+}
+
+// Maps the position of each delimiter that has a partner to the partner's.
+fn pair_delimiters(pieces: [Piece]) -> Map<Int, Int> {
+  var partners = Map<Int, Int>(), open = Map<Text, Int>()
+  for index, piece in pieces {
+    :delimiter(can_open, can_close) = piece.role else continue
+    if can_close and open.swap_remove(piece.shown) is some(opener) {
+      partners[opener] = index
+      partners[index] = opener
+    } else if can_open {
+      open[piece.shown] = index
+    }
+  }
+
+  partners
+}

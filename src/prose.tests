@@ -1,0 +1,67 @@
+// Returns each link as "shown>target", with a ! before an embed.
+fn links_of(source: Str) -> List<Text> {
+  prose = parse(source)
+  prose.links.map(
+    link => "{if link.is_embed { "!" } else { "" }}{link.span.of(prose.text)}>{link.target}"
+  )
+}
+
+fn marks_of(source: Str) -> List<Text> {
+  prose = parse(source)
+  prose.marks.map(mark => "{mark.kind.name} {mark.span.of(prose.text)}")
+}
+
+test "a link shows its label, or else its target" {
+  source = "See [[Deploys]], [[ Café#Menu | the menu ]] and ![[Pager]]!"
+  expect parse(source).text == "See Deploys, the menu and Pager!"
+  expect links_of(source) == ["Deploys>Deploys", "the menu>Café#Menu", "!Pager>Pager"]
+  expect links_of(`| [[A\|b]] | [[C|]] |`) == ["b>A", "C>C"]
+  expect links_of("[[[RFC] Caching]]") == ["[RFC] Caching>[RFC] Caching"]
+}
+
+test "brackets that make no link stay as they are" {
+  source = each("[[open", "[[]]", "[[ |x]]", "shut]]", "![", "a [b] c")
+  expect parse(source) == Prose { text: source }
+}
+
+test "an unclosed link doesn't swallow the next one" { expect links_of("[[a and [[b]]") == ["b>b"] }
+
+test "code and escapes hide markup" {
+  expect links_of("`[[a]]` \\[[b]] ``x ` [[c]]`` [[d]]") == ["d>d"]
+  expect marks_of("`#a` \\#b") == ["code #a"]
+  expect links_of("a ` alone [[b]]") == ["b>b"]
+}
+
+test "tags are nested, and start a word" {
+  expect parse("#ops/on-call, (#équipe) #v2/ and C# or a#b #12 # #").tags()
+    == ["ops/on-call", "équipe", "v2"]
+}
+
+test "an address is literal" {
+  expect marks_of("at https://x.example/#top or [docs](a/b.md).")
+    == ["address https://x.example/#top", "address (a/b.md)"]
+  expect links_of("https://x.example[[a]]") == ["a>a"]
+}
+
+test "emphasis needs a pair of delimiters at the edges of words" {
+  expect parse("**Bold [[a]]** and _slanted_.").text == "Bold a and slanted."
+  expect marks_of("**Bold [[a]]** and _slanted_.") == ["strong Bold a", "emphasis slanted"]
+  expect parse("snake_case_name, 2 * 3 * 4, *open")
+    == Prose { text: "snake_case_name, 2 * 3 * 4, *open" }
+}
+
+const fragments: List<Text> = [
+  "[[", "]]", "[", "]", "(", "|", "!", "#", "`", "*", "_", "\\", " ", "é", "a", "x://",
+]
+
+test "every span is in the text, and links are in order" (choices: List<u8>) {
+  prose = parse(choices.map(choice => fragments[choice % fragments.size]).join(""))
+  for mark in prose.marks {
+    expect prose.text.slice(mark.span.start, mark.span.end) is not none
+  }
+
+  for index, link in prose.links {
+    expect not link.span.of(prose.text).is_empty()
+    expect index == 0 or prose.links[index - 1].span.end <= link.span.start
+  }
+}
