@@ -1,0 +1,83 @@
+// One note, as it's read from its file. It knows nothing of the others.
+import ./blocks { Block }
+import ./front_matter
+import ./names
+import ./prose
+
+// A range of a note's blocks.
+pub data Section { start: Size, end: Size }
+
+pub data Note {
+  // Where the file is below the folder, as in "ops/Deploys.md".
+  path: Text,
+  title: Text,
+  nicknames: List<Text>,
+  // Each tag's key, as in "ops/on-call".
+  tags: List<Text>,
+  blocks: List<Block>,
+  // The section under each heading, by the heading's key. Of two that are alike, the first counts.
+  sections: Map<Text, Section>,
+}
+
+pub fn parse(path: Str, text: Str) -> Note {
+  lines = text.trim_prefix("\u{feff}").lines()
+  front = front_matter.parse(lines)
+  body = blocks.parse(lines[front.line_count..])
+  title = front.title else opening_heading(body) else file_stem(path)
+
+  var all = front.other_lines.map(line => Block { kind: :field, prose: prose.parse(line) })
+  if not all.is_empty() { all.push(Block { kind: :blank }) }
+  all.append(body)
+
+  tags = (front.tags + all.flat_map(block => block.prose.tags())).map(tag => tag_key(tag))
+  Note {
+    path,
+    title,
+    nicknames: front.nicknames,
+    tags: Set.of(tags.filter(tag => not tag.is_empty())).keys(),
+    sections: sections_of(all),
+    blocks: all,
+  }
+}
+
+pub fn tag_key(tag: Str) -> Text {
+  names.key(tag).split('/').filter(part => not part.is_empty()).join("/")
+}
+
+// The names by which prose mentions this note.
+pub fn Note.spoken_names(self) -> List<Text> { [@title] + @nicknames }
+
+// The names by which a link reaches this note. A path tells apart notes whose titles are alike.
+pub fn Note.link_names(self) -> List<Text> {
+  stem = @path.cut_last('.').0
+  @spoken_names() + [file_stem(@path), stem, "/{stem}", @path]
+}
+
+pub fn Note.whole(self) -> Section { Section { start: 0, end: @blocks.size } }
+
+fn file_stem(path: Str) -> Text { (path.cut_last('/').1 else path).cut_last('.').0 }
+
+// A top-level heading is a title only if it comes first and has no peers.
+fn opening_heading(body: [Block]) -> Text? {
+  first = try body.first()
+  is_title = first.kind == :heading(1) and body.count(block => block.kind == :heading(1)) == 1
+  if is_title { first.prose.text } else { none }
+}
+
+// A section runs from its heading to the next one that's as high or higher.
+fn sections_of(all: [Block]) -> Map<Text, Section> {
+  var sections = Map<Text, Section>()
+  for start, block in all {
+    :heading(level) = block.kind else continue
+    below = all[start + 1..]
+    var size =
+      below.find_where(next => next.kind is :heading(other) and other <= level) else below.size
+    if size > 0 and below[size - 1].kind is :blank { size -= 1 }
+    _ = sections.get_or_insert(names.key(block.prose.text), Section {
+      start,
+      end: start + 1 + size,
+    })
+  }
+
+  sections
+}

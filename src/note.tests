@@ -1,0 +1,39 @@
+test "the title is from the front matter, or else the opening heading, or else the file" {
+  expect parse("a/b.md", "---\ntitle: Front\n---\n# Heading").title == "Front"
+  expect parse("a/b.md", "\u{feff}# Heading\r\n## Part").title == "Heading"
+  expect parse("a/v1.2.md", each("", "Text\n# Late", "# One\n# Two", "## Low")).title == "v1.2"
+}
+
+test "a link can name the file, but prose can't" {
+  note = parse("ops/pager.md", "---\naliases: [Rota]\n---\n# On call")
+  expect note.spoken_names() == ["On call", "Rota"]
+  expect note.link_names()
+    == ["On call", "Rota", "pager", "ops/pager", "/ops/pager", "ops/pager.md"]
+}
+
+test "tags come from the front matter and the text, once each" {
+  expect parse("a.md", "---\ntags: [Ops//Pager/, /]\n---\n#ops/pager #new\n```\n#code\n```").tags
+    == ["ops/pager", "new"]
+}
+
+test "a link in another field is part of the note" {
+  note = parse("a.md", "---\nowner: [[Ann]]\n---\nText")
+  expect note.blocks.map(block => block.prose.text) == ["owner: Ann", "", "Text"]
+  expect note.blocks[0].prose.links.size == 1
+}
+
+test "a section has its subsections, and the first of two alike counts" {
+  note = parse("a.md", "## Plan\na\n### Step\nb\n\n## PLAN\nc\n# End")
+  expect note.sections.get("plan") == Section { start: 0, end: 4 }
+  expect note.sections.get("step") == Section { start: 2, end: 4 }
+  expect note.sections.get("end") == Section { start: 7, end: 8 }
+}
+
+const fragments: List<Text> = [
+  "---\n", "\n", "# ", "## ", "é", "tags:", "alias: ", "[", "]", "\"", ",", "- ", "```", "\r",
+]
+
+test "any text is a note, whose sections are inside it" (choices: List<u8>) {
+  note = parse("a.md", "---\n" + choices.map(choice => fragments[choice % fragments.size]).join(""))
+  for _, section in note.sections { expect section.start < section.end <= note.blocks.size }
+}
