@@ -1,0 +1,33 @@
+// Finds the notes that go by a name.
+
+// A note's position in its library.
+pub type NoteId = Size
+
+pub type Directory { notes_by_key: Map<Text, List<NoteId>> }
+
+// `keys` has the keys of each note's names.
+pub fn Directory.new(keys: [List<Text>]) -> Directory {
+  // A name leads to all the notes that have it, and to no others.
+  claim every key: Text, id: NoteId {
+    result.notes_named(key).has(id) == (id < keys.size and keys[id].has(key))
+  }
+
+  var notes_by_key = Map<Text, List<NoteId>>()
+  for id, own in keys {
+    for key in own {
+      edit notes = notes_by_key.get_or_insert(key, [])
+      if notes.last() != id { notes.push(id) }
+    }
+  }
+
+  Directory { notes_by_key }
+}
+
+pub fn Directory.notes_named(self, key: Str) -> [NoteId] {
+  if @notes_by_key.get(key) is some(notes) { notes } else { [] }
+}
+
+test "a note is listed once, however often it has the name" {
+  directory = Directory.new([["a", "b", "a"], ["c"], ["a"]])
+  expect directory.notes_named("a") == [0, 2] and directory.notes_named("d").is_empty()
+}

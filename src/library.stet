@@ -1,0 +1,93 @@
+// All the notes, and the references from each to the others. It doesn't change once it's built.
+import ./blocks { Block }
+import ./directory { Directory, NoteId }
+import ./names
+import ./note { Note }
+import ./prose { Link, Prose, Span }
+import ./sentences
+
+// One block of one note.
+pub data Place { note: NoteId, block: Size }
+
+pub data Sentence { place: Place, span: Span }
+
+pub type Kind = link | embed
+
+pub data Reference {
+  kind: Kind,
+  // The words that refer, in the text of the sentence's block.
+  span: Span,
+  sentence: Sentence,
+  // The key of the name that's referred to. It's none in [[#Heading]], which means this note.
+  name: Text?,
+  heading: Text? = none,
+}
+
+pub type Library {
+  // These are in order of title.
+  pub readonly notes: List<Note>,
+  // These are in order of note, block and position.
+  pub readonly references: List<Reference>,
+  link_names: Directory,
+}
+
+pub fn Library.new(unsorted: [Note]) -> Library {
+  notes = unsorted.sorted_by(note => (names.key(note.title), note.path))
+  link_names = Directory.new(notes.map(note => note.link_names().map(name => names.key(name))))
+  var references = List<Reference>()
+  for id, note in notes {
+    for index, block in note.blocks {
+      references.append(find_references(block.prose, Place { note: id, block: index }, link_names))
+    }
+  }
+
+  Library { notes, references, link_names }
+}
+
+fn find_references(text: Prose, place: Place, link_names: Directory) -> List<Reference> {
+  if text.links.is_empty() { return [] }
+  around = sentences.around(text.text, text.links.map(link => link.span))
+  List.filled_by(text.links.size, index => {
+    link = text.links[index]
+    (name, heading) = split_target(link.target, link_names)
+    Reference {
+      kind: if link.is_embed { :embed } else { :link },
+      span: link.span,
+      sentence: Sentence { place, span: around[index] },
+      name,
+      heading,
+    }
+  })
+}
+
+// Splits "Deploys#Rollback" into a name's key and a heading. Either may hold a # of its own, as in
+// "C# style#Naming", so the longest name that some note has is taken.
+fn split_target(target: Str, link_names: Directory) -> (Text?, Text?) {
+  var name = target
+  while link_names.notes_named(names.key(name)).is_empty()
+      and name.cut_last('#') is (before, some(_)) {
+    name = before
+  }
+
+  heading = target[name.size..].trim_prefix("#").trim()
+  (
+    if name.is_empty() { none } else { names.key(name) },
+    if heading.is_empty() { none } else { "{heading}" },
+  )
+}
+
+// Returns the notes that a reference could mean. It resolves if there are any.
+pub fn Library.targets(self, reference: Reference) -> List<NoteId> {
+  name = reference.name else return [reference.sentence.place.note]
+  @link_names.notes_named(name)
+}
+
+pub fn Library.block(self, place: Place) -> read Block { @notes[place.note].blocks[place.block] }
+
+pub fn Library.references_in(self, place: Place) -> [Reference] {
+  start = @references.partition_point(each => each.sentence.place.comes_before(place))
+  end = @references.partition_point(each => not place.comes_before(each.sentence.place))
+  @references[start..end]
+}
+
+fn Place.comes_before(self, other: Place) -> Bool { (@note, @block) < (other.note, other.block) }
