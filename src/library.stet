@@ -1,9 +1,10 @@
 // All the notes, and the references from each to the others. It doesn't change once it's built.
 import ./blocks { Block }
 import ./directory { Directory, NoteId }
+import ./mentions { Vocabulary }
 import ./names
 import ./note { Note }
-import ./prose { Link, Prose, Span }
+import ./prose { Prose, Span }
 import ./sentences
 
 // One block of one note.
@@ -11,7 +12,7 @@ pub data Place { note: NoteId, block: Size }
 
 pub data Sentence { place: Place, span: Span }
 
-pub type Kind = link | embed
+pub type Kind = link | embed | mention
 
 pub data Reference {
   kind: Kind,
@@ -29,35 +30,56 @@ pub type Library {
   // These are in order of note, block and position.
   pub readonly references: List<Reference>,
   link_names: Directory,
+  spoken_names: Directory,
 }
 
 pub fn Library.new(unsorted: [Note]) -> Library {
   notes = unsorted.sorted_by(note => (names.key(note.title), note.path))
   link_names = Directory.new(notes.map(note => note.link_names().map(name => names.key(name))))
+  spoken_keys = notes.map(note => note.spoken_names().map(name => names.key(name)))
+  vocabulary = Vocabulary.new(spoken_keys.flat_map(keys => keys))
   var references = List<Reference>()
   for id, note in notes {
     for index, block in note.blocks {
-      references.append(find_references(block.prose, Place { note: id, block: index }, link_names))
+      if block.kind is :code { continue }
+      references.append(
+        find_references(block.prose, Place { note: id, block: index }, link_names, vocabulary)
+      )
     }
   }
 
-  Library { notes, references, link_names }
+  Library { notes, references, link_names, spoken_names: Directory.new(spoken_keys) }
 }
 
-fn find_references(text: Prose, place: Place, link_names: Directory) -> List<Reference> {
-  if text.links.is_empty() { return [] }
-  around = sentences.around(text.text, text.links.map(link => link.span))
-  List.filled_by(text.links.size, index => {
-    link = text.links[index]
+fn find_references(
+  paragraph: Prose,
+  place: Place,
+  link_names: Directory,
+  vocabulary: Vocabulary,
+) -> List<Reference> {
+  // Where the sentences end depends on all the references, so each starts with the whole block.
+  sentence = Sentence { place, span: Span { start: 0, end: paragraph.text.size } }
+  links = paragraph.links.map(link => {
     (name, heading) = split_target(link.target, link_names)
     Reference {
       kind: if link.is_embed { :embed } else { :link },
       span: link.span,
-      sentence: Sentence { place, span: around[index] },
+      sentence,
       name,
       heading,
     }
   })
+
+  mentioned = vocabulary.find(paragraph)
+    .map(found => Reference { kind: :mention, span: found.span, sentence, name: found.name })
+
+  var references = (links + mentioned).sorted_by(each => each.span.start)
+  if references.is_empty() { return references }
+  for index, span in sentences.around(paragraph.text, references.map(each => each.span)) {
+    references[index].sentence.span = span
+  }
+
+  references
 }
 
 // Splits "Deploys#Rollback" into a name's key and a heading. Either may hold a # of its own, as in
@@ -79,7 +101,11 @@ fn split_target(target: Str, link_names: Directory) -> (Text?, Text?) {
 // Returns the notes that a reference could mean. It resolves if there are any.
 pub fn Library.targets(self, reference: Reference) -> List<NoteId> {
   name = reference.name else return [reference.sentence.place.note]
-  @link_names.notes_named(name)
+  if reference.kind is :mention {
+    @spoken_names.notes_named(name)
+  } else {
+    @link_names.notes_named(name)
+  }
 }
 
 pub fn Library.block(self, place: Place) -> read Block { @notes[place.note].blocks[place.block] }

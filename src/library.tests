@@ -44,3 +44,13 @@ test "a block's references come with their sentences" {
     == ["To Dr. Who and y. ", "To Dr. Who and y. "]
   expect library.references_in(Place { note: 0, block: 1 }).is_empty()
 }
+
+test "a title or a nickname is a mention, but not a file's name, or anything in code" {
+  library = library_of([
+    ("pager.md", "---\naliases: [Rota]\n---\n# On call"),
+    ("z.md", "The pager, the rota, [[On call]] and on\ncall.\n```\nRota\n```"),
+  ])
+  found = library.references.filter(each => each.sentence.place.note == 1)
+  expect found.map(each => (each.kind, library.targets(each)))
+    == [(:mention, [0]), (:link, [0]), (:mention, [0])]
+}

@@ -1,0 +1,78 @@
+// Finds the titles and nicknames that a paragraph mentions without linking to them.
+import extra/ucd/breaks
+import ./names
+import ./overlaps { Candidate }
+import ./prose { Prose, Span }
+
+// Maps the key of each name to true, and each shorter run of words that begins one to false. So a
+// search stops at the first word that no name continues with.
+pub type Vocabulary { is_whole_name: Map<Text, Bool> }
+
+pub fn Vocabulary.new(keys: [Text]) -> Vocabulary {
+  var is_whole_name = Map<Text, Bool>()
+  for key in keys {
+    // A note that's called "-" isn't mentioned by every dash.
+    if breaks.words(key).count() == 0 { continue }
+    for piece in pieces(key) { _ = is_whole_name.get_or_insert(key[..piece.end], false) }
+    is_whole_name[key] = true
+  }
+
+  Vocabulary { is_whole_name }
+}
+
+// The mentions don't overlap each other, or any link, code, tag or address.
+pub fn Vocabulary.find(self, paragraph: Prose) -> List<Candidate> {
+  text = paragraph.text
+  var is_literal = List.filled(text.size, false)
+  literals = paragraph.marks.filter(mark => mark.kind.is_literal).map(mark => mark.span)
+  for span in literals + paragraph.links.map(link => link.span) {
+    for at in span.start..span.end { is_literal[at] = true }
+  }
+
+  all = pieces(text)
+  keys = all.map(piece => piece_key(piece.of(text)))
+  var candidates = List<Candidate>(), name = ""
+  for first in 0..all.size {
+    name.clear()
+    for last in first..all.size {
+      if last > first and keys[last] == " " and name.ends_with(" ") { continue }
+      name.add(keys[last])
+      is_whole_name = @is_whole_name.get(name) else break
+      if is_literal[all[last].start..all[last].end].has(true) { break }
+      if is_whole_name {
+        span = Span { start: all[first].start, end: all[last].end }
+        candidates.push(Candidate { span, name, length: name.char_count() })
+      }
+    }
+  }
+
+  overlaps.keep_longest(candidates, text.size)
+}
+
+// Splits a text at Unicode's word boundaries, into words, spaces and marks. Those keep "don't" and
+// "Ann's" whole, but Ann is mentioned there, so a possessive is split off.
+fn pieces(text: Str) -> List<Span> {
+  var spans = List<Span>(), start: Size = 0
+  for piece in breaks.split_word_bounds(text) {
+    end = start + piece.size
+    if without_possessive(piece) is some(owner) {
+      spans.push(Span { start, end: start + owner.size })
+      start += owner.size
+    }
+
+    spans.push(Span { start, end })
+    start = end
+  }
+
+  spans
+}
+
+fn without_possessive(word: Str) -> Str? {
+  rest = try (word.strip_suffix("s") else word.strip_suffix("S"))
+  rest.strip_suffix("'") else rest.strip_suffix("’")
+}
+
+fn piece_key(piece: Str) -> Text {
+  key = names.key(piece)
+  if key.is_empty() { " " } else { key }
+}
