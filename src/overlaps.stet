@@ -4,10 +4,6 @@ import ./prose { Span }
 // `length` is the name's, in characters, which doesn't depend on how it was typed in the text.
 pub data Candidate { span: Span, name: Text, length: Size }
 
-spec fn covers(candidate: Candidate, at: Int) -> Bool {
-  candidate.span.start <= at < candidate.span.end
-}
-
 spec fn overlap(a: Candidate, b: Candidate) -> Bool {
   a.span.start < b.span.end and b.span.start < a.span.end
 }

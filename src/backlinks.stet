@@ -1,0 +1,76 @@
+// The sentences that refer to a note.
+import ./directory { NoteId }
+import ./library { Library, Reference, Sentence }
+
+pub data Backlinks { linking: List<Sentence>, mentioning: List<Sentence> }
+
+spec fn links_to(library: Library, reference: Reference, target: NoteId) -> Bool {
+  reference.kind != :mention and library.targets(reference).has(target)
+}
+
+spec fn mentions(library: Library, reference: Reference, target: NoteId) -> Bool {
+  reference.kind == :mention
+    and library.targets(reference).has(target)
+    and reference.sentence.place.note != target
+}
+
+// This looks through every reference, which takes milliseconds, so there's no index to keep right.
+pub fn find(library: Library, target: NoteId) -> Backlinks {
+  // Every link that resolves is among its target's backlinks, and nothing else is.
+  claim every each in library.references {
+    if links_to(library, each, target) { result.linking.has(each.sentence) }
+  }
+
+  claim every sentence in result.linking {
+    any each in library.references {
+      each.sentence == sentence and links_to(library, each, target)
+    }
+  }
+
+  // Every sentence elsewhere that mentions it is listed too, and as a mention only if it has no
+  // link.
+  claim every each in library.references {
+    if mentions(library, each, target) {
+      result.linking.has(each.sentence) or result.mentioning.has(each.sentence)
+    }
+  }
+
+  claim every sentence in result.mentioning {
+    not result.linking.has(sentence) and any each in library.references {
+      each.sentence == sentence and mentions(library, each, target)
+    }
+  }
+
+  var linking = Set<Sentence>(), own = Set<Sentence>(), mentioning = Set<Sentence>()
+  for reference in library.references {
+    if not library.targets(reference).has(target) { continue }
+    is_own = reference.sentence.place.note == target
+    if reference.kind is :mention {
+      if not is_own { mentioning.add(reference.sentence) }
+    } else if is_own {
+      own.add(reference.sentence)
+    } else {
+      linking.add(reference.sentence)
+    }
+  }
+
+  Backlinks {
+    linking: linking.keys() + own.keys(),
+    mentioning: mentioning.difference(linking).keys(),
+  }
+}
+
+// The links and the mentions are numbered as one list.
+pub fn Backlinks.count(self) -> Size { @linking.size + @mentioning.size }
+
+pub fn Backlinks.get(self, index: Size) -> Sentence? {
+  if index < @linking.size { @linking[index] } else { @mentioning.get(index - @linking.size) }
+}
+
+// Returns the reference for which a sentence is among the target's backlinks: its first link there,
+// or else its first mention.
+pub fn reason(library: Library, sentence: Sentence, target: NoteId) -> Reference {
+  reasons = library.references_in(sentence.place)
+    .filter(each => each.sentence == sentence and library.targets(each).has(target))
+  reasons.min_by(each => each.kind is :mention) else panic("a backlink has a reference")
+}
