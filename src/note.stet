@@ -55,6 +55,8 @@ pub fn Note.link_names(self) -> List<Text> {
 
 pub fn Note.whole(self) -> Section { Section { start: 0, end: @blocks.size } }
 
+pub fn Note.section(self, heading: Str) -> Section? { @sections.get(names.key(heading)) }
+
 fn file_stem(path: Str) -> Text { (path.cut_last('/').1 else path).cut_last('.').0 }
 
 // A top-level heading is a title only if it comes first and has no peers.

@@ -1,0 +1,98 @@
+// A note as it's displayed, with the sections that it embeds filled in.
+import ./directory { NoteId }
+import ./library { Library, Place, Reference }
+import ./note { Section }
+
+// Why an embed isn't filled in.
+pub type Notice = embeds_itself | shown_above | no_such_note | no_such_section | ambiguous
+
+// An `embed` comes after the block that it's written in, and before what it brings in.
+pub type Content = block | embed(Reference) | notice(Notice)
+
+// `depth` is how many embeds the line is inside.
+pub data Line { place: Place, depth: Size, content: Content }
+
+type Excerpt { note: NoteId, section: Section }
+
+// Thirty notes that each embed the next twice would make a billion lines. So every section is
+// filled in the first time, but a page repeats only this much text, and after that points back.
+const max_repeated_bytes = 200_000
+
+// It keeps its own stack, since a chain of embeds can be as long as there are notes.
+pub fn fill(library: Library, id: NoteId) -> List<Line> {
+  claim terminates
+
+  var page = List<Line>(), unshown = Set.of(all_excerpts(library)), bytes_left = max_repeated_bytes
+  var pending =
+    lines_of(library, Excerpt { note: id, section: library.notes[id].whole() }, 0).reversed()
+
+  // Where the embeds that are being filled in are written, outermost first.
+  var open_embeds = List<Place>()
+  while pending.pop() is some(line) {
+    page.push(line)
+    :embed(reference) = line.content else continue
+    open_embeds.truncate(line.depth)
+    open_embeds.push(line.place)
+    depth = line.depth + 1
+
+    {
+      excerpt = excerpt_for(library, reference)
+      if open_embeds.any(place => excerpt.has(place)) { fail Notice.embeds_itself }
+      if not unshown.swap_remove(excerpt) {
+        bytes = excerpt.bytes(library)
+        if bytes > bytes_left { fail Notice.shown_above }
+        bytes_left -= bytes
+      }
+
+      pending.append(lines_of(library, excerpt, depth).reversed())
+    } catch notice {
+      page.push(Line { place: line.place, depth, content: :notice(notice) })
+    }
+  }
+
+  page
+}
+
+fn excerpt_for(library: Library, reference: Reference) -> Excerpt {
+  targets = library.targets(reference)
+  [id] = targets else fail if targets.is_empty() { Notice.no_such_note } else { Notice.ambiguous }
+  target = library.notes[id]
+  heading = reference.heading else return Excerpt { note: id, section: target.whole() }
+  Excerpt { note: id, section: target.section(heading) else fail Notice.no_such_section }
+}
+
+fn all_excerpts(library: Library) -> List<Excerpt> {
+  var excerpts = List<Excerpt>()
+  for id, each in library.notes {
+    excerpts.push(Excerpt { note: id, section: each.whole() })
+    for _, section in each.sections { excerpts.push(Excerpt { note: id, section }) }
+  }
+
+  excerpts
+}
+
+fn Excerpt.has(self, place: Place) -> Bool {
+  place.note == @note and @section.start <= place.block < @section.end
+}
+
+// Counts a line break before each block and after the last, so that nothing is free to repeat.
+fn Excerpt.bytes(self, library: Library) -> Int {
+  1 + library.notes[@note].blocks[@section.start..@section.end].sum(
+    block => block.prose.text.size + 1
+  )
+}
+
+fn lines_of(library: Library, excerpt: Excerpt, depth: Size) -> List<Line> {
+  var lines = List<Line>()
+  for block in excerpt.section.start..excerpt.section.end {
+    place = Place { note: excerpt.note, block }
+    lines.push(Line { place, depth, content: :block })
+    for reference in library.references_in(place) {
+      if reference.kind is :embed {
+        lines.push(Line { place, depth, content: :embed(reference) })
+      }
+    }
+  }
+
+  lines
+}

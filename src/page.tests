@@ -1,0 +1,100 @@
+import ./samples { id_of, library_of }
+
+// Returns the first file's page, with a > for each level of embedding.
+fn shown(files: [(Text, Text)]) -> List<Text> {
+  library = library_of(files.map(file => (file.0[..], file.1[..])))
+  fill(library, id_of(library, files[0].0)).filter_map(line => {
+    text = match line.content {
+      :block => library.block(line.place).prose.text
+      :embed(_) => ""
+      :notice(notice) => "({notice})"
+    }
+
+    if text.is_empty() { none } else { "{">".repeat(line.depth)}{text}" }
+  })
+}
+
+test "a section is filled in, with what it embeds in turn" {
+  expect shown([
+    ("a.md", "Top ![[b#two]] and ![[c]]\n\nEnd"),
+    ("b.md", "## One\nx\n## Two\n![[c]]\n### Deep\ny\n## Three\nz"),
+    ("c.md", "leaf"),
+  ]) == ["Top b#two and c", ">Two", ">c", ">>leaf", ">Deep", ">y", ">leaf", "End"]
+}
+
+test "a note that embeds itself stops with a notice, and the rest is shown" {
+  expect shown([("a.md", "![[a]]\n\nEnd")]) == ["a", ">(embeds_itself)", "End"]
+  expect shown([
+    ("a.md", "![[b]]"),
+    ("b.md", "![[c]]"),
+    ("c.md", "![[nick]]"),
+    ("d.md", "---\nalias: nick\n---\n![[b]]"),
+  ]) == ["b", ">c", ">>nick", ">>>b", ">>>>(embeds_itself)"]
+}
+
+test "a note may embed a section of its own that doesn't lead back" {
+  expect shown([("a.md", "![[#S]]\n## S\nx")]) == ["#S", ">S", ">x", "S", "x"]
+  expect shown([("a.md", "## S\n![[#S]]")]) == ["S", "#S", ">(embeds_itself)"]
+}
+
+test "an embed that can't be filled in says why" {
+  expect shown([("a.md", "![[z]] ![[x/b#No]] ![[b]]"), ("x/b.md", "x"), ("y/b.md", "y")])[1..]
+    == [">(no_such_note)", ">(no_such_section)", ">(ambiguous)"]
+}
+
+test "embeds that double at each level stop repeating, and leave nothing out" {
+  var files = List.filled_by(40, n => ("{n}.md", "![[{n + 1}]] ![[{n + 1}]]"))
+  files[0].1.add("\n\n![[last]]")
+  files.push(("last.md", "x".repeat(max_repeated_bytes)))
+  lines = shown(files)
+  expect lines.size < max_repeated_bytes and lines.any(line => line.ends_with("(shown_above)"))
+  expect lines.last() == ">{"x".repeat(max_repeated_bytes)}"
+}
+
+test "a ring of two thousand notes ends" {
+  lines = shown(List.filled_by(2000, n => ("{n}.md", "![[{(n + 1) % 2000}]]")))
+  expect lines.size == 2001 and lines[2000].ends_with("(embeds_itself)")
+}
+
+type Name = a | b | c
+type Part = x | y
+
+// An embed of a whole note, or of one of its two sections.
+data Embed { name: Name, part: Part? }
+
+fn Embed.target(self) -> Text {
+  if @part is some(part) { "{@name}#{part}" } else { "{@name}" }
+}
+
+// A plain, recursive version. `inside` has the sections that are being shown.
+fn plainly_shown(embeds: [Embed?; 6], what: Embed, inside: [Int]) -> List<Text> {
+  slots = Part.all
+    .filter(part => what.part is none or what.part == part)
+    .map(part => Int(what.name) * 2 + Int(part))
+  indent = ">".repeat(inside.size)
+  if slots.any(slot => inside.has(slot)) { return ["{indent}(embeds_itself)"] }
+  slots.flat_map(slot => {
+    var lines: List<Text> = ["{indent}{Part.all[slot % 2]}"]
+    if embeds[slot] is some(next) {
+      lines.push("{indent}{next.target()}")
+      lines.append(plainly_shown(embeds, next, inside + [slot]))
+    }
+
+    lines
+  })
+}
+
+test "it agrees with a plain version" (embeds: [Embed?; 6]) {
+  files = Name.all.map(
+    name => (
+      "{name}.md",
+      Part.all
+        .map(part => {
+          embed = embeds[Int(name) * 2 + Int(part)].map(each => "![[{each.target()}]]")
+          "## {part}\n{embed else ""}\n"
+        })
+        .join(""),
+    )
+  )
+  expect shown(files) == plainly_shown(embeds, Embed { name: :a, part: none }, [])
+}
