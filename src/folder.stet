@@ -1,0 +1,37 @@
+// Reads the notes in a folder and those below it.
+import io
+import ./note { Note }
+
+// `problems` has a line for each file or folder that had to be left out.
+pub data Contents { notes: List<Note> = [], problems: List<Text> = [] }
+
+// It fails only if the folder itself can't be listed.
+pub fn load(folder: Path) -> Contents {
+  var contents = Contents {}
+  contents.add_folder(folder, "")
+  contents
+}
+
+// Each name is looked up by itself, since one failed lookup would make `io.walk` lose a whole
+// folder.
+fn Contents.add_folder(edit self, folder: Path, prefix: Str) fails io.Error {
+  for name in io.list_names(folder) {
+    if name.starts_with(".") { continue }
+    path: Path = "{folder}/{name}"
+    below = "{prefix}{name}"
+    {
+      match io.stat_no_follow(path)?.kind {
+        some(:folder) => @add_folder(path, "{below}/")
+        some(:file) if is_note(name) => @notes.push(note.parse(below, io.read(path).utf8_lossy()))
+        some(:link) => @problems.push("{below}: symbolic links aren't followed")
+        else => {}
+      }
+    } catch e {
+      @problems.push("{below}: {e.reason}")
+    }
+  }
+}
+
+fn is_note(path: Str) -> Bool {
+  path.lower_ascii().cut_last('.').1 is some("md" | "markdown" | "txt")
+}

@@ -1,0 +1,39 @@
+import file_details
+import system { FakeDisk }
+
+with Fs, Disk, FileInfo, FileControl = FakeDisk.new()
+
+fn add_files(names: [Str]) {
+  for name in names { Fs.files["notes/{name}"] = copy "Text".bytes }
+}
+
+test "notes are found at any depth, but not hidden ones or other files" {
+  add_files([
+    "a.md", "b/c/d.TXT", "e.markdown", "f.png", "md", ".g.md", ".git/h.md", "b/.trash/i.md",
+  ])
+  contents = load("notes")
+  expect contents.notes.map(each => each.path) == ["a.md", "b/c/d.TXT", "e.markdown"]
+  expect contents.problems.is_empty()
+}
+
+test "a bad byte doesn't lose the note" {
+  Fs.files["notes/a.md"] = concat(["caf", [0xe9], " [[b]]"])
+  expect load("notes").notes[0].blocks[0].prose.text == "caf\u{fffd} b"
+}
+
+test "what can't be read is reported, and the rest is loaded" {
+  add_files(["a.md", "b.md", "locked/c.md"])
+  file_details.make_symlink("a.md", "notes/link.md")
+  Fs.denied = ["notes/b.md", "notes/locked"]
+  contents = load("notes")
+  expect contents.notes.map(each => each.path) == ["a.md"]
+  expect contents.problems.sorted() == [
+    "b.md: access is denied",
+    "link.md: symbolic links aren't followed",
+    "locked: access is denied",
+  ]
+}
+
+test "a missing folder is a failure" {
+  expect load("notes") fails io.Error { reason: :missing, .. }
+}
