@@ -1,0 +1,28 @@
+// Types into the view, with no terminal.
+import extra/term_ui as ui
+import extra/tui { Frame }
+import ./app { App }
+import ./samples { library_of }
+import ./view
+
+pub const up = "\x1b[A"
+pub const down = "\x1b[B"
+pub const escape = "\x1b"
+
+pub data Driver { app: App, session: ui.Session }
+
+pub fn Driver.new(files: [(Str, Str)], size: (Int, Int) = (80, 24)) -> Driver {
+  Driver { app: App.new(library_of(files), []), session: ui.Session.new(size) }
+}
+
+pub fn Driver.frame(edit self) -> Frame {
+  @session.render((edit provider) => with ui.View = edit provider { view.show(edit @app) })
+}
+
+// Returns the text on the screen afterward.
+pub fn Driver.press(edit self, keys: Str) -> Text {
+  @session.send_keys(keys, uses_alt: false)
+  @frame().text()
+}
+
+pub fn Driver.highlighted(edit self) -> Text { ui.highlighted_text(@frame()).trim() }

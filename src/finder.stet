@@ -1,0 +1,29 @@
+// The state of the screen on which a note is chosen.
+import ./directory { NoteId }
+import ./filter { Tag }
+import ./note { Note }
+
+pub type Finder {
+  pub readonly tags: Frozen<List<Tag>>,
+  pub readonly query: Text = "",
+  // Row 0 is all the notes, and the tags come after it.
+  pub readonly tag_row: Size = 0,
+  pub readonly matches: List<NoteId>,
+  // A position in `matches`.
+  pub selected: Size = 0,
+}
+
+pub fn Finder.new(notes: [Note]) -> Finder {
+  Finder { tags: Frozen.of(filter.tag_tree(notes)), matches: filter.matching(notes, "", none) }
+}
+
+pub fn Finder.tag(self) -> Str? { @tags.value.get(@tag_row - 1)?.key }
+
+pub fn Finder.chosen(self) -> NoteId? { @matches.get(@selected) }
+
+// A change of filter selects the best match.
+pub fn Finder.set_filter(edit self, notes: [Note], query: Str, tag_row: Size) {
+  if query == @query and tag_row == @tag_row { return }
+  (@query, @tag_row, @selected) = (query, tag_row, 0)
+  @matches = filter.matching(notes, query, @tag())
+}

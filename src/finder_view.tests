@@ -1,0 +1,42 @@
+import ./driver { Driver, down, escape, up }
+
+const files: List<(Text, Text)> = [
+  ("Deploys.md", "#ops/deploys"),
+  ("ops/pager.md", "---\nalias: Rota\n---\n# On call\n#ops"),
+  ("Quiz.md", "#fun"),
+]
+
+fn start() -> Driver { Driver.new(files.map(file => (file.0[..], file.1[..]))) }
+
+test "it starts with every note, and the tree of tags" {
+  var driver = start()
+  screen = driver.press("")
+  expect screen.contains("Notes: 3 of 3") and screen.contains("On call (Rota)  ops/pager.md")
+  expect screen.contains("#ops              2") and screen.contains("  /deploys")
+  expect driver.highlighted() == "Deploys  Deploys.md"
+}
+
+test "typing narrows the list, and a q there doesn't quit" {
+  var driver = start()
+  screen = driver.press("/q")
+  expect screen.contains("Notes: 1 of 3")
+    and screen.contains("Quiz")
+    and not driver.session.has_quit()
+  expect driver.press("q").contains("No note fits")
+  expect driver.press("{escape}c").contains("Notes: 3 of 3")
+  _ = driver.press("q")
+  expect driver.session.has_quit()
+}
+
+test "the arrows choose a note while typing" {
+  var driver = start()
+  _ = driver.press("/{up}{down}{down}{down}{up}{escape}")
+  expect driver.highlighted().starts_with("On call")
+}
+
+test "a tag in the tree narrows the list" {
+  var driver = start()
+  expect driver.press("t{down}{down}").contains("Notes in #ops: 2 of 3")
+  expect driver.press("{down}\r").contains("Notes in #ops/deploys: 1 of 3")
+  expect driver.highlighted().starts_with("Deploys")
+}
