@@ -1,0 +1,99 @@
+// One open note: where it's scrolled to, and which of its links and mentions is selected.
+import ./directory { NoteId }
+import ./layout { Position, Row }
+import ./library { Library, Reference }
+import ./page { Line }
+
+// All that it takes to come back to the same spot.
+pub data Visit {
+  note: NoteId,
+  top: Position = Position { line: 0 },
+  // Where the selected reference starts.
+  selected: Position? = none,
+}
+
+pub type Reader {
+  library: Frozen<Library>,
+  pub readonly visit: Visit,
+  pub readonly lines: Frozen<List<Line>>,
+  // There are none until `resize` is called.
+  pub readonly rows: Frozen<List<Row>> = Frozen.of([]),
+  columns: Size = 0,
+  pub readonly height: Size = 0,
+}
+
+pub fn Reader.new(take library: Frozen<Library>, visit: Visit) -> Reader {
+  claim result.visit == visit
+
+  Reader { lines: Frozen.of(page.fill(library.value, visit.note)), library, visit }
+}
+
+pub fn Reader.resize(edit self, columns: Size, height: Size) {
+  if columns != @columns {
+    @rows = Frozen.of(layout.wrap(@library.value, @lines.value, columns))
+  }
+
+  (@columns, @height) = (columns, height)
+}
+
+// Returns the first row in view. It's the visit's, unless that would hide the selection or leave
+// room below the last row.
+pub fn Reader.top_row(self) -> Size {
+  top = min(layout.row_at(@rows.value, @visit.top), @last_top_row())
+  selected = layout.row_at(@rows.value, @visit.selected else return top)
+  max(min(top, selected), selected + 1 - max(@height, 1))
+}
+
+fn Reader.last_top_row(self) -> Size { max(@rows.size - max(@height, 1), 0) }
+
+// A selection that leaves the view is dropped, so that Enter never follows what can't be seen.
+pub fn Reader.scroll_by(edit self, rows: Int) {
+  top = (@top_row() + rows).clamp(0, @last_top_row())
+  @visit.top = @rows.value.get(top)?.start() else return
+  selected = layout.row_at(@rows.value, @visit.selected else return)
+  if not top <= selected < top + @height { @visit.selected = none }
+}
+
+pub fn Reader.references_on(self, line: Size) -> [Reference] {
+  if @lines[line].content is :block { @library.references_in(@lines[line].place) } else { [] }
+}
+
+pub fn Reader.selected_reference(self) -> Reference? {
+  selected = try @visit.selected
+  @references_on(selected.line).first_where(each => each.span.start == selected.offset)
+}
+
+fn Reader.stops_on(self, line: Size) -> List<Position> {
+  @references_on(line).map(each => Position { line, offset: each.span.start })
+}
+
+// With no selection, it starts from the top of the view.
+pub fn Reader.select_next(edit self) {
+  top = @rows.value.get(@top_row())?.start() else return
+  from = if @visit.selected is some(at) { Position { ..at, offset: at.offset + 1 } } else { top }
+  for line in from.line..@lines.size {
+    if @stops_on(line).first_where(stop => stop >= from) is some(stop) { return @select(stop) }
+  }
+}
+
+// With no selection, it starts from the bottom of the view.
+pub fn Reader.select_previous(edit self) {
+  bottom = @rows.value.get(min(@top_row() + @height, @rows.size) - 1) else return
+  from = @visit.selected else Position { line: bottom.line, offset: bottom.span.end }
+  for line in reverse 0..from.line + 1 {
+    if @stops_on(line).last_where(stop => stop < from) is some(stop) { return @select(stop) }
+  }
+}
+
+fn Reader.select(edit self, stop: Position) {
+  @scroll_by(0)  // This records the view as it is, so that it moves no further than it has to.
+  @visit.selected = stop
+}
+
+// Puts one of the note's own blocks at the top, and selects the reference at `offset` in it.
+pub fn Reader.show_block(edit self, block: Size, offset: Size? = none) {
+  line = @lines.value.find_where(each => each.depth == 0 and each.place.block == block)
+    else panic("a page has each of its note's blocks")
+  @visit.top = Position { line }
+  @visit.selected = offset.map(at => Position { line, offset: at })
+}
