@@ -6,7 +6,7 @@ import ./note { Note }
 import ./styles
 
 pub fn show(edit app: App) {
-  ui.autofocus("notes")
+  ui.autofocus(if app.screen is :search { "filter" } else { "notes" })
   ui.row(() => {
     tag_panel(edit app)
     note_panel(edit app)
@@ -18,6 +18,10 @@ pub fn show(edit app: App) {
     if not ui.has_focus("filter") and ui.is_pressed(:char('c'), help: "clear") {
       app.finder.set_filter(app.library.notes, "", 0)
     }
+  }
+
+  if app.reader is not none and ui.is_pressed(:escape, help: "back to the note") {
+    app.screen = :reader
   }
 
   if app.problems.value.first() is some(first) {
@@ -66,13 +70,17 @@ fn note_panel(edit app: App) {
       note_row(app.library.notes[app.finder.matches[row]])
     })
 
+    if ui.is_pressed(:enter, help: "open") { open_chosen(edit app) }
     if ui.is_pressed(:left) { ui.focus("tags") }
   })
 }
 
+fn open_chosen(edit app: App) { app.open(app.finder.chosen() else return) }
+
 fn filter_input(edit app: App) {
   var query = copy app.finder.query
-  _ = ui.text_input("filter", edit query, placeholder: "/ filters by title, nickname or #tag")
+  hint = "/ filters by title, nickname or #tag"
+  if ui.text_input("filter", edit query, placeholder: hint) { open_chosen(edit app) }
   app.finder.set_filter(app.library.notes, query, app.finder.tag_row)
   if not ui.has_focus("filter") { return }
 

@@ -6,6 +6,8 @@ pub data Span { start: Size, end: Size }
 
 pub fn Span.of(self, text: Str) -> Str { text[@start..@end] }
 
+pub fn Span.overlaps(self, other: Span) -> Bool { @start < other.end and other.start < @end }
+
 // `target` is what was written before any `|`, such as "Deploys#Rollback".
 pub data Link { span: Span, target: Text, is_embed: Bool = false }
 

@@ -1,6 +1,34 @@
 // The program's colors. They're the terminal's own, so they suit a light or a dark one.
 import extra/tui { Style }
+import ./blocks
+import ./library { Library, Reference }
+import ./prose { MarkKind }
 
 pub const muted = Style { dim: true }
-pub const tag = Style { color: :magenta }
 pub const warning = Style { color: :yellow }
+
+pub table of_block(kind: blocks.Kind) -> Style {
+  :heading(1)     => Style { bold: true, underline: true }
+  :heading(_)     => Style { bold: true }
+  :quote          => Style { italic: true }
+  :code           => Style { color: :green }
+  :field or :rule => muted
+  :paragraph or :item(_, _) or :table_row or :blank => Style {}
+}
+
+pub table of_mark(kind: MarkKind) -> Style {
+  :code     => Style { color: :green }
+  :address  => muted
+  :tag      => Style { color: :magenta }
+  :strong   => Style { bold: true }
+  :emphasis => Style { italic: true }
+}
+
+pub fn of_reference(library: Library, reference: Reference) -> Style {
+  if reference.kind is :mention { return Style { underline: true } }
+  match library.targets(reference).size {
+    0 => Style { color: :red, strike: true }
+    1 => Style { color: :cyan, underline: true, bold: true }
+    else => Style { color: :yellow, underline: true, bold: true }
+  }
+}

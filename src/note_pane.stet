@@ -1,0 +1,79 @@
+// The pane that shows the open note.
+import extra/term_ui as ui
+import extra/tui { Frame, Run, Style, StyledRange }
+import ./layout { Position, Row }
+import ./library { Library }
+import ./prose { Span }
+import ./reader { Reader }
+import ./styles
+
+pub fn show(library: Library, edit reader: Reader) {
+  ui.panel(title(library, reader), width: :fill, height: :fill, padding: (1, 0), () => {
+    ui.with_size((columns, rows) => {
+      reader.resize(columns, rows)
+      ui.canvas((edit frame) => draw(edit frame, library, reader))
+    })
+  })
+}
+
+pub fn handle_keys(edit reader: Reader) {
+  page = max(reader.height - 1, 1)
+  if ui.is_pressed(:down) or ui.is_pressed(:char('j')) { reader.scroll_by(1) }
+  if ui.is_pressed(:up) or ui.is_pressed(:char('k')) { reader.scroll_by(-1) }
+  if ui.is_pressed(:page_down) or ui.is_pressed(:char(' ')) { reader.scroll_by(page) }
+  if ui.is_pressed(:page_up) { reader.scroll_by(-page) }
+  if ui.is_pressed(:home) { reader.scroll_by(-reader.rows.size) }
+  if ui.is_pressed(:end) { reader.scroll_by(reader.rows.size) }
+  if ui.is_pressed(:char('n'), help: "next link") or ui.is_pressed(:right) { reader.select_next() }
+  if ui.is_pressed(:char('p')) or ui.is_pressed(:left) { reader.select_previous() }
+}
+
+fn title(library: Library, reader: Reader) -> Text {
+  name = library.notes[reader.visit.note].title
+  if reader.rows.size <= reader.height { return name }
+  "{name} · {(reader.top_row() + reader.height) * 100 / reader.rows.size}%"
+}
+
+fn draw(edit frame: Frame, library: Library, reader: Reader) {
+  if reader.lines.is_empty() { frame.put(0, 0, "This note is empty.", styles.muted) }
+  for y, row in reader.rows.value[reader.top_row()..].first_items(frame.rows) {
+    line = reader.lines[row.line]
+    (first, rest) = layout.margins(library, line, frame.columns)
+    margin = Run { text: if row.span.start == 0 { first } else { rest }, style: styles.muted }
+    body = if library.block(line.place).kind is :rule {
+      [Run { text: "─".repeat(frame.columns), style: styles.muted }]
+    } else {
+      text = row.span.of(layout.text_of(library, line))
+      tui.styled_runs(text, ranges(library, reader, row), offset: row.span.start)
+    }
+
+    frame.put_row(0, y, [margin] + body)
+  }
+}
+
+fn ranges(library: Library, reader: Reader, row: Row) -> List<StyledRange> {
+  line = reader.lines[row.line]
+  if line.content is :embed(_) { return [styled(row.span, styles.muted)] }
+  if line.content is :notice(_) { return [styled(row.span, styles.warning)] }
+
+  block = library.block(line.place)
+  var found: List<StyledRange> = [styled(row.span, styles.of_block(block.kind))]
+  for mark in block.prose.marks {
+    if mark.span.overlaps(row.span) { found.push(styled(mark.span, styles.of_mark(mark.kind))) }
+  }
+
+  for reference in reader.references_on(row.line) {
+    if not reference.span.overlaps(row.span) { continue }
+    is_selected = reader.visit.selected == Position { line: row.line, offset: reference.span.start }
+    found.push(styled(reference.span, Style {
+      ..styles.of_reference(library, reference),
+      reverse: is_selected,
+    }))
+  }
+
+  found
+}
+
+fn styled(span: Span, style: Style) -> StyledRange {
+  StyledRange { start: span.start, end: span.end, style }
+}
