@@ -2,12 +2,20 @@
 import extra/term_ui as ui
 import ./app { App }
 import ./note_pane
+import ./trail_view
 
 pub fn show(edit app: App) {
   edit reader = app.reader else panic("this screen is shown only once a note is open")
+  trail_view.crumbs(app.library.value, app.trail, reader.visit)
   note_pane.show(app.library.value, edit reader)
   note_pane.handle_keys(edit reader)
 
+  if reader.selected_reference() is some(reference) and ui.is_pressed(:enter, help: "follow") {
+    app.follow(reference)
+  }
+
+  if ui.is_pressed(:char('b'), help: "back") or ui.is_pressed(:backspace) { app.go_back() }
+  if ui.is_pressed(:char('f')) { app.go_forward() }
   if ui.is_pressed(:char('/'), help: "find") { app.search() }
   if ui.is_pressed(:escape) { app.screen = :finder }
 }

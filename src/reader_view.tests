@@ -44,3 +44,37 @@ test "n and p select links" {
   _ = driver.press("\rnnp")
   expect driver.highlighted() == "On call"
 }
+
+test "Enter follows a link or a mention, and the trail goes both ways" {
+  var driver = start()
+  expect driver.press("\rn\r").starts_with(" Deploys › On call\n")
+  expect driver.press("p\r").starts_with(" Deploys › On call › Deploys\n")
+  expect driver.press("b\x7f").contains("╭ Deploys") and driver.highlighted() == "On call"
+  expect driver.press("b").contains("This is the start of the trail.")
+  screen = driver.press("f")
+  expect screen.contains("╭ On call") and not screen.contains("start of the trail")
+  expect driver.press("/log\r").starts_with(" Deploys › On call › Log\n")
+  expect driver.press("f").contains("This is the end of the trail.")
+}
+
+test "a link to no note says so, and stays" {
+  var driver = start()
+  expect driver.press("\rnn\r").contains("No note has that name.")
+    and driver.app.trail.earlier.is_empty()
+}
+
+test "a link opens at its section, or says that there's none" {
+  var driver = Driver.new([
+    ("a.md", "[[b#Far]] [[b#Gone]]"),
+    ("b.md", "- x\n".repeat(50) + "## Far\n" + "- y\n".repeat(50)),
+  ])
+  expect driver.press("\rn\r").lines()[2].contains("Far")
+  screen = driver.press("bn\r")
+  expect screen.contains("no section “Gone”") and screen.contains("• x")
+}
+
+test "a long trail keeps its newest notes in sight" {
+  var driver = start()
+  screen = driver.press("\r" + "n\rp\r".repeat(10) + "/log\r")
+  expect screen.starts_with(" … › ") and screen.lines()[0].ends_with("Deploys › Log")
+}

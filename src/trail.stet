@@ -1,0 +1,45 @@
+// The visits before and after the current one, which the reader holds.
+import ./reader { Visit }
+
+// In both lists, the visit that's nearest to the current one comes last.
+pub type Trail { pub readonly earlier: List<Visit> = [], pub readonly later: List<Visit> = [] }
+
+pub fn Trail.new() -> Trail { Trail {} }
+
+// Going somewhere new drops the way forward, as in a browser.
+pub fn Trail.leave(edit self, current: Visit) {
+  @earlier.push(current)
+  @later.clear()
+}
+
+pub fn Trail.back(edit self, current: Visit) -> Visit? {
+  previous = try @earlier.pop()
+  @later.push(current)
+  previous
+}
+
+pub fn Trail.forward(edit self, current: Visit) -> Visit? {
+  next = try @later.pop()
+  @earlier.push(current)
+  next
+}
+
+spec fn can_return(trail: Trail, here: Visit, there: Visit) -> Bool {
+  var walked = trail
+  walked.leave(here)
+  returned_to = walked.back(there)
+  returned_to == here and walked.earlier == trail.earlier
+}
+
+// Going back returns to the very spot that was left, with the way back from there as it was.
+claim every trail: Trail, here: Visit, there: Visit { can_return(trail, here, there) }
+
+spec fn can_undo_back(trail: Trail, here: Visit) -> Bool {
+  var walked = trail
+  previous = walked.back(here) else return trail.earlier.is_empty() and walked == trail
+  returned_to = walked.forward(previous)
+  returned_to == here and walked == trail
+}
+
+// Going forward undoes going back.
+claim every trail: Trail, here: Visit { can_undo_back(trail, here) }
