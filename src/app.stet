@@ -8,6 +8,9 @@ import ./trail { Trail }
 // `search` is the finder with the cursor in its filter.
 pub type Screen = finder | search | reader
 
+// The notes that an ambiguous name could mean, and the section to open in the one that's chosen.
+pub data Choice { notes: List<NoteId>, heading: Text?, selected: Size = 0 }
+
 pub type App {
   // The state is copied for each key, so what's large is shared.
   pub readonly library: Frozen<Library>,
@@ -17,6 +20,7 @@ pub type App {
   pub reader: Reader? = none,
   pub readonly trail: Trail = Trail.new(),
   pub screen: Screen = :finder,
+  pub choice: Choice? = none,
   // Why the last key didn't do what it usually does.
   pub message: Text = "",
 }
@@ -48,11 +52,26 @@ fn App.move_to(edit self, take opened: Reader) {
 }
 
 pub fn App.follow(edit self, reference: Reference) {
-  match @library.targets(reference) {
+  spec targets = (old @library).targets(reference)
+
+  // If the name fits several notes, they're all offered, and the reader stays where it is.
+  claim if targets.size > 1 {
+    @choice?.notes == targets and @reader?.visit == (old @reader)?.visit and @trail == old @trail
+  }
+
+  claim if targets.size == 1 { @reader?.visit.note == targets[0] }
+
+  notes = @library.targets(reference)
+  match notes {
     [] => @message = "No note has that name."
     [note] => @open(note, reference.heading)
-    else => @message = "Several notes have that name."
+    else => @choice = Choice { notes, heading: reference.heading }
   }
+}
+
+pub fn App.choose(edit self) {
+  choice = @choice.take() else return
+  @open(choice.notes[choice.selected], choice.heading)
 }
 
 pub fn App.go_back(edit self) {

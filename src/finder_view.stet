@@ -92,7 +92,7 @@ fn filter_input(edit app: App) {
 }
 
 // The path is what tells apart two notes that have one title.
-fn note_row(each: Note) {
+pub fn note_row(each: Note) {
   nicknames = if each.nicknames.is_empty() { "" } else { " ({each.nicknames.join(", ")})" }
   ui.styled_text(
     [Run { text: each.title + nicknames }, Run { text: "  {each.path}", style: styles.muted }],

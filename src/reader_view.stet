@@ -1,8 +1,11 @@
 // The screen on which a note is read.
 import extra/term_ui as ui
 import ./app { App }
+import ./finder_view
 import ./note_pane
 import ./trail_view
+
+const max_dialog_rows = 12
 
 pub fn show(edit app: App) {
   edit reader = app.reader else panic("this screen is shown only once a note is open")
@@ -18,4 +21,22 @@ pub fn show(edit app: App) {
   if ui.is_pressed(:char('f')) { app.go_forward() }
   if ui.is_pressed(:char('/'), help: "find") { app.search() }
   if ui.is_pressed(:escape) { app.screen = :finder }
+  choice_dialog(edit app)
+}
+
+fn choice_dialog(edit app: App) {
+  if app.choice is none { return }
+  ui.dialog("choice", "Which note?", width: :percent(80), () => {
+    edit choice = app.choice else return
+    height: ui.Length = :fixed(min(choice.notes.size, max_dialog_rows))
+    choice.selected = ui.list(
+      "choices",
+      choice.notes.size,
+      choice.selected,
+      height: height,
+      row => { finder_view.note_row(app.library.notes[choice.notes[row]]) },
+    )
+    if ui.is_pressed(:enter, help: "open") { app.choose() }
+    if ui.is_pressed(:escape, help: "cancel") { app.choice = none }
+  })
 }

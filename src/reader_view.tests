@@ -78,3 +78,22 @@ test "a long trail keeps its newest notes in sight" {
   screen = driver.press("\r" + "n\rp\r".repeat(10) + "/log\r")
   expect screen.starts_with(" … › ") and screen.lines()[0].ends_with("Deploys › Log")
 }
+
+test "an ambiguous title offers a choice, which opens at the link's section" {
+  var driver = start()
+  screen = driver.press("\rpp\r")
+  expect screen.contains("Which note?") and screen.starts_with(" Deploys\n")
+  expect screen.contains("metals/Mercury.md") and screen.contains("planets/Mercury.md")
+  expect not driver.press("{escape}").contains("Which note?")
+    and driver.app.trail.earlier.is_empty()
+  expect driver.press("\r{down}\r").contains("Small.")
+}
+
+test "so does an ambiguous mention or embed" {
+  var driver = Driver.new([
+    ("a.md", each("Bee", "![[Bee]]")),
+    ("b.md", "# Bee"),
+    ("c.md", "---\nalias: bee\n---"),
+  ])
+  expect driver.press("\rn\r").contains("c (bee)  c.md")
+}
