@@ -45,6 +45,14 @@ pub fn App.open(edit self, note: NoteId, heading: Str? = none) {
   @move_to(opened)
 }
 
+// Opens the note that a reference is written in, with that reference selected.
+pub fn App.open_source(edit self, reference: Reference) {
+  place = reference.sentence.place
+  var opened = Reader.new(@library, Visit { note: place.note })
+  opened.show_block(place.block, reference.span.start)
+  @move_to(opened)
+}
+
 fn App.move_to(edit self, take opened: Reader) {
   if @reader is some(current) { @trail.leave(current.visit) }
   @reader = opened

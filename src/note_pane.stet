@@ -8,12 +8,20 @@ import ./reader { Reader }
 import ./styles
 
 pub fn show(library: Library, edit reader: Reader) {
-  ui.panel(title(library, reader), width: :fill, height: :fill, padding: (1, 0), () => {
-    ui.with_size((columns, rows) => {
-      reader.resize(columns, rows)
-      ui.canvas((edit frame) => draw(edit frame, library, reader))
-    })
-  })
+  border = styles.border(reader.visit.pane is :note)
+  ui.panel(
+    title(library, reader),
+    width: :fill,
+    height: :fill,
+    padding: (1, 0),
+    border_style: border,
+    () => {
+      ui.with_size((columns, rows) => {
+        reader.resize(columns, rows)
+        ui.canvas((edit frame) => draw(edit frame, library, reader))
+      })
+    },
+  )
 }
 
 pub fn handle_keys(edit reader: Reader) {
@@ -64,7 +72,8 @@ fn ranges(library: Library, reader: Reader, row: Row) -> List<StyledRange> {
 
   for reference in reader.references_on(row.line) {
     if not reference.span.overlaps(row.span) { continue }
-    is_selected = reader.visit.selected == Position { line: row.line, offset: reference.span.start }
+    is_selected = reader.visit.pane is :note
+      and reader.visit.selected == Position { line: row.line, offset: reference.span.start }
     found.push(styled(reference.span, Style {
       ..styles.of_reference(library, reference),
       reverse: is_selected,

@@ -1,8 +1,11 @@
-// One open note: where it's scrolled to, and which of its links and mentions is selected.
+// One open note: where it's scrolled to, and what's selected in it and among its backlinks.
+import ./backlinks { Backlinks }
 import ./directory { NoteId }
 import ./layout { Position, Row }
 import ./library { Library, Reference }
 import ./page { Line }
+
+pub type Pane = note | side
 
 // All that it takes to come back to the same spot.
 pub data Visit {
@@ -10,12 +13,16 @@ pub data Visit {
   top: Position = Position { line: 0 },
   // Where the selected reference starts.
   selected: Position? = none,
+  // The pane that takes the keys, and the sentence that's selected in the side pane.
+  pane: Pane = :note,
+  backlink: Size = 0,
 }
 
 pub type Reader {
   library: Frozen<Library>,
   pub readonly visit: Visit,
   pub readonly lines: Frozen<List<Line>>,
+  pub readonly backlinks: Frozen<Backlinks>,
   // There are none until `resize` is called.
   pub readonly rows: Frozen<List<Row>> = Frozen.of([]),
   columns: Size = 0,
@@ -25,7 +32,8 @@ pub type Reader {
 pub fn Reader.new(take library: Frozen<Library>, visit: Visit) -> Reader {
   claim result.visit == visit
 
-  Reader { lines: Frozen.of(page.fill(library.value, visit.note)), library, visit }
+  lines = Frozen.of(page.fill(library.value, visit.note))
+  Reader { lines, backlinks: Frozen.of(backlinks.find(library.value, visit.note)), library, visit }
 }
 
 pub fn Reader.resize(edit self, columns: Size, height: Size) {
@@ -96,4 +104,17 @@ pub fn Reader.show_block(edit self, block: Size, offset: Size? = none) {
     else panic("a page has each of its note's blocks")
   @visit.top = Position { line }
   @visit.selected = offset.map(at => Position { line, offset: at })
+}
+
+pub fn Reader.switch_pane(edit self) {
+  @visit.pane = if @visit.pane is :note { :side } else { :note }
+}
+
+pub fn Reader.move_among_backlinks(edit self, steps: Int) {
+  @visit.backlink = (@visit.backlink + steps).clamp(0, max(@backlinks.count() - 1, 0))
+}
+
+// Returns the reference in another note that the selected sentence is listed for.
+pub fn Reader.selected_backlink(self) -> Reference? {
+  backlinks.reason(@library.value, try @backlinks.get(@visit.backlink), @visit.note)
 }

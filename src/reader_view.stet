@@ -3,6 +3,7 @@ import extra/term_ui as ui
 import ./app { App }
 import ./finder_view
 import ./note_pane
+import ./side_pane
 import ./trail_view
 
 const max_dialog_rows = 12
@@ -10,11 +11,22 @@ const max_dialog_rows = 12
 pub fn show(edit app: App) {
   edit reader = app.reader else panic("this screen is shown only once a note is open")
   trail_view.crumbs(app.library.value, app.trail, reader.visit)
-  note_pane.show(app.library.value, edit reader)
-  note_pane.handle_keys(edit reader)
+  ui.row(() => {
+    note_pane.show(app.library.value, edit reader)
+    side_pane.show(app.library.value, reader)
+  })
 
-  if reader.selected_reference() is some(reference) and ui.is_pressed(:enter, help: "follow") {
-    app.follow(reference)
+  if ui.is_pressed(:tab, help: "other pane") { reader.switch_pane() }
+  if reader.visit.pane is :note {
+    note_pane.handle_keys(edit reader)
+    if reader.selected_reference() is some(reference) and ui.is_pressed(:enter, help: "follow") {
+      app.follow(reference)
+    }
+  } else {
+    side_pane.handle_keys(edit reader)
+    if reader.selected_backlink() is some(reference) and ui.is_pressed(:enter, help: "go there") {
+      app.open_source(reference)
+    }
   }
 
   if ui.is_pressed(:char('b'), help: "back") or ui.is_pressed(:backspace) { app.go_back() }

@@ -7,6 +7,10 @@ import ./prose { MarkKind }
 pub const muted = Style { dim: true }
 pub const warning = Style { color: :yellow }
 
+pub fn border(is_active: Bool) -> Style {
+  if is_active { Style { color: :cyan, bold: true } } else { muted }
+}
+
 pub table of_block(kind: blocks.Kind) -> Style {
   :heading(1)     => Style { bold: true, underline: true }
   :heading(_)     => Style { bold: true }

@@ -1,0 +1,52 @@
+import ./driver { Driver, down }
+
+fn start(more: Str = "") -> Driver {
+  Driver.new([
+    ("Ant.md", "Small."),
+    ("Bee.md", "I saw an ant. It ran."),
+    ("Cow.md", "- moo\n".repeat(50) + "\nFirst. Mind the [[Ant|little one]]. Last.\n{more}"),
+  ])
+}
+
+// Returns the side pane's rows that have any text.
+fn side_rows(screen: Str) -> List<Text> {
+  screen.lines()
+    .filter_map(line => line.cut_text("││").1.map(side => side.replace("│", "").replace("─", "")))
+    .map(row => "{row.trim()}")
+    .filter(row => row != "")
+}
+
+test "links come first, and then mentions, each with its sentence" {
+  var driver = start()
+  expect side_rows(driver.press("\r"))
+    == ["Links (1)", "Cow", "Mind the little one.", "Mentions (1)", "Bee", "I saw an ant."]
+  expect side_rows(driver.press("/bee\r")) == ["Links (0)", "Mentions (0)"]
+  expect driver.press("\t{down}\r").starts_with(" Ant › Bee\n")
+}
+
+test "either kind is followed to its sentence, and back to its entry" {
+  var driver = start()
+  expect driver.press("\r\t\r").contains("First. Mind the little one. Last.")
+  expect driver.highlighted() == "little one"
+  expect driver.press("b{down}{down}\r").contains("It ran.") and driver.highlighted() == "ant"
+  expect driver.press("b").contains("Small.") and driver.highlighted() == "Bee"
+}
+
+test "a long list scrolls, and m jumps to the mentions" {
+  var driver = start(more: "- [[Ant]]\n".repeat(100))
+  expect not driver.press("\r\t").contains("Mentions")
+  expect driver.press("m").contains("I saw an ant.") and driver.highlighted() == "Bee"
+}
+
+test "an ambiguous link is listed for each note, and marked" {
+  var driver = Driver.new([("a/X.md", ""), ("b/X.md", ""), ("Z.md", "See [[X]].")])
+  expect side_rows(driver.press(each("\r", "{down}\r")))
+    == ["Links (1)", "Z (ambiguous)", "See X.", "Mentions (0)"]
+}
+
+test "a very long sentence is cut around its link" {
+  var driver =
+    Driver.new([("A.md", ""), ("B.md", "word ".repeat(500) + "[[A|here]]" + " word".repeat(500))])
+  screen = driver.press("\r")
+  expect screen.contains("here") and screen.contains("…word") and screen.contains("word…")
+}
