@@ -21,6 +21,8 @@ pub type App {
   pub readonly trail: Trail = Trail.new(),
   pub screen: Screen = :finder,
   pub choice: Choice? = none,
+  // The row that's selected in the list of the trail, while that's open.
+  pub trail_row: Size? = none,
   // Why the last key didn't do what it usually does.
   pub message: Text = "",
 }
@@ -92,6 +94,12 @@ pub fn App.go_forward(edit self) {
   current = @reader?.visit else return
   next = @trail.forward(current) else return @message.add("This is the end of the trail.")
   @reader = Reader.new(@library, next)
+}
+
+pub fn App.jump_along_trail(edit self) {
+  position = @trail_row.take() else return
+  current = @reader?.visit else return
+  @reader = Reader.new(@library, @trail.jump(current, position))
 }
 
 pub fn App.search(edit self) {

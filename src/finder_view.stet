@@ -1,8 +1,7 @@
 // The screen on which a note is chosen: the tree of tags, a filter and the notes that pass it.
 import extra/term_ui as ui
-import extra/tui { Run }
 import ./app { App }
-import ./note { Note }
+import ./note_list
 import ./styles
 
 pub fn show(edit app: App) {
@@ -67,7 +66,7 @@ fn note_panel(edit app: App) {
     ui.separator()
     if app.finder.matches.is_empty() { ui.label("No note fits.", style: styles.muted) }
     app.finder.selected = ui.list("notes", app.finder.matches.size, app.finder.selected, row => {
-      note_row(app.library.notes[app.finder.matches[row]])
+      note_list.row(app.library.notes[app.finder.matches[row]])
     })
 
     if ui.is_pressed(:enter, help: "open") { open_chosen(edit app) }
@@ -89,13 +88,4 @@ fn filter_input(edit app: App) {
   if ui.is_pressed(:down) and app.finder.selected + 1 < app.finder.matches.size {
     app.finder.selected += 1
   }
-}
-
-// The path is what tells apart two notes that have one title.
-pub fn note_row(each: Note) {
-  nicknames = if each.nicknames.is_empty() { "" } else { " ({each.nicknames.join(", ")})" }
-  ui.styled_text(
-    [Run { text: each.title + nicknames }, Run { text: "  {each.path}", style: styles.muted }],
-    wraps: false,
-  )
 }

@@ -1,12 +1,10 @@
 // The screen on which a note is read.
 import extra/term_ui as ui
 import ./app { App }
-import ./finder_view
+import ./note_list
 import ./note_pane
 import ./side_pane
 import ./trail_view
-
-const max_dialog_rows = 12
 
 pub fn show(edit app: App) {
   edit reader = app.reader else panic("this screen is shown only once a note is open")
@@ -31,23 +29,18 @@ pub fn show(edit app: App) {
 
   if ui.is_pressed(:char('b'), help: "back") or ui.is_pressed(:backspace) { app.go_back() }
   if ui.is_pressed(:char('f')) { app.go_forward() }
+  if ui.is_pressed(:char('t'), help: "trail") { app.trail_row = app.trail.earlier.size }
   if ui.is_pressed(:char('/'), help: "find") { app.search() }
   if ui.is_pressed(:escape) { app.screen = :finder }
   choice_dialog(edit app)
+  trail_view.dialog(edit app)
 }
 
 fn choice_dialog(edit app: App) {
   if app.choice is none { return }
   ui.dialog("choice", "Which note?", width: :percent(80), () => {
     edit choice = app.choice else return
-    height: ui.Length = :fixed(min(choice.notes.size, max_dialog_rows))
-    choice.selected = ui.list(
-      "choices",
-      choice.notes.size,
-      choice.selected,
-      height: height,
-      row => { finder_view.note_row(app.library.notes[choice.notes[row]]) },
-    )
+    choice.selected = note_list.menu(app.library.value, choice.notes, choice.selected)
     if ui.is_pressed(:enter, help: "open") { app.choose() }
     if ui.is_pressed(:escape, help: "cancel") { app.choice = none }
   })

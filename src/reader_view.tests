@@ -97,3 +97,14 @@ test "so does an ambiguous mention or embed" {
   ])
   expect driver.press("\rn\r").contains("c (bee)  c.md")
 }
+
+test "the trail's list jumps either way, and keeps the whole trail" {
+  var driver = start()
+  _ = driver.press("\rn\r/log\rt")
+  expect driver.highlighted().starts_with("Log")
+  screen = driver.press("\x1b[H\r")
+  expect screen.starts_with(" Deploys › On call › Log\n╭ Deploys")
+    and driver.highlighted() == "On call"
+  expect driver.press("t{down}{down}\r").contains("╭ Log")
+  expect driver.press("t{escape}b").contains("╭ On call")
+}

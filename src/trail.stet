@@ -24,6 +24,20 @@ pub fn Trail.forward(edit self, current: Visit) -> Visit? {
   next
 }
 
+// Returns every visit, oldest first.
+pub fn Trail.visits(self, current: Visit) -> List<Visit> {
+  @earlier + [current] + @later.reversed()
+}
+
+// Goes back or forward to a position in `visits`.
+pub fn Trail.jump(edit self, current: Visit, position: Size) -> Visit {
+  require position <= @earlier.size + @later.size
+
+  all = @visits(current)
+  (@earlier, @later) = (all[..position], all[position + 1..].reversed())
+  all[position]
+}
+
 spec fn can_return(trail: Trail, here: Visit, there: Visit) -> Bool {
   var walked = trail
   walked.leave(here)

@@ -1,7 +1,9 @@
-// Shows the trail.
+// Shows the trail, as a row above the note and as a list to jump along.
 import extra/term_ui as ui
 import extra/tui { Run, Style }
+import ./app { App }
 import ./library { Library }
+import ./note_list
 import ./reader { Visit }
 import ./styles
 import ./trail { Trail }
@@ -34,5 +36,15 @@ pub fn crumbs(library: Library, trail: Trail, current: Visit) {
       ],
       wraps: false,
     )
+  })
+}
+
+pub fn dialog(edit app: App) {
+  row = app.trail_row else return
+  visits = app.trail.visits(app.reader?.visit else return)
+  ui.dialog("trail", "Trail", width: :percent(80), () => {
+    app.trail_row = note_list.menu(app.library.value, visits.map(visit => visit.note), row)
+    if ui.is_pressed(:enter, help: "go there") { app.jump_along_trail() }
+    if ui.is_pressed(:escape, help: "cancel") or ui.is_pressed(:char('t')) { app.trail_row = none }
   })
 }
