@@ -23,6 +23,7 @@ pub type App {
   pub choice: Choice? = none,
   // The row that's selected in the list of the trail, while that's open.
   pub trail_row: Size? = none,
+  pub shows_help: Bool = false,
   // Why the last key didn't do what it usually does.
   pub message: Text = "",
 }

@@ -1,0 +1,3 @@
+#ops/hosts
+
+The build machine under Ann's desk. Deploys start here.

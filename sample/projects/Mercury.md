@@ -1,0 +1,3 @@
+#project/retired
+
+The old invoicing scripts. Apollo replaced them.

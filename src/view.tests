@@ -1,0 +1,80 @@
+import extra/tui { Run }
+import ./driver { Driver, down, escape, up }
+
+// These have every kind of link, embed and mention, and are longer than a small screen.
+fn tangle(size: (Int, Int)) -> Driver {
+  Driver.new(
+    [
+      (
+        "Ant.md",
+        "[[Bee#Far]] ![[Bee]] [[Cow]] [[Gone]] #a/b\n\n" + "- a cow 日本語 [[Ant]]\n".repeat(12),
+      ),
+      (
+        "Bee.md",
+        "> An ant.\n\n---\n" + "Buzz buzz. ".repeat(40) + "\n## Far\n![[Ant]] ![[Cow]] ![[#No]]",
+      ),
+      ("x/Cow.md", ""),
+      ("y/Cow.md", "---\nsee: [[Ant]]\n---\n\x1b[2J #c"),
+    ],
+    size,
+  )
+}
+
+test "? lists the keys" {
+  var driver = tangle((80, 24))
+  expect driver.press(each("?", "\r?")).contains("go back, go forward")
+  expect not driver.press(escape).contains("go back, go forward")
+}
+
+const keys: List<Text> = [
+  "\r",
+  "\r",
+  "\t",
+  "n",
+  "p",
+  " ",
+  "b",
+  "f",
+  "t",
+  "m",
+  "c",
+  "/",
+  "?",
+  up,
+  down,
+  escape,
+]
+
+test "any keys can be pressed on a screen of any size" (choices: List<u8>, columns: u8, rows: u8) {
+  var driver = tangle((Int(columns), rows % 40))
+  for choice in choices.first_items(40) { _ = driver.press(keys[choice % keys.size]) }
+}
+
+type Move = next | previous | down | page | switch_pane
+
+table key_for(move: Move) -> Str {
+  :next        => "n"
+  :previous    => "p"
+  :down        => "j"
+  :page        => " "
+  :switch_pane => "\t"
+}
+
+// All but the first row, which has the trail, and the last, which may have a message.
+fn panes(edit driver: Driver) -> List<List<Run>> { driver.frame().runs()[1..11] }
+
+test "going back shows each screen exactly as it was left" (legs: List<List<Move>>) {
+  var driver = tangle((60, 12)), left = List<List<List<Run>>>()
+  _ = driver.press("\r")
+  for moves in legs.first_items(6) {
+    _ = driver.press(moves.first_items(8).map(move => key_for(move)).join(""))
+    before = panes(edit driver)
+    if driver.press("\r").contains("Which note?") { _ = driver.press("\r") }
+    if driver.app.trail.earlier.size > left.size { left.push(before) }
+  }
+
+  for before in reverse left {
+    _ = driver.press("b")
+    expect panes(edit driver) == before
+  }
+}
