@@ -1,0 +1,48 @@
+// Runs the built program on 5,000 notes of about 4 KB each, and on a few awkward ones.
+import io
+import random
+import ./screen { Screen }
+
+const note_count = 5000
+
+fn note_text(number: Int, edit rng: random.Rng) -> Text {
+  var text = "---\naliases: [Nick {number}]\ntags: area/{number % 20}/part/{number % 7}\n---\n"
+  text.add("Back to [[Hub]].\n\n## Ring\n![[Topic {(number + 1) % note_count}#Ring]]\n\n## Body\n")
+  for _ in 0..20 {
+    text.add(
+      "The team met on Tuesday, and agreed that [[Topic {rng.below(note_count)}]] comes first.\n"
+    )
+    text.add(
+      "Nobody at the café could say whether nick {rng.below(note_count)} still matters, or who "
+    )
+    text.add("would look after it.\n\n")
+  }
+
+  text
+}
+
+fn save(name: Str, text: Str) { io.save("notes/{name}.md", text, durable: false) }
+
+fn main() {
+  io.make_folders("notes")
+  var rng = random.new(1)
+  for number in 0..note_count { save("Topic {number}", note_text(number, edit rng)) }
+  save("Hub", "The middle of it all.")
+  save("Team", "Mentioned everywhere.")
+  save("One sentence", "Start " + "[[Fork 0]] nick 1 `[[ ".repeat(50_000) + "finish")
+  for level in 0..60 {
+    save("Fork {level}", "![[Fork {level + 1}]]\n\n![[Fork {level + 1}]]")
+  }
+
+  var screen = Screen.start()
+  screen.press("", "5,063 of 5,063")
+  screen.press("/#area/3/part/0", "36 of 5,063")
+  screen.press("\x15hub\r", "Links (5,000)")
+  screen.press("\t\x1b[F\r", "Hub › Topic 999")
+  screen.press("/team\r", "Mentions (100,000)")
+  screen.press("/topic 0\r", "Team › Topic 0")
+  screen.press("\x1b[F\x1b[5~\x1b[5~\x1b[5~\x1b[5~\x1b[5~", "this embeds itself")
+  screen.press("/fork 0\r\x1b[F", "already shown above")
+  screen.press("/one sentence\r\x1b[F", "finish")
+  screen.quit()
+}
