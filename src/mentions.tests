@@ -74,3 +74,9 @@ test "it agrees with a plain version" (drafts: List<(Word, Word?, Word?)>, words
   expect mentioned(written.map(title => title[..]), spelled(words))
     == plainly_mentioned(titles, words)
 }
+
+test "a piece's key is the one that a name would have" (text: Text) {
+  for piece in pieces(text) {
+    expect piece_key(piece.of(text)).trim() == names.key(piece.of(text))
+  }
+}
