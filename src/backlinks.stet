@@ -42,7 +42,19 @@ pub fn find(library: Library, target: NoteId) -> Backlinks {
   }
 
   var linking = Set<Sentence>(), own = Set<Sentence>(), mentioning = Set<Sentence>()
-  for reference in library.references {
+  for index, reference in library.references {
+    invariant every each in library.references[..index] {
+      if mentions(library, each, target) { mentioning.has(each.sentence) }
+    }
+
+    invariant every sentence in mentioning {
+      sentence.place.note != target and any each in library.references {
+        each.sentence == sentence and mentions(library, each, target)
+      }
+    }
+
+    invariant every sentence in own { sentence.place.note == target }
+
     if not library.targets(reference).has(target) { continue }
     is_own = reference.sentence.place.note == target
     if reference.kind is :mention {

@@ -12,15 +12,33 @@ pub fn Directory.new(keys: [List<Text>]) -> Directory {
     result.notes_named(key).has(id) == (id < keys.size and keys[id].has(key))
   }
 
-  var notes_by_key = Map<Text, List<NoteId>>()
+  var directory = Directory { notes_by_key: Map() }
   for id, own in keys {
-    for key in own {
-      edit notes = notes_by_key.get_or_insert(key, [])
-      if notes.last() != id { notes.push(id) }
+    invariant every key: Text, other: NoteId {
+      directory.notes_named(key).has(other) == (other < id and keys[other].has(key))
     }
+
+    directory.add(id, own)
   }
 
-  Directory { notes_by_key }
+  directory
+}
+
+fn Directory.add(edit self, id: NoteId, keys: [Text]) {
+  claim every key: Text, other: NoteId {
+    @notes_named(key).has(other)
+      == ((old self).notes_named(key).has(other) or (other == id and keys.has(key)))
+  }
+
+  for index, own in keys {
+    invariant every key: Text, other: NoteId {
+      @notes_named(key).has(other)
+        == ((old self).notes_named(key).has(other) or (other == id and keys[..index].has(key)))
+    }
+
+    edit notes = @notes_by_key.get_or_insert(own, [])
+    if notes.last() != id { notes.push(id) }
+  }
 }
 
 pub fn Directory.notes_named(self, key: Str) -> [NoteId] {

@@ -26,7 +26,7 @@ pub fn Vocabulary.find(self, paragraph: Prose) -> List<Candidate> {
   var is_literal = List.filled(text.size, false)
   literals = paragraph.marks.filter(mark => mark.kind.is_literal).map(mark => mark.span)
   for span in literals + paragraph.links.map(link => link.span) {
-    for at in span.start..span.end { is_literal[at] = true }
+    overlaps.occupy(edit is_literal, span)
   }
 
   all = pieces(text)
@@ -38,7 +38,7 @@ pub fn Vocabulary.find(self, paragraph: Prose) -> List<Candidate> {
       if last > first and keys[last] == " " and name.ends_with(" ") { continue }
       name.add(keys[last])
       is_whole_name = @is_whole_name.get(name) else break
-      if is_literal[all[last].start..all[last].end].has(true) { break }
+      if not overlaps.is_free(is_literal, all[last]) { break }
       if is_whole_name {
         span = Span { start: all[first].start, end: all[last].end }
         candidates.push(Candidate { span, name, length: name.char_count() })

@@ -29,6 +29,9 @@ pub fn fill(library: Library, id: NoteId) -> List<Line> {
   // Where the embeds that are being filled in are written, outermost first.
   var open_embeds = List<Place>()
   while pending.pop() is some(line) {
+    decreases (unshown.size, bytes_left, pending.size)
+    invariant bytes_left >= 0
+
     page.push(line)
     :embed(reference) = line.content else continue
     open_embeds.truncate(line.depth)

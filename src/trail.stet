@@ -38,7 +38,7 @@ pub fn Trail.jump(edit self, current: Visit, position: Size) -> Visit {
   all[position]
 }
 
-spec fn can_return(trail: Trail, here: Visit, there: Visit) -> Bool {
+fn can_return(trail: Trail, here: Visit, there: Visit) -> Bool {
   var walked = trail
   walked.leave(here)
   returned_to = walked.back(there)
@@ -46,9 +46,11 @@ spec fn can_return(trail: Trail, here: Visit, there: Visit) -> Bool {
 }
 
 // Going back returns to the very spot that was left, with the way back from there as it was.
-claim every trail: Trail, here: Visit, there: Visit { can_return(trail, here, there) }
+claim every trail: Trail, here: Visit, there: Visit {
+  if can_return(trail, here, there) returns answer { answer }
+}
 
-spec fn can_undo_back(trail: Trail, here: Visit) -> Bool {
+fn can_undo_back(trail: Trail, here: Visit) -> Bool {
   var walked = trail
   previous = walked.back(here) else return trail.earlier.is_empty() and walked == trail
   returned_to = walked.forward(previous)
