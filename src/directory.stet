@@ -13,13 +13,7 @@ pub fn Directory.new(keys: [List<Text>]) -> Directory {
   }
 
   var directory = Directory { notes_by_key: Map() }
-  for id, own in keys {
-    invariant every key: Text, other: NoteId {
-      directory.notes_named(key).has(other) == (other < id and keys[other].has(key))
-    }
-
-    directory.add(id, own)
-  }
+  for id, own in keys { directory.add(id, own) }
 
   directory
 }

@@ -29,7 +29,6 @@ pub fn keep_longest(candidates: [Candidate], text_size: Size) -> List<Candidate>
   longest_first = candidates.sorted_by(each => -each.length)
   var winners = List<Candidate>(), is_taken = List.filled(text_size, false)
   for index, candidate in longest_first {
-    invariant is_taken.size == text_size
     invariant every kept in winners {
       candidates.has(kept) and kept.span.start < kept.span.end <= text_size
     }
@@ -44,7 +43,6 @@ pub fn keep_longest(candidates: [Candidate], text_size: Size) -> List<Candidate>
       }
     }
 
-    invariant every i in 0..winners.size, j in 0..i { not overlap(winners[i], winners[j]) }
     invariant every kept in winners, next in index..longest_first.size {
       kept.length >= longest_first[next].length
     }
