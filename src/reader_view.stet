@@ -14,7 +14,7 @@ pub fn show(edit app: App) {
     side_pane.show(app.library.value, reader)
   })
 
-  if ui.is_pressed(:tab, help: "other pane") { reader.switch_pane() }
+  if ui.is_pressed(:tab, help: "pane") { reader.switch_pane() }
   if reader.visit.pane is :note {
     note_pane.handle_keys(edit reader)
     if reader.selected_reference() is some(reference) and ui.is_pressed(:enter, help: "follow") {

@@ -78,3 +78,8 @@ test "going back shows each screen exactly as it was left" (legs: List<List<Move
     expect panes(edit driver) == before
   }
 }
+
+test "the keys fit on one row of 80 columns, so the panes don't jump" {
+  var driver = tangle((80, 24))
+  expect driver.press(each("\rn", "\r\t", "\r{escape}/a{escape}")).lines()[22].starts_with("╰")
+}
