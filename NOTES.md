@@ -13,3 +13,19 @@
 4. Every note opens, whatever it embeds. One that embeds itself stops with a notice.
 5. Going back along the trail puts me exactly where I was.
 6. My notes are never changed, and one that can't be read is never left out in silence.
+
+## Other rules
+- Names are compared without regard to case or spacing, but accents count. The filter ignores accents too, and lists exact titles first, and then those that start with what was typed.
+- No kind of name outranks another: one note's title and another's nickname or file name are ambiguous. `[[/Name]]` means the file at the top of the folder.
+- Only titles and nicknames are mentions, and not file names or paths. A name with no letter or digit is never mentioned.
+- Words are Unicode's. "Ann's" and "Ann-like" mention Ann, but "Ann_2" and "Ann.txt" don't. Length is in characters, and of two titles that are as long, the earlier wins.
+- Code holds no links, tags or mentions. Nor is there a mention in a link's text, a tag or a URL. A Markdown `[text](file.md)` isn't a link between notes.
+- An embed counts as a link. A sentence is listed once, and as a link if it both links and mentions. A very long one is cut to 200 bytes on each side.
+- A link to a section that's missing still counts, and opens the note at its top with a message. Of two headings that are alike, the first is meant.
+- An embed of a missing note, a missing section or an ambiguous name shows a notice. Following an ambiguous one offers the choice, and opens that note.
+- Every embedded section is filled in the first time. Once a page has repeated 200 KB of them, further repeats say "already shown above", or embeds that double at each level would never finish.
+- The lines of a paragraph are joined, in .txt files too. Front matter other than the title, nicknames and tags is shown, and its links count.
+- A tag takes in those below it. A number such as #12 isn't a tag.
+- Opening a note after going back drops the way forward. The trail isn't saved.
+- The folder is read once, at the start. Hidden files and folders are skipped. Symbolic links and unreadable files are counted under the list, and named on quitting. Bytes that aren't UTF-8 show as �.
+- It exits with 1 if the folder can't be read or has no notes, or if there's no terminal.
