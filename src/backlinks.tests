@@ -42,7 +42,7 @@ table written(setting: Setting, name: Str) -> Text {
   :table_row | _ => "| [[{name}\\|x]] |"
   :bold      | _ => "**[[{name}]]**"
   :embed     | _ => "![[{name}]]"
-  :labeled   | _ => "[[{name.upper_ascii()}|Dr. X]]"
+  :labeled   | _ => "[[{name.upper_ascii()}|Yo! X]]"
   :field     | _ => "owner: [[{name}]]"
 }
 

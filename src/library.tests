@@ -37,11 +37,11 @@ test "a link to no note has no targets" {
 }
 
 test "a block's references come with their sentences" {
-  library = library_of([("a.md", "[[x]]\n\nNo link. To [[Dr. Who]] and\n[[y]]. End.\n\n[[z]]")])
+  library = library_of([("a.md", "[[x]]\n\nNo link. To [[Yo! Sushi]] and\n[[y]]. End.\n\n[[z]]")])
   place = Place { note: 0, block: 2 }
   text = library.block(place).prose.text
   expect library.references_in(place).map(each => "{each.sentence.span.of(text)}")
-    == ["To Dr. Who and y. ", "To Dr. Who and y. "]
+    == ["To Yo! Sushi and y. ", "To Yo! Sushi and y. "]
   expect library.references_in(Place { note: 0, block: 1 }).is_empty()
 }
 

@@ -1,8 +1,8 @@
 // Finds the titles and nicknames that a paragraph mentions without linking to them.
-import extra/ucd/breaks
 import ./names
 import ./overlaps { Candidate }
 import ./prose { Prose, Span }
+import ./words
 
 // Maps the key of each name to true, and each shorter run of words that begins one to false. So a
 // search stops at the first word that no name continues with.
@@ -12,8 +12,8 @@ pub fn Vocabulary.new(keys: [Text]) -> Vocabulary {
   var is_whole_name = Map<Text, Bool>()
   for key in keys {
     // A note that's called "-" isn't mentioned by every dash.
-    if breaks.words(key).count() == 0 { continue }
-    for piece in pieces(key) { _ = is_whole_name.get_or_insert(key[..piece.end], false) }
+    if not words.has_word(key) { continue }
+    for piece in words.split(key) { _ = is_whole_name.get_or_insert(key[..piece.end], false) }
     is_whole_name[key] = true
   }
 
@@ -29,7 +29,7 @@ pub fn Vocabulary.find(self, paragraph: Prose) -> List<Candidate> {
     overlaps.occupy(edit is_literal, span)
   }
 
-  all = pieces(text)
+  all = words.split(text)
   keys = all.map(piece => piece_key(piece.of(text)))
   var candidates = List<Candidate>(), name = ""
   for first in 0..all.size {
@@ -49,31 +49,8 @@ pub fn Vocabulary.find(self, paragraph: Prose) -> List<Candidate> {
   overlaps.keep_longest(candidates, text.size)
 }
 
-// Splits a text at Unicode's word boundaries, into words, spaces and marks. Those keep "don't" and
-// "Ann's" whole, but Ann is mentioned there, so a possessive is split off.
-fn pieces(text: Str) -> List<Span> {
-  var spans = List<Span>(), start: Size = 0
-  for piece in breaks.split_word_bounds(text) {
-    end = start + piece.size
-    if without_possessive(piece) is some(owner) {
-      spans.push(Span { start, end: start + owner.size })
-      start += owner.size
-    }
-
-    spans.push(Span { start, end })
-    start = end
-  }
-
-  spans
-}
-
-fn without_possessive(word: Str) -> Str? {
-  rest = try (word.strip_suffix("s") else word.strip_suffix("S"))
-  rest.strip_suffix("'") else rest.strip_suffix("’")
-}
-
 fn piece_key(piece: Str) -> Text {
-  // Nearly every piece is a space or an ASCII word, and this saves 40% of the time to start.
+  // Nearly every piece is a space or an ASCII word, and folding those in full would slow the start.
   if piece == " " or (piece.is_ascii() and piece[0] > ' ') { return piece.lower_ascii() }
   key = names.key(piece)
   if key.is_empty() { " " } else { key }

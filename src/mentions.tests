@@ -46,11 +46,11 @@ type Word = a | bb | ab | ccc
 
 // A plain version, from the spec's words: it takes the longest title that still fits, over and
 // over.
-fn plainly_mentioned(titles: [List<Word>], words: [Word]) -> List<Text> {
-  var free: List<Word?> = words.map(word => word), found = List<(Int, Text)>()
+fn plainly_mentioned(titles: [List<Word>], text_words: [Word]) -> List<Text> {
+  var free: List<Word?> = text_words.map(word => word), found = List<(Int, Text)>()
   loop {
     var best: (Int, Int, Text)? = none
-    for start in 0..words.size {
+    for start in 0..text_words.size {
       for title in titles {
         fits = title.size > 0
           and every i in 0..title.size { start + i < free.size and free[start + i] == title[i] }
@@ -66,17 +66,17 @@ fn plainly_mentioned(titles: [List<Word>], words: [Word]) -> List<Text> {
   }
 }
 
-fn spelled(words: [Word]) -> Text { words.map(word => word.name).join(" ") }
+fn spelled(text_words: [Word]) -> Text { text_words.map(word => word.name).join(" ") }
 
-test "it agrees with a plain version" (drafts: List<(Word, Word?, Word?)>, words: List<Word>) {
+test "it agrees with a plain version" (drafts: List<(Word, Word?, Word?)>, text_words: List<Word>) {
   titles = drafts.map(((first, second, third)) => [first, second, third].filter_map(word => word))
   written = titles.map(title => spelled(title))
-  expect mentioned(written.map(title => title[..]), spelled(words))
-    == plainly_mentioned(titles, words)
+  expect mentioned(written.map(title => title[..]), spelled(text_words))
+    == plainly_mentioned(titles, text_words)
 }
 
 test "a piece's key is the one that a name would have" (text: Text) {
-  for piece in pieces(text) {
+  for piece in words.split(text) {
     expect piece_key(piece.of(text)).trim() == names.key(piece.of(text))
   }
 }

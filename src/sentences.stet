@@ -1,15 +1,14 @@
 // Finds the sentence around each link or mention.
-import extra/ucd/breaks
+import unicode
 import ./prose { Span }
 
 // `spans` are in order and don't overlap. No sentence ends inside one, as it otherwise would in
-// "Dr. Who".
+// "Yes! Minister".
 pub fn around(text: Str, spans: [Span]) -> List<Span> {
   claim result.size == spans.size
 
-  var bounds: List<Size> = [0], offset: Size = 0
-  for sentence in breaks.sentences(text) {
-    offset += sentence.size
+  var bounds: List<Size> = [0]
+  for offset in ends(text) {
     next = spans.get(spans.partition_point(span => span.end <= offset))
     if not (next is some(span) and span.start < offset) { bounds.push(offset) }
   }
@@ -20,9 +19,51 @@ pub fn around(text: Str, spans: [Span]) -> List<Span> {
   })
 }
 
+const abbreviations: List<Text> = ["cf", "dr", "e.g", "i.e", "mr", "mrs", "ms", "prof", "st", "vs"]
+
+fn is_stop(c: Char) -> Bool { c is '.' | '!' | '?' | '؟' | '।' or is_wide_stop(c) }
+
+// These need no space after them.
+fn is_wide_stop(c: Char) -> Bool { c is '。' | '！' | '？' }
+
+fn is_closer(c: Char) -> Bool { c is ')' | '"' | '\'' | '”' | '’' | '」' }
+
+// Returns where each sentence ends, after its spaces. The last ends where the text does.
+fn ends(text: Str) -> List<Size> {
+  var found = List<Size>(), rest = text
+  while rest.next_char() is some(stop) {
+    if not is_stop(stop) { continue }
+    before = text[..text.size - rest.size - stop.utf8_size()]
+    (_, closed) = unicode.split_prefix_where(rest, c => is_stop(c) or is_closer(c))
+    (spaces, next) = unicode.split_prefix_where(closed, c => c.is_space())
+    rest = next
+    if rest.is_empty() or (spaces.is_empty() and not is_wide_stop(stop)) { continue }
+    if stop != '.' or not ends_in_abbreviation(before) { found.push(text.size - rest.size) }
+  }
+
+  found + [text.size]
+}
+
+fn ends_in_abbreviation(text: Str) -> Bool {
+  (_, word) =
+    unicode.split_suffix_where(text, c => unicode.is_letter(c) or c.is_digit() or c == '.')
+  abbreviations.has(word.lower_ascii())
+}
+
 test "a sentence doesn't end inside a span" {
-  text = "One. Ask Dr. Who now! Bye."
-  spans = [Span { start: 0, end: 3 }, Span { start: 9, end: 16 }, Span { start: 22, end: 26 }]
+  text = "One. Ask Yo! Sushi now! Bye."
+  spans = [Span { start: 0, end: 3 }, Span { start: 9, end: 18 }, Span { start: 24, end: 28 }]
   expect around(text, spans).map(span => "{span.of(text)}")
-    == ["One. ", "Ask Dr. Who now! ", "Bye."]
+    == ["One. ", "Ask Yo! Sushi now! ", "Bye."]
+}
+
+test "a sentence ends at a stop, but not in a number or after an abbreviation" {
+  sentences: List<Text> = [
+    "Ask Dr. Who, e.g. on the 1st. ",
+    "is v1.2 \"out?!\" ",
+    "はい。",
+    "No stop",
+  ]
+  expect ends(sentences.join(""))
+    == List.filled_by(4, last => sentences[..last + 1].sum(each => each.size))
 }
