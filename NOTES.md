@@ -28,5 +28,5 @@
 - The lines of a paragraph are joined, in .txt files too. Front matter other than the title, nicknames and tags is shown, and its links count.
 - A tag takes in those below it. A number such as #12 isn't a tag.
 - Opening a note after going back drops the way forward. The trail isn't saved.
-- The folder is read once, at the start. Hidden files and folders are skipped. Symbolic links and unreadable files are counted under the list, and named on quitting. Bytes that aren't UTF-8 show as �.
+- The folder is read once, at the start. Hidden files and folders are skipped. Symbolic links, unreadable files, names that vanish, and pipes or devices with a note's name are counted under the list, and named on quitting. Bytes that aren't UTF-8 show as �.
 - It exits with 1 if the folder can't be read or has no notes, or if there's no terminal.

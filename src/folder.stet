@@ -24,7 +24,9 @@ fn Contents.add_folder(edit self, folder: Path, prefix: Str) fails io.Error {
         some(:folder) => @add_folder(path, "{below}/")
         some(:file) if is_note(name) => @notes.push(note.parse(below, io.read(path).utf8_lossy()))
         some(:link) => @problems.push("{below}: symbolic links aren't followed")
-        else => {}
+        some(_) => if is_note(name) { @problems.push("{below}: it isn't a regular file") }
+        // It may have been a folder of notes, so it's reported whatever its name.
+        none => @problems.push("{below}: it's listed, but can't be found")
       }
     } catch e {
       @problems.push("{below}: {e.reason}")

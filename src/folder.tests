@@ -34,6 +34,31 @@ test "what can't be read is reported, and the rest is loaded" {
   ]
 }
 
+test "a pipe with a note's name is reported, and isn't opened" {
+  add_files(["a.md"])
+  for name in ["pipe.md", "pipe"] { file_details.make_pipe("notes/{name}", 0o600) }
+  contents = load("notes")
+  expect contents.notes.map(each => each.path) == ["a.md"]
+  expect contents.problems == ["pipe.md: it isn't a regular file"]
+}
+
+test "whatever fails, each note is loaded whole, or it or its folder is reported" {
+  paths: List<Text> = ["a.md", "b/c.md", "b/d/e.md", "f.md"]
+  add_files(paths.map(path => path[..]))
+  contents = simulate(() => load("notes")) catch _ { return }  // main reports this failure.
+  reported = contents.problems.map(problem => "{problem.cut(':').0}/")
+  for path in paths {
+    is_loaded = contents.notes.has(note.parse(path, "Text"))
+    expect is_loaded != reported.any(prefix => "{path}/".starts_with(prefix))
+  }
+}
+
 test "a missing folder is a failure" {
   expect load("notes") fails io.Error { reason: :missing, .. }
+}
+
+test "a name that's listed but can't be found is reported" {
+  add_files(["a.md"])
+  Fs.list.answer_next(:ok(["a.md", "gone"]))
+  expect load("notes").problems == ["gone: it's listed, but can't be found"]
 }
