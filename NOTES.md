@@ -18,7 +18,7 @@
 - Names are compared without regard to case or spacing, but accents count. The filter ignores accents too, and lists exact titles first, and then those that start with what was typed.
 - No kind of name outranks another: one note's title and another's nickname or file name are ambiguous. `[[/Name]]` means the file at the top of the folder.
 - Only titles and nicknames are mentions, and not file names or paths. A name with no letter or digit is never mentioned.
-- "Ann's" and "Ann-like" mention Ann, but "Ann_2" and "Ann.txt" don't. Each Chinese or Japanese ideograph is a word. Length is in characters, and of two titles that are as long, the earlier wins.
+- "Ann's" and "Ann-like" mention Ann, but "Ann_2" and "Ann.txt" don't. Nor does "Annex" with a soft hyphen or another invisible joiner in it. Words are those of the text as it's shown, so `[[Jo]]Ann` is one. Each Chinese or Japanese ideograph is a word. Length is in characters, and of two titles that are as long, the earlier wins.
 - Code holds no links, tags or mentions. Nor is there a mention in a link's text, a tag or a URL. A Markdown `[text](file.md)` isn't a link between notes.
 - A sentence ends at a full stop, ! or ? and a space, but not inside a link or a mention, or after a common abbreviation such as "Dr.". It never runs past its paragraph or list item.
 - An embed counts as a link. A sentence is listed once, and as a link if it both links and mentions. A very long one is cut to 200 bytes on each side.

@@ -37,7 +37,7 @@ pub fn Library.new(unsorted: [Note]) -> Library {
   notes = unsorted.sorted_by(note => (names.key(note.title), note.path))
   link_names = Directory.new(notes.map(note => note.link_names().map(name => names.key(name))))
   spoken_keys = notes.map(note => note.spoken_names().map(name => names.key(name)))
-  vocabulary = Vocabulary.new(spoken_keys.flat_map(keys => keys))
+  vocabulary = Vocabulary.new(notes.flat_map(note => note.spoken_names()))
   var references = List<Reference>()
   for id, note in notes {
     for index, block in note.blocks {

@@ -4,20 +4,22 @@ import ./overlaps { Candidate }
 import ./prose { Prose, Span }
 import ./words
 
-// Maps the key of each name to true, and each shorter run of words that begins one to false. So a
-// search stops at the first word that no name continues with.
-pub type Vocabulary { is_whole_name: Map<Text, Bool> }
+// Maps the key of each name to the name's length, and each shorter run of words that begins one
+// to 0. So a search stops at the first word that no name continues with.
+pub type Vocabulary { lengths: Map<Text, Size> }
 
-pub fn Vocabulary.new(keys: [Text]) -> Vocabulary {
-  var is_whole_name = Map<Text, Bool>()
-  for key in keys {
+pub fn Vocabulary.new(spoken_names: [Text]) -> Vocabulary {
+  var lengths = Map<Text, Size>()
+  for name in spoken_names {
+    key = names.key(name)
+
     // A note that's called "-" isn't mentioned by every dash.
     if not words.has_word(key) { continue }
-    for piece in words.split(key) { _ = is_whole_name.get_or_insert(key[..piece.end], false) }
-    is_whole_name[key] = true
+    for piece in words.split(key) { _ = lengths.get_or_insert(key[..piece.end], 0) }
+    lengths[key] = max(lengths[key], names.length(name))
   }
 
-  Vocabulary { is_whole_name }
+  Vocabulary { lengths }
 }
 
 // The mentions don't overlap each other, or any link, code, tag or address.
@@ -37,11 +39,11 @@ pub fn Vocabulary.find(self, paragraph: Prose) -> List<Candidate> {
     for last in first..all.size {
       if last > first and keys[last] == " " and name.ends_with(" ") { continue }
       name.add(keys[last])
-      is_whole_name = @is_whole_name.get(name) else break
+      length = @lengths.get(name) else break
       if not overlaps.is_free(is_literal, all[last]) { break }
-      if is_whole_name {
+      if length > 0 {
         span = Span { start: all[first].start, end: all[last].end }
-        candidates.push(Candidate { span, name, length: name.char_count() })
+        candidates.push(Candidate { span, name, length })
       }
     }
   }

@@ -1,7 +1,7 @@
 // Returns the words that mention one of these titles, in the order of the text.
 fn mentioned(titles: [Str], source: Str) -> List<Text> {
   paragraph = prose.parse(source)
-  found = Vocabulary.new(titles.map(title => names.key(title))).find(paragraph)
+  found = Vocabulary.new(titles.map(title => "{title}")).find(paragraph)
   found.sorted_by(each => each.span.start).map(each => "{each.span.of(paragraph.text)}")
 }
 
@@ -9,6 +9,16 @@ test "only whole words are mentions" {
   expect mentioned(["Cat", "Don"], "cats concat cat_food cat9 caté cat.js don't").is_empty()
   expect mentioned(["Cat"], "Cat, (CAT) cat's cat’s cat-like _cat_.")
     == ["Cat", "CAT", "cat", "cat", "cat", "cat"]
+}
+
+test "an invisible joiner, or an accent on the s, makes a longer word" {
+  joiner = each("\u{ad}", "\u{200c}", "\u{200d}", "\u{2060}")
+  expect mentioned(["Cat"], "cat{joiner}alog bob{joiner}cat cat's\u{301}").is_empty()
+  expect mentioned(["Cat"], "cat{joiner} {joiner}Cat") == ["cat", "Cat"]
+}
+
+test "a name with no letter or digit is never mentioned" {
+  expect mentioned(["_", "-", "?!"], "a _ b - c ?!").is_empty()
 }
 
 test "case, spacing and the way an accent is typed don't matter" {
@@ -35,6 +45,7 @@ test "of two that are as long, the earlier wins" {
 
 test "length is in characters" {
   expect mentioned(["ééé x", "x abcd"], "ééé x abcd") == ["x abcd"]
+  expect mentioned(["Maß ab", "ab cdef"], "Maß ab cdef") == ["ab cdef"]
 }
 
 test "links, code, tags and addresses mention nothing" {
@@ -73,6 +84,150 @@ test "it agrees with a plain version" (drafts: List<(Word, Word?, Word?)>, text_
   written = titles.map(title => spelled(title))
   expect mentioned(written.map(title => title[..]), spelled(text_words))
     == plainly_mentioned(titles, text_words)
+}
+
+// One character, which may be typed in either of two ways. The two have the same `meaning`.
+table Symbol  | meaning: Str | usual: Str | other: Str {
+  space       | " "          | " "        | " \u{a0}"
+  a           | "a"          | "a"        | "A"
+  s           | "s"          | "s"        | "S"
+  e           | "e"          | "e"        | "E"
+  accented_e  | "é"          | "é"        | "E\u{301}"
+  accented_s  | "ś"          | "ś"        | "s\u{301}"
+  sharp_s     | "ss"         | "ß"        | "ẞ"
+  cyrillic    | "я"          | "я"        | "Я"
+  digit       | "1"          | "1"        | "1"
+  underscore  | "_"          | "_"        | "_"
+  apostrophe  | "'"          | "'"        | "’"
+  stop        | "."          | "."        | "."
+  hyphen      | "-"          | "-"        | "-"
+  dash        | "—"          | "—"        | "—"
+  soft_hyphen | "\u{ad}"     | "\u{ad}"   | "\u{ad}"
+  ideograph   | "東"         | "東"       | "東"
+  katakana    | "ガ"         | "ガ"       | "カ\u{3099}"
+}
+
+fn is_letter_at(symbols: [Symbol], at: Int) -> Bool {
+  symbols.get(at)
+    is some(:a | :s | :e | :accented_e | :accented_s | :sharp_s | :cyrillic | :digit | :underscore)
+}
+
+// A stop, a soft hyphen or an apostrophe between letters is in their word, except in a final 's.
+fn is_in_word(symbols: [Symbol], at: Int) -> Bool {
+  if is_letter_at(symbols, at) { return true }
+  is_possessive = symbols.get(at + 1) == :s and not is_letter_at(symbols, at + 2)
+  is_letter_at(symbols, at - 1) and is_letter_at(symbols, at + 1) and match symbols[at] {
+    :stop | :soft_hyphen => true
+    :apostrophe => not is_possessive
+    else => false
+  }
+}
+
+fn cuts_word(symbols: [Symbol], before: Int) -> Bool {
+  (is_in_word(symbols, before - 1) and is_in_word(symbols, before))
+    or (symbols.get(before - 1) == :katakana and symbols.get(before) == :katakana)
+}
+
+fn meaning(symbols: [Symbol]) -> Text { symbols.map(symbol => symbol.meaning).join("") }
+
+// A plain version, which tries every title on every stretch of the text, and looks only at the two
+// ends of that stretch. `is_taken` starts as the symbols that are in a link or in code.
+fn plain_stretches(
+  titles: [List<Symbol>],
+  text: [Symbol],
+  take is_taken: List<Bool>,
+) -> List<Span> {
+  var fitting = List<(Int, Size, Size)>()
+  for title in titles {
+    if title.all(
+      each => each is :space | :underscore | :apostrophe | :stop | :hyphen | :dash | :soft_hyphen
+    ) {
+      continue
+    }
+
+    for start in 0..text.size {
+      for end in start + 1..=min(start + 2 * title.size, text.size) {
+        if meaning(text[start..end]) != meaning(title) { continue }
+        if not cuts_word(text, start) and not cuts_word(text, end) {
+          fitting.push((-title.size, start, end))
+        }
+      }
+    }
+  }
+
+  var found = List<Span>()
+  for (_, start, end) in fitting.sorted() {
+    if is_taken[start..end].has(true) { continue }
+    for at in start..end { is_taken[at] = true }
+    found.push(Span { start, end })
+  }
+
+  found.sorted_by(span => span.start)
+}
+
+type Markup = plain | bold | link | code
+type Small = Int where 0 <= it <= 11
+
+// A symbol as it's written in the text. A title may start at it, and be `title_size` symbols long.
+data Written { symbol: Symbol, is_usual: Bool, markup: Small, title_size: Small }
+
+// Most symbols are plain, or few titles would be clear of links and code.
+fn Written.markup_kind(self) -> Markup { Markup.all.get(@markup - 8) else :plain }
+
+fn Written.shown(self) -> Str {
+  if @is_usual { @symbol.usual } else { @symbol.other }
+}
+
+fn paragraph_of(text: [Written]) -> Prose {
+  var paragraph = Prose {}
+  for each in text {
+    span = Span { start: paragraph.text.size, end: paragraph.text.size + each.shown().size }
+    paragraph.text.add(each.shown())
+    match each.markup_kind() {
+      :plain => {}
+      :bold => paragraph.marks.push(prose.Mark { span, kind: :strong })
+      :code => paragraph.marks.push(prose.Mark { span, kind: :code })
+      :link => paragraph.links.push(prose.Link { span, target: "elsewhere" })
+    }
+  }
+
+  paragraph
+}
+
+// The titles are cut from the text, so that they nearly fit it, and often overlap.
+fn expect_plain_mentions(drawn: [Written]) {
+  var text = List<Written>()
+  for each in drawn {
+    if each.symbol != :space or text.last()?.symbol != :space { text.push(each) }
+  }
+
+  symbols = text.map(each => each.symbol)
+  titles = List
+    .filled_by(text.size, start => copy symbols[start..].first_items(text[start].title_size))
+    .filter(title => title.first() != :space and title.last() != :space)
+  written = titles.map(title => title.map(symbol => symbol.usual).join(""))
+  found = Vocabulary.new(written).find(paragraph_of(text))
+  is_taken = text.map(each => each.markup_kind() is :link | :code)
+  expect found.map(each => each.span).sorted_by(span => span.start)
+    == plain_stretches(titles, symbols, is_taken).map(span => Span {
+      start: text[..span.start].sum(each => each.shown().size),
+      end: text[..span.end].sum(each => each.shown().size),
+    })
+}
+
+test "it agrees with a plain version on punctuation, accents and links" (drawn: List<Written>) {
+  expect_plain_mentions(drawn.first_items(30))
+}
+
+test "a title is whole, or not, whichever two symbols come before or after it" {
+  for (first, second) in Symbol.all.flat_map(first => Symbol.all.map(second => (first, second))) {
+    for is_usual in [true, false] {
+      beside = [first, second].map(symbol => Written { symbol, is_usual, markup: 0, title_size: 0 })
+      title = Written { symbol: :a, is_usual, markup: 0, title_size: 1 }
+      expect_plain_mentions([title] + beside)
+      expect_plain_mentions(beside + [title])
+    }
+  }
 }
 
 test "a piece's key is the one that a name would have" (text: Text) {

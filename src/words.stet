@@ -19,7 +19,7 @@ fn class_of(c: Char) -> Class {
 }
 
 pub fn has_word(text: Str) -> Bool {
-  text.char_list().any(c => class_of(c) is :letter | :katakana | :ideograph)
+  text.char_list().any(c => c != '_' and class_of(c) is :letter | :katakana | :ideograph)
 }
 
 // Splits a text into words, runs of spaces and single marks.
@@ -42,11 +42,14 @@ fn continues(piece: Class, rest: Str) -> Bool {
   next = after.next_char() else return false
   match (piece, class_of(next)) {
     (:letter, :letter) | (:katakana, :katakana) | (:space, :space) | (_, :accent) => true
-    (:letter, _) if next == '.' => starts_with_letter(after)
+    (:letter, _) if next == '.' or is_joiner(next) => starts_with_letter(after)
     (:letter, _) if next is '\'' | '’' => starts_with_letter(after) and not is_possessive(after)
     else => false
   }
 }
+
+// A soft hyphen, a zero-width non-joiner or joiner, or a word joiner. None of them can be seen.
+fn is_joiner(c: Char) -> Bool { c is '\u{ad}' | '\u{200c}' | '\u{200d}' | '\u{2060}' }
 
 fn starts_with_letter(text: Str) -> Bool {
   var rest = text
@@ -54,7 +57,9 @@ fn starts_with_letter(text: Str) -> Bool {
 }
 
 fn is_possessive(suffix: Str) -> Bool {
-  suffix[0] is 's' | 'S' and not starts_with_letter(suffix[1..])
+  var rest = suffix
+  rest.next_char() is some('s' | 'S')
+    and not (rest.next_char() is some(c) and class_of(c) is :letter | :accent)
 }
 
 test "words, spaces and marks are told apart" {
