@@ -1,5 +1,6 @@
 // Narrows the notes by title and nested tag.
 import text_search
+import unicode
 import ./directory { NoteId }
 import ./note { Note, tag_key }
 
@@ -28,24 +29,27 @@ fn lineage(tag: Str) -> List<Text> {
   List.filled_by(parts.size, last => parts[..last + 1].join("/"))
 }
 
-fn is_under(candidate: Note, tag: Str) -> Bool {
-  candidate.tags.any(
-    own => own.strip_prefix(tag) is some(rest) and (rest.is_empty() or rest.starts_with("/"))
-  )
+// "a/b" is within "a" and "a/b", but "a-b" isn't within "a".
+fn is_within(own: Str, tag: Str) -> Bool {
+  own.strip_prefix(tag) is some(rest) and (rest.is_empty() or rest.starts_with("/"))
 }
+
+// The filter ignores case, spacing and accents.
+fn folded(text: Str) -> Text { text_search.fold(unicode.words(text).join(" ")) }
 
 // Returns the notes under `tag` that fit every word of the query. A word fits if it's part of the
 // title or a nickname, or is a #tag that the note is under. The closest names come first.
 pub fn matching(notes: [Note], query: Str, tag: Str?) -> List<NoteId> {
-  words = query.words()
-    .map(word => (text_search.fold(word), word.strip_prefix("#").map(rest => tag_key(rest))))
-  typed = text_search.fold(query.trim())
+  words = unicode.words(query)
+    .map(word => (folded(word), word.strip_prefix("#").map(rest => folded(tag_key(rest)))))
+  typed = folded(query)
   var ranked = List<(Int, NoteId)>()
   for id, candidate in notes {
-    if tag is some(key) and not is_under(candidate, key) { continue }
-    names = candidate.spoken_names().map(name => text_search.fold(name))
+    if tag is some(key) and not candidate.tags.any(own => is_within(own, key)) { continue }
+    names = candidate.spoken_names().map(name => folded(name))
     fits = words.all(((part, as_tag)) => {
-      names.any(name => name.contains(part)) or (as_tag is some(key) and is_under(candidate, key))
+      names.any(name => name.contains(part))
+        or (as_tag is some(key) and candidate.tags.any(own => is_within(folded(own), key)))
     })
 
     if not fits { continue }
