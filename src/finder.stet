@@ -14,6 +14,8 @@ pub type Finder {
 }
 
 pub fn Finder.new(notes: [Note]) -> Finder {
+  claim result.matches == filter.matching(notes, result.query, result.tag())
+
   Finder { tags: Frozen.of(filter.tag_tree(notes)), matches: filter.matching(notes, "", none) }
 }
 
@@ -23,6 +25,12 @@ pub fn Finder.chosen(self) -> NoteId? { @matches.get(@selected) }
 
 // A change of filter selects the best match.
 pub fn Finder.set_filter(edit self, notes: [Note], query: Str, tag_row: Size) {
+  // The list is never left over from another filter.
+  claim @query == query and @tag_row == tag_row
+  claim if old @matches == filter.matching(notes, old @query, (old self).tag()) {
+    @matches == filter.matching(notes, query, @tag())
+  }
+
   if query == @query and tag_row == @tag_row { return }
   (@query, @tag_row, @selected) = (query, tag_row, 0)
   @matches = filter.matching(notes, query, @tag())
