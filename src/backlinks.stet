@@ -41,6 +41,12 @@ pub fn find(library: Library, target: NoteId) -> Backlinks {
     }
   }
 
+  // No sentence is listed twice.
+  claim every i in 0..result.linking.size, j in 0..i { result.linking[i] != result.linking[j] }
+  claim every i in 0..result.mentioning.size, j in 0..i {
+    result.mentioning[i] != result.mentioning[j]
+  }
+
   var linking = Set<Sentence>(), own = Set<Sentence>(), mentioning = Set<Sentence>()
   for index, reference in library.references {
     invariant every each in library.references[..index] {
@@ -53,6 +59,7 @@ pub fn find(library: Library, target: NoteId) -> Backlinks {
       }
     }
 
+    invariant every sentence in linking { sentence.place.note != target }
     invariant every sentence in own { sentence.place.note == target }
 
     if not library.targets(reference).has(target) { continue }
@@ -73,15 +80,44 @@ pub fn find(library: Library, target: NoteId) -> Backlinks {
 }
 
 // The links and the mentions are numbered as one list.
-pub fn Backlinks.count(self) -> Size { @linking.size + @mentioning.size }
+pub fn Backlinks.count(self) -> Size {
+  claim result == (@linking + @mentioning).size
+
+  @linking.size + @mentioning.size
+}
 
 pub fn Backlinks.get(self, index: Size) -> Sentence? {
+  // The numbers below `count` reach every sentence, links first, and the others reach none.
+  claim result == (@linking + @mentioning).get(index)
+
   if index < @linking.size { @linking[index] } else { @mentioning.get(index - @linking.size) }
+}
+
+spec fn is_reason(
+  library: Library,
+  reference: Reference,
+  sentence: Sentence,
+  target: NoteId,
+) -> Bool {
+  reference.sentence == sentence and library.targets(reference).has(target)
 }
 
 // Returns the reference for which a sentence is among the target's backlinks: its first link there,
 // or else its first mention.
 pub fn reason(library: Library, sentence: Sentence, target: NoteId) -> Reference {
+  proved require any each in library.references { is_reason(library, each, sentence, target) }
+  claim never panics
+  claim library.references.has(result) and is_reason(library, result, sentence, target)
+  claim every each in library.references {
+    if is_reason(library, each, sentence, target) {
+      if (each.kind is :mention) == (result.kind is :mention) {
+        result.span.start <= each.span.start
+      } else {
+        each.kind is :mention
+      }
+    }
+  }
+
   reasons = library.references_in(sentence.place)
     .filter(each => each.sentence == sentence and library.targets(each).has(target))
   reasons.min_by(each => each.kind is :mention) else panic("a backlink has a reference")

@@ -27,10 +27,18 @@ pub data Reference {
 pub type Library {
   // These are in order of title.
   pub readonly notes: List<Note>,
-  // These are in order of note, block and position.
   pub readonly references: List<Reference>,
   link_names: Directory,
   spoken_names: Directory,
+}
+  // The references are in order of note, block and position.
+  claim every i in 0..@references.size, j in 0..i { is_in_order(@references[j], @references[i]) }
+
+spec fn is_in_order(first: Reference, second: Reference) -> Bool {
+  (a, b) = (first.sentence.place, second.sentence.place)
+  a.note < b.note
+    or (a.note == b.note and a.block < b.block)
+    or (a == b and first.span.start <= second.span.start)
 }
 
 pub fn Library.new(unsorted: [Note]) -> Library {
@@ -40,7 +48,19 @@ pub fn Library.new(unsorted: [Note]) -> Library {
   vocabulary = Vocabulary.new(notes.flat_map(note => note.spoken_names()))
   var references = List<Reference>()
   for id, note in notes {
+    invariant every i in 0..references.size, j in 0..i { is_in_order(references[j], references[i]) }
+    invariant every each in references { each.sentence.place.note < id }
+
     for index, block in note.blocks {
+      invariant every i in 0..references.size, j in 0..i {
+        is_in_order(references[j], references[i])
+      }
+
+      invariant every each in references {
+        each.sentence.place.note < id
+          or (each.sentence.place.note == id and each.sentence.place.block < index)
+      }
+
       if block.kind is :code { continue }
       references.append(
         find_references(block.prose, Place { note: id, block: index }, link_names, vocabulary)
@@ -57,6 +77,9 @@ fn find_references(
   link_names: Directory,
   vocabulary: Vocabulary,
 ) -> List<Reference> {
+  claim every each in result { each.sentence.place == place }
+  claim every i in 0..result.size, j in 0..i { result[j].span.start <= result[i].span.start }
+
   // Where the sentences end depends on all the references, so each starts with the whole block.
   sentence = Sentence { place, span: Span { start: 0, end: paragraph.text.size } }
   links = paragraph.links.map(link => {
@@ -111,6 +134,8 @@ pub fn Library.targets(self, reference: Reference) -> List<NoteId> {
 pub fn Library.block(self, place: Place) -> read Block { @notes[place.note].blocks[place.block] }
 
 pub fn Library.references_in(self, place: Place) -> [Reference] {
+  claim result == @references.filter(each => each.sentence.place == place)
+
   start = @references.partition_point(each => each.sentence.place.comes_before(place))
   end = @references.partition_point(each => not place.comes_before(each.sentence.place))
   @references[start..end]

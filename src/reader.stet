@@ -28,6 +28,9 @@ pub type Reader {
   columns: Size = 0,
   pub readonly height: Size = 0,
 }
+  // The side pane always has the open note's backlinks.
+  claim backlinks.find(@library.value, @visit.note) returns _
+  claim @backlinks.value == backlinks.find(@library.value, @visit.note)
 
 pub fn Reader.new(take library: Frozen<Library>, visit: Visit) -> Reader {
   claim result.visit == visit
@@ -111,10 +114,26 @@ pub fn Reader.switch_pane(edit self) {
 }
 
 pub fn Reader.move_among_backlinks(edit self, steps: Int) {
+  // Every entry can be selected, and nothing past the last.
+  claim if 0 <= old @visit.backlink + steps < @backlinks.count() {
+    @visit.backlink == old @visit.backlink + steps
+  }
+
+  claim @visit.backlink < max(@backlinks.count(), 1)
+
   @visit.backlink = (@visit.backlink + steps).clamp(0, max(@backlinks.count() - 1, 0))
 }
 
-// Returns the reference in another note that the selected sentence is listed for.
-pub fn Reader.selected_backlink(self) -> Reference? {
-  backlinks.reason(@library.value, try @backlinks.get(@visit.backlink), @visit.note)
+// Returns the reference that the side pane's entry is listed for.
+pub fn Reader.backlink(self, index: Size) -> Reference? {
+  // Every entry has one, and it's a link in the first group and a mention in the second.
+  claim result?.sentence == @backlinks.get(index)
+  claim if result is some(reference) {
+    @library.targets(reference).has(@visit.note)
+      and (reference.kind is :mention) == (index >= @backlinks.linking.size)
+  }
+
+  backlinks.reason(@library.value, try @backlinks.get(index), @visit.note)
 }
+
+pub fn Reader.selected_backlink(self) -> Reference? { @backlink(@visit.backlink) }

@@ -1,7 +1,6 @@
 // The pane that lists the sentences that link to the open note, and then those that mention it.
 import extra/term_ui as ui
 import extra/tui { Frame, Run, Style }
-import ./backlinks
 import ./library { Library, Reference }
 import ./reader { Reader }
 import ./styles
@@ -66,11 +65,11 @@ fn entry_rows(library: Library, reader: Reader, index: Size, columns: Size) -> L
     rows.append(heading("Mentions", found.mentioning.size, columns))
   }
 
-  sentence = found.get(index) else return rows
-  reference = backlinks.reason(library, sentence, reader.visit.note)
+  reference = reader.backlink(index) else return rows
   is_selected = reader.visit.pane is :side and index == reader.visit.backlink
   remark = if library.targets(reference).size > 1 { " (ambiguous)" } else { "" }
-  title = tui.truncate(library.notes[sentence.place.note].title, max(columns - remark.size, 1))
+  title =
+    tui.truncate(library.notes[reference.sentence.place.note].title, max(columns - remark.size, 1))
   rows.push([
     Run { text: title, style: Style { bold: true, reverse: is_selected } },
     Run { text: remark, style: styles.warning },
