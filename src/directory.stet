@@ -4,6 +4,10 @@
 pub type NoteId = Size
 
 pub type Directory { notes_by_key: Map<Text, List<NoteId>> }
+  // No note is listed twice, which would make its name seem ambiguous.
+  claim every _, notes in @notes_by_key {
+    every i in 0..notes.size, j in 0..i { notes[j] < notes[i] }
+  }
 
 // `keys` has the keys of each note's names.
 pub fn Directory.new(keys: [List<Text>]) -> Directory {
@@ -19,6 +23,10 @@ pub fn Directory.new(keys: [List<Text>]) -> Directory {
 }
 
 fn Directory.add(edit self, id: NoteId, keys: [Text]) {
+  proved require every key: Text, other: NoteId {
+    if @notes_named(key).has(other) { other < id }
+  }
+
   claim every key: Text, other: NoteId {
     @notes_named(key).has(other)
       == ((old self).notes_named(key).has(other) or (other == id and keys.has(key)))
@@ -36,6 +44,8 @@ fn Directory.add(edit self, id: NoteId, keys: [Text]) {
 }
 
 pub fn Directory.notes_named(self, key: Str) -> [NoteId] {
+  claim every i in 0..result.size, j in 0..i { result[j] < result[i] }
+
   if @notes_by_key.get(key) is some(notes) { notes } else { [] }
 }
 

@@ -33,6 +33,22 @@ pub type Library {
 }
   // The references are in order of note, block and position.
   claim every i in 0..@references.size, j in 0..i { is_in_order(@references[j], @references[i]) }
+  // A name leads to all the notes that have it, and to no others.
+  claim every key: Text, id: NoteId {
+    @link_names.notes_named(key).has(id) == (id < @notes.size and has_link_name(@notes[id], key))
+  }
+  claim every key: Text, id: NoteId {
+    @spoken_names.notes_named(key).has(id)
+      == (id < @notes.size and has_spoken_name(@notes[id], key))
+  }
+
+pub spec fn has_link_name(note: Note, key: [u8]) -> Bool {
+  any name in note.link_names() { names.key(name) == key }
+}
+
+pub spec fn has_spoken_name(note: Note, key: [u8]) -> Bool {
+  names.key(note.title) == key or any name in note.nicknames { names.key(name) == key }
+}
 
 spec fn is_in_order(first: Reference, second: Reference) -> Bool {
   (a, b) = (first.sentence.place, second.sentence.place)
@@ -123,6 +139,17 @@ fn split_target(target: Str, link_names: Directory) -> (Text?, Text?) {
 
 // Returns the notes that a reference could mean. It resolves if there are any.
 pub fn Library.targets(self, reference: Reference) -> List<NoteId> {
+  claim every id: NoteId {
+    result.has(id) == match reference.name {
+      none => id == reference.sentence.place.note
+      some(key) if reference.kind is :mention =>
+        id < @notes.size and has_spoken_name(@notes[id], key)
+      some(key) => id < @notes.size and has_link_name(@notes[id], key)
+    }
+  }
+
+  claim every i in 0..result.size, j in 0..i { result[j] < result[i] }
+
   name = reference.name else return [reference.sentence.place.note]
   if reference.kind is :mention {
     @spoken_names.notes_named(name)

@@ -49,6 +49,8 @@ pub fn Note.spoken_names(self) -> List<Text> { [@title] + @nicknames }
 
 // The names by which a link reaches this note. A path tells apart notes whose titles are alike.
 pub fn Note.link_names(self) -> List<Text> {
+  claim result.has(@title) and result.has(@path) and every name in @nicknames { result.has(name) }
+
   stem = @path.cut_last('.').0
   @spoken_names() + [file_stem(@path), stem, "/{stem}", @path]
 }
