@@ -1,6 +1,7 @@
 // The sentences that refer to a note.
 import ./directory { NoteId }
-import ./library { Library, Reference, Sentence }
+import ./library { Library, Place, Reference, Sentence }
+import ./note { Note }
 
 pub data Backlinks { linking: List<Sentence>, mentioning: List<Sentence> }
 
@@ -76,6 +77,16 @@ pub fn find(library: Library, target: NoteId) -> Backlinks {
   Backlinks {
     linking: linking.keys() + own.keys(),
     mentioning: mentioning.difference(linking).keys(),
+  }
+}
+
+// From the notes as they were read to the side pane: a block has a sentence among a note's links
+// just when one of the block's own links leads to that note.
+pub proof fn links_are_backlinks(notes: [Note], place: Place, target: NoteId) {
+  claim if Library.new(notes) returns library {
+    if find(library, target) returns found {
+      found.linking.any(sentence => sentence.place == place) == library.has_link_to(place, target)
+    }
   }
 }
 

@@ -4,7 +4,7 @@ import ./directory { Directory, NoteId }
 import ./mentions { Vocabulary }
 import ./names
 import ./note { Note }
-import ./prose { Prose, Span }
+import ./prose { Link, Prose, Span }
 import ./sentences
 
 // One block of one note.
@@ -57,7 +57,53 @@ spec fn is_in_order(first: Reference, second: Reference) -> Bool {
     or (a == b and first.span.start <= second.span.start)
 }
 
+// Says that a reference stands for this link, which is written at this place.
+spec fn stands_for(reference: Reference, link: Link, place: Place, link_names: Directory) -> Bool {
+  name = name_in(link.target, link_names)
+  reference.sentence.place == place
+    and reference.span == link.span
+    and reference.kind == if link.is_embed { Kind.embed } else { Kind.link }
+    and (reference.name is none) == name.is_empty()
+    and if reference.name is some(key) { key == names.key(name) }
+}
+
+// Code holds no links.
+spec fn links_in(block: Block) -> [Link] {
+  if block.kind is :code { [] } else { block.prose.links }
+}
+
+spec fn has_links_of(
+  references: [Reference],
+  block: Block,
+  place: Place,
+  link_names: Directory,
+) -> Bool {
+  every link in links_in(block) {
+    any each in references { stands_for(each, link, place, link_names) }
+  }
+}
+
+spec fn is_written(reference: Reference, notes: [Note], link_names: Directory) -> Bool {
+  place = reference.sentence.place
+  place.note < notes.size
+    and place.block < notes[place.note].blocks.size
+    and (reference.kind is :mention or any link in links_in(notes[place.note].blocks[place.block]) {
+      stands_for(reference, link, place, link_names)
+    })
+}
+
 pub fn Library.new(unsorted: [Note]) -> Library {
+  claim is_permutation(result.notes, unsorted)
+
+  // Every link in every note has a reference, and any other reference is a mention.
+  claim every id, note in result.notes {
+    every index, block in note.blocks {
+      has_links_of(result.references, block, Place { note: id, block: index }, result.link_names)
+    }
+  }
+
+  claim every each in result.references { is_written(each, result.notes, result.link_names) }
+
   notes = unsorted.sorted_by(note => (names.key(note.title), note.path))
   link_names = Directory.new(notes.map(note => note.link_names().map(name => names.key(name))))
   spoken_keys = notes.map(note => note.spoken_names().map(name => names.key(name)))
@@ -66,6 +112,12 @@ pub fn Library.new(unsorted: [Note]) -> Library {
   for id, note in notes {
     invariant every i in 0..references.size, j in 0..i { is_in_order(references[j], references[i]) }
     invariant every each in references { each.sentence.place.note < id }
+    invariant every each in references { is_written(each, notes, link_names) }
+    invariant every done in 0..id {
+      every index, block in notes[done].blocks {
+        has_links_of(references, block, Place { note: done, block: index }, link_names)
+      }
+    }
 
     for index, block in note.blocks {
       invariant every i in 0..references.size, j in 0..i {
@@ -75,6 +127,17 @@ pub fn Library.new(unsorted: [Note]) -> Library {
       invariant every each in references {
         each.sentence.place.note < id
           or (each.sentence.place.note == id and each.sentence.place.block < index)
+      }
+
+      invariant every each in references { is_written(each, notes, link_names) }
+      invariant every done in 0..id {
+        every at, other in notes[done].blocks {
+          has_links_of(references, other, Place { note: done, block: at }, link_names)
+        }
+      }
+
+      invariant every at in 0..index {
+        has_links_of(references, note.blocks[at], Place { note: id, block: at }, link_names)
       }
 
       if block.kind is :code { continue }
@@ -94,6 +157,15 @@ fn find_references(
   vocabulary: Vocabulary,
 ) -> List<Reference> {
   claim every each in result { each.sentence.place == place }
+  claim every link in paragraph.links {
+    any each in result { stands_for(each, link, place, link_names) }
+  }
+
+  claim every each in result {
+    each.kind is :mention
+      or any link in paragraph.links { stands_for(each, link, place, link_names) }
+  }
+
   claim every i in 0..result.size, j in 0..i { result[j].span.start <= result[i].span.start }
 
   // Where the sentences end depends on all the references, so each starts with the whole block.
@@ -121,20 +193,57 @@ fn find_references(
   references
 }
 
-// Splits "Deploys#Rollback" into a name's key and a heading. Either may hold a # of its own, as in
-// "C# style#Naming", so the longest name that some note has is taken.
-fn split_target(target: Str, link_names: Directory) -> (Text?, Text?) {
+// Returns the "Deploys" of "Deploys#Rollback". A name and a heading may each hold a # of their own,
+// as in "C# style#Naming", so the longest name that some note has is taken.
+fn name_in(target: Str, link_names: Directory) -> Str {
+  claim is_cut(target, result.size) and result == target[..result.size]
+  claim is_known(link_names, result) or not result.has('#')
+  claim every end in result.size + 1..=target.size {
+    if is_cut(target, end) { not is_known(link_names, target[..end]) }
+  }
+
   var name = target
-  while link_names.notes_named(names.key(name)).is_empty()
-      and name.cut_last('#') is (before, some(_)) {
+  while not is_known(link_names, name) and name.cut_last('#') is (before, some(_)) {
+    invariant is_cut(target, name.size) and name == target[..name.size]
+    invariant every end in name.size + 1..=target.size {
+      if is_cut(target, end) { not is_known(link_names, target[..end]) }
+    }
+
     name = before
   }
 
+  name
+}
+
+fn is_known(link_names: Directory, name: Str) -> Bool {
+  not link_names.notes_named(names.key(name)).is_empty()
+}
+
+spec fn is_cut(target: Str, end: Int) -> Bool { end == target.size or target.get(end) == '#' }
+
+// Splits "Deploys#Rollback" into a name's key and a heading.
+fn split_target(target: Str, link_names: Directory) -> (Text?, Text?) {
+  name = name_in(target, link_names)
   heading = target[name.size..].trim_prefix("#").trim()
   (
     if name.is_empty() { none } else { names.key(name) },
     if heading.is_empty() { none } else { "{heading}" },
   )
+}
+
+// Says that a link which is written in the note `source` could mean the note `target`.
+spec fn Library.leads_to(self, source: NoteId, link: Link, target: NoteId) -> Bool {
+  name = name_in(link.target, @link_names)
+  if name.is_empty() { return target == source }
+  target < @notes.size and has_link_name(@notes[target], names.key(name))
+}
+
+pub spec fn Library.has_link_to(self, place: Place, target: NoteId) -> Bool {
+  place.note < @notes.size
+    and place.block < @notes[place.note].blocks.size
+    and any link in links_in(@notes[place.note].blocks[place.block]) {
+      @leads_to(place.note, link, target)
+    }
 }
 
 // Returns the notes that a reference could mean. It resolves if there are any.
