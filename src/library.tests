@@ -54,3 +54,43 @@ test "a title or a nickname is a mention, but not a file's name, or anything in 
   expect found.map(each => (each.kind, library.targets(each)))
     == [(:mention, [0]), (:link, [0]), (:mention, [0])]
 }
+
+// Pieces of a paragraph. Those with a stop inside would end a sentence if they weren't references.
+table Fragment | source: Str {
+  link         | "[[Cat]]"
+  labeled      | "[[Yo! Sushi|No. 1]]"
+  embed        | "![[Cat#Food. Drink]]"
+  broken       | "[[Gone]]"
+  title        | "cat"
+  title_stop   | "yo! sushi"
+  title_end    | "Go!"
+  wide_title   | "はい。そう"
+  code         | "`cat. `"
+  bold         | "**"
+  space        | " "
+  stop         | ". "
+  wide_stop    | "。"
+  closer       | "\""
+  line         | "\n"
+  paragraph    | "\n\n"
+}
+
+// The side pane cuts each sentence at its reference, and the reader tells references apart by where
+// they start.
+test "references are apart, and each is inside a sentence that overlaps no other" (
+  fragments: List<Fragment>,
+) {
+  text = fragments.map(fragment => fragment.source).join("")
+  library =
+    library_of([("a.md", text), ("Cat.md", "---\naliases: [Yo! Sushi, Go!, はい。そう]\n---")])
+  for index, each in library.references {
+    (place, sentence) = (each.sentence.place, each.sentence.span)
+    expect sentence.start <= each.span.start < each.span.end <= sentence.end
+    expect sentence.end <= library.block(place).prose.text.size
+    if each.kind is :mention { expect library.targets(each) == [id_of(library, "Cat.md")] }
+    if library.references.get(index + 1) is some(next) and next.sentence.place == place {
+      expect each.span.end <= next.span.start
+      expect next.sentence == each.sentence or sentence.end <= next.sentence.span.start
+    }
+  }
+}

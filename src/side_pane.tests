@@ -50,3 +50,25 @@ test "a very long sentence is cut around its link" {
   screen = driver.press("\r")
   expect screen.contains("here") and screen.contains("…word") and screen.contains("word…")
 }
+
+test "the down key reaches every sentence, links first, and Enter goes to it" {
+  sources: List<Text> = ["Cow", "Doe", "Elk", "Ant", "Bee", "Doe"]
+  var driver = Driver.new(
+    [
+      ("Ant.md", "An ant. See [[#Top]]."),
+      ("Bee.md", "An ant."),
+      ("Cow.md", "[[Ant]] and [[Ant]]."),
+      ("Doe.md", "An ant. Then [[Ant]]."),
+      ("Elk.md", "An ant, ![[Ant]]."),
+    ],
+    (80, each(8, 24)),
+  )
+  _ = driver.press("\r\t")
+  for source in sources {
+    expect driver.highlighted() == source
+    expect driver.press("\r").starts_with(" Ant › {source}\n")
+    _ = driver.press("b{down}")
+  }
+
+  expect driver.app.reader?.visit.backlink == sources.size - 1
+}
