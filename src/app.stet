@@ -36,7 +36,39 @@ pub fn App.new(take library: Library, take problems: List<Text>) -> App {
   }
 }
 
+spec fn App.visit(self) -> Visit? { @reader?.visit }
+
+// Every visit, oldest first, and which of them is the current one.
+spec fn App.route(self) -> [Visit] {
+  current = @visit() else return []
+  @trail.earlier + [current] + @trail.later.reversed()
+}
+
+spec fn App.position(self) -> Int { @trail.earlier.size }
+
+spec fn has_stayed(before: App, after: App) -> Bool {
+  after.visit() == before.visit() and after.trail == before.trail
+}
+
+// The spot that was left is now the last on the way back, and there's no way forward.
+spec fn has_opened(before: App, after: App, note: NoteId) -> Bool {
+  after.screen is :reader and after.visit()?.note == note and match before.visit() {
+    some(left) =>
+      after.trail.earlier == before.trail.earlier + [left] and after.trail.later.is_empty()
+    none => after.trail == before.trail
+  }
+}
+
+// The reader is at that very visit, and none is lost or changed. If there's no such visit, it
+// stays.
+spec fn has_gone_to(before: App, after: App, position: Int) -> Bool {
+  visit = before.route().get(position) else return has_stayed(before, after)
+  after.visit() == visit and after.position() == position and after.route() == before.route()
+}
+
 pub fn App.open(edit self, note: NoteId, heading: Str? = none) {
+  claim has_opened(old self, self, note)
+
   var opened = Reader.new(@library, Visit { note })
   if heading is some(name) {
     match @library.notes[note].section(name) {
@@ -50,6 +82,9 @@ pub fn App.open(edit self, note: NoteId, heading: Str? = none) {
 
 // Opens the note that a reference is written in, with that reference selected.
 pub fn App.open_source(edit self, reference: Reference) {
+  claim has_opened(old self, self, reference.sentence.place.note)
+  claim @visit()?.selected?.offset == reference.span.start
+
   place = reference.sentence.place
   var opened = Reader.new(@library, Visit { note: place.note })
   opened.show_block(place.block, reference.span.start)
@@ -70,7 +105,8 @@ pub fn App.follow(edit self, reference: Reference) {
     @choice?.notes == targets and @reader?.visit == (old @reader)?.visit and @trail == old @trail
   }
 
-  claim if targets.size == 1 { @reader?.visit.note == targets[0] }
+  claim if targets.size == 1 { has_opened(old self, self, targets[0]) }
+  claim if targets.is_empty() { has_stayed(old self, self) }
 
   notes = @library.targets(reference)
   match notes {
@@ -81,29 +117,46 @@ pub fn App.follow(edit self, reference: Reference) {
 }
 
 pub fn App.choose(edit self) {
+  // It opens the note that was picked, and no other.
+  claim @choice is none and match old @choice {
+    some(offered) => has_opened(old self, self, offered.notes[offered.selected])
+    none => has_stayed(old self, self)
+  }
+
   choice = @choice.take() else return
   @open(choice.notes[choice.selected], choice.heading)
 }
 
 pub fn App.go_back(edit self) {
+  claim has_gone_to(old self, self, (old self).position() - 1)
+
   current = @reader?.visit else return
   previous = @trail.back(current) else return @message.add("This is the start of the trail.")
   @reader = Reader.new(@library, previous)
 }
 
 pub fn App.go_forward(edit self) {
+  claim has_gone_to(old self, self, (old self).position() + 1)
+
   current = @reader?.visit else return
   next = @trail.forward(current) else return @message.add("This is the end of the trail.")
   @reader = Reader.new(@library, next)
 }
 
 pub fn App.jump_along_trail(edit self) {
+  claim @trail_row is none and match old @trail_row {
+    some(row) => has_gone_to(old self, self, row)
+    none => has_stayed(old self, self)
+  }
+
   position = @trail_row.take() else return
   current = @reader?.visit else return
   @reader = Reader.new(@library, @trail.jump(current, position))
 }
 
 pub fn App.search(edit self) {
+  claim has_stayed(old self, self)
+
   @finder.set_filter(@library.notes, "", @finder.tag_row)
   @screen = :search
 }

@@ -28,6 +28,10 @@ pub type Reader {
   columns: Size = 0,
   pub readonly height: Size = 0,
 }
+  // What's shown follows from the visit and the pane's size, so a visit is enough to come back.
+  claim @lines.value == page.fill(@library.value, @visit.note)
+  claim @columns == 0 or @rows.value == layout.wrap(@library.value, @lines.value, @columns)
+
   // The side pane always has the open note's backlinks.
   claim backlinks.find(@library.value, @visit.note) returns _
   claim @backlinks.value == backlinks.find(@library.value, @visit.note)
@@ -40,6 +44,8 @@ pub fn Reader.new(take library: Frozen<Library>, visit: Visit) -> Reader {
 }
 
 pub fn Reader.resize(edit self, columns: Size, height: Size) {
+  claim @visit == old @visit and @columns == columns and @height == height
+
   if columns != @columns {
     @rows = Frozen.of(layout.wrap(@library.value, @lines.value, columns))
   }
@@ -103,6 +109,10 @@ fn Reader.select(edit self, stop: Position) {
 
 // Puts one of the note's own blocks at the top, and selects the reference at `offset` in it.
 pub fn Reader.show_block(edit self, block: Size, offset: Size? = none) {
+  claim @lines[@visit.top.line].depth == 0 and @lines[@visit.top.line].place.block == block
+  claim @visit.selected?.offset == offset
+  claim @visit.note == old @visit.note
+
   line = @lines.value.find_where(each => each.depth == 0 and each.place.block == block)
     else panic("a page has each of its note's blocks")
   @visit.top = Position { line }

@@ -32,6 +32,10 @@ pub fn Trail.visits(self, current: Visit) -> List<Visit> {
 // Goes back or forward to a position in `visits`.
 pub fn Trail.jump(edit self, current: Visit, position: Size) -> Visit {
   require position <= @earlier.size + @later.size
+  claim result == (old self).visits(current)[position]
+
+  // Only the position changes, so the whole trail can still be walked.
+  claim @earlier.size == position and @visits(result) == (old self).visits(current)
 
   all = @visits(current)
   (@earlier, @later) = (all[..position], all[position + 1..].reversed())
