@@ -79,6 +79,58 @@ test "going back shows each screen exactly as it was left" (legs: List<List<Move
   }
 }
 
+type Step = move(Move) | follow(Move) | find_note | back | forward | jump(u8)
+
+// Presses Enter, and takes the second note of any choice. Returns whether that should open a note.
+fn follow_selected(edit driver: Driver) -> Bool {
+  is_selected = driver.highlighted() != ""
+  screen = driver.press("\r")
+  if screen.contains("Which note?") { _ = driver.press("{down}\r") }
+  is_selected and not screen.contains("No note has that name.")
+}
+
+test "back, forward and jumps agree with a plain list of screens" (steps: List<Step>) {
+  var driver = tangle((60, 12))
+  _ = driver.press("\r")
+  var screens: List<List<List<Run>>> = [panes(edit driver)], position: Size = 0
+  for step in steps.first_items(16) {
+    if step is :move(move) | :follow(move) {
+      _ = driver.press(key_for(move))
+      screens[position] = panes(edit driver)
+    }
+
+    var has_opened = false
+    match step {
+      :move(_) => {}
+      :follow(_) => has_opened = follow_selected(edit driver)
+      :find_note => has_opened = driver.press("/bee\r").contains("╭ Bee")
+      :back => {
+        _ = driver.press("b")
+        position = max(position - 1, 0)
+      }
+      :forward => {
+        _ = driver.press("f")
+        position = min(position + 1, screens.size - 1)
+      }
+      :jump(row) => {
+        position = row % screens.size
+        _ = driver.press("t\x1b[H{down.repeat(position)}\r")
+      }
+    }
+
+    // Any key clears a message. On this narrow screen, one takes a row less than the keys do.
+    _ = driver.press("x")
+    if has_opened {
+      position += 1
+      screens = screens[..position] + [panes(edit driver)]
+    }
+
+    expect panes(edit driver) == screens[position]
+    expect driver.app.trail.earlier.size == position
+    expect driver.app.trail.later.size == screens.size - 1 - position
+  }
+}
+
 test "the keys fit on one row of 80 columns, so the panes don't jump" {
   var driver = tangle((80, 24))
   expect driver.press(each("\rn", "\r\t", "\r{escape}/a{escape}")).lines()[22].starts_with("╰")
