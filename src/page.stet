@@ -19,10 +19,11 @@ type Excerpt { note: NoteId, section: Section }
 const max_repeated_bytes = 200_000
 
 // It keeps its own stack, since a chain of embeds can be as long as there are notes.
-pub fn fill(library: Library, id: NoteId) -> List<Line> {
+pub fn fill(library: Library, id: NoteId, max_repeated: Size = max_repeated_bytes) -> List<Line> {
   claim terminates
 
-  var page = List<Line>(), unshown = Set.of(all_excerpts(library)), bytes_left = max_repeated_bytes
+  var page = List<Line>(), unshown = Set.of(all_excerpts(library))
+  var bytes_left: Int = max_repeated
   var pending =
     lines_of(library, Excerpt { note: id, section: library.notes[id].whole() }, 0).reversed()
 

@@ -1,9 +1,9 @@
 import ./samples { id_of, library_of }
 
 // Returns the first file's page, with a > for each level of embedding.
-fn shown(files: [(Text, Text)]) -> List<Text> {
+fn shown(files: [(Text, Text)], max_repeated: Size = max_repeated_bytes) -> List<Text> {
   library = library_of(files.map(file => (file.0[..], file.1[..])))
-  fill(library, id_of(library, files[0].0)).filter_map(line => {
+  fill(library, id_of(library, files[0].0), max_repeated).filter_map(line => {
     text = match line.content {
       :block => library.block(line.place).prose.text
       :embed(_) => ""
@@ -97,4 +97,97 @@ test "it agrees with a plain version" (embeds: [Embed?; 6]) {
     )
   )
   expect shown(files) == plainly_shown(embeds, Embed { name: :a, part: none }, [])
+}
+
+// Each of two notes is "## x", "### y" and "## z", with a paragraph under each. So there are six
+// paragraphs, and `first..end` are those that a target brings in.
+table Target | written: Str | first: Size | end: Size | notice: Notice? {
+  a          | "a"          | 0           | 3         | none
+  a_x        | "a#x"        | 0           | 2         | none
+  a_y        | "a#y"        | 1           | 2         | none
+  a_z        | "a#z"        | 2           | 3         | none
+  b          | "b"          | 3           | 6         | none
+  b_x        | "b#x"        | 3           | 5         | none
+  b_y        | "b#y"        | 4           | 5         | none
+  b_z        | "B#Z"        | 5           | 6         | none
+  empty      | "empty"      | 6           | 6         | none
+  no_note    | "gone"       | 0           | 0         | :no_such_note
+  no_section | "b#gone"     | 0           | 0         | :no_such_section
+  twin       | "twin"       | 0           | 0         | :ambiguous
+}
+
+const headings: List<(Text, Text)> = [("##", "x"), ("###", "y"), ("##", "z")]
+
+// Up to three embeds, side by side.
+type Paragraph = [Target?; 3]
+
+fn embeds_in(paragraph: Paragraph) -> List<Target> { paragraph.filter_map(target => target) }
+
+fn text_of(paragraph: Paragraph) -> Text {
+  "p" + embeds_in(paragraph).map(target => " {target.written}").join("")
+}
+
+// A plain, recursive version, which also keeps the limit on repeats.
+data PlainPage {
+  paragraphs: [Paragraph; 6],
+  bytes_left: Int,
+  seen: List<Target> = [],
+  lines: List<Text> = [],
+}
+
+// `inside` has the paragraphs whose embeds are being filled in.
+fn PlainPage.show(edit self, target: Target, inside: [Int]) {
+  for at in target.first..target.end {
+    indent = ">".repeat(inside.size)
+    @lines.extend(["{indent}{headings[at % 3].1}", "{indent}{text_of(@paragraphs[at])}"])
+    for next in embeds_in(@paragraphs[at]) {
+      match @admit(next, inside + [at]) {
+        some(notice) => @lines.push("{indent}>({notice})")
+        none => @show(next, inside + [at])
+      }
+    }
+  }
+}
+
+fn PlainPage.admit(edit self, target: Target, inside: [Int]) -> Notice? {
+  if target.notice is some(notice) { return notice }
+  if inside.any(at => target.first <= at < target.end) { return :embeds_itself }
+  if @seen.has(target) {
+    var bytes = 1
+    for at in target.first..target.end { bytes += "x\n{text_of(@paragraphs[at])}\n".size }
+    if bytes > @bytes_left { return :shown_above }
+    @bytes_left -= bytes
+  }
+
+  @seen.push(target)
+  none
+}
+
+test "it agrees with a plain version on embeds side by side, notices and repeats" (
+  paragraphs: [Paragraph; 6],
+  max_repeated: u8,
+) {
+  var files: List<(Text, Text)> = [
+    ("a.md", ""),
+    ("b.md", ""),
+    ("empty.md", ""),
+    ("x/twin.md", "x"),
+    ("y/twin.md", "y"),
+  ]
+  for at, paragraph in paragraphs {
+    (marker, heading) = headings[at % 3]
+    embeds = embeds_in(paragraph).map(target => " ![[{target.written}]]").join("")
+    files[at / 3].1.add("{marker} {heading}\np{embeds}\n")
+  }
+
+  var plain = PlainPage { paragraphs, bytes_left: max_repeated }
+  plain.show(:a, [])
+  expect shown(files, max_repeated) == plain.lines
+}
+
+test "a section is repeated until the page has repeated 200 KB" {
+  // Each copy counts two line breaks as well.
+  (size, last) = each((99_998, "x"), (99_999, "(shown_above)"))
+  lines = shown([("a.md", "![[b]] ![[b]] ![[b]]"), ("b.md", "x".repeat(size))])
+  expect lines.size == 4 and lines[2].starts_with(">x") and lines[3].starts_with(">{last}")
 }
