@@ -1,4 +1,6 @@
 // A note as it's displayed, with the sections that it embeds filled in.
+part page_rules
+
 import ./directory { NoteId }
 import ./library { Library, Place, Reference }
 import ./note { Section }
@@ -22,6 +24,10 @@ const max_repeated_bytes = 200_000
 pub fn fill(library: Library, id: NoteId, max_repeated: Size = max_repeated_bytes) -> List<Line> {
   claim terminates
 
+  // An embed gets the notice that it embeds itself just when it leads back to one that it's inside.
+  // Any other that has a source is filled in, unless that source was filled in further up.
+  claim has_due_notices(library, result)
+
   var page = List<Line>(), unshown = Set.of(all_excerpts(library))
   var bytes_left: Int = max_repeated
   var pending =
@@ -29,18 +35,54 @@ pub fn fill(library: Library, id: NoteId, max_repeated: Size = max_repeated_byte
 
   // Where the embeds that are being filled in are written, outermost first.
   var open_embeds = List<Place>()
+  spec var open_lines = List<Int>()
+  spec all = unshown
   while pending.pop() is some(line) {
     decreases (unshown.size, bytes_left, pending.size)
     invariant bytes_left >= 0
+    invariant has_due_notices(library, page)
+    invariant every each in pending {
+      each.content is not :notice(_) and each.depth <= open_embeds.size
+    }
 
+    invariant every i in 0..pending.size, j in 0..i { pending[j].depth <= pending[i].depth }
+    invariant every excerpt in all {
+      unshown.has(excerpt) or any at in 0..page.size { is_filled(library, page, at, excerpt) }
+    }
+
+    invariant open_lines.size == open_embeds.size
+    invariant every each in pending, depth in 0..each.depth {
+      is_open(page, open_lines[depth])
+        and page[open_lines[depth]].depth == depth
+        and page[open_lines[depth]].place == open_embeds[depth]
+    }
+
+    spec above = page
     page.push(line)
+    prove every at in 0..above.size {
+      page[..at + 1] == above[..at + 1] and notice_for(page, at) == notice_for(above, at)
+    }
+
     :embed(reference) = line.content else continue
+    spec open_lines = open_lines[..line.depth] + [above.size]
     open_embeds.truncate(line.depth)
     open_embeds.push(line.place)
     depth = line.depth + 1
+    prove every outer in 0..depth {
+      is_open(page, open_lines[outer])
+        and page[open_lines[outer]].depth == outer
+        and page[open_lines[outer]].place == open_embeds[outer]
+    }
+
+    prove every at in 0..page.size {
+      if is_open(page, at) { page[at].depth < depth and at == open_lines[page[at].depth] }
+    }
+
+    spec upto = page
 
     {
       excerpt = excerpt_for(library, reference)
+      prove leads_back(page, excerpt) == open_embeds.any(place => excerpt.has(place))
       if open_embeds.any(place => excerpt.has(place)) { fail Notice.embeds_itself }
       if not unshown.swap_remove(excerpt) {
         bytes = excerpt.bytes(library)
@@ -48,9 +90,12 @@ pub fn fill(library: Library, id: NoteId, max_repeated: Size = max_repeated_byte
         bytes_left -= bytes
       }
 
+      prove is_due(library, page, reference, none)
       pending.append(lines_of(library, excerpt, depth).reversed())
     } catch notice {
+      prove is_due(library, page, reference, notice)
       page.push(Line { place: line.place, depth, content: :notice(notice) })
+      prove every at in 0..upto.size { page[..at + 1] == upto[..at + 1] }
     }
   }
 
@@ -58,6 +103,14 @@ pub fn fill(library: Library, id: NoteId, max_repeated: Size = max_repeated_byte
 }
 
 fn excerpt_for(library: Library, reference: Reference) -> Excerpt {
+  claim if succeeds {
+    source_of(library, reference) == result and is_excerpt(library, result)
+  }
+
+  claim if fails Notice(notice) {
+    source_of(library, reference) is none and notice == why_no_source(library, reference)
+  }
+
   targets = library.targets(reference)
   [id] = targets else fail if targets.is_empty() { Notice.no_such_note } else { Notice.ambiguous }
   target = library.notes[id]
@@ -66,6 +119,10 @@ fn excerpt_for(library: Library, reference: Reference) -> Excerpt {
 }
 
 fn all_excerpts(library: Library) -> List<Excerpt> {
+  claim every excerpt: Excerpt {
+    if is_excerpt(library, excerpt) { result.has(excerpt) }
+  }
+
   var excerpts = List<Excerpt>()
   for id, each in library.notes {
     excerpts.push(Excerpt { note: id, section: each.whole() })
@@ -87,6 +144,8 @@ fn Excerpt.bytes(self, library: Library) -> Int {
 }
 
 fn lines_of(library: Library, excerpt: Excerpt, depth: Size) -> List<Line> {
+  claim every line in result { line.depth == depth and line.content is not :notice(_) }
+
   var lines = List<Line>()
   for block in excerpt.section.start..excerpt.section.end {
     place = Place { note: excerpt.note, block }
