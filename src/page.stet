@@ -1,5 +1,5 @@
 // A note as it's displayed, with the sections that it embeds filled in.
-part page_rules
+part page_rules, page_lemmas
 
 import ./directory { NoteId }
 import ./library { Library, Place, Reference }
@@ -28,6 +28,11 @@ pub fn fill(library: Library, id: NoteId, max_repeated: Size = max_repeated_byte
   // Any other that has a source is filled in, unless that source was filled in further up.
   claim has_due_notices(library, result)
 
+  // The page is the note's own lines, with each embed's notice or source inside it, and nothing
+  // else.
+  claim level(result, 0) == own_lines(library, id, 0, library.notes[id].blocks.size, 0)
+  claim has_contents(library, result, []) and is_nested(result)
+
   var page = List<Line>(), unshown = Set.of(all_excerpts(library))
   var bytes_left: Int = max_repeated
   var pending =
@@ -37,9 +42,14 @@ pub fn fill(library: Library, id: NoteId, max_repeated: Size = max_repeated_byte
   var open_embeds = List<Place>()
   spec var open_lines = List<Int>()
   spec all = unshown
+  proof level_of_run(pending.reversed(), [], 0)
   while pending.pop() is some(line) {
     decreases (unshown.size, bytes_left, pending.size)
     invariant bytes_left >= 0
+    invariant level(page + pending.reversed(), 0)
+      == own_lines(library, id, 0, library.notes[id].blocks.size, 0)
+    invariant has_contents(library, page, pending.reversed())
+    invariant is_nested(page)
     invariant has_due_notices(library, page)
     invariant every each in pending {
       each.content is not :notice(_) and each.depth <= open_embeds.size
@@ -58,6 +68,11 @@ pub fn fill(library: Library, id: NoteId, max_repeated: Size = max_repeated_byte
     }
 
     spec above = page
+    spec rest = pending.reversed()
+    prove if line.content is not :embed(_) { has_contents(library, above + [line], rest) } by {
+      next_line(library, above, line, [], rest, none)
+    }
+
     page.push(line)
     prove every at in 0..above.size {
       page[..at + 1] == above[..at + 1] and notice_for(page, at) == notice_for(above, at)
@@ -91,9 +106,20 @@ pub fn fill(library: Library, id: NoteId, max_repeated: Size = max_repeated_byte
       }
 
       prove is_due(library, page, reference, none)
-      pending.append(lines_of(library, excerpt, depth).reversed())
+      inside = lines_of(library, excerpt, depth)
+      proof next_line(library, above, line, inside, rest, none)
+      pending.append(inside.reversed())
+      prove pending.reversed() == inside + rest
     } catch notice {
       prove is_due(library, page, reference, notice)
+      proof next_line(
+        library,
+        above,
+        line,
+        [Line { place: line.place, depth, content: :notice(notice) }],
+        rest,
+        notice,
+      )
       page.push(Line { place: line.place, depth, content: :notice(notice) })
       prove every at in 0..upto.size { page[..at + 1] == upto[..at + 1] }
     }
@@ -144,17 +170,18 @@ fn Excerpt.bytes(self, library: Library) -> Int {
 }
 
 fn lines_of(library: Library, excerpt: Excerpt, depth: Size) -> List<Line> {
+  claim result
+    == own_lines(library, excerpt.note, excerpt.section.start, excerpt.section.end, depth)
   claim every line in result { line.depth == depth and line.content is not :notice(_) }
 
   var lines = List<Line>()
   for block in excerpt.section.start..excerpt.section.end {
+    invariant lines == own_lines(library, excerpt.note, excerpt.section.start, block, depth)
+
     place = Place { note: excerpt.note, block }
     lines.push(Line { place, depth, content: :block })
-    for reference in library.references_in(place) {
-      if reference.kind is :embed {
-        lines.push(Line { place, depth, content: :embed(reference) })
-      }
-    }
+    embeds = library.references_in(place).filter(each => each.kind is :embed)
+    lines.append(embeds.map(each => Line { place, depth, content: :embed(each) }))
   }
 
   lines

@@ -67,3 +67,57 @@ spec fn is_excerpt(library: Library, excerpt: Excerpt) -> Bool {
   note = library.notes.get(excerpt.note) else return false
   excerpt.section == note.whole() or any _, section in note.sections { section == excerpt.section }
 }
+
+// The blocks of a note from `start` to `end`, each followed by a line for every embed in it.
+spec fn own_lines(library: Library, note: NoteId, start: Size, end: Size, depth: Size) -> [Line] {
+  if end <= start { return [] }
+  place = Place { note, block: end - 1 }
+  embeds = library.references
+    .filter(each => each.sentence.place == place)
+    .filter(each => each.kind is :embed)
+  own_lines(library, note, start, end - 1, depth)
+    + [Line { place, depth, content: :block }]
+    + embeds.map(each => Line { place, depth, content: :embed(each) })
+}
+
+// The lines at one depth, up to the first that's further out.
+spec fn level(lines: [Line], depth: Int) -> [Line] {
+  first = lines.first() else return []
+  if first.depth < depth { return [] }
+  if first.depth == depth { [first] + level(lines[1..], depth) } else { level(lines[1..], depth) }
+}
+
+// Says that the lines directly inside an embed are its notice alone, or else all of its source.
+spec fn is_content(library: Library, line: Line, notice: Notice?, inside: [Line]) -> Bool {
+  opaque
+  :embed(reference) = line.content else return true
+  depth = Size.of(line.depth + 1) else return false
+  if notice is some(given) {
+    return inside == [Line { place: line.place, depth, content: :notice(given) }]
+  }
+
+  source = source_of(library, reference) else return false
+  inside == own_lines(library, source.note, source.section.start, source.section.end, depth)
+}
+
+// `to_come` has the lines that will follow, while a page is being built.
+spec fn has_contents(library: Library, lines: [Line], to_come: [Line]) -> Bool {
+  every at, line in lines {
+    is_content(
+      library,
+      line,
+      notice_for(lines, at),
+      level(lines[at + 1..] + to_come, line.depth + 1),
+    )
+  }
+}
+
+// Says that only an embed is followed by a line that's further in, and then by one level.
+spec fn is_nested(lines: [Line]) -> Bool {
+  every at, line in lines {
+    line.depth == 0
+      or (at > 0
+        and line.depth
+          <= lines[at - 1].depth + if lines[at - 1].content is :embed(_) { 1 } else { 0 })
+  }
+}
