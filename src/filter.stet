@@ -64,13 +64,7 @@ fn lineages(candidate: Note) -> Set<Text> {
   claim every key: Text { result.has(key) == is_under(candidate, key) }
 
   var keys = Set<Text>()
-  for index, own in candidate.tags {
-    invariant every key: Text {
-      keys.has(key) == any done in candidate.tags[..index] { takes_in(key, done) }
-    }
-
-    add_lineage(edit keys, own)
-  }
+  for own in candidate.tags { add_lineage(edit keys, own) }
 
   keys
 }

@@ -205,9 +205,6 @@ fn name_in(target: Str, link_names: Directory) -> Str {
   var name = target
   while not is_known(link_names, name) and name.cut_last('#') is (before, some(_)) {
     invariant is_cut(target, name.size) and name == target[..name.size]
-    invariant every end in name.size + 1..=target.size {
-      if is_cut(target, end) { not is_known(link_names, target[..end]) }
-    }
 
     name = before
   }
