@@ -50,6 +50,21 @@ pub fn find(library: Library, target: NoteId) -> Backlinks {
 
   var linking = Set<Sentence>(), own = Set<Sentence>(), mentioning = Set<Sentence>()
   for index, reference in library.references {
+    // Every link so far is listed. The prover can find this and the next, but only by a long
+    // search.
+    invariant every each in library.references[..index] {
+      if links_to(library, each, target) { linking.has(each.sentence) or own.has(each.sentence) }
+    }
+
+    // Nothing else is.
+    invariant every sentence: Sentence {
+      if linking.has(sentence) or own.has(sentence) {
+        any each in library.references {
+          each.sentence == sentence and links_to(library, each, target)
+        }
+      }
+    }
+
     invariant every each in library.references[..index] {
       if mentions(library, each, target) { mentioning.has(each.sentence) }
     }
@@ -119,6 +134,8 @@ pub fn reason(library: Library, sentence: Sentence, target: NoteId) -> Reference
   proved require any each in library.references { is_reason(library, each, sentence, target) }
   claim never panics
   claim library.references.has(result) and is_reason(library, result, sentence, target)
+
+  // Any other reason is a later one of the same kind, or a mention where this is a link.
   claim every each in library.references {
     if is_reason(library, each, sentence, target) {
       if (each.kind is :mention) == (result.kind is :mention) {

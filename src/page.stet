@@ -41,63 +41,27 @@ pub fn fill(library: Library, id: NoteId, max_repeated: Size = max_repeated_byte
   // Where the embeds that are being filled in are written, outermost first.
   var open_embeds = List<Place>()
   spec var open_lines = List<Int>()
-  spec all = unshown
-  proof level_of_run(pending.reversed(), [], 0)
+  spec own = pending.reversed()
+  proof level_of_run(own, [], 0)
   while pending.pop() is some(line) {
     decreases (unshown.size, bytes_left, pending.size)
-    invariant bytes_left >= 0
-    invariant level(page + pending.reversed(), 0)
-      == own_lines(library, id, 0, library.notes[id].blocks.size, 0)
-    invariant has_contents(library, page, pending.reversed())
-    invariant is_nested(page)
-    invariant has_due_notices(library, page)
-    invariant every each in pending {
-      each.content is not :notice(_) and each.depth <= open_embeds.size
-    }
-
-    invariant every i in 0..pending.size, j in 0..i { pending[j].depth <= pending[i].depth }
-    invariant every excerpt in all {
-      unshown.has(excerpt) or any at in 0..page.size { is_filled(library, page, at, excerpt) }
-    }
-
-    invariant open_lines.size == open_embeds.size
-    invariant every each in pending, depth in 0..each.depth {
-      is_open(page, open_lines[depth])
-        and page[open_lines[depth]].depth == depth
-        and page[open_lines[depth]].place == open_embeds[depth]
-    }
+    invariant bytes_left >= 0 and is_stacked(pending, page, open_embeds, open_lines)
+    invariant level(page + pending.reversed(), 0) == own and is_nested(page)
+    invariant has_contents(library, page, pending.reversed()) and has_due_notices(library, page)
+    invariant has_filled_all_but(library, page, unshown)
 
     spec above = page
     spec rest = pending.reversed()
-    prove if line.content is not :embed(_) { has_contents(library, above + [line], rest) } by {
-      next_line(library, above, line, [], rest, none)
-    }
-
+    proof next_line(library, above, line, [], rest, none)
     page.push(line)
-    prove every at in 0..above.size {
-      page[..at + 1] == above[..at + 1] and notice_for(page, at) == notice_for(above, at)
-    }
-
     :embed(reference) = line.content else continue
     spec open_lines = open_lines[..line.depth] + [above.size]
     open_embeds.truncate(line.depth)
     open_embeds.push(line.place)
-    depth = line.depth + 1
-    prove every outer in 0..depth {
-      is_open(page, open_lines[outer])
-        and page[open_lines[outer]].depth == outer
-        and page[open_lines[outer]].place == open_embeds[outer]
-    }
-
-    prove every at in 0..page.size {
-      if is_open(page, at) { page[at].depth < depth and at == open_lines[page[at].depth] }
-    }
-
-    spec upto = page
+    proof leads_back_if_open(page, open_embeds, open_lines)
 
     {
       excerpt = excerpt_for(library, reference)
-      prove leads_back(page, excerpt) == open_embeds.any(place => excerpt.has(place))
       if open_embeds.any(place => excerpt.has(place)) { fail Notice.embeds_itself }
       if not unshown.swap_remove(excerpt) {
         bytes = excerpt.bytes(library)
@@ -105,23 +69,16 @@ pub fn fill(library: Library, id: NoteId, max_repeated: Size = max_repeated_byte
         bytes_left -= bytes
       }
 
+      inside = lines_of(library, excerpt, line.depth + 1)
       prove is_due(library, page, reference, none)
-      inside = lines_of(library, excerpt, depth)
       proof next_line(library, above, line, inside, rest, none)
       pending.append(inside.reversed())
       prove pending.reversed() == inside + rest
     } catch notice {
+      stop = Line { place: line.place, depth: line.depth + 1, content: :notice(notice) }
       prove is_due(library, page, reference, notice)
-      proof next_line(
-        library,
-        above,
-        line,
-        [Line { place: line.place, depth, content: :notice(notice) }],
-        rest,
-        notice,
-      )
-      page.push(Line { place: line.place, depth, content: :notice(notice) })
-      prove every at in 0..upto.size { page[..at + 1] == upto[..at + 1] }
+      proof next_line(library, above, line, [stop], rest, notice)
+      page.push(stop)
     }
   }
 

@@ -1,5 +1,46 @@
-// Lemmas for `fill`'s claims about what's inside each embed.
+// The invariants and lemmas that prove `fill`'s claims.
 part of page
+
+// Says that `places` and `at` give the place and the line of the open embed at each depth below
+// this.
+spec fn are_open(page: [Line], places: [Place], at: [Int], depth: Int) -> Bool {
+  depth <= places.size == at.size and every outer in 0..depth {
+    is_open(page, at[outer])
+      and page[at[outer]].depth == outer
+      and page[at[outer]].place == places[outer]
+  }
+}
+
+// The deepest pending lines come out first, and each is inside the embeds that are open above it.
+spec fn is_stacked(pending: [Line], page: [Line], places: [Place], at: [Int]) -> Bool {
+  every i in 0..pending.size, j in 0..i { pending[j].depth <= pending[i].depth }
+    and every each in pending {
+      each.content is not :notice(_) and are_open(page, places, at, each.depth)
+    }
+}
+
+spec fn has_filled_all_but(library: Library, page: [Line], unshown: Set<Excerpt>) -> Bool {
+  every excerpt: Excerpt {
+    if is_excerpt(library, excerpt) {
+      unshown.has(excerpt) or any at in 0..page.size { is_filled(library, page, at, excerpt) }
+    }
+  }
+}
+
+// The stack has all the open embeds, so it's enough to look for a loop there.
+proof fn leads_back_if_open(page: [Line], places: [Place], at: [Int]) {
+  require not page.is_empty() and places.size == page[page.size - 1].depth + 1
+  require are_open(page, places, at, places.size)
+  claim every excerpt: Excerpt {
+    leads_back(page, excerpt) == places.any(place => excerpt.has(place))
+  }
+
+  prove every line in 0..page.size {
+    if is_open(page, line) {
+      page[line].depth < places.size and line == at[page[line].depth]
+    }
+  }
+}
 
 proof fn level_of_run(run: [Line], rest: [Line], depth: Int) {
   require every each in run { each.depth == depth }
@@ -29,6 +70,17 @@ proof fn level_is_kept(above: [Line], inside: [Line], rest: [Line], depth: Int) 
   }
 }
 
+spec fn is_answer(
+  library: Library,
+  above: [Line],
+  line: Line,
+  inside: [Line],
+  notice: Notice?,
+) -> Bool {
+  :embed(reference) = line.content else return notice is none
+  is_due(library, above + [line], reference, notice) and is_content(library, line, notice, inside)
+}
+
 // One turn of `fill`'s loop, which adds `line` to the page and puts `inside` straight after it.
 proof fn next_line(
   library: Library,
@@ -38,15 +90,26 @@ proof fn next_line(
   rest: [Line],
   notice: Notice?,
 ) {
-  require has_contents(library, above, [line] + rest), line.content is not :notice(_)
+  require has_contents(library, above, [line] + rest) and has_due_notices(library, above)
+  require line.content is not :notice(_) and (rest.is_empty() or rest[0].depth <= line.depth)
   require every each in inside { each.depth == line.depth + 1 }
-  require rest.is_empty() or rest[0].depth <= line.depth
-  require is_content(library, line, notice, inside)
   claim level(above + [line] + inside + rest, 0) == level(above + [line] + rest, 0)
-  claim if notice is none { has_contents(library, above + [line], inside + rest) }
-  claim if inside is [only] and only.content is :notice(given) and notice == given {
-    has_contents(library, above + [line] + inside, rest)
+  claim if is_answer(library, above, line, inside, notice) and notice is none {
+    has_contents(library, above + [line], inside + rest)
+      and has_due_notices(library, above + [line])
   }
+
+  claim if is_answer(library, above, line, inside, notice) and notice is not none {
+    has_contents(library, above + [line] + inside, rest)
+      and has_due_notices(library, above + [line] + inside)
+  }
+
+  prove every at in 0..above.size {
+    (above + [line])[..at + 1] == above[..at + 1]
+      and (above + [line] + inside)[..at + 1] == above[..at + 1]
+  }
+
+  prove (above + [line] + inside)[..above.size + 1] == above + [line]
 
   level_of_run(inside, rest, line.depth + 1)
   level_is_kept(above + [line], inside, rest, 0)
