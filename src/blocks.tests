@@ -39,3 +39,8 @@ test "fenced code is kept as written, until a fence as long as its own" {
 }
 
 test "an empty note has no blocks" { expect outline(each("", "\n \n")).is_empty() }
+
+test "tildes fence code too, and backticks don't close it" {
+  expect outline("~~~\n[[a]]\n```\n~~~\n[[b]]")
+    == [(:code, "[[a]]"), (:code, "```"), (:paragraph, "b")]
+}

@@ -46,6 +46,7 @@ test "of two that are as long, the earlier wins" {
 test "length is in characters" {
   expect mentioned(["ééé x", "x abcd"], "ééé x abcd") == ["x abcd"]
   expect mentioned(["Maß ab", "ab cdef"], "Maß ab cdef") == ["ab cdef"]
+  expect mentioned(["Mass ab", "Maß ab", "ab cdef"], "Mass ab cdef") == ["Mass ab"]
 }
 
 test "links, code, tags and addresses mention nothing" {

@@ -23,6 +23,17 @@ test "Enter opens a note, with its embeds filled in" {
   expect not screen.contains("Ask Ann")
 }
 
+test "an embed that isn't filled in says why on the screen" {
+  (target, notice) = each(
+    ("a", "Stopped here: this embeds itself."),
+    ("gone", "No note has that name."),
+    ("x/b#Gone", "That note has no such section."),
+    ("b", "Several notes have that name."),
+  )
+  var driver = Driver.new([("a.md", "![[{target}]]"), ("x/b.md", ""), ("y/b.md", "")])
+  expect driver.press("\r").contains(notice)
+}
+
 test "the finder can be left and come back to" {
   var driver = start()
   expect driver.press("/rota\r").contains("Ask Ann.")
