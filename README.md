@@ -41,19 +41,39 @@ one of its level, or else the file's name. `aliases:` or `nicknames:` gives its 
 use any of those names, or a path. `![[…]]` embeds a note or a section. NOTES.md has the finer rules.
 
 ## What's proved
-- **Backlinks.** Every link that was found, and resolves to a note, is among that note's backlinks,
-  and nothing else is listed as a link. The same goes for mentions in other notes, apart from
-  sentences that already link. Finding links and sentences in the text is only tested.
-- **Ambiguity.** Looking up a name gives all the notes that were filed under it, and no others.
-  Following a name that has several offers them all, and doesn't move. Which names a note has is only
-  tested.
+The proofs start from the notes as they were parsed, and stop before anything is drawn. Apart from
+the one that embeds end, they're about calls that return, so they don't rule out a panic. Reading a
+note's links, headings, names and tags from its text is only tested, and so is which names count as
+the same.
+
+- **Backlinks.** No note is lost from the library. A paragraph has a sentence among a note's links
+  just when one of its own links leads to that note. Every mention that was found in another note is
+  listed too, unless its sentence already links, and nothing else is. Finding mentions, and where a
+  sentence starts and ends, is only tested.
+- **The side pane.** It holds the open note's backlinks, each once. Its numbering reaches them all,
+  links first, and each entry has a link or a mention of that note to show, as its group says.
+- **Ambiguity.** A link leads to all the notes that have its name, once each, and to no others. So
+  does a mention, by titles and nicknames alone. Following a name that has several offers them all,
+  and doesn't move. Choosing opens the note that was picked. Opening at a section is only tested.
 - **Overlaps.** No two mentions overlap, and one is dropped only for another that overlaps it and is
-  at least as long. Finding whole words and measuring them is only tested, against a plain version.
-- **Embeds.** Filling in a note's embeds never goes on for ever. What's filled in, and where the
-  notice appears, is only tested, against a plain version.
-- **The trail.** It gives back the very position that was left, and forward undoes back. That the
-  screen then looks the same is only tested.
+  at least as long. Finding whole words, measuring titles and breaking ties are only tested, against
+  two plain versions, one with punctuation, accents and links.
+- **Embeds.** Filling them in never goes on for ever. A page is the note's own blocks in order, with
+  either a notice or the whole source inside each embed, and nothing else. The notice that something
+  embeds itself appears just where an embed leads back to one that it's inside. A missing note, a
+  missing section and an ambiguous name each get their own notice. Every other embed is filled in,
+  unless its source was filled in further up. That repeats stop only at 200 KB is only tested, against
+  a plain version, and so is where a section starts and ends.
+- **The trail.** Opening a note from the list, a link, a choice or the side pane puts the position
+  that was left on the trail. Back, forward and a jump each give back that very position, and lose no
+  other. That the screen then looks the same is only tested, against a plain list of screens.
+- **The filter.** It lists just the notes that are under the chosen tag and fit every word, once
+  each. A tag takes in those that continue it after a slash. The tree has every tag and its ancestors,
+  and each count is the number of notes that choosing the tag lists, with nothing typed. Splitting the
+  query into words, ignoring case and accents, and the order of the list and the tree are only tested,
+  against plain versions.
 
 The limits in package.stet, which are enforced as the program runs, let it read the folder and change
-nothing. Loading, filtering, drawing and the keys are only tested. The scripts in test/ run the built
-program on a terminal, once with 5,000 notes.
+nothing. That every note is loaded or reported is only tested, on a simulated disk that fails. Drawing,
+and which key does what, are only tested. The scripts in test/ run the built program on a terminal,
+once with 5,000 notes.
