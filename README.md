@@ -48,8 +48,8 @@ the same.
 
 - **Backlinks.** No note is lost from the library. A paragraph has a sentence among a note's links
   just when one of its own links leads to that note. Every mention that was found in another note is
-  listed too, unless its sentence already links, and nothing else is. Finding mentions, and where a
-  sentence starts and ends, is only tested.
+  listed too, unless its sentence already links, and nothing else is. Finding and recording mentions is
+  only tested, and so is where a sentence starts and ends.
 - **The side pane.** It holds the open note's backlinks, each once. Its numbering reaches them all,
   links first, and each entry has a link or a mention of that note to show, as its group says.
 - **Ambiguity.** A link leads to all the notes that have its name, once each, and to no others. So

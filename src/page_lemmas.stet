@@ -104,19 +104,13 @@ proof fn next_line(
       and has_due_notices(library, above + [line] + inside)
   }
 
-  prove every at in 0..above.size {
-    (above + [line])[..at + 1] == above[..at + 1]
-      and (above + [line] + inside)[..at + 1] == above[..at + 1]
-  }
-
-  prove (above + [line] + inside)[..above.size + 1] == above + [line]
-
   level_of_run(inside, rest, line.depth + 1)
   level_is_kept(above + [line], inside, rest, 0)
   prove every at in 0..above.size {
     level(above[at + 1..] + [line] + (inside + rest), above[at].depth + 1)
       == level(above[at + 1..] + ([line] + rest), above[at].depth + 1)
   } by {
+    // The new lines are too deep to be directly inside any earlier embed.
     level_is_kept(above[at + 1..] + [line], inside, rest, above[at].depth + 1)
   }
 }
