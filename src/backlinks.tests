@@ -72,3 +72,18 @@ test "from the files on, each link is a backlink of every note that has its name
     }
   }
 }
+
+test "code in an item or a quote holds no links, and hides none after it" {
+  code = each(
+    "- ```sh\n  make [[Cat]]\n  ```",
+    "> ~~~\n> [[Cat]]\n> ~~~",
+    "```md\n- a\n    ```\n    [[Cat]]\n    ```\n```",
+  )
+  expect backlinks_of([("Cat.md", ""), ("b.md", "{code}\n\nSee [[Cat]].")]) == (["See Cat."], [])
+}
+
+test "a quote's items are apart, and its paragraphs are whole" {
+  text =
+    each("> - one\n> - see [[Big cat]]\n> - two", "> > see [[Big\n> > cat]]", "> see [[Big\ncat]]")
+  expect backlinks_of([("Big cat.md", ""), ("b.md", text)]) == (["see Big cat"], [])
+}
