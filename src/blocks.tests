@@ -44,3 +44,40 @@ test "tildes fence code too, and backticks don't close it" {
   expect outline("~~~\n[[a]]\n```\n~~~\n[[b]]")
     == [(:code, "[[a]]"), (:code, "```"), (:paragraph, "b")]
 }
+
+// Each is written with `first` before its first line, and `rest` before the others.
+table Container | first: Str | rest: Str {
+  quoted        | "> "       | "> "
+  tight_quoted  | ">"        | ">"
+  bulleted      | "- "       | "  "
+  numbered      | "10. "     | "    "
+}
+
+// `shown` has the text of each block, with a ; after it, and with code in backticks.
+table Sample  | source: Str                  | shown: Str {
+  wrapped     | "a [[b\nc]] d"               | "a b c d;"
+  items       | "* a\n* [[b\n  c]]"          | "a;b c;"
+  backticks   | "```sh\n[[a]]\n\n> - b\n```" | "`[[a]]`;`> - b`;"
+  tildes      | "~~~\n[[a]]\n~~~"            | "`[[a]]`;"
+  inner_fence | "~~~\n     ~~~\n~~~"         | "`~~~`;"
+  after_text  | "a\n```\nb\n```\nc"          | "a;`b`;c;"
+  rows        | "a\n| b |\n| c |"            | "a;| b |;| c |;"
+}
+
+test "blocks read the same inside any quotes and items" (parts: List<(Sample, [Container?; 3])>) {
+  var text = ""
+  for (sample, containers) in parts {
+    around = containers.filter_map(container => container)
+    for index, line in sample.source.lines() {
+      margin = around.map(each => if index == 0 { each.first } else { each.rest }).join("")
+      text.add("{margin}{line}\n")
+    }
+
+    text.add("\n")
+  }
+
+  shown = outline(text)
+    .filter(((_, words)) => not words.is_blank())
+    .map(((kind, words)) => if kind is :code { "`{words.trim()}`;" } else { "{words};" })
+  expect shown.join("") == parts.map(part => part.0.shown).join("")
+}
