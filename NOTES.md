@@ -20,12 +20,13 @@
 - Only titles and nicknames are mentions, and not file names or paths. A name with no letter or digit is never mentioned.
 - "Ann's" and "Ann-like" mention Ann, but "Ann_2" and "Ann.txt" don't. Nor does "Annex" with a soft hyphen or another invisible joiner in it. Words are those of the text as it's shown, so `[[Jo]]Ann` is one. Each Chinese or Japanese ideograph is a word. Length is in characters, and of two titles that are as long, the earlier wins.
 - Code holds no links, tags or mentions. Nor is there a mention in a link's text, a tag or a URL. A Markdown `[text](file.md)` isn't a link between notes.
+- A block of code runs to a fence that's indented less than four columns further than its first, or else to the end of its quote or its note. A heading in a quote is neither a title nor a section.
 - A sentence ends at a full stop, ! or ? and a space, but not inside a link or a mention, or after a common abbreviation such as "Dr.". It never runs past its paragraph or list item.
 - An embed counts as a link. A sentence is listed once, and as a link if it both links and mentions. A very long one is cut to 200 bytes on each side.
 - A link to a section that's missing still counts, and opens the note at its top with a message. Of two headings that are alike, the first is meant.
 - An embed of a missing note, a missing section or an ambiguous name shows a notice. Following an ambiguous one offers the choice, and opens that note.
 - Every embedded section is filled in the first time. Once a page has repeated 200 KB of them, further repeats say "already shown above", or embeds that double at each level would never finish.
-- The lines of a paragraph are joined, in .txt files too. Front matter other than the title, nicknames and tags is shown, and its links count.
+- The lines of a paragraph are joined, in .txt files too, and in a quote even if the later ones have no `>`. Front matter other than the title, nicknames and tags is shown, and its links count.
 - A tag takes in those below it. A number such as #12 isn't a tag.
 - Opening a note after going back drops the way forward. The trail isn't saved.
 - The folder is read once, at the start. Hidden files and folders are skipped. Symbolic links, unreadable files, names that vanish, and pipes or devices with a note's name are counted under the list, and named on quitting. Bytes that aren't UTF-8 show as �.

@@ -5,34 +5,53 @@ pub type Kind =
   | heading(level: Int)
   | paragraph
   | item(indent: Size, bullet: Text)
-  | quote
   | table_row
   | field  // A line of front matter.
   | code
   | rule
   | blank
 
-pub data Block { kind: Kind, prose: Prose = Prose {} }
+// `quotes` is how many quotes it's inside.
+pub data Block { kind: Kind, prose: Prose = Prose {}, quotes: Size = 0 }
+
+// A heading in a quote isn't one of the note's own.
+pub fn Block.heading_level(self) -> Int? {
+  if @kind is :heading(level) and @quotes == 0 { level } else { none }
+}
 
 // A block whose markup hasn't been read yet, since more lines may join it.
-type Draft { kind: Kind, source: Text = "" }
+type Draft { kind: Kind, source: Text = "", quotes: Size }
+
+// A line, split from the marks of quotes and items that it starts with. `indent` and `column` are
+// where its first bullet and its text start, counting from the last quote's mark.
+type Line { text: Str, quotes: Size = 0, bullets: List<Str> = [], indent: Size, column: Size }
+
+// What opened a block of code, and where.
+type Fence { marks: Text, quotes: Size, column: Size }
 
 const digits = ascii_set("0123456789")
 
 pub fn parse(lines: [Str]) -> List<Block> {
-  var drafts = List<Draft>(), open_fence: Text? = none
-  for written in lines {
-    line = written.replace("\t", "    ")
-    if open_fence is some(fence) {
-      if line.trim().starts_with(fence) and fence_of(line) == line.trim() {
+  var drafts = List<Draft>(), open_fence: Fence? = none
+  for with_tabs in lines {
+    written = with_tabs.replace("\t", "    ")
+    if open_fence is some(fence) and inside_quotes(written, fence.quotes) is some(code) {
+      if fence.is_closed_by(code) {
         open_fence = none
       } else {
-        drafts.push(Draft { kind: :code, source: line })
+        drafts.push(Draft { kind: :code, source: code, quotes: fence.quotes })
       }
-    } else if fence_of(line) is some(fence) {
-      open_fence = fence
-    } else {
+
+      continue
+    }
+
+    line = Line.new(written)
+    open_fence =
+      fence_of(line.text).map(marks => Fence { marks, quotes: line.quotes, column: line.column })
+    if open_fence is none {
       add_line(edit drafts, line)
+    } else if not line.bullets.is_empty() {
+      drafts.push(classify(Line { ..line, text: "" }))
     }
   }
 
@@ -44,57 +63,96 @@ pub fn parse(lines: [Str]) -> List<Block> {
     } else {
       prose.parse(draft.source)
     },
+    quotes: draft.quotes,
   })
 }
 
-// Returns the backticks or tildes with which this line opens or closes a block of code.
-fn fence_of(line: Str) -> Str? {
-  text = line.trim()
+fn Line.new(written: Str) -> Line {
+  var rest = written, quoted = written, quotes: Size = 0, bullets = List<Str>()
+  loop {
+    if inside_quotes(rest, 1) is some(inside) {
+      (rest, quoted) = (inside, inside)
+      quotes += 1
+    } else if rest.trim().cut(' ') is (marker, some(inside))
+        and bullet_for(marker) is some(bullet) {
+      rest = inside
+      bullets.push(bullet)
+    } else {
+      text = rest.trim()
+      column = quoted.trim_end().size - text.size
+      return Line { text, quotes, bullets, indent: indent_of(quoted), column }
+    }
+  }
+}
+
+fn indent_of(text: Str) -> Size { text.size - text.trim_start().size }
+
+// Returns none if the line isn't inside that many.
+fn inside_quotes(line: Str, quotes: Size) -> Str? {
+  var rest = line
+  for _ in 0..quotes {
+    rest = (try rest.trim_start().strip_prefix(">")).trim_prefix(" ")
+  }
+
+  rest
+}
+
+fn bullet_for(marker: Str) -> Str? {
+  if marker is "-" | "*" | "+" { return "•" }
+  if marker.size > 1 and marker.trim_start_chars(digits) is "." | ")" { marker } else { none }
+}
+
+// Returns the backticks or tildes with which this text opens or closes a block of code.
+fn fence_of(text: Str) -> Str? {
   rest = if text.starts_with("~") { text.trim_start_chars("~") } else { text.trim_start_chars("`") }
   size = text.size - rest.size
   if size >= 3 and not rest.has('`') { text[..size] } else { none }
 }
 
-// A sentence, and a link or a title in it, may run over several lines, so those are joined.
-fn add_line(edit drafts: List<Draft>, line: Str) {
+// A fence that's four columns further in is part of the code.
+fn Fence.is_closed_by(self, code: Str) -> Bool {
+  text = code.trim()
+  text.starts_with(@marks) and fence_of(text) == text and indent_of(code) < @column + 4
+}
+
+// A sentence, and a link or a title in it, may run over several lines, so those are joined. The
+// later ones needn't repeat the marks of a quote.
+fn add_line(edit drafts: List<Draft>, line: Line) {
   next = classify(line)
   edit last = drafts.last() else {
     if next.kind is not :blank { drafts.push(next) }
     return
   }
 
+  is_level = next.quotes == last.quotes
   match (last.kind, next.kind) {
-    (:blank, :blank) => {}
-    (:paragraph, :rule) if line.contains("===") => last.kind = :heading(1)
-    (:paragraph, :rule) if line.contains("---") => last.kind = :heading(2)
-    (:paragraph | :item(_, _), :paragraph) => last.source.add(" {next.source}")
-    (:quote, :quote) if not last.source.is_empty() and not next.source.is_empty() =>
+    (:blank, :blank) => last.quotes = min(last.quotes, next.quotes)
+    (:paragraph, :rule) if is_level and line.text.starts_with("=") => last.kind = :heading(1)
+    (:paragraph, :rule) if is_level and line.text.starts_with("-") => last.kind = :heading(2)
+    (:paragraph | :item(_, _), :paragraph) if next.quotes <= last.quotes =>
       last.source.add(" {next.source}")
     else => drafts.push(next)
   }
 }
 
-fn classify(line: Str) -> Draft {
-  text = line.trim()
-  if text.is_empty() { return Draft { kind: :blank } }
+fn classify(line: Line) -> Draft {
+  (text, quotes) = (line.text, line.quotes)
+  if not line.bullets.is_empty() {
+    return Draft { kind: :item(line.indent, line.bullets.join(" ")), source: text, quotes }
+  }
+
+  if text.is_empty() { return Draft { kind: :blank, quotes } }
   if text.size >= 3
       and text[0] is '-' | '=' | '*' | '_'
       and text.bytes.all(byte => byte == text[0]) {
-    return Draft { kind: :rule }
+    return Draft { kind: :rule, quotes }
   }
 
-  if text.strip_prefix(">") is some(quoted) { return Draft { kind: :quote, source: quoted.trim() } }
-  if text.starts_with("|") { return Draft { kind: :table_row, source: text } }
-
-  (marker, some(rest)) = text.cut(' ') else return Draft { kind: :paragraph, source: text }
-  indent = line.size - line.trim_start().size
-  if marker.size <= 6 and marker.bytes.all(byte => byte == '#') {
-    Draft { kind: :heading(marker.size), source: rest.trim() }
-  } else if marker is "-" | "*" | "+" {
-    Draft { kind: :item(indent, "•"), source: rest.trim() }
-  } else if marker.size > 1 and marker.trim_start_chars(digits) is "." | ")" {
-    Draft { kind: :item(indent, marker), source: rest.trim() }
-  } else {
-    Draft { kind: :paragraph, source: text }
+  if text.cut(' ') is (marker, some(rest))
+      and marker.size <= 6
+      and marker.bytes.all(byte => byte == '#') {
+    return Draft { kind: :heading(marker.size), source: rest.trim(), quotes }
   }
+
+  Draft { kind: if text.starts_with("|") { :table_row } else { :paragraph }, source: text, quotes }
 }

@@ -29,7 +29,12 @@ test "each item and table row stands alone" {
 }
 
 test "a quote has paragraphs too" {
-  expect outline("> a\n> b\n>\n> c") == [(:quote, "a b"), (:quote, ""), (:quote, "c")]
+  expect outline("> a\n> b\n>\n> c") == [(:paragraph, "a b"), (:blank, ""), (:paragraph, "c")]
+  expect parse("> a\n> b\n>\n> c\n> > d".lines()).map(block => block.quotes) == [1, 1, 1, 2]
+}
+
+test "code ends with the quote that it's in" {
+  expect outline("> ```\n> a\n[[b]]") == [(:code, "a"), (:paragraph, "b")]
 }
 
 test "fenced code is kept as written, until a fence as long as its own" {

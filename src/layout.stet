@@ -13,7 +13,7 @@ pub data Row { line: Size, span: Span }
 
 pub fn Row.start(self) -> Position { Position { line: @line, offset: @span.start } }
 
-// Deeper embeds show their depth as a number, so that there's still room for their text.
+// Deeper embeds and quotes show their depth as a number, so that there's still room for their text.
 const max_bars = 3
 
 table explanation(notice: Notice) -> Str {
@@ -36,18 +36,20 @@ pub fn text_of(library: Library, line: Line) -> Str {
 // Returns what's drawn to the left of a line's first row, and of its others. They're equally wide.
 pub fn margins(library: Library, line: Line, columns: Size) -> (Text, Text) {
   bars = if line.depth <= max_bars { "┃ ".repeat(line.depth) } else { "┃{line.depth}┃ " }
-  (first, rest): (Text, Text) = match (line.content, library.block(line.place).kind) {
+  block = library.block(line.place)
+  quotes = if line.content is :block { block.quotes } else { 0 }
+  marks = if quotes <= max_bars { "> ".repeat(quotes) } else { ">{quotes}> " }
+  (first, rest): (Text, Text) = match (line.content, block.kind) {
     (:embed(_), _) => ("┏ ", "┃ ")
     (:block, :item(indent, bullet)) => {
       spaces = " ".repeat(min(indent, columns / 3))
       ("{spaces}{bullet} ", spaces + " ".repeat(bullet.char_count() + 1))
     }
-    (:block, :quote) => ("> ", "> ")
     (:block, :code) => ("  ", "  ")
     else => ("", "")
   }
 
-  (bars + first, bars + rest)
+  (bars + marks + first, bars + marks + rest)
 }
 
 pub fn wrap(library: Library, lines: [Line], columns: Size) -> List<Row> {

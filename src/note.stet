@@ -64,7 +64,7 @@ fn file_stem(path: Str) -> Text { (path.cut_last('/').1 else path).cut_last('.')
 // A top-level heading is a title only if it comes first and has no peers.
 fn opening_heading(body: [Block]) -> Text? {
   first = try body.first()
-  is_title = first.kind == :heading(1) and body.count(block => block.kind == :heading(1)) == 1
+  is_title = first.heading_level() == 1 and body.count(block => block.heading_level() == 1) == 1
   if is_title { first.prose.text } else { none }
 }
 
@@ -72,10 +72,10 @@ fn opening_heading(body: [Block]) -> Text? {
 fn sections_of(all: [Block]) -> Map<Text, Section> {
   var sections = Map<Text, Section>()
   for start, block in all {
-    :heading(level) = block.kind else continue
+    level = block.heading_level() else continue
     below = all[start + 1..]
-    var size =
-      below.find_where(next => next.kind is :heading(other) and other <= level) else below.size
+    var size = below.find_where(next => next.heading_level() is some(other) and other <= level)
+      else below.size
     if size > 0 and below[size - 1].kind is :blank { size -= 1 }
     _ = sections.get_or_insert(names.key(block.prose.text), Section {
       start,

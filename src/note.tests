@@ -29,6 +29,12 @@ test "a section has its subsections, and the first of two alike counts" {
   expect note.sections.get("end") == Section { start: 7, end: 8 }
 }
 
+test "a quoted heading is neither a title nor the edge of a section" {
+  note = parse("a.md", "# Own\n> # Quoted\n\nEnd")
+  expect note.title == "Own" and note.section("Own") == note.whole()
+  expect note.section("Quoted") is none
+}
+
 const fragments: List<Text> = [
   "---\n", "\n", "# ", "## ", "é", "tags:", "alias: ", "[", "]", "\"", ",", "- ", "```", "\r",
 ]

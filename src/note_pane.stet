@@ -65,7 +65,7 @@ fn ranges(library: Library, reader: Reader, row: Row) -> List<StyledRange> {
   if line.content is :notice(_) { return [styled(row.span, styles.warning)] }
 
   block = library.block(line.place)
-  var found: List<StyledRange> = [styled(row.span, styles.of_block(block.kind))]
+  var found: List<StyledRange> = [styled(row.span, styles.of_block(block))]
   for mark in block.prose.marks {
     if mark.span.overlaps(row.span) { found.push(styled(mark.span, styles.of_mark(mark.kind))) }
   }

@@ -11,10 +11,13 @@ pub fn border(is_active: Bool) -> Style {
   if is_active { Style { color: :cyan, bold: true } } else { muted }
 }
 
-pub table of_block(kind: blocks.Kind) -> Style {
+pub fn of_block(block: blocks.Block) -> Style {
+  Style { ..of_kind(block.kind), italic: block.quotes > 0 }
+}
+
+table of_kind(kind: blocks.Kind) -> Style {
   :heading(1)     => Style { bold: true, underline: true }
   :heading(_)     => Style { bold: true }
-  :quote          => Style { italic: true }
   :code           => Style { color: :green }
   :field or :rule => muted
   :paragraph or :item(_, _) or :table_row or :blank => Style {}
