@@ -43,3 +43,5 @@ test "any text is a note, whose sections are inside it" (choices: List<u8>) {
   note = parse("a.md", "---\n" + choices.map(choice => fragments[choice % fragments.size]).join(""))
   for _, section in note.sections { expect section.start < section.end <= note.blocks.size }
 }
+
+test "a lone CR ends a line" { expect parse("a.md", "# Title\r\rText").title == "Title" }
