@@ -45,3 +45,8 @@ test "any text is a note, whose sections are inside it" (choices: List<u8>) {
 }
 
 test "a lone CR ends a line" { expect parse("a.md", "# Title\r\rText").title == "Title" }
+
+test "a note is the same with any kind of line end" (choices: List<u8>) {
+  text = choices.map(choice => fragments[choice % fragments.size]).join("").replace("\r", "")
+  expect parse("a.md", text.replace("\n", each("\r", "\r\n"))) == parse("a.md", text)
+}
