@@ -20,7 +20,8 @@ pub data Note {
 }
 
 pub fn parse(path: Str, text: Str) -> Note {
-  lines = text.trim_prefix("\u{feff}").lines()
+  plain = text.trim_prefix("\u{feff}").replace("\r\n", "\n").replace("\r", "\n")
+  lines = plain.lines()
   front = front_matter.parse(lines)
   body = blocks.parse(lines[front.line_count..])
   title = front.title else opening_heading(body) else file_stem(path)
