@@ -32,6 +32,30 @@ test "a heading comes after the longest name" {
   expect resolve("[[#Top]]") == (["from.md"], "Top")
 }
 
+// Says whether the text has just one link, which leads to this file, and to a section that it has.
+fn reaches(text: Str, path: Str, contents: Str) -> Bool {
+  library = library_of([("from.md", text), (path, contents)])
+  from = Place { note: id_of(library, "from.md"), block: 0 }
+  [link] = library.references_in(from).filter(each => each.kind is not :mention) else return false
+  id = id_of(library, path)
+  heading = link.heading else return library.targets(link) == [id]
+  library.targets(link) == [id] and library.notes[id].section(heading) is not none
+}
+
+test "a name that's copied into a link reaches its note" {
+  (link, contents) = each(
+    ("[[Cat]]", "# Cat #"),
+    ("[[pet#Food]]", "## Food ##"),
+    ("[[The `cat` command]]", "# The `cat` command"),
+    ("![[pet#The `-n` flag]]", "## The `-n` flag"),
+    ("[[Cat [draft]]]", "# Cat [draft]"),
+    ("see: [[[Cat]], dog]", "# Cat"),
+    ("[[pet.md]]", ""),
+    ("[[/home/pet.md]]", ""),
+  )
+  expect reaches(link, "home/pet.md", contents)
+}
+
 test "a link to no note has no targets" {
   expect resolve(each("[[Venus]]", "[[Venus#Moons]]")).0.is_empty()
 }
