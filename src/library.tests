@@ -56,6 +56,39 @@ test "a name that's copied into a link reaches its note" {
   expect reaches(link, "home/pet.md", contents)
 }
 
+table NamePart | written: Str | shown: Str {
+  plain        | "Cat"        | "Cat"
+  sharp        | "C#"         | "C#"
+  code         | "`a_b`"      | "a_b"
+  bold         | "**big**"    | "big"
+  dunder       | "__init__"   | "init"
+  escaped      | "\\*"        | "*"
+  bracketed    | "[old]"      | "[old]"
+  remark       | "(new)"      | "(new)"
+}
+
+test "a title or a heading is reached as it's written and as it's shown" (
+  before: [NamePart?; 2],
+  after: [NamePart?; 2],
+  is_closed: Bool,
+) {
+  parts = before.filter_map(part => part) + [NamePart.plain] + after.filter_map(part => part)
+  written = parts.map(part => part.written).join(" ")
+  heading = if is_closed { "{written} ##" } else { written }
+  for name in [written, parts.map(part => part.shown).join(" ")] {
+    for (open, close) in [("", ""), ("!", "."), ("[", "]"), ("[", ", x]"), ("(**", "**)")] {
+      expect reaches("{open}[[{name}]]{close}", "pet.md", "# {heading}")
+      expect reaches("{open}[[pet#{name}]]{close}", "pet.md", "## {heading}")
+    }
+  }
+}
+
+test "a file is reached by its name or its path, with or without its extension" {
+  (folder, extension) = (each("", "a/", "a/v1.2/"), each(".md", ".markdown", ".TXT"))
+  name = each("", folder, "/{folder}") + "pet" + each("", extension)
+  expect reaches("[[{name}]]", "{folder}pet{extension}", "# Cat")
+}
+
 test "a link to no note has no targets" {
   expect resolve(each("[[Venus]]", "[[Venus#Moons]]")).0.is_empty()
 }
