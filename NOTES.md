@@ -17,6 +17,7 @@
 ## Other rules
 - Names are compared without regard to case or spacing, but accents count. What's typed in the filter ignores accents too, in a #tag as in a title. It lists exact titles and nicknames first, and then those that start with what was typed.
 - No kind of name outranks another: one note's title and another's nickname or file name are ambiguous. `[[/Name]]` means the file at the top of the folder.
+- A link may give a title or a heading with or without its markup, and a file with or without its extension. `[[[Name]]]` is a link in brackets.
 - Only titles and nicknames are mentions, and not file names or paths. A name with no letter or digit is never mentioned.
 - "Ann's" and "Ann-like" mention Ann, but "Ann_2" and "Ann.txt" don't. Nor does "Annex" with a soft hyphen or another invisible joiner in it. Words are those of the text as it's shown, so `[[Jo]]Ann` is one. Each Chinese or Japanese ideograph is a word. Length is in characters, and of two titles that are as long, the earlier wins.
 - Code holds no links, tags or mentions. Nor is there a mention in a link's text, a tag or a URL. A Markdown `[text](file.md)` isn't a link between notes.

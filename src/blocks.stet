@@ -11,8 +11,14 @@ pub type Kind =
   | rule
   | blank
 
-// `quotes` is how many quotes it's inside.
-pub data Block { kind: Kind, prose: Prose = Prose {}, quotes: Size = 0 }
+pub data Block {
+  kind: Kind,
+  prose: Prose = Prose {},
+  // How many quotes it's inside.
+  quotes: Size = 0,
+  // A heading's text with its markup, which a link may repeat.
+  written: Text = "",
+}
 
 // A heading in a quote isn't one of the note's own.
 pub fn Block.heading_level(self) -> Int? {
@@ -64,6 +70,7 @@ pub fn parse(lines: [Str]) -> List<Block> {
       prose.parse(draft.source)
     },
     quotes: draft.quotes,
+    written: if draft.kind is :heading(_) { draft.source } else { "" },
   })
 }
 
@@ -148,11 +155,13 @@ fn classify(line: Line) -> Draft {
     return Draft { kind: :rule, quotes }
   }
 
-  if text.cut(' ') is (marker, some(rest))
-      and marker.size <= 6
-      and marker.bytes.all(byte => byte == '#') {
-    return Draft { kind: :heading(marker.size), source: rest.trim(), quotes }
+  if text.cut(' ') is (marker, some(rest)) and marker.size <= 6 and is_hashes(marker) {
+    // It may end in hashes too.
+    source = if rest.cut_last(' ') is (name, some(end)) and is_hashes(end) { name } else { rest }
+    return Draft { kind: :heading(marker.size), source: source.trim(), quotes }
   }
 
   Draft { kind: if text.starts_with("|") { :table_row } else { :paragraph }, source: text, quotes }
 }
+
+fn is_hashes(word: Str) -> Bool { word.bytes.all(byte => byte == '#') }

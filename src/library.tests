@@ -20,7 +20,7 @@ test "a link resolves by title, file name or path, in any case" {
 }
 
 test "a name that several notes have leads to them all, and a path to one" {
-  expect resolve("[[Mercury]]").0 == ["Mercury.md", "planets/Mercury.md"]
+  expect resolve(each("[[Mercury]]", "[[Mercury.md]]")).0 == ["Mercury.md", "planets/Mercury.md"]
   expect resolve("[[Hermes]]").0 == ["gods/messenger.md", "planets/Mercury.md"]
   expect resolve("[[planets/Mercury]]").0 == ["planets/Mercury.md"]
   expect resolve("[[/Mercury]]").0 == ["Mercury.md"]

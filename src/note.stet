@@ -11,6 +11,8 @@ pub data Note {
   // Where the file is below the folder, as in "ops/Deploys.md".
   path: Text,
   title: Text,
+  // The title with any markup that its heading has.
+  written_title: Text,
   nicknames: List<Text>,
   // Each tag's key, as in "ops/on-call".
   tags: List<Text>,
@@ -24,7 +26,8 @@ pub fn parse(path: Str, text: Str) -> Note {
   lines = plain.lines()
   front = front_matter.parse(lines)
   body = blocks.parse(lines[front.line_count..])
-  title = front.title else opening_heading(body) else file_stem(path)
+  heading = if front.title is none { opening_heading(body) } else { none }
+  title = front.title else heading?.prose.text else file_stem(path)
 
   var all = front.other_lines.map(line => Block { kind: :field, prose: prose.parse(line) })
   if not all.is_empty() { all.push(Block { kind: :blank }) }
@@ -33,6 +36,7 @@ pub fn parse(path: Str, text: Str) -> Note {
   tags = (front.tags + all.flat_map(block => block.prose.tags())).map(tag => tag_key(tag))
   Note {
     path,
+    written_title: heading?.written else title,
     title,
     nicknames: front.nicknames,
     tags: Set.of(tags.filter(tag => not tag.is_empty())).keys(),
@@ -53,20 +57,24 @@ pub fn Note.link_names(self) -> List<Text> {
   claim result.has(@title) and result.has(@path) and every name in @nicknames { result.has(name) }
 
   stem = @path.cut_last('.').0
-  @spoken_names() + [file_stem(@path), stem, "/{stem}", @path]
+  var all = @spoken_names()
+  all.push_unique(@written_title)
+  all + [file_stem(@path), stem, "/{stem}", file_name(@path), @path, "/{@path}"]
 }
 
 pub fn Note.whole(self) -> Section { Section { start: 0, end: @blocks.size } }
 
 pub fn Note.section(self, heading: Str) -> Section? { @sections.get(names.key(heading)) }
 
-fn file_stem(path: Str) -> Text { (path.cut_last('/').1 else path).cut_last('.').0 }
+fn file_name(path: Str) -> Text { path.cut_last('/').1 else path }
+
+fn file_stem(path: Str) -> Text { file_name(path).cut_last('.').0 }
 
 // A top-level heading is a title only if it comes first and has no peers.
-fn opening_heading(body: [Block]) -> Text? {
+fn opening_heading(body: [Block]) -> Block? {
   first = try body.first()
   is_title = first.heading_level() == 1 and body.count(block => block.heading_level() == 1) == 1
-  if is_title { first.prose.text } else { none }
+  if is_title { first } else { none }
 }
 
 // A section runs from its heading to the next one that's as high or higher.
@@ -78,10 +86,9 @@ fn sections_of(all: [Block]) -> Map<Text, Section> {
     var size = below.find_where(next => next.heading_level() is some(other) and other <= level)
       else below.size
     if size > 0 and below[size - 1].kind is :blank { size -= 1 }
-    _ = sections.get_or_insert(names.key(block.prose.text), Section {
-      start,
-      end: start + 1 + size,
-    })
+    section = Section { start, end: start + 1 + size }
+    _ = sections.get_or_insert(names.key(block.prose.text), section)
+    _ = sections.get_or_insert(names.key(block.written), section)
   }
 
   sections

@@ -7,8 +7,10 @@ test "the title is from the front matter, or else the opening heading, or else t
 test "a link can name the file, but prose can't" {
   note = parse("ops/pager.md", "---\naliases: [Rota]\n---\n# On call")
   expect note.spoken_names() == ["On call", "Rota"]
-  expect note.link_names()
-    == ["On call", "Rota", "pager", "ops/pager", "/ops/pager", "ops/pager.md"]
+  expect note.link_names() == [
+    "On call", "Rota", "pager", "ops/pager", "/ops/pager", "pager.md", "ops/pager.md",
+    "/ops/pager.md",
+  ]
 }
 
 test "tags come from the front matter and the text, once each" {

@@ -130,7 +130,14 @@ fn code_at(source: Str, at: Size) -> Piece {
 
 fn link_at(source: Str, at: Size, is_embed: Bool) -> Piece? {
   rest = try source[at..].strip_prefix("[[")
-  inside = try rest.cut_text("[[").0.find_bytes("]]").map(size => rest[..size])
+  var inside = try rest.cut_text("[[").0.find_bytes("]]").map(size => rest[..size])
+
+  // The first bracket of [[[a]], b] is outside the link, but the last of [[a [b]]] closes it.
+  if inside.starts_with("[") and not inside[1..].cut('[').0.has(']') { return none }
+  if inside.count("[") > inside.count("]") and rest[inside.size..].starts_with("]]]") {
+    inside = rest[..inside.size + 1]
+  }
+
   (written, label) = inside.cut('|')
   target = unicode.trim(written.trim_suffix("\\"))  // In a table, the bar is written \|.
   if target.is_empty() { return none }
