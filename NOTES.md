@@ -28,6 +28,7 @@
 - An embed of a missing note, a missing section or an ambiguous name shows a notice. Following an ambiguous one offers the choice, and opens that note.
 - Every embedded section is filled in the first time. Once a page has repeated 200 KB of them, further repeats say "already shown above", or embeds that double at each level would never finish.
 - The lines of a paragraph are joined, in .txt files too, and in a quote even if the later ones have no `>`. Front matter other than the title, nicknames and tags is shown, and its links count.
+- In front matter, a value may wrap, and may use YAML's quotes and escapes. `null` and `~` are no value. A # starts a comment only if it's a word by itself, so `tags: #ops` and `title: Bug #12` are kept.
 - A tag takes in those below it. A number such as #12 isn't a tag.
 - Opening a note after going back drops the way forward. The trail isn't saved.
 - The folder is read once, at the start. Hidden files and folders are skipped. Symbolic links, unreadable files, names that vanish, and pipes or devices with a note's name are counted under the list, and named on quitting. Bytes that aren't UTF-8 show as �.

@@ -1,5 +1,5 @@
 // Reads the fields between two lines of --- at the top of a note. It's the part of YAML that notes
-// use: `name: value`, `name: [a, b]`, and a list with a dash before each item.
+// use: `name: value`, `name: [a, b]`, and a list with a dash before each item. Any may wrap.
 
 pub data FrontMatter {
   title: Text? = none,
@@ -23,54 +23,158 @@ table field_named(name: Str) -> Field {
 pub fn parse(lines: [Str]) -> FrontMatter {
   if lines.first()?.trim_end() != "---" { return FrontMatter {} }
   size = lines[1..].find_where(line => line.trim_end() == "---") else return FrontMatter {}
-  var front = FrontMatter { line_count: size + 2 }, field = Field.other
+  var front = FrontMatter { line_count: size + 2 }, field = Field.other, value = ""
   for line in lines[1..size + 1] {
     if line.is_blank() { continue }
-    if line.trim().strip_prefix("- ") is some(item) and field is :nicknames | :tags {
-      front.add(field, unquoted(item))
+    if line.trim().starts_with("#") {
+      front.show(line)
       continue
     }
 
-    (name, value) = line.cut(':')
-    field = field_named(name.lower_ascii())
-    match (field, value) {
-      (:title, some(title)) => front.add(field, unquoted(title))
-      (:nicknames | :tags, some(list)) => for item in list_items(list) { front.add(field, item) }
-      else => front.add(:other, line)
+    if continues(value, line) {
+      value.add("\n{line}")
+    } else {
+      front.add(field, value)
+      (name, rest) = line.cut(':')
+      field = if rest is none { :other } else { field_named(name.trim_end().lower_ascii()) }
+      value = rest else ""
     }
+
+    if field is :other { front.show(line) }
   }
 
+  front.add(field, value)
   front
 }
 
+// Says whether a line is more of the value above it, and not a field, even one inside that field.
+fn continues(value: Str, line: Str) -> Bool {
+  word = line.trim().cut(' ').0
+  is_inner_field = value.is_blank() and word.ends_with(":") and word[0].is_letter()
+  line[0] is ' ' | '\t' | '-' | ']' and not is_inner_field
+}
+
+fn FrontMatter.show(edit self, line: Str) { @other_lines.push(line.replace("\t", "    ")) }
+
 fn FrontMatter.add(edit self, field: Field, value: Str) {
-  if value.is_blank() { return }
+  bare = without_comments(value.replace("\t", " "))
+  lines = bare.lines().map(line => line.trim()).filter(line => not line.is_empty())
   match field {
-    :title => @title = value
-    :nicknames => @nicknames.push(value)
-    :tags => for tag in value.words() { @tags.push(tag.trim_prefix("#")) }
-    :other => @other_lines.push(value.replace("\t", "    "))
+    :title => @title = scalar(lines.join(" "))
+    :nicknames => @nicknames.append(items(lines))
+    :tags => for item in items(lines) {
+      for tag in item.words() { @tags.push(tag.trim_prefix("#")) }
+    }
+    :other => {}
   }
 }
 
+// A comment starts at a # that's a word by itself, so "#ops" and "Bug #12" are kept.
+fn without_comments(value: Str) -> Text {
+  var kept = "", start: Size = 0, at: Size = 0
+  while at < value.size {
+    previous = value.get(at - 1) else ' '
+    if previous == ' ' and value[at] == '#' and value.get(at + 1) is none | some(' ' | '\n') {
+      kept.add(value[start..at])
+      at += value.bytes[at..].find_or_end('\n')
+      start = at
+    } else {
+      at += if previous is ' ' | '[' | ',' { quoted_size(value.bytes[at..]) else 1 } else { 1 }
+    }
+  }
+
+  kept + value[start..]
+}
+
+fn items(lines: [Str]) -> List<Text> {
+  var dashed = List<Text>()
+  for line in lines {
+    if line.cut(' ').0 == "-" {
+      dashed.push(line[1..])
+    } else {
+      edit item = dashed.last() else return comma_items(lines.join(" "))
+      item.add(" {line}")
+    }
+  }
+
+  dashed.filter_map(item => scalar(item))
+}
+
 // Splits `a, "b, c"` at the commas that aren't quoted, with or without brackets around it all.
-fn list_items(value: Str) -> List<Str> {
-  var rest = value.trim().strip_prefix("[")?.strip_suffix("]") else value, items = List<Str>()
+fn comma_items(value: Str) -> List<Text> {
+  var rest = value.strip_prefix("[")?.strip_suffix("]") else value, found = List<Text>()
   loop {
     rest = rest.trim()
-    quoted_size = if rest.get(0) is some('"' | '\'') { rest[1..].find(rest[0]) else 0 } else { 0 }
-    comma = quoted_size + rest.bytes[quoted_size..].find_or_end(',')
-    items.push(unquoted(rest[..comma]))
-    if comma == rest.size { return items }
+    quoted = quoted_size(rest) else 0
+    comma = quoted + rest.bytes[quoted..].find_or_end(',')
+    if scalar(rest[..comma]) is some(item) { found.push(item) }
+    if comma == rest.size { return found }
     rest = rest[comma + 1..]
   }
 }
 
-fn unquoted(value: Str) -> Str {
-  text = value.trim()
-  is_quoted = text.size >= 2 and text[0] is '"' | '\'' and text[text.size - 1] == text[0]
-  if is_quoted { text[1..text.size - 1] } else { text }
+// Returns the size of the string in quotes that the text starts with, if it does.
+fn quoted_size(text: [u8]) -> Size? {
+  quote = try text.first()
+  if not quote is '"' | '\'' { return none }
+  var at: Size = 1
+  while at < text.size {
+    is_escape = text[at..].starts_with(if quote == '"' { "\\" } else { "''" })
+    if text[at] == quote and not is_escape { return at + 1 }
+    at += if is_escape { 2 } else { 1 }
+  }
+
+  none
 }
+
+// Returns what one value means, or none if it's blank or null.
+fn scalar(written: Str) -> Text? {
+  text = written.trim()
+  if text is "null" | "~" { return none }
+  is_quoted = text.size >= 2 and text[0] is '"' | '\'' and text[text.size - 1] == text[0]
+  meant: Text = if is_quoted {
+    inside = text[1..text.size - 1]
+    if text[0] == '"' { unescaped(inside) } else { inside.replace("''", "'") }
+  } else if text.cut(' ') is (">" | ">-" | ">+" | "|" | "|-" | "|+", lines_below) {
+    lines_below else ""
+  } else {
+    text
+  }
+
+  if meant.is_blank() { none } else { meant }
+}
+
+table hex_digit_count(escape: Char) -> Size {
+  'x'  => 2
+  'u'  => 4
+  'U'  => 8
+  else => 0
+}
+
+// A backslash that starts no escape is kept.
+fn unescaped(inside: Str) -> Text {
+  var text = "", rest = inside
+  while rest.cut('\\') is (before, some(after)) {
+    text.add(before)
+    rest = after
+    escape = rest.next_char() else return text + "\\"
+    digits = rest.first_bytes(hex_digit_count(escape))
+    if char_from_hex(digits) is some(coded) {
+      text.push_char(coded)
+      rest = rest[digits.size..]
+    } else {
+      text.add(match escape {
+        '"' | '\\' | '/' | ' ' => "{escape}"
+        'n' | 't' => " "
+        else => "\\{escape}"
+      })
+    }
+  }
+
+  text + rest
+}
+
+fn char_from_hex(digits: Str) -> Char? { Char.of(try u32.of(try digits.parse_digits(16))) }
 
 test "lists are written in any of three ways" {
   written =

@@ -42,3 +42,12 @@ test "a value reads the same however it's written" (
   expect front.nicknames == items.map(item => "{item.meant}")
   expect front.other_lines.last_items(2) == ["see:", "  - x"]
 }
+
+test "a field inside a field, or one that's commented out, is no part of a title" {
+  expect front_of("title:\n  en: Cat").title is none
+  expect front_of("title: Cat\n#draft: true").title == "Cat"
+}
+
+test "a quote or a backslash that should have been escaped is kept" {
+  expect front_of(`alias: ['Ann's', "C:\users\"]`).nicknames == ["Ann's", `C:\users\`]
+}
