@@ -87,3 +87,8 @@ test "a quote's items are apart, and its paragraphs are whole" {
     each("> - one\n> - see [[Big cat]]\n> - two", "> > see [[Big\n> > cat]]", "> see [[Big\ncat]]")
   expect backlinks_of([("Big cat.md", ""), ("b.md", text)]) == (["see Big cat"], [])
 }
+
+test "a link in a title, or one that wraps in a field, is a backlink" {
+  field = each("title: Lunch with [[Big cat]]", "summary: Lunch with [[Big\n  cat]]")
+  expect backlinks_of([("Big cat.md", ""), ("b.md", "---\n{field}\n---")]).0.size == 1
+}
