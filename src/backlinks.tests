@@ -92,3 +92,10 @@ test "a link in a title, or one that wraps in a field, is a backlink" {
   field = each("title: Lunch with [[Big cat]]", "summary: Lunch with [[Big\n  cat]]")
   expect backlinks_of([("Big cat.md", ""), ("b.md", "---\n{field}\n---")]).0.size == 1
 }
+
+test "a link counts once in any field, however the value is written" {
+  name = each("title", "aliases", "nickname", "tags", "owner")
+  link = each("[[Big cat]]", "[[Big\n    cat]]", "[[Big\n    cat|the\n    one]]")
+  value = each(" {link}", " \"a {link}\"", " [x, '{link}']", "\n  - x\n  - {link}", " >\n  {link}")
+  expect backlinks_of([("Big cat.md", ""), ("b.md", "---\n{name}:{value}\n---")]).0.size == 1
+}
