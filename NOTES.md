@@ -27,7 +27,7 @@
 - A link to a section that's missing still counts, and opens the note at its top with a message. Of two headings that are alike, the first is meant.
 - An embed of a missing note, a missing section or an ambiguous name shows a notice. Following an ambiguous one offers the choice, and opens that note.
 - Every embedded section is filled in the first time. Once a page has repeated 200 KB of them, further repeats say "already shown above", or embeds that double at each level would never finish.
-- The lines of a paragraph are joined, in .txt files too, and in a quote even if the later ones have no `>`. Front matter other than the title, nicknames and tags is shown, and its links count.
+- The lines of a paragraph are joined, in .txt files too, and in a quote even if the later ones have no `>`. Front matter is shown, and its links count. The title, nicknames and tags are left out of it, unless they hold a link or a line of comment.
 - In front matter, a value may wrap, and may use YAML's quotes and escapes. `null` and `~` are no value. A # starts a comment only if it's a word by itself, so `tags: #ops` and `title: Bug #12` are kept.
 - A tag takes in those below it. A number such as #12 isn't a tag.
 - Opening a note after going back drops the way forward. The trail isn't saved.

@@ -5,7 +5,7 @@ pub data FrontMatter {
   title: Text? = none,
   nicknames: List<Text> = [],
   tags: List<Text> = [],
-  // The lines of any other fields, which are shown, and may hold links.
+  // The lines that are shown: those of any other field, or one with a link or a line of comment.
   other_lines: List<Text> = [],
   // How many of the note's lines it takes up.
   line_count: Size = 0,
@@ -23,41 +23,54 @@ table field_named(name: Str) -> Field {
 pub fn parse(lines: [Str]) -> FrontMatter {
   if lines.first()?.trim_end() != "---" { return FrontMatter {} }
   size = lines[1..].find_where(line => line.trim_end() == "---") else return FrontMatter {}
-  var front = FrontMatter { line_count: size + 2 }, field = Field.other, value = ""
+  var front = FrontMatter { line_count: size + 2 }, field = ""
   for line in lines[1..size + 1] {
     if line.is_blank() { continue }
-    if line.trim().starts_with("#") {
-      front.show(line)
-      continue
-    }
-
-    if continues(value, line) {
-      value.add("\n{line}")
+    if continues(field, line) {
+      field.add("\n{line}")
     } else {
-      front.add(field, value)
-      (name, rest) = line.cut(':')
-      field = if rest is none { :other } else { field_named(name.trim_end().lower_ascii()) }
-      value = rest else ""
+      front.add(field)
+      field = line
     }
-
-    if field is :other { front.show(line) }
   }
 
-  front.add(field, value)
+  front.add(field)
   front
 }
 
-// Says whether a line is more of the value above it, and not a field, even one inside that field.
-fn continues(value: Str, line: Str) -> Bool {
+// Says whether a line is more of the field above it, and not another, even one inside that field.
+fn continues(field: Str, line: Str) -> Bool {
   word = line.trim().cut(' ').0
-  is_inner_field = value.is_blank() and word.ends_with(":") and word[0].is_letter()
-  line[0] is ' ' | '\t' | '-' | ']' and not is_inner_field
+  is_inner_field = field.trim_end().ends_with(":") and word.ends_with(":") and word[0].is_letter()
+  line[0] is ' ' | '\t' | '-' | ']' | '#' and not is_inner_field
 }
 
-fn FrontMatter.show(edit self, line: Str) { @other_lines.push(line.replace("\t", "    ")) }
+fn FrontMatter.show(edit self, written: Str) {
+  var is_in_link = false
+  for line in written.lines().filter(line => not line.is_empty()) {
+    if is_in_link {
+      @other_lines[@other_lines.size - 1].add(" {line.trim()}")
+    } else {
+      @other_lines.push(line)
+    }
 
-fn FrontMatter.add(edit self, field: Field, value: Str) {
-  bare = without_comments(value.replace("\t", " "))
+    if line.cut_last('[') is (before, some(after)) and before.ends_with("[") {
+      is_in_link = not after.contains("]]")
+    } else if line.contains("]]") {
+      is_in_link = false
+    }
+  }
+}
+
+// Takes all the lines of one field.
+fn FrontMatter.add(edit self, with_tabs: Str) {
+  written = with_tabs.replace("\t", "    ")
+  uncommented = written.lines().filter(line => not line.trim().starts_with("#")).join("\n")
+  (name, some(value)) = uncommented.cut(':') else return @show(written)
+  field = field_named(name.trim_end().lower_ascii())
+  if field is :other or written.contains("[[") or uncommented != written { @show(written) }
+
+  bare = without_comments(value)
   lines = bare.lines().map(line => line.trim()).filter(line => not line.is_empty())
   match field {
     :title => @title = scalar(lines.join(" "))
