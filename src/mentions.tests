@@ -236,3 +236,14 @@ test "a piece's key is the one that a name would have" (text: Text) {
     expect piece_key(piece.of(text)).trim() == names.key(piece.of(text))
   }
 }
+
+test "no part of a URL is a mention, but what follows it may be" {
+  url = each(
+    "s3://logs/cat",
+    "HTTPS://x.example/cat",
+    "www.x.example/cat",
+    "https://x.example/?a[]=cat",
+  )
+  expect mentioned(["Cat"], url).is_empty()
+  expect mentioned(["Cat"], each("https://x.example。Cat", "[[Dog]](Cat)")) == ["Cat"]
+}
