@@ -247,3 +247,17 @@ test "no part of a URL is a mention, but what follows it may be" {
   expect mentioned(["Cat"], url).is_empty()
   expect mentioned(["Cat"], each("https://x.example。Cat", "[[Dog]](Cat)")) == ["Cat"]
 }
+
+const url_starts: List<Text> = ["https://", "HTTP://", "s3://", "cat+ssh://", "www."]
+const url_marks: List<Text> = ["/", "?a[]=", "/*/", "#", "/(", ")/", ",", ":", "/é/", "/_"]
+const url_ends: List<Text> = [" ", ". ", "\u{a0}", "\u{3000}", "。", "、", "）", "|", ">", "[[x]] "]
+
+test "a URL hides all of itself, and nothing more" (start: u8, marks: List<u8>, is_bold: Bool) {
+  path = marks.map(mark => "{url_marks[mark % url_marks.size]}cat").join("")
+  url = "{url_starts[start % url_starts.size]}x.example{path}"
+  for end in url_ends {
+    source = if is_bold { "Cat **{url}**{end}CAT" } else { "Cat {url}{end}CAT" }
+    expect mentioned(["Cat"], source) == ["Cat", "CAT"]
+    expect prose.parse(source).text == "Cat {url}{prose.parse(end).text}CAT"
+  }
+}
