@@ -40,8 +40,7 @@ type Role =
 type Piece { shown: Str, role: Role, end: Size }
 
 const escapable = ascii_set("\\`*_[]#!|")
-const address_ends = ascii_set(" []<>`*")
-const scheme_letters = ascii_set_where(c => c is 'a'..='z')
+const scheme_bytes = ascii_set_where(c => c is 'a'..='z' | 'A'..='Z' | '0'..='9' | '+')
 
 pub fn parse(source: Str) -> Prose {
   pieces = split(source)
@@ -100,8 +99,9 @@ fn markup_at(source: Str, at: Size) -> Piece? {
     '!' => link_at(source, at + 1, is_embed: true)
     '#' => tag_at(source, at)
     '*' | '_' => delimiter_at(source, at)
-    '(' if source[..at].ends_with("]") => address_from(source, at)
-    'a'..='z' if starts_address(source, at) => address_from(source, at)
+    '(' if source[..at].ends_with("]") and not source[..at].ends_with("]]") =>
+      address_from(source, at)
+    _ if starts_address(source, at) => address_from(source, at)
     else => none
   }
 }
@@ -165,15 +165,34 @@ fn is_alphanumeric(c: Char) -> Bool {
 }
 
 fn starts_address(source: Str, at: Size) -> Bool {
-  if at > 0 and source[at - 1].is_letter() { return false }
-  source[source.skip(at, scheme_letters)..].starts_with("://")
+  if not scheme_bytes.has(source[at]) or (at > 0 and scheme_bytes.has(source[at - 1])) {
+    return false
+  }
+
+  source[source.skip(at, scheme_bytes)..].starts_with("://") or source[at..].starts_with("www.")
+}
+
+// Chinese and Japanese put no space after a URL, so their punctuation ends one.
+fn ends_address(c: Char) -> Bool {
+  c.is_space() or c is '<' | '>' | '`' | '|' | '、' | '。' | '，' | '！' | '？' | '（' | '）' | '」'
 }
 
 // Reads a URL, or the (destination) of a Markdown link.
 fn address_from(source: Str, at: Size) -> Piece {
-  var address = source[at..].cut_in(address_ends).0
-  if source[at] == '(' and address.find(')') is some(close) { address = address[..close + 1] }
-  Piece { shown: address, role: :literal(:address), end: at + address.size }
+  var rest = source[at..], end = at
+  while not rest.starts_with("[[") and rest.next_char() is some(c) and not ends_address(c) {
+    // At its end, these belong to the sentence or to emphasis.
+    if not c is '*' | '_' | '.' | ',' | ';' | ':' | '!' | '?' | ')' {
+      end = source.size - rest.size
+    }
+
+    if c == ')' and source[at] == '(' {
+      end = source.size - rest.size
+      break
+    }
+  }
+
+  Piece { shown: source[at..end], role: :literal(:address), end }
 }
 
 // A run of * or _ counts only at the edge of a word, so snake_case and 2 * 3 stay as they are.
