@@ -65,3 +65,5 @@ test "every span is in the text, and links are in order" (choices: List<u8>) {
     expect index == 0 or prose.links[index - 1].span.end <= link.span.start
   }
 }
+
+test "a tag may follow a wide space" { expect parse("会議\u{3000}#ops").tags() == ["ops"] }
