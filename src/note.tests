@@ -52,3 +52,8 @@ test "a note is the same with any kind of line end" (choices: List<u8>) {
   text = choices.map(choice => fragments[choice % fragments.size]).join("").replace("\r", "")
   expect parse("a.md", text.replace("\n", each("\r", "\r\n"))) == parse("a.md", text)
 }
+
+test "a note never has a blank title" {
+  blank = each(" ", "\u{a0}", "\u{3000}")
+  expect parse("a.md", each("# {blank}", "# `{blank}`", "---\ntitle: {blank}\n---")).title == "a"
+}

@@ -67,3 +67,13 @@ test "every span is in the text, and links are in order" (choices: List<u8>) {
 }
 
 test "a tag may follow a wide space" { expect parse("会議\u{3000}#ops").tags() == ["ops"] }
+
+test "markup reads the same with any kind of space" {
+  source = "a #b *c* https://d.example #e 2 * 3 [[f| ]]"
+  for code in 0..0x10000 {
+    space = Char.of(u32(code)) else continue
+    if not space.is_space() { continue }
+    respaced = source.replace(" ", "{space}")
+    expect marks_of(respaced) == marks_of(source) and links_of(respaced) == links_of(source)
+  }
+}
