@@ -74,7 +74,7 @@ fn file_stem(path: Str) -> Text { file_name(path).cut_last('.').0 }
 fn opening_heading(body: [Block]) -> Block? {
   first = try body.first()
   is_title = first.heading_level() == 1 and body.count(block => block.heading_level() == 1) == 1
-  if is_title { first } else { none }
+  if is_title and not first.prose.text.is_blank() { first } else { none }
 }
 
 // A section runs from its heading to the next one that's as high or higher.

@@ -148,7 +148,8 @@ fn link_at(source: Str, at: Size, is_embed: Bool) -> Piece? {
 
 // A number such as #12 isn't a tag.
 fn tag_at(source: Str, at: Size) -> Piece? {
-  if at > 0 and not source[at - 1] is ' ' | '(' | '*' { return none }
+  var before = source[..at]
+  if before.next_back() is some(c) and not (c.is_space() or c is '(' | '*') { return none }
   (written, _) =
     unicode.split_prefix_where(source[at + 1..], c => is_alphanumeric(c) or c is '_' | '-' | '/')
   name = written.trim_end_chars("/")
