@@ -261,3 +261,9 @@ test "a URL hides all of itself, and nothing more" (start: u8, marks: List<u8>, 
     expect prose.parse(source).text == "Cat {url}{prose.parse(end).text}CAT"
   }
 }
+
+test "a word isn't cut by two joiners, a direction mark, or a joiner before an accent" {
+  expect mentioned(["Cat"], "cat\u{ad}\u{ad}alog cat\u{feff}alog cat\u{200e}alog cat\u{ad}.js")
+    .is_empty()
+  expect mentioned(["র"], "র\u{200d}\u{9cd}যাব").is_empty()
+}
