@@ -267,3 +267,20 @@ test "a word isn't cut by two joiners, a direction mark, or a joiner before an a
     .is_empty()
   expect mentioned(["র"], "র\u{200d}\u{9cd}যাব").is_empty()
 }
+
+fn visible_words(text: Str, unseen: Str) -> List<Text> {
+  words.split(text)
+    .map(piece => piece.of(text).replace(unseen, ""))
+    .filter(piece => not piece.is_blank())
+}
+
+test "what can't be seen never changes where words begin and end" (drawn: List<(Symbol, u8)>) {
+  for unseen in ["\u{ad}", "\u{200c}", "\u{200d}", "\u{200e}", "\u{2060}", "\u{feff}"] {
+    var text = ""
+    for (symbol, count) in drawn {
+      for c in symbol.other.chars { text.add("{c}{unseen.repeat(count % 3)}") }
+    }
+
+    expect visible_words(text, unseen) == visible_words(text.replace(unseen, ""), unseen)
+  }
+}
