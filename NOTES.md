@@ -19,7 +19,7 @@
 - No kind of name outranks another: one note's title and another's nickname or file name are ambiguous. `[[/Name]]` means the file at the top of the folder.
 - A link may give a title or a heading with or without its markup, and a file with or without its extension. `[[[Name]]]` is a link in brackets.
 - Only titles and nicknames are mentions, and not file names or paths. A name with no letter or digit is never mentioned.
-- "Ann's" and "Ann-like" mention Ann, but "Ann_2" and "Ann.txt" don't. Nor does "Annex" with a soft hyphen or another invisible joiner in it. Words are those of the text as it's shown, so `[[Jo]]Ann` is one. Each Chinese or Japanese ideograph is a word. Length is in characters, and of two titles that are as long, the earlier wins.
+- "Ann's" and "Ann-like" mention Ann, but "Ann_2" and "Ann.txt" don't. Nor does "Annex" with soft hyphens, joiners or direction marks in it. Words are those of the text as it's shown, so `[[Jo]]Ann` is one. Each Chinese or Japanese ideograph is a word. Length is in characters, and of two titles that are as long, the earlier wins.
 - Code holds no links, tags or mentions. Nor is there a mention in a link's text, a tag or a URL, which starts with `scheme://` or `www.`. A Markdown `[text](file.md)` isn't a link between notes, so its text may mention one.
 - A block of code runs to a fence that's indented less than four columns further than its first, or else to the end of its quote or its note. A heading in a quote is neither a title nor a section.
 - A sentence ends at a full stop, ! or ? and a space, but not inside a link or a mention, or after a common abbreviation such as "Dr.". It never runs past its paragraph or list item.

@@ -113,18 +113,20 @@ fn is_letter_at(symbols: [Symbol], at: Int) -> Bool {
     is some(:a | :s | :e | :accented_e | :accented_s | :sharp_s | :cyrillic | :digit | :underscore)
 }
 
-// A stop, a soft hyphen or an apostrophe between letters is in their word, except in a final 's.
+// A stop or an apostrophe between letters is in their word, except in a final 's.
 fn is_in_word(symbols: [Symbol], at: Int) -> Bool {
   if is_letter_at(symbols, at) { return true }
   is_possessive = symbols.get(at + 1) == :s and not is_letter_at(symbols, at + 2)
   is_letter_at(symbols, at - 1) and is_letter_at(symbols, at + 1) and match symbols[at] {
-    :stop | :soft_hyphen => true
+    :stop => true
     :apostrophe => not is_possessive
     else => false
   }
 }
 
-fn cuts_word(symbols: [Symbol], before: Int) -> Bool {
+fn cuts_word(written: [Symbol], at: Int) -> Bool {
+  symbols = written.filter(symbol => symbol != :soft_hyphen)
+  before = written[..at].count(symbol => symbol != :soft_hyphen)
   (is_in_word(symbols, before - 1) and is_in_word(symbols, before))
     or (symbols.get(before - 1) == :katakana and symbols.get(before) == :katakana)
 }
@@ -283,4 +285,8 @@ test "what can't be seen never changes where words begin and end" (drawn: List<(
 
     expect visible_words(text, unseen) == visible_words(text.replace(unseen, ""), unseen)
   }
+}
+
+test "a long run of joiners isn't read again for each of them" {
+  expect mentioned(["Cat"], "cat{"\u{ad}".repeat(300_000)} ") == ["cat"]
 }

@@ -150,9 +150,11 @@ fn link_at(source: Str, at: Size, is_embed: Bool) -> Piece? {
 fn tag_at(source: Str, at: Size) -> Piece? {
   var before = source[..at]
   if before.next_back() is some(c) and not (c.is_space() or c is '(' | '*') { return none }
-  (written, _) =
-    unicode.split_prefix_where(source[at + 1..], c => is_alphanumeric(c) or c is '_' | '-' | '/')
-  name = written.trim_end_chars("/")
+  (written, _) = unicode.split_prefix_where(
+    source[at + 1..],
+    c => is_alphanumeric(c) or is_invisible(c) or c is '_' | '-' | '/',
+  )
+  (name, _) = unicode.split_suffix_where(written, c => c == '/' or is_invisible(c))
   if name.bytes.all(byte => byte.is_digit() or byte is '-' | '/') { return none }
 
   end = at + 1 + name.size
@@ -163,6 +165,11 @@ fn is_alphanumeric(c: Char) -> Bool {
   unicode.is_letter(c)
     or unicode.is_digit(c)
     or unicode.category(c) is :nonspacing_mark | :spacing_mark
+}
+
+// Soft hyphens, joiners, direction marks and the like. A zero-width space is there to part words.
+pub fn is_invisible(c: Char) -> Bool {
+  Int(c) >= 128 and c != '\u{200b}' and unicode.category(c) is :format
 }
 
 fn starts_address(source: Str, at: Size) -> Bool {

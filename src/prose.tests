@@ -77,3 +77,5 @@ test "markup reads the same with any kind of space" {
     expect marks_of(respaced) == marks_of(source) and links_of(respaced) == links_of(source)
   }
 }
+
+test "a joiner doesn't cut a tag" { expect parse("#a\u{200c}b\u{200e}").tags() == ["a\u{200c}b"] }

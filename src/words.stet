@@ -1,6 +1,6 @@
 // Says where words begin and end.
 import unicode
-import ./prose { Span }
+import ./prose { Span, is_invisible }
 
 // Chinese and Japanese have no spaces, so each `ideograph` is a word, and so is a run of katakana.
 type Class = letter | katakana | ideograph | accent | space | other
@@ -28,38 +28,45 @@ pub fn split(text: Str) -> List<Span> {
   while rest.next_char() is some(first) {
     start = text.size - rest.size - first.utf8_size()
     class = class_of(first)
-    while continues(class, rest) { _ = rest.next_char() }
+    while not is_invisible(first) and continued(class, rest) is some(after) { rest = after }
     pieces.push(Span { start, end: text.size - rest.size })
   }
 
   pieces
 }
 
-// Returns whether the first character of `rest` belongs to the piece before it. "Node.js" and
-// "don't" are one word each, but "Ann's" mentions Ann.
-fn continues(piece: Class, rest: Str) -> Bool {
-  var after = rest
-  next = after.next_char() else return false
-  match (piece, class_of(next)) {
-    (:letter, :letter) | (:katakana, :katakana) | (:space, :space) | (_, :accent) => true
-    (:letter, _) if next == '.' or is_joiner(next) => starts_with_letter(after)
+// Returns what's left of `rest`, if its first character belongs to the piece before it. "Node.js"
+// and "don't" are one word each, but "Ann's" mentions Ann.
+fn continued(piece: Class, rest: Str) -> Str? {
+  (next, after) = try first_visible(rest)
+  belongs = match (piece, class_of(next)) {
+    (:space, :space) => rest.size == after.size + next.utf8_size()
+    (:letter, :letter) | (:katakana, :katakana) | (_, :accent) => true
+    (:letter, _) if next == '.' => starts_with_letter(after)
     (:letter, _) if next is '\'' | '’' => starts_with_letter(after) and not is_possessive(after)
     else => false
   }
+
+  if belongs { after } else { none }
 }
 
-// A soft hyphen, a zero-width non-joiner or joiner, or a word joiner. None of them can be seen.
-fn is_joiner(c: Char) -> Bool { c is '\u{ad}' | '\u{200c}' | '\u{200d}' | '\u{2060}' }
+// Returns the first character that can be seen, and what follows it.
+fn first_visible(text: Str) -> (Char, Str)? {
+  var rest = text
+  while rest.next_char() is some(c) {
+    if not is_invisible(c) { return (c, rest) }
+  }
+
+  none
+}
 
 fn starts_with_letter(text: Str) -> Bool {
-  var rest = text
-  rest.next_char() is some(c) and class_of(c) is :letter
+  first_visible(text) is some((c, _)) and class_of(c) is :letter
 }
 
 fn is_possessive(suffix: Str) -> Bool {
-  var rest = suffix
-  rest.next_char() is some('s' | 'S')
-    and not (rest.next_char() is some(c) and class_of(c) is :letter | :accent)
+  first_visible(suffix) is some(('s' | 'S', rest))
+    and not (first_visible(rest) is some((c, _)) and class_of(c) is :letter | :accent)
 }
 
 test "words, spaces and marks are told apart" {
