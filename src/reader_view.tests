@@ -119,3 +119,12 @@ test "the trail's list jumps either way, and keeps the whole trail" {
   expect driver.press("t{down}{down}\r").contains("╭ Log")
   expect driver.press("t{escape}b").contains("╭ On call")
 }
+
+test "two notes with one long title can be told apart" {
+  title = "Quarterly infrastructure capacity review"
+  (old_path, new_path) =
+    ("teams/platform/reviews/2025/{title}.md", "teams/platform/reviews/2026/{title}.md")
+  var driver = Driver.new([("a.md", "[[{title}]]"), (old_path, ""), (new_path, "")])
+  screen = driver.press(each("\rn\r", ""))
+  expect screen.contains("2025") and screen.contains("2026")
+}
