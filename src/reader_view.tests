@@ -128,3 +128,17 @@ test "two notes with one long title can be told apart" {
   screen = driver.press(each("\rn\r", ""))
   expect screen.contains("2025") and screen.contains("2026")
 }
+
+test "notes that share a title show their whole paths, at any length and width" {
+  (title, folder) = ("z".repeat(each(1, 30, 60)), "y".repeat(each(1, 60)))
+  var driver = Driver.new(
+    [("a.md", "[[{title}]]"), ("{folder}/α.md", "# {title}"), ("{folder}/β.md", "# {title}")],
+    (each(40, 80, 120), 24),
+  )
+
+  // These show the list, the choice, and a trail that has both.
+  for keys in ["", "\rn\r", "\r/a\rn\r{down}\rt"] {
+    screen = driver.press(keys)
+    expect screen.contains("α") and screen.contains("β")
+  }
+}
