@@ -66,7 +66,7 @@ fn note_panel(edit app: App) {
     ui.separator()
     if app.finder.matches.is_empty() { ui.label("No note fits.", style: styles.muted) }
     app.finder.selected = ui.list("notes", app.finder.matches.size, app.finder.selected, row => {
-      note_list.row(app.library.notes[app.finder.matches[row]])
+      note_list.row(app.library.value, app.finder.matches[row])
     })
 
     if ui.is_pressed(:enter, help: "open") { open_chosen(edit app) }

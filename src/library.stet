@@ -264,6 +264,10 @@ pub fn Library.targets(self, reference: Reference) -> List<NoteId> {
   }
 }
 
+pub fn Library.is_ambiguous(self, title: Str) -> Bool {
+  @spoken_names.notes_named(names.key(title)).size > 1
+}
+
 pub fn Library.block(self, place: Place) -> read Block { @notes[place.note].blocks[place.block] }
 
 pub fn Library.references_in(self, place: Place) -> [Reference] {
