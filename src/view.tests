@@ -135,3 +135,9 @@ test "the keys fit on one row of 80 columns, so the panes don't jump" {
   var driver = tangle((80, 24))
   expect driver.press(each("\rn", "\r\t", "\r{escape}/a{escape}")).lines()[22].starts_with("╰")
 }
+
+test "a message doesn't move the panes on 60 columns" {
+  var driver = tangle((60, 12))
+  before = driver.press("\r")
+  expect driver.press("b").lines()[..10] == before.lines()[..10]
+}
