@@ -141,3 +141,14 @@ test "a message doesn't move the panes on 60 columns" {
   before = driver.press("\r")
   expect driver.press("b").lines()[..10] == before.lines()[..10]
 }
+
+test "no key changes the height of the panes, at any width" {
+  for columns in 30..90 by 3 {
+    var driver = tangle((columns, 12))
+    bottom = driver.press("\r").lines().find_where(line => line.starts_with("╰"))
+    expect bottom is not none
+    for key in ["n", "b", " ", "\t", "f"] {
+      expect driver.press(key).lines().find_where(line => line.starts_with("╰")) == bottom
+    }
+  }
+}
