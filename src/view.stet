@@ -20,6 +20,9 @@ const help = """
   Mentions are only underlined.
   """
 
+// The row of keys always fits in this many columns.
+const widest_keys = 80
+
 // This runs again after every key, so it changes the state only in a handler, or in a way that's
 // the same however often it's done.
 pub fn show(edit app: App) {
@@ -28,6 +31,13 @@ pub fn show(edit app: App) {
     false
   })
 
+  ui.with_size(
+    (columns, _) => show_screen(edit app, footer_rows: if columns < widest_keys { 2 } else { 1 })
+  )
+}
+
+// The footer's height doesn't depend on what's in it, or the panes would jump.
+fn show_screen(edit app: App, footer_rows: Size) {
   match app.screen {
     :finder | :search => finder_view.show(edit app)
     :reader => reader_view.show(edit app)
@@ -39,7 +49,13 @@ pub fn show(edit app: App) {
   }
 
   if app.shows_help { help_dialog(edit app) }
-  if app.message.is_empty() { ui.key_help() } else { ui.label(app.message, style: styles.warning) }
+  ui.column(height: :fixed(footer_rows), () => {
+    if app.message.is_empty() {
+      ui.key_help()
+    } else {
+      ui.label(app.message, style: styles.warning)
+    }
+  })
 }
 
 fn help_dialog(edit app: App) {

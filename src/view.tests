@@ -60,8 +60,8 @@ table key_for(move: Move) -> Str {
   :switch_pane => "\t"
 }
 
-// All but the first row, which has the trail, and the last, which may have a message.
-fn panes(edit driver: Driver) -> List<List<Run>> { driver.frame().runs()[1..11] }
+// All but the first row, which has the trail, and the last two, which have the keys or a message.
+fn panes(edit driver: Driver) -> List<List<Run>> { driver.frame().runs()[1..10] }
 
 test "going back shows each screen exactly as it was left" (legs: List<List<Move>>) {
   var driver = tangle((60, 12)), left = List<List<List<Run>>>()
@@ -118,8 +118,6 @@ test "back, forward and jumps agree with a plain list of screens" (steps: List<S
       }
     }
 
-    // Any key clears a message. On this narrow screen, one takes a row less than the keys do.
-    _ = driver.press("x")
     if has_opened {
       position += 1
       screens = screens[..position] + [panes(edit driver)]
@@ -131,9 +129,10 @@ test "back, forward and jumps agree with a plain list of screens" (steps: List<S
   }
 }
 
-test "the keys fit on one row of 80 columns, so the panes don't jump" {
+test "the keys fit on one row of 80 columns" {
   var driver = tangle((80, 24))
-  expect driver.press(each("\rn", "\r\t", "\r{escape}/a{escape}")).lines()[22].starts_with("╰")
+  screen = driver.press(each("\rn", "\r\t", "\r{escape}/a{escape}"))
+  expect screen.lines()[22].starts_with("╰") and screen.lines()[23].ends_with("q quit")
 }
 
 test "a message doesn't move the panes on 60 columns" {
