@@ -191,3 +191,8 @@ test "a section is repeated until the page has repeated 200 KB" {
   lines = shown([("a.md", "![[b]] ![[b]] ![[b]]"), ("b.md", "x".repeat(size))])
   expect lines.size == 4 and lines[2].starts_with(">x") and lines[3].starts_with(">{last}")
 }
+
+test "a long note that's embedded many times opens in time" {
+  lines = shown([("a.md", "- ![[b]]\n".repeat(100_000)), ("b.md", "- x\n".repeat(100_000))])
+  expect lines.count(line => line == ">(shown_above)") == 99_999
+}
