@@ -196,3 +196,16 @@ test "a long note that's embedded many times opens in time" {
   lines = shown([("a.md", "- ![[b]]\n".repeat(100_000)), ("b.md", "- x\n".repeat(100_000))])
   expect lines.count(line => line == ">(shown_above)") == 99_999
 }
+
+test "no notice takes longer for a longer source" {
+  notices = [("b#Long", "shown_above"), ("a", "embeds_itself"), ("b#Gone", "no_such_section")]
+  embeds = notices.map(((target, _)) => "![[{target}]] ".repeat(60_000)).join("")
+  lines = shown([
+    ("a.md", embeds + "\n- x".repeat(60_000)),
+    ("b.md", "## Long" + "\n- x".repeat(100_000)),
+  ])
+  for (_, notice) in notices {
+    expect lines.count(line => line == ">({notice})")
+      == if notice == "shown_above" { 59_999 } else { 60_000 }
+  }
+}
