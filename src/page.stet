@@ -16,6 +16,8 @@ pub data Line { place: Place, depth: Size, content: Content }
 
 type Excerpt { note: NoteId, section: Section }
 
+type ByteCount = Int where it > 0
+
 // Thirty notes that each embed the next twice would make a billion lines. So every section is
 // filled in the first time, but a page repeats only this much text, and after that points back.
 const max_repeated_bytes = 200_000
@@ -34,7 +36,7 @@ pub fn fill(library: Library, id: NoteId, max_repeated: Size = max_repeated_byte
   claim has_contents(library, result, []) and is_nested(result)
 
   var page = List<Line>(), unshown = Set.of(all_excerpts(library))
-  var bytes_left: Int = max_repeated
+  var bytes_left: Int = max_repeated, sizes = Map<Excerpt, ByteCount>()
   var pending =
     lines_of(library, Excerpt { note: id, section: library.notes[id].whole() }, 0).reversed()
 
@@ -64,7 +66,7 @@ pub fn fill(library: Library, id: NoteId, max_repeated: Size = max_repeated_byte
       excerpt = excerpt_for(library, reference)
       if open_embeds.any(place => excerpt.has(place)) { fail Notice.embeds_itself }
       if not unshown.swap_remove(excerpt) {
-        bytes = excerpt.bytes(library)
+        bytes = sizes.get_or_insert_by(excerpt, () => excerpt.bytes(library))
         if bytes > bytes_left { fail Notice.shown_above }
         bytes_left -= bytes
       }
@@ -120,7 +122,7 @@ fn Excerpt.has(self, place: Place) -> Bool {
 }
 
 // Counts a line break before each block and after the last, so that nothing is free to repeat.
-fn Excerpt.bytes(self, library: Library) -> Int {
+fn Excerpt.bytes(self, library: Library) -> ByteCount {
   1 + library.notes[@note].blocks[@section.start..@section.end].sum(
     block => block.prose.text.size + 1
   )
