@@ -54,10 +54,12 @@ the same.
   links first, and each entry has a link or a mention of that note to show, as its group says.
 - **Ambiguity.** A link leads to all the notes that have its name, once each, and to no others. So
   does a mention, by titles and nicknames alone. Following a name that has several offers them all,
-  and doesn't move. Choosing opens the note that was picked. Opening at a section is only tested.
-- **Overlaps.** No two mentions overlap, and one is dropped only for another that overlaps it and is
-  at least as long. Finding whole words, measuring titles and breaking ties are only tested, against
-  two plain versions, one with punctuation, accents and links.
+  and doesn't move. Choosing opens the note that was picked.
+  A link to a section that the note has opens at its heading, with or without a choice.
+- **Overlaps.** No two mentions that are found in a paragraph overlap. The step that decides between
+  them drops one only for another that overlaps it and is at least as long. That every title in the
+  text reaches that step is only tested, as are finding whole words, measuring titles and breaking
+  ties, against two plain versions, one with punctuation, accents and links.
 - **Embeds.** Filling them in never goes on for ever. A page is the note's own blocks in order, with
   either a notice or the whole source inside each embed, and nothing else. The notice that something
   embeds itself appears just where an embed leads back to one that it's inside. A missing note, a

@@ -59,6 +59,15 @@ spec fn has_opened(before: App, after: App, note: NoteId) -> Bool {
   }
 }
 
+// If the open note has this section, its heading is the top of the visit.
+spec fn App.is_at_section(self, heading: Str?) -> Bool {
+  shown = @reader else return false
+  name = heading else return true
+  section = @library.notes[shown.visit.note].section(name) else return true
+  top = shown.lines[shown.visit.top.line]
+  top.depth == 0 and top.place.block == section.start
+}
+
 // The reader is at that very visit, and none is lost or changed. If there's no such visit, it
 // stays.
 spec fn has_gone_to(before: App, after: App, position: Int) -> Bool {
@@ -67,7 +76,7 @@ spec fn has_gone_to(before: App, after: App, position: Int) -> Bool {
 }
 
 pub fn App.open(edit self, note: NoteId, heading: Str? = none) {
-  claim has_opened(old self, self, note)
+  claim has_opened(old self, self, note) and @is_at_section(heading)
 
   var opened = Reader.new(@library, Visit { note })
   if heading is some(name) {
@@ -105,7 +114,11 @@ pub fn App.follow(edit self, reference: Reference) {
     @choice?.notes == targets and @reader?.visit == (old @reader)?.visit and @trail == old @trail
   }
 
-  claim if targets.size == 1 { has_opened(old self, self, targets[0]) }
+  claim if targets.size > 1 { @choice?.heading == reference.heading }
+  claim if targets.size == 1 {
+    has_opened(old self, self, targets[0]) and @is_at_section(reference.heading)
+  }
+
   claim if targets.is_empty() { has_stayed(old self, self) }
 
   notes = @library.targets(reference)
@@ -120,6 +133,7 @@ pub fn App.choose(edit self) {
   // It opens the note that was picked, and no other.
   claim @choice is none and match old @choice {
     some(offered) => has_opened(old self, self, offered.notes[offered.selected])
+      and @is_at_section(offered.heading)
     none => has_stayed(old self, self)
   }
 

@@ -60,7 +60,10 @@ spec fn is_in_order(first: Reference, second: Reference) -> Bool {
 // Says that a reference stands for this link, which is written at this place.
 spec fn stands_for(reference: Reference, link: Link, place: Place, link_names: Directory) -> Bool {
   name = name_in(link.target, link_names)
+  heading = link.target[name.size..].trim_prefix("#").trim()
   reference.sentence.place == place
+    and (reference.heading is none) == heading.is_empty()
+    and (if reference.heading is some(given) { given == heading })
     and reference.span == link.span
     and reference.kind == if link.is_embed { Kind.embed } else { Kind.link }
     and (reference.name is none) == name.is_empty()

@@ -24,6 +24,8 @@ pub fn Vocabulary.new(spoken_names: [Text]) -> Vocabulary {
 
 // The mentions don't overlap each other, or any link, code, tag or address.
 pub fn Vocabulary.find(self, paragraph: Prose) -> List<Candidate> {
+  claim every i in 0..result.size, j in 0..i { not result[i].span.overlaps(result[j].span) }
+
   text = paragraph.text
   var is_literal = List.filled(text.size, false)
   literals = paragraph.marks.filter(mark => mark.kind.is_literal).map(mark => mark.span)
