@@ -262,6 +262,8 @@ test "a URL hides all of itself, and nothing more" (start: u8, marks: List<u8>, 
     expect mentioned(["Cat"], source) == ["Cat", "CAT"]
     expect prose.parse(source).text == "Cat {url}{prose.parse(end).text}CAT"
   }
+
+  expect mentioned(["Cat"], "**{url}**とCat") == ["Cat"]
 }
 
 test "a word isn't cut by two joiners, a direction mark, or a joiner before an accent" {
