@@ -188,7 +188,10 @@ fn ends_address(c: Char) -> Bool {
 // Reads a URL, or the (destination) of a Markdown link.
 fn address_from(source: Str, at: Size) -> Piece {
   var rest = source[at..], end = at
-  while not rest.starts_with("[[") and rest.next_char() is some(c) and not ends_address(c) {
+  while not rest.starts_with("[[") and not rest.starts_with("**") {
+    c = rest.next_char() else break
+    if ends_address(c) { break }
+
     // At its end, these belong to the sentence or to emphasis.
     if not c is '*' | '_' | '.' | ',' | ';' | ':' | '!' | '?' | ')' {
       end = source.size - rest.size
