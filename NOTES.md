@@ -5,6 +5,10 @@
 - **Is a note's link to itself a backlink?** The side pane lists sentences "elsewhere", but "every link that resolves" has to appear. The second wins: such links are listed, after the others. A note's mentions of itself aren't.
 - **Whose backlink is an ambiguous link?** It's listed for every note that it could mean, and marked as ambiguous.
 - **Does a note that embeds one of its own sections embed itself?** Only if that section leads back to the embed. Otherwise it's filled in.
+- **Is text that's indented by four spaces code?** Markdown says so, but plain notes and outlines indent their prose. Here only fences and backticks make code, so an indented link counts.
+- **Where do words end in Korean, Thai and hiragana?** That takes a dictionary. Here a Korean or Thai title is mentioned only between spaces or marks, and a hiragana one even inside a longer word.
+- **Should UTF-16 files be read?** Here every file is taken as UTF-8, so such a note is garbled and its links don't count. They could be decoded, or reported as left out.
+- **May a title or a tag be of any length?** There's no limit, but one of thousands of words or levels adds seconds to the start, and longer ones far more. A limit would stop that, and refuse such names.
 
 ## Rules that always hold
 1. Every link that leads to a note is among that note's backlinks, and nothing else is listed as a link.
@@ -15,7 +19,7 @@
 6. My notes are never changed, and one that can't be read is never left out in silence.
 
 ## Other rules
-- Names are compared without regard to case or spacing, but accents count. What's typed in the filter ignores accents too, in a #tag as in a title. It lists exact titles and nicknames first, and then those that start with what was typed.
+- Names are compared without regard to case or spacing, but accents and invisible characters count. What's typed in the filter ignores accents too, in a #tag as in a title. It lists exact titles and nicknames first, and then those that start with what was typed.
 - No kind of name outranks another: one note's title and another's nickname or file name are ambiguous. `[[/Name]]` means the file at the top of the folder.
 - A link may give a title or a heading with or without its markup, and a file with or without its extension. `[[[Name]]]` is a link in brackets.
 - Only titles and nicknames are mentions, and not file names or paths. A name with no letter or digit is never mentioned.
