@@ -1,12 +1,6 @@
 # Notes
 
 ## Open questions
-- **How are notes written?** The spec names no format. This program reads the common one: Markdown or plain text with `[[links]]`, `![[embeds]]`, `#tags` and front matter.
-- **Is a note's link to itself a backlink?** The side pane lists sentences "elsewhere", but "every link that resolves" has to appear. The second wins: such links are listed, after the others. A note's mentions of itself aren't.
-- **Whose backlink is an ambiguous link?** It's listed for every note that it could mean, and marked as ambiguous.
-- **Does a note that embeds one of its own sections embed itself?** Only if that section leads back to the embed. Otherwise it's filled in.
-- **Is text that's indented by four spaces code?** Markdown says so, but plain notes and outlines indent their prose. Here only fences and backticks make code, so an indented link counts.
-- **Where do words end in Korean, Thai and hiragana?** That takes a dictionary. Here a Korean or Thai title is mentioned only between spaces or marks, and a hiragana one even inside a longer word.
 - **Should UTF-16 files be read?** Here every file is taken as UTF-8, so such a note is garbled and its links don't count. They could be decoded, or reported as left out.
 - **May a title or a tag be of any length?** There's no limit, but one of thousands of words or levels adds seconds to the start, and longer ones far more. A limit would stop that, and refuse such names.
 
@@ -19,12 +13,17 @@
 6. My notes are never changed, and one that can't be read is never left out in silence.
 
 ## Other rules
+- Notes are Markdown or plain text, with `[[links]]`, `![[embeds]]`, `#tags` and front matter.
+- A note's link to itself is a backlink, listed after the others. Its mentions of itself aren't listed.
+- An ambiguous link is listed under each note that it could mean, and marked as ambiguous.
+- A note's embed of its own section is a loop only if that section leads back to the embed. Otherwise it's filled in.
 - Names are compared without regard to case or spacing, but accents and invisible characters count. What's typed in the filter ignores accents too, in a #tag as in a title. It lists exact titles and nicknames first, and then those that start with what was typed.
 - No kind of name outranks another: one note's title and another's nickname or file name are ambiguous. `[[/Name]]` means the file at the top of the folder.
 - A link may give a title or a heading with or without its markup, and a file with or without its extension. `[[[Name]]]` is a link in brackets.
 - Only titles and nicknames are mentions, and not file names or paths. A name with no letter or digit is never mentioned.
 - "Ann's" and "Ann-like" mention Ann, but "Ann_2" and "Ann.txt" don't. Nor does "Annex" with soft hyphens, joiners or direction marks in it. Words are those of the text as it's shown, so `[[Jo]]Ann` is one. Each Chinese or Japanese ideograph is a word. Length is in characters, and of two titles that are as long, the earlier wins.
 - Code holds no links, tags or mentions. Nor is there a mention in a link's text, a tag or a URL, which starts with `scheme://` or `www.`. A Markdown `[text](file.md)` isn't a link between notes, so its text may mention one.
+- Only fences and backticks make code. Indented text isn't code, so its links count.
 - A block of code runs to a fence that's indented less than four columns further than its first, or else to the end of its quote or its note. A heading in a quote is neither a title nor a section.
 - A sentence ends at a full stop, ! or ? and a space, but not inside a link or a mention, or after a common abbreviation such as "Dr.". It never runs past its paragraph or list item.
 - An embed counts as a link. A sentence is listed once, and as a link if it both links and mentions. A very long one is cut to 200 bytes on each side.

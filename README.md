@@ -40,6 +40,10 @@ Its title is the `title:` in its front matter, or else a `# heading` that comes 
 one of its level, or else the file's name. `aliases:` or `nicknames:` gives its nicknames. A link may
 use any of those names, or a path. `![[…]]` embeds a note or a section. NOTES.md has the finer rules.
 
+## Limits
+- There's no dictionary for Korean, Thai or hiragana. A Korean or Thai name is mentioned only between
+  spaces or marks, and a hiragana one even inside a longer word.
+
 ## What's proved
 The proofs start from the notes as they were parsed, and stop before anything is drawn. Apart from
 the one that embeds end, they're about calls that return, so they don't rule out a panic. Reading a
