@@ -1,5 +1,7 @@
 import file_details
 import system { FakeDisk }
+import ./backlinks
+import ./library { Library }
 
 with Fs, Disk, FileInfo, FileControl = FakeDisk.new()
 
@@ -61,4 +63,41 @@ test "a name that's listed but can't be found is reported" {
   add_files(["a.md"])
   Fs.list.answer_next(:ok(["a.md", "gone"]))
   expect load("notes").problems == ["gone: it's listed, but can't be found"]
+}
+
+type ByteOrder = little | big
+
+// Returns a file of these UTF-16 code units, with its mark.
+fn marked(units: [u16], order: ByteOrder) -> List<u8> {
+  var bytes = List<u8>()
+  for unit in [u16(0xfeff)] + units {
+    if order is :little { bytes.put_le16(unit) } else { bytes.put_be16(unit) }
+  }
+
+  bytes
+}
+
+fn loaded(bytes: [u8]) -> Note {
+  Fs.files["notes/Win.txt"] = copy bytes
+  load("notes").notes[0]
+}
+
+fn shown(read_note: Note) -> List<Text> { read_note.blocks.map(block => block.prose.text) }
+
+test "a note in UTF-16 is read, even with an odd last byte, and its links are backlinks" {
+  (odd_byte, end) = each(("", ""), ("A", " \u{fffd}"))
+  units = "Ask [[Ann]] at the café 🙂.\r\n".to_utf16()
+  add_files(["Ann.md"])
+  Fs.files["notes/Big.txt"] = marked(units, :big)
+  Fs.files["notes/Win.txt"] = concat([marked(units, :little), odd_byte])
+  library = Library.new(load("notes").notes)
+  expect shown(library.notes[1]) == ["Ask Ann at the café 🙂."]
+  expect shown(library.notes[2]) == ["Ask Ann at the café 🙂.{end}"]
+  found = backlinks.find(library, 0)
+  expect found.linking.size == 2 and found.mentioning.is_empty()
+}
+
+test "a file of the mark alone is an empty note" {
+  empty = loaded(marked([], each(ByteOrder.all)))
+  expect empty.title == "Win" and empty.blocks.is_empty()
 }
