@@ -101,3 +101,35 @@ test "a file of the mark alone is an empty note" {
   empty = loaded(marked([], each(ByteOrder.all)))
   expect empty.title == "Win" and empty.blocks.is_empty()
 }
+
+const full_note = "---\r\naliases: [Zoë]\r\n---\r\n# 東京\r\n[[Ann#Desk]] and Ann. #ops/é"
+
+test "a note is the same in UTF-8 and in marked UTF-16" (rest: Text, order: ByteOrder) {
+  for start in ["", full_note, "\u{feff}", "\u{fffe}"] {
+    text = start + rest
+    expect loaded(marked(text.to_utf16(), order)) == loaded(text)
+  }
+}
+
+type Surrogate = u16 where 0xd800 <= it <= 0xdfff
+
+test "half a pair, or an odd last byte, spoils nothing else" (
+  before: Text,
+  half: Surrogate,
+  after: Text,
+  odd_byte: u8,
+  order: ByteOrder,
+) {
+  bytes = marked(before.to_utf16() + [u16(half)] + after.to_utf16(), order)
+  expect loaded(bytes) == loaded("{before}\u{fffd}{after}")
+  expect loaded(bytes + [odd_byte]) == loaded("{before}\u{fffd}{after}\u{fffd}")
+}
+
+test "a file without the mark is UTF-8" (rest: List<u8>) {
+  starts: List<List<u8>> = [['A', 0], [0, 'A'], [0xff, 0xff], [0xfe, 0xfe], [' ', 0xff, 0xfe]]
+  for start in starts {
+    for bytes in [start + rest, copy start[..1]] {
+      expect loaded(bytes) == note.parse("Win.txt", bytes.utf8_lossy())
+    }
+  }
+}
