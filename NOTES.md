@@ -1,7 +1,6 @@
 # Notes
 
 ## Open questions
-- **Should UTF-16 files be read?** Here every file is taken as UTF-8, so such a note is garbled and its links don't count. They could be decoded, or reported as left out.
 - **May a title or a tag be of any length?** There's no limit, but one of thousands of words or levels adds seconds to the start, and longer ones far more. A limit would stop that, and refuse such names.
 
 ## Rules that always hold
@@ -11,6 +10,7 @@
 4. Every note opens, whatever it embeds. One that embeds itself stops with a notice.
 5. Going back along the trail puts me exactly where I was.
 6. My notes are never changed, and one that can't be read is never left out in silence.
+7. A note reads the same, with the same names, tags, links and mentions, whether it's saved as UTF-8 or as marked UTF-16.
 
 ## Other rules
 - Notes are Markdown or plain text, with `[[links]]`, `![[embeds]]`, `#tags` and front matter.
@@ -34,5 +34,5 @@
 - In front matter, a value may wrap, and may use YAML's quotes and escapes. `null` and `~` are no value. A # starts a comment only if it's a word by itself, so `tags: #ops` and `title: Bug #12` are kept.
 - A tag takes in those below it. A number such as #12 isn't a tag.
 - Opening a note after going back drops the way forward. The trail isn't saved.
-- The folder is read once, at the start. Hidden files and folders are skipped. Symbolic links, unreadable files, names that vanish, and pipes or devices with a note's name are counted under the list, and named on quitting. Bytes that aren't UTF-8 show as �.
+- The folder is read once, at the start. Hidden files and folders are skipped. Symbolic links, unreadable files, names that vanish, and pipes or devices with a note's name are counted under the list, and named on quitting. Bytes that aren't UTF-8 show as �, and in UTF-16 so does half of a surrogate pair, or an odd last byte.
 - It exits with 1 if the folder can't be read or has no notes, or if there's no terminal.

@@ -41,6 +41,8 @@ one of its level, or else the file's name. `aliases:` or `nicknames:` gives its 
 use any of those names, or a path. `![[…]]` embeds a note or a section. NOTES.md has the finer rules.
 
 ## Limits
+- A file is read as UTF-16 only if it begins with a UTF-16 byte order mark, of either order. Any other
+  is read as UTF-8, so UTF-16 without its mark is garbled.
 - There's no dictionary for Korean, Thai or hiragana. A Korean or Thai name is mentioned only between
   spaces or marks, and a hiragana one even inside a longer word.
 

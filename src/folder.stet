@@ -22,7 +22,7 @@ fn Contents.add_folder(edit self, folder: Path, prefix: Str) fails io.Error {
     {
       match io.stat_no_follow(path)?.kind {
         some(:folder) => @add_folder(path, "{below}/")
-        some(:file) if is_note(name) => @notes.push(note.parse(below, io.read(path).utf8_lossy()))
+        some(:file) if is_note(name) => @notes.push(note.parse(below, decode(io.read(path))))
         some(:link) => @problems.push("{below}: symbolic links aren't followed")
         some(_) => if is_note(name) { @problems.push("{below}: it isn't a regular file") }
         // It may have been a folder of notes, so it's reported whatever its name.
@@ -36,4 +36,20 @@ fn Contents.add_folder(edit self, folder: Path, prefix: Str) fails io.Error {
 
 fn is_note(path: Str) -> Bool {
   path.lower_ascii().cut_last('.').1 is some("md" | "markdown" | "txt")
+}
+
+// A file is UTF-8, unless it begins with UTF-16's byte order mark.
+fn decode(bytes: [u8]) -> Text {
+  is_big_endian = match bytes {
+    [0xfe, 0xff, ..] => true
+    [0xff, 0xfe, ..] => false
+    else => return bytes.utf8_lossy()
+  }
+
+  units = bytes[2..].chunks(2).map(pair => {
+    unit = if is_big_endian { pair.be16(0) } else { pair.le16(0) }
+    unit else 0xfffd  // An odd last byte shows as �.
+  })
+
+  Text.from_utf16(units)
 }
