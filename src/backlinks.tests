@@ -99,3 +99,29 @@ test "a link counts once in any field, however the value is written" {
   value = each(" {link}", " \"a {link}\"", " [x, '{link}']", "\n  - x\n  - {link}", " >\n  {link}")
   expect backlinks_of([("Big cat.md", ""), ("b.md", "---\n{name}:{value}\n---")]).0.size == 1
 }
+
+const mail = """
+  Write to support@example.org.
+
+  Try ann+x@example.org or ann-marie@example.org.
+
+  Or bob@support-desk.example.org.
+
+  Ask @Ann today.
+
+  Ann (ann@example.org) knows.
+  """
+
+test "part of an e-mail address is no mention" {
+  expect backlinks_of([("Support.md", ""), ("Ann.md", ""), ("Mail.md", mail)]) == ([], [])
+  expect backlinks_of([("Ann.md", ""), ("Support.md", ""), ("Mail.md", mail)])
+    == ([], ["Ask @Ann today.", "Ann (ann@example.org) knows."])
+}
+
+test "a whole e-mail address may be a nickname" {
+  desk = ("Desk.md", "---\nalias: support@example.org\n---")
+  support = ("Support.md", "")
+  expect backlinks_of([desk, support, ("Ann.md", ""), ("Mail.md", mail)])
+    == ([], ["Write to support@example.org."])
+  expect backlinks_of([support, desk, ("Ann.md", ""), ("Mail.md", mail)]) == ([], [])
+}
