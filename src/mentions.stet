@@ -1,4 +1,5 @@
 // Finds the titles and nicknames that a paragraph mentions without linking to them.
+import ./emails
 import ./names
 import ./overlaps { Candidate }
 import ./prose { Prose, Span }
@@ -25,6 +26,12 @@ pub fn Vocabulary.new(spoken_names: [Text]) -> Vocabulary {
 // The mentions don't overlap each other, or any link, code, tag or address.
 pub fn Vocabulary.find(self, paragraph: Prose) -> List<Candidate> {
   claim every i in 0..result.size, j in 0..i { not result[i].span.overlaps(result[j].span) }
+
+  // Part of an e-mail address is never a mention.
+  claim every each in result {
+    not emails.is_inside(paragraph.text, each.span.start)
+      and not emails.is_inside(paragraph.text, each.span.end)
+  }
 
   text = paragraph.text
   var is_literal = List.filled(text.size, false)

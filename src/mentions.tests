@@ -292,3 +292,57 @@ test "what can't be seen never changes where words begin and end" (drawn: List<(
 test "a long run of joiners isn't read again for each of them" {
   expect mentioned(["Cat"], "cat{"\u{ad}".repeat(300_000)} ") == ["cat"]
 }
+
+fn is_run(text: Str, marks: Str) -> Bool {
+  text.size > 0 and text.bytes.all(byte => byte.is_letter() or byte.is_digit() or marks.has(byte))
+}
+
+// A plain version, which asks of every stretch around the offset whether it's an e-mail address.
+fn cuts_email(text: Str, offset: Size) -> Bool {
+  any start in 0..offset, end in offset + 1..=text.size {
+    text.slice(start, end)?.cut('@') is some((mailbox, some(domain)))
+      and is_run(mailbox, "._%+-")
+      and domain.has('.')
+      and domain.split('.').all(label => is_run(label, "-"))
+  }
+}
+
+const email_parts: List<Text> = [
+  "Ann", "b2", "x.org", ".", "_", "%", "+", "-", "@", "'s", ",", "é", "ß", "東",
+]
+
+fn email_side(choices: [u8]) -> Text {
+  choices.first_items(4).map(choice => email_parts[choice % email_parts.size]).join("")
+}
+
+test "whole words are a mention just when neither end is inside an e-mail address" (
+  left: List<u8>,
+  right: List<u8>,
+) {
+  for middle in ["@", "@x", "@x.org", "a@x.org"] {
+    text = email_side(left) + middle + email_side(right)
+    pieces = words.split(text)
+    for index, first in pieces {
+      for last in pieces[index..] {
+        name = text[first.start..last.end]
+        if not words.has_word(name) { continue }
+        span = Span { start: first.start, end: last.end }
+        found = Vocabulary.new([name]).find(Prose { text })
+        if cuts_email(text, span.start) or cuts_email(text, span.end) {
+          expect found.all(each => each.span != span)
+        } else {
+          // A name that repeats itself may be found a little earlier.
+          expect found.any(each => each.span.overlaps(span))
+        }
+      }
+    }
+  }
+}
+
+test "a name that ends inside an e-mail address doesn't beat a shorter one" {
+  expect mentioned(["Ask Ann", "Ask"], "Ask ann@example.org") == ["Ask"]
+}
+
+test "a long run of @ signs or of an address's marks isn't read again for each" {
+  expect mentioned(["Cat"], "{each("a@", "a-", "a@b.").repeat(100_000)}x@y.z cat") == ["cat"]
+}
