@@ -11,6 +11,7 @@
 5. Going back along the trail puts me exactly where I was.
 6. My notes are never changed, and one that can't be read is never left out in silence.
 7. A note reads the same, with the same names, tags, links and mentions, whether it's saved as UTF-8 or as marked UTF-16.
+8. Part of an e-mail address is never a mention.
 
 ## Other rules
 - Notes are Markdown or plain text, with `[[links]]`, `![[embeds]]`, `#tags` and front matter.
@@ -22,6 +23,7 @@
 - A link may give a title or a heading with or without its markup, and a file with or without its extension. `[[[Name]]]` is a link in brackets.
 - Only titles and nicknames are mentions, and not file names or paths. A name with no letter or digit is never mentioned.
 - "Ann's" and "Ann-like" mention Ann, but "Ann_2" and "Ann.txt" don't. Nor does "Annex" with soft hyphens, joiners or direction marks in it. Words are those of the text as it's shown, so `[[Jo]]Ann` is one. Each Chinese or Japanese ideograph is a word. Length is in characters, and of two titles that are as long, the earlier wins.
+- An e-mail address is one word. It's a run of ASCII letters, digits and `. _ % + -`, then `@`, then two or more runs of ASCII letters, digits and hyphens, joined by dots. No mention starts or ends inside one, but a name may take in the whole of it. "@Ann" is no address, and mentions Ann.
 - Code holds no links, tags or mentions. Nor is there a mention in a link's text, a tag or a URL, which starts with `scheme://` or `www.`. A Markdown `[text](file.md)` isn't a link between notes, so its text may mention one.
 - Only fences and backticks make code. Indented text isn't code, so its links count.
 - A block of code runs to a fence that's indented less than four columns further than its first, or else to the end of its quote or its note. A heading in a quote is neither a title nor a section.

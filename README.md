@@ -66,6 +66,8 @@ the same.
   them drops one only for another that overlaps it and is at least as long. That every title in the
   text reaches that step is only tested, as are finding whole words, measuring titles and breaking
   ties, against two plain versions, one with punctuation, accents and links.
+- **E-mail addresses.** No mention that's found in a paragraph starts or ends inside an address. That
+  a name beside an address, or one that takes in all of it, is still found is only tested.
 - **Embeds.** Filling them in never goes on for ever. A page is the note's own blocks in order, with
   either a notice or the whole source inside each embed, and nothing else. The notice that something
   embeds itself appears just where an embed leads back to one that it's inside. A missing note, a

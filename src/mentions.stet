@@ -40,17 +40,19 @@ pub fn Vocabulary.find(self, paragraph: Prose) -> List<Candidate> {
     overlaps.occupy(edit is_literal, span)
   }
 
+  is_in_email = emails.insides(text)
   all = words.split(text)
   keys = all.map(piece => piece_key(piece.of(text)))
   var candidates = List<Candidate>(), name = ""
   for first in 0..all.size {
+    if is_in_email[all[first].start] { continue }
     name.clear()
     for last in first..all.size {
       if last > first and keys[last] == " " and name.ends_with(" ") { continue }
       name.add(keys[last])
       length = @lengths.get(name) else break
       if not overlaps.is_free(is_literal, all[last]) { break }
-      if length > 0 {
+      if length > 0 and not is_in_email[all[last].end] {
         span = Span { start: all[first].start, end: all[last].end }
         candidates.push(Candidate { span, name, length })
       }
