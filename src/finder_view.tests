@@ -40,3 +40,14 @@ test "a tag in the tree narrows the list" {
   expect driver.press("{down}\r").contains("Notes in #ops/deploys: 1 of 3")
   expect driver.highlighted().starts_with("Deploys")
 }
+
+test "a title of 6,000 words and a tag of 10,000 levels don't stall the start" {
+  var driver = Driver.new(
+    [("Long.md", "#{" word".repeat(6000)}"), ("Deep.md", "#a{"/a".repeat(9999)}")],
+    (each(80, 200), 30),
+  )
+  screen = driver.press("")
+  expect screen.contains("Deep.md") and screen.contains("word word")
+  tree = screen.lines().filter_map(line => line.split_text("│").get(1))
+  expect tree.count(row => row.trim_end().ends_with(" 1")) == 20
+}

@@ -72,3 +72,12 @@ test "the down key reaches every sentence, links first, and Enter goes to it" {
 
   expect driver.app.reader?.visit.backlink == sources.size - 1
 }
+
+test "a title of over 200 characters is linked to and found, but isn't mentioned" {
+  (a, b) = ("a".repeat(200), "b".repeat(201))
+  var driver = Driver.new([("A.md", "# {a}"), ("B.md", "# {b}"), ("C.md", "{a}\n\n{b}\n\n[[{b}]]")])
+  expect side_rows(driver.press("\r"))[..2] == ["Links (0)", "Mentions (1)"]
+  expect driver.press("/bbb").contains("Notes: 1 of 3")
+  rows = side_rows(driver.press("\r"))
+  expect rows.first() == "Links (1)" and rows.last() == "Mentions (0)"
+}
