@@ -148,3 +148,21 @@ test "the filter agrees with a plain version" (
   tag = chosen.map(parts => key_of(parts.list()))
   expect matching(notes, words.join(gap.written), tag) == expected
 }
+
+test "a tag counts as its first 20 levels, and is shown as it's written" (
+  stem: [Part; 19],
+  ends: [List<Part>; 2],
+  is_in_text: Bool,
+) {
+  paths = ends.map(end => stem.map(part => part) + end)
+  written = paths.map(path => "#{path.map(part => part.written).join("/")}").join(" ")
+  tagged = note.parse("a.md", if is_in_text { written } else { "---\ntags: {written}\n---" })
+  if is_in_text { expect tagged.blocks[0].prose.text == written }
+
+  keys = paths.flat_map(path => List.filled_by(20, last => key_of(path.first_items(last + 1))))
+  tree = tag_tree([tagged])
+  expect Set.of(tree.map(tag => tag.key)) == Set.of(keys) and tree.all(tag => tag.note_count == 1)
+  for typed in keys.map(key => "#{key}") + [written] {
+    expect matching([tagged], typed, none) == [0]
+  }
+}

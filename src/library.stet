@@ -50,6 +50,12 @@ pub spec fn has_spoken_name(note: Note, key: [u8]) -> Bool {
   names.key(note.title) == key or any name in note.nicknames { names.key(name) == key }
 }
 
+// A title or a nickname of more than 200 characters is never mentioned.
+pub spec fn has_mention_name(note: Note, key: [u8]) -> Bool {
+  (names.key(note.title) == key and names.length(note.title) <= 200)
+    or any name in note.nicknames { names.key(name) == key and names.length(name) <= 200 }
+}
+
 spec fn is_in_order(first: Reference, second: Reference) -> Bool {
   (a, b) = (first.sentence.place, second.sentence.place)
   a.note < b.note
@@ -252,7 +258,7 @@ pub fn Library.targets(self, reference: Reference) -> List<NoteId> {
     result.has(id) == match reference.name {
       none => id == reference.sentence.place.note
       some(key) if reference.kind is :mention =>
-        id < @notes.size and has_spoken_name(@notes[id], key)
+        id < @notes.size and has_mention_name(@notes[id], key)
       some(key) => id < @notes.size and has_link_name(@notes[id], key)
     }
   }

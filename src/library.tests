@@ -151,3 +151,8 @@ test "references are apart, and each is inside a sentence that overlaps no other
     }
   }
 }
+
+test "a title that two notes share is ambiguous, even if it's too long to be mentioned" {
+  title = "a".repeat(201)
+  expect library_of([("a.md", "# {title}"), ("b.md", "# {title}")]).is_ambiguous(title)
+}
