@@ -1,12 +1,12 @@
 # Notes
 
 ## Open questions
-- **May a title or a tag be of any length?** There's no limit, but one of thousands of words or levels adds seconds to the start, and longer ones far more. A limit would stop that, and refuse such names.
+None.
 
 ## Rules that always hold
-1. Every link that leads to a note is among that note's backlinks, and nothing else is listed as a link.
+1. Every link that leads to a note is among that note's backlinks, however long the name, and nothing else is listed as a link.
 2. When a name fits several notes, I choose. The reader never guesses.
-3. A mention is whole words, and where two overlap, the longer title wins.
+3. A mention is whole words, and where two overlap, the longer title wins. A name of over 200 characters is never a mention.
 4. Every note opens, whatever it embeds. One that embeds itself stops with a notice.
 5. Going back along the trail puts me exactly where I was.
 6. My notes are never changed, and one that can't be read is never left out in silence.
@@ -22,7 +22,7 @@
 - No kind of name outranks another: one note's title and another's nickname or file name are ambiguous. `[[/Name]]` means the file at the top of the folder.
 - A link may give a title or a heading with or without its markup, and a file with or without its extension. `[[[Name]]]` is a link in brackets.
 - Only titles and nicknames are mentions, and not file names or paths. A name with no letter or digit is never mentioned.
-- "Ann's" and "Ann-like" mention Ann, but "Ann_2" and "Ann.txt" don't. Nor does "Annex" with soft hyphens, joiners or direction marks in it. Words are those of the text as it's shown, so `[[Jo]]Ann` is one. Each Chinese or Japanese ideograph is a word. Length is in characters, and of two titles that are as long, the earlier wins.
+- "Ann's" and "Ann-like" mention Ann, but "Ann_2" and "Ann.txt" don't. Nor does "Annex" with soft hyphens, joiners or direction marks in it. Words are those of the text as it's shown, so `[[Jo]]Ann` is one. Each Chinese or Japanese ideograph is a word. Length is in characters, with accents composed and a run of spaces as one. Of two titles that are as long, the earlier wins.
 - An e-mail address is one word. It's a run of ASCII letters, digits and `. _ % + -`, then `@`, then two or more runs of ASCII letters, digits and hyphens, joined by dots. No mention starts or ends inside one, but a name may take in the whole of it. "@Ann" is no address, and mentions Ann.
 - Code holds no links, tags or mentions. Nor is there a mention in a link's text, a tag or a URL, which starts with `scheme://` or `www.`. A Markdown `[text](file.md)` isn't a link between notes, so its text may mention one.
 - Only fences and backticks make code. Indented text isn't code, so its links count.
@@ -34,7 +34,7 @@
 - Every embedded section is filled in the first time. Once a page has repeated 200 KB of them, further repeats say "already shown above", or embeds that double at each level would never finish.
 - The lines of a paragraph are joined, in .txt files too, and in a quote even if the later ones have no `>`. Front matter is shown, and its links count. The title, nicknames and tags are left out of it, unless they hold a link or a line of comment.
 - In front matter, a value may wrap, and may use YAML's quotes and escapes. `null` and `~` are no value. A # starts a comment only if it's a word by itself, so `tags: #ops` and `title: Bug #12` are kept.
-- A tag takes in those below it. A number such as #12 isn't a tag.
+- A tag takes in those below it. A number such as #12 isn't a tag. One that's typed in the filter counts as its first 20 levels, as a note's does.
 - Opening a note after going back drops the way forward. The trail isn't saved.
 - The folder is read once, at the start. Hidden files and folders are skipped. Symbolic links, unreadable files, names that vanish, and pipes or devices with a note's name are counted under the list, and named on quitting. Bytes that aren't UTF-8 show as �, and in UTF-16 so does half of a surrogate pair, or an odd last byte.
 - It exits with 1 if the folder can't be read or has no notes, or if there's no terminal.

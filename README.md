@@ -43,6 +43,10 @@ use any of those names, or a path. `![[…]]` embeds a note or a section. NOTES.
 ## Limits
 - A file is read as UTF-16 only if it begins with a UTF-16 byte order mark, of either order. Any other
   is read as UTF-8, so UTF-16 without its mark is garbled.
+- A title or a nickname of more than 200 characters is never mentioned, and so never beats a shorter
+  one. It's still shown, found by the filter and reached by links.
+- A tag of more than 20 levels counts as its first 20, in the tree and the filter. Its note shows it as
+  it's written.
 - There's no dictionary for Korean, Thai or hiragana. A Korean or Thai name is mentioned only between
   spaces or marks, and a hiragana one even inside a longer word.
 
@@ -59,8 +63,8 @@ the same.
 - **The side pane.** It holds the open note's backlinks, each once. Its numbering reaches them all,
   links first, and each entry has a link or a mention of that note to show, as its group says.
 - **Ambiguity.** A link leads to all the notes that have its name, once each, and to no others. So
-  does a mention, by titles and nicknames alone. Following a name that has several offers them all,
-  and doesn't move. Choosing opens the note that was picked.
+  does a mention, by titles and nicknames of up to 200 characters alone. Following a name that has
+  several offers them all, and doesn't move. Choosing opens the note that was picked.
   A link to a section that the note has opens at its heading, with or without a choice.
 - **Overlaps.** No two mentions that are found in a paragraph overlap. The step that decides between
   them drops one only for another that overlaps it and is at least as long. That every title in the

@@ -30,6 +30,7 @@ pub type Library {
   pub readonly references: List<Reference>,
   link_names: Directory,
   spoken_names: Directory,
+  mention_names: Directory,
 }
   // The references are in order of note, block and position.
   claim every i in 0..@references.size, j in 0..i { is_in_order(@references[j], @references[i]) }
@@ -40,6 +41,10 @@ pub type Library {
   claim every key: Text, id: NoteId {
     @spoken_names.notes_named(key).has(id)
       == (id < @notes.size and has_spoken_name(@notes[id], key))
+  }
+  claim every key: Text, id: NoteId {
+    @mention_names.notes_named(key).has(id)
+      == (id < @notes.size and has_mention_name(@notes[id], key))
   }
 
 pub spec fn has_link_name(note: Note, key: [u8]) -> Bool {
@@ -116,7 +121,7 @@ pub fn Library.new(unsorted: [Note]) -> Library {
   notes = unsorted.sorted_by(note => (names.key(note.title), note.path))
   link_names = Directory.new(notes.map(note => note.link_names().map(name => names.key(name))))
   spoken_keys = notes.map(note => note.spoken_names().map(name => names.key(name)))
-  vocabulary = Vocabulary.new(notes.flat_map(note => note.spoken_names()))
+  vocabulary = Vocabulary.new(notes.flat_map(note => note.mention_names()))
   var references = List<Reference>()
   for id, note in notes {
     invariant every i in 0..references.size, j in 0..i { is_in_order(references[j], references[i]) }
@@ -156,7 +161,19 @@ pub fn Library.new(unsorted: [Note]) -> Library {
     }
   }
 
-  Library { notes, references, link_names, spoken_names: Directory.new(spoken_keys) }
+  Library {
+    notes,
+    references,
+    link_names,
+    spoken_names: Directory.new(spoken_keys),
+    mention_names: Directory.new(notes.map(note => mention_keys(note))),
+  }
+}
+
+fn mention_keys(note: Note) -> List<Text> {
+  claim every key: Text { result.has(key) == has_mention_name(note, key) }
+
+  note.mention_names().map(name => names.key(name))
 }
 
 fn find_references(
@@ -267,7 +284,7 @@ pub fn Library.targets(self, reference: Reference) -> List<NoteId> {
 
   name = reference.name else return [reference.sentence.place.note]
   if reference.kind is :mention {
-    @spoken_names.notes_named(name)
+    @mention_names.notes_named(name)
   } else {
     @link_names.notes_named(name)
   }

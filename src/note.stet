@@ -4,6 +4,10 @@ import ./front_matter
 import ./names
 import ./prose
 
+// Without these limits, one name of thousands of words or levels would stall the start.
+const max_mention_length = 200
+const max_tag_levels = 20
+
 // A range of a note's blocks.
 pub data Section { start: Size, end: Size }
 
@@ -46,11 +50,20 @@ pub fn parse(path: Str, text: Str) -> Note {
 }
 
 pub fn tag_key(tag: Str) -> Text {
-  names.key(tag).split('/').filter(part => not part.is_empty()).join("/")
+  names.key(tag)
+    .split('/')
+    .filter(part => not part.is_empty())
+    .first_items(max_tag_levels)
+    .join("/")
 }
 
-// The names by which prose mentions this note.
+// The names by which people know this note.
 pub fn Note.spoken_names(self) -> List<Text> { [@title] + @nicknames }
+
+// The names by which prose mentions this note.
+pub fn Note.mention_names(self) -> List<Text> {
+  @spoken_names().filter(name => names.length(name) <= max_mention_length)
+}
 
 // The names by which a link reaches this note. A path tells apart notes whose titles are alike.
 pub fn Note.link_names(self) -> List<Text> {

@@ -30,13 +30,15 @@ fn main() {
   save("Hub", "The middle of it all.")
   save("Team", "Mentioned everywhere.")
   save("One sentence", "Start " + "[[Fork 0]] nick 1 `[[ ".repeat(50_000) + "finish")
+  save("Long", "#{" word".repeat(6000)}")
+  save("Deep", "#a{"/a".repeat(9999)} [[{"word ".repeat(6000)}|far]]")
   for level in 0..60 {
     save("Fork {level}", "![[Fork {level + 1}]]\n\n![[Fork {level + 1}]]")
   }
 
   var screen = Screen.start()
-  screen.press("", "5,063 of 5,063")
-  screen.press("/#area/3/part/0", "36 of 5,063")
+  screen.press("", "5,065 of 5,065")
+  screen.press("/#area/3/part/0", "36 of 5,065")
   screen.press("\x15hub\r", "Links (5,000)")
   screen.press("\t\x1b[F\r", "Hub › Topic 999")
   screen.press("/team\r", "Mentions (100,000)")
@@ -44,5 +46,7 @@ fn main() {
   screen.press("\x1b[F\x1b[5~\x1b[5~\x1b[5~\x1b[5~\x1b[5~", "this embeds itself")
   screen.press("/fork 0\r\x1b[F", "already shown above")
   screen.press("/one sentence\r\x1b[F", "finish")
+  screen.press("/#a{"/a".repeat(19)}", "1 of 5,065")
+  screen.press("\x15word\r", "Links (1)")
   screen.quit()
 }
