@@ -166,3 +166,9 @@ test "a tag counts as its first 20 levels, and is shown as it's written" (
     expect matching([tagged], typed, none) == [0]
   }
 }
+
+test "a tag in underscore emphasis is in the tree" {
+  text = "_#ops_ and __#qa__ and _#on_call_ and _see #late_ and a_#no"
+  expect tag_tree([note.parse("a.md", text)]).map(tag => tag.key)
+    == ["late", "on_call", "ops", "qa"]
+}
