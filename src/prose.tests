@@ -79,3 +79,24 @@ test "markup reads the same with any kind of space" {
 }
 
 test "a joiner doesn't cut a tag" { expect parse("#a\u{200c}b\u{200e}").tags() == ["a\u{200c}b"] }
+
+test "emphasis of any kind leaves a tag as it is" {
+  (open, close) = each(("*", "*"), ("_", "_"), ("__", "__"), ("**_", "_**"), ("_**", "**_"))
+  name = each("ops", "on_call", "_draft", "a_/é-2")
+  inside = each("", "see ") + "#{name}" + each("", " now", ".", "/")
+  for (before, after) in [("", ""), ("a ", " b"), ("(", ")"), ("“", "”"), ("a—", ", b")] {
+    prose = parse("{before}{open}{inside}{close}{after}")
+    expect prose.tags() == [name]
+    expect prose.text == "{before}{inside}{after}"
+  }
+}
+
+test "no tag ends in an underscore" (choices: List<u8>) {
+  rest = choices.map(choice => ["_", "/", "\u{200e}", "a", "-", " #"][choice % 6]).join("")
+  expect parse("#{rest}").tags().all(tag => tag != "" and not tag.ends_with("_"))
+}
+
+test "an underscore that's in a word, or escaped, starts no tag" {
+  source = each("a_#no", "é__#no_", "1_#no", "a\u{ad}_#no", "\\_#no", "_#12_")
+  expect parse(source).tags().is_empty()
+}
