@@ -35,6 +35,7 @@ None.
 - The lines of a paragraph are joined, in .txt files too, and in a quote even if the later ones have no `>`. Front matter is shown, and its links count. The title, nicknames and tags are left out of it, unless they hold a link or a line of comment.
 - In front matter, a value may wrap, and may use YAML's quotes and escapes. `null` and `~` are no value. A # starts a comment only if it's a word by itself, so `tags: #ops` and `title: Bug #12` are kept.
 - A tag takes in those below it. A number such as #12 isn't a tag. One that's typed in the filter counts as its first 20 levels, as a note's does.
+- A tag may be in emphasis of either kind, as in `_#ops_`. A tag in the text never ends in an underscore, but `#on_call` keeps its own. It can't follow an underscore that's in a word or escaped, so `a_#no` is no tag.
 - Opening a note after going back drops the way forward. The trail isn't saved.
 - The folder is read once, at the start. Hidden files and folders are skipped. Symbolic links, unreadable files, names that vanish, and pipes or devices with a note's name are counted under the list, and named on quitting. Bytes that aren't UTF-8 show as �, and in UTF-16 so does half of a surrogate pair, or an odd last byte.
 - It exits with 1 if the folder can't be read or has no notes, or if there's no terminal.

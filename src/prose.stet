@@ -148,17 +148,27 @@ fn link_at(source: Str, at: Size, is_embed: Bool) -> Piece? {
 
 // A number such as #12 isn't a tag.
 fn tag_at(source: Str, at: Size) -> Piece? {
-  var before = source[..at]
-  if before.next_back() is some(c) and not (c.is_space() or c is '(' | '*') { return none }
+  if not can_precede_tag(source[..at]) { return none }
   (written, _) = unicode.split_prefix_where(
     source[at + 1..],
     c => is_alphanumeric(c) or is_invisible(c) or c is '_' | '-' | '/',
   )
-  (name, _) = unicode.split_suffix_where(written, c => c == '/' or is_invisible(c))
+  (name, _) = unicode.split_suffix_where(written, c => c is '/' | '_' or is_invisible(c))
   if name.bytes.all(byte => byte.is_digit() or byte is '-' | '/') { return none }
 
   end = at + 1 + name.size
   Piece { shown: source[at..end], role: :literal(:tag), end }
+}
+
+// A tag may follow underscores only if they could open emphasis, so a_#no isn't a tag.
+fn can_precede_tag(before: Str) -> Bool {
+  var rest = before
+  previous = rest.next_back() else ' '
+  if previous != '_' { return previous.is_space() or previous is '(' | '*' }
+
+  rest = unicode.split_suffix_where(rest, c => c == '_' or is_invisible(c)).0
+  outside = rest.next_back() else ' '
+  not is_alphanumeric(outside) and outside != '\\'
 }
 
 fn is_alphanumeric(c: Char) -> Bool {
