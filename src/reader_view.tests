@@ -142,3 +142,13 @@ test "notes that share a title show their whole paths, at any length and width" 
     expect screen.contains("α") and screen.contains("β")
   }
 }
+
+test "a spaced line of marks is drawn as a rule" {
+  var driver = Driver.new([("a.md", "One\n* * *\nTwo\n- - -\nThree\n_ _ _ _\n\n- - item")])
+  rows = driver.press("\r")
+    .lines()
+    .filter_map(line => line.split_text("│").get(1).map(row => "{row.trim()}"))
+  rule = "─".repeat(46)
+  expect rows[..8] == ["One", rule, "Two", rule, "Three", rule, "", "• • item"]
+  expect driver.app.library.notes[0].blocks.count(block => block.kind is :paragraph) == 3
+}
