@@ -86,3 +86,28 @@ test "blocks read the same inside any quotes and items" (parts: List<(Sample, [C
     .map(((kind, words)) => if kind is :code { "`{words.trim()}`;" } else { "{words};" })
   expect shown.join("") == parts.map(part => part.0.shown).join("")
 }
+
+table Gap | written: Str {
+  tight   | ""
+  space   | " "
+  tab     | "\t"
+}
+
+test "a spaced line of one mark reads as *** does" (before: List<Gap>, after: List<Gap>) {
+  gaps = before + [Gap.space] + after
+  for mark in ["*", "-", "_"] {
+    line = mark + gaps.map(gap => gap.written + mark).join("")
+    for above in ["", "a\n", "- a\n", "> a\n", "| a |\n"] {
+      for margin in ["", "  ", "\t", "> ", ">>"] {
+        is_alike =
+          parse("{above}{margin}{line} \nb".lines()) == parse("{above}{margin}***\nb".lines())
+        expect is_alike == (line.count(mark) >= 3)
+      }
+    }
+  }
+}
+
+test "a line with anything else in it is no rule, and nor is code" {
+  text = each("* - *", "* * * a", "+ + +", "= = =", "- * * *", "1. - - -", "```\n* * *")
+  expect outline(text).all(((kind, _)) => kind is not :rule)
+}

@@ -51,3 +51,8 @@ test "a field inside a field, or one that's commented out, is no part of a title
 test "a quote or a backslash that should have been escaped is kept" {
   expect front_of(`alias: ['Ann's', "C:\users\"]`).nicknames == ["Ann's", `C:\users\`]
 }
+
+test "a spaced rule neither opens nor closes front matter" {
+  rule = each("- - -", "--- -", "-\t--")
+  expect parse(each("{rule}\ntitle: A\n---", "---\ntitle: A\n{rule}").lines()) == FrontMatter {}
+}
