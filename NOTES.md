@@ -27,6 +27,7 @@ None.
 - Code holds no links, tags or mentions. Nor is there a mention in a link's text, a tag or a URL, which starts with `scheme://` or `www.`. A Markdown `[text](file.md)` isn't a link between notes, so its text may mention one.
 - Only fences and backticks make code. Indented text isn't code, so its links count.
 - A block of code runs to a fence that's indented less than four columns further than its first, or else to the end of its quote or its note. A heading in a quote is neither a title nor a section.
+- A line of three or more of one of `*`, `-` and `_`, with only spaces or tabs between them, is a rule. That holds in a quote, but not after a bullet. A spaced one never opens or closes front matter, or makes a heading of the line above it.
 - A sentence ends at a full stop, ! or ? and a space, but not inside a link or a mention, or after a common abbreviation such as "Dr.". It never runs past its paragraph or list item.
 - An embed counts as a link. A sentence is listed once, and as a link if it both links and mentions. A very long one is cut to 200 bytes on each side.
 - A link to a section that's missing still counts, and opens the note at its top with a message. Of two headings that are alike, the first is meant.

@@ -52,9 +52,9 @@ use any of those names, or a path. `![[…]]` embeds a note or a section. NOTES.
 
 ## What's proved
 The proofs start from the notes as they were parsed, and stop before anything is drawn. Apart from
-the one that embeds end, they're about calls that return, so they don't rule out a panic. Reading a
-note's links, headings, names and tags from its text is only tested, and so is which names count as
-the same.
+the one that embeds end, they're about calls that return, so they don't rule out a panic. Decoding a
+file, and reading a note's links, headings, names and tags from its text, are only tested. So are which
+names count as the same, and how long a name is.
 
 - **Backlinks.** No note is lost from the library. A paragraph has a sentence among a note's links
   just when one of its own links leads to that note. Every mention that was found in another note is

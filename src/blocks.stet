@@ -81,7 +81,8 @@ fn Line.new(written: Str) -> Line {
       (rest, quoted) = (inside, inside)
       quotes += 1
     } else if rest.trim().cut(' ') is (marker, some(inside))
-        and bullet_for(marker) is some(bullet) {
+        and bullet_for(marker) is some(bullet)
+        and not (bullets.is_empty() and is_rule(rest.trim())) {
       rest = inside
       bullets.push(bullet)
     } else {
@@ -131,11 +132,11 @@ fn add_line(edit drafts: List<Draft>, line: Line) {
     return
   }
 
-  is_level = next.quotes == last.quotes
+  can_underline = next.quotes == last.quotes and not line.text.has(' ')
   match (last.kind, next.kind) {
     (:blank, :blank) => last.quotes = min(last.quotes, next.quotes)
-    (:paragraph, :rule) if is_level and line.text.starts_with("=") => last.kind = :heading(1)
-    (:paragraph, :rule) if is_level and line.text.starts_with("-") => last.kind = :heading(2)
+    (:paragraph, :rule) if can_underline and line.text.starts_with("=") => last.kind = :heading(1)
+    (:paragraph, :rule) if can_underline and line.text.starts_with("-") => last.kind = :heading(2)
     (:paragraph | :item(_, _), :paragraph) if next.quotes <= last.quotes =>
       last.source.add(" {next.source}")
     else => drafts.push(next)
@@ -149,12 +150,7 @@ fn classify(line: Line) -> Draft {
   }
 
   if text.is_empty() { return Draft { kind: :blank, quotes } }
-  if text.size >= 3
-      and text[0] is '-' | '=' | '*' | '_'
-      and text.bytes.all(byte => byte == text[0]) {
-    return Draft { kind: :rule, quotes }
-  }
-
+  if is_rule(text) { return Draft { kind: :rule, quotes } }
   if text.cut(' ') is (marker, some(rest)) and marker.size <= 6 and is_hashes(marker) {
     // It may end in hashes too.
     source = if rest.cut_last(' ') is (name, some(end)) and is_hashes(end) { name } else { rest }
@@ -162,6 +158,14 @@ fn classify(line: Line) -> Draft {
   }
 
   Draft { kind: if text.starts_with("|") { :table_row } else { :paragraph }, source: text, quotes }
+}
+
+// A rule is three or more of one mark. There may be spaces between them, unless it's =.
+fn is_rule(text: Str) -> Bool {
+  mark = text.get(0) else return false
+  mark is '-' | '=' | '*' | '_'
+    and text.bytes.all(byte => byte == mark or (byte == ' ' and mark != '='))
+    and text.bytes.count(byte => byte == mark) >= 3
 }
 
 fn is_hashes(word: Str) -> Bool { word.bytes.all(byte => byte == '#') }
