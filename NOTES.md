@@ -8,10 +8,11 @@ None.
 2. When a name fits several notes, I choose. The reader never guesses.
 3. A mention is whole words, and where two overlap, the longer title wins. A name of over 200 characters is never a mention.
 4. Every note opens, whatever it embeds. One that embeds itself stops with a notice.
-5. Going back along the trail puts me exactly where I was.
+5. Going back or forward along the trail puts me exactly where I was, with that step's highlights and current match, whatever I've searched for since.
 6. My notes are never changed, and one that can't be read is never left out in silence.
 7. A note reads the same, with the same names, tags, links and mentions, whether it's saved as UTF-8 or as marked UTF-16.
 8. Part of an e-mail address is never a mention.
+9. The search misses nothing and invents nothing. In the notes that fit, each sentence where a match starts is listed once, and no other is.
 
 ## Other rules
 - Notes are Markdown or plain text, with `[[links]]`, `![[embeds]]`, `#tags` and front matter.
@@ -37,6 +38,12 @@ None.
 - In front matter, a value may wrap, and may use YAML's quotes and escapes. `null` and `~` are no value. A # starts a comment only if it's a word by itself, so `tags: #ops` and `title: Bug #12` are kept.
 - A tag takes in those below it. A number such as #12 isn't a tag. One that's typed in the filter counts as its first 20 levels, as a note's does.
 - A tag may be in emphasis of either kind, as in `_#ops_`. A tag in the text never ends in an underscore, but `#on_call` keeps its own. It can't follow an underscore that's in a word or escaped, so `a_#no` is no tag.
+- In a search, a straight double quote opens or closes a term even inside a word. Spaces at a term's ends don't count, and a term with nothing else, or only accents, is ignored.
+- An unquoted word of a search is a tag if it starts as a tag in a note's text would, so `#c++` is one, but `#`, `#12` and `#!/bin/sh` are terms. A note has to be under every tag.
+- The search reads an embed's label, like a link's, and a Markdown `[text](file.md)` as it's shown. Bullets, rules, and an embed's caption or notice hold no matches. A match may run past a sentence's end, but not past its paragraph, list item, heading, table row, line of code or line of front matter.
+- Notes that have a sentence in which every term starts a match are listed first. Each group is in the order of the unfiltered list, and a note's results are in the order that they're written. A change to the query selects the first result.
+- A result shows its note's path, and the first nickname that has a match. Its sentence takes one row, and is cut so that the first match that starts in it shows.
+- On a page, matches that overlap count as one, but those that only touch don't. A result with no sentence has no current match, and `]` or `[` then goes to the first, if an embed has one. At either end they bring the current match back into view.
 - Opening a note after going back drops the way forward. The trail isn't saved.
 - The folder is read once, at the start. Hidden files and folders are skipped. Symbolic links, unreadable files, names that vanish, and pipes or devices with a note's name are counted under the list, and named on quitting. Bytes that aren't UTF-8 show as �, and in UTF-16 so does half of a surrogate pair, or an odd last byte.
 - It exits with 1 if the folder can't be read or has no notes, or if there's no terminal.
