@@ -5,8 +5,8 @@ import ./library { Library, Reference }
 import ./reader { Reader, Visit }
 import ./trail { Trail }
 
-// `search` is the finder with the cursor in its filter.
-pub type Screen = finder | search | reader
+// `filter` is the finder with the cursor in its filter.
+pub type Screen = finder | filter | reader
 
 // The notes that an ambiguous name could mean, and the section to open in the one that's chosen.
 pub data Choice { notes: List<NoteId>, heading: Text?, selected: Size = 0 }
@@ -168,9 +168,9 @@ pub fn App.jump_along_trail(edit self) {
   @reader = Reader.new(@library, @trail.jump(current, position))
 }
 
-pub fn App.search(edit self) {
+pub fn App.start_filter(edit self) {
   claim has_stayed(old self, self)
 
   @finder.set_filter(@library.notes, "", @finder.tag_row)
-  @screen = :search
+  @screen = :filter
 }

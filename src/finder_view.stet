@@ -5,7 +5,7 @@ import ./note_list
 import ./styles
 
 pub fn show(edit app: App) {
-  ui.autofocus(if app.screen is :search { "filter" } else { "notes" })
+  ui.autofocus(if app.screen is :filter { "filter" } else { "notes" })
   ui.row(() => {
     tag_panel(edit app)
     note_panel(edit app)

@@ -30,7 +30,7 @@ pub fn show(edit app: App) {
   if ui.is_pressed(:char('b'), help: "back") or ui.is_pressed(:backspace) { app.go_back() }
   if ui.is_pressed(:char('f')) { app.go_forward() }
   if ui.is_pressed(:char('t'), help: "trail") { app.trail_row = app.trail.earlier.size }
-  if ui.is_pressed(:char('/'), help: "find") { app.search() }
+  if ui.is_pressed(:char('/'), help: "find") { app.start_filter() }
   if ui.is_pressed(:escape) { app.screen = :finder }
   choice_dialog(edit app)
   trail_view.dialog(edit app)

@@ -39,7 +39,7 @@ pub fn show(edit app: App) {
 // The footer's height doesn't depend on what's in it, or the panes would jump.
 fn show_screen(edit app: App, footer_rows: Size) {
   match app.screen {
-    :finder | :search => finder_view.show(edit app)
+    :finder | :filter => finder_view.show(edit app)
     :reader => reader_view.show(edit app)
   }
 
