@@ -1,7 +1,7 @@
 // Narrows the notes by title and nested tag.
-import text_search
 import unicode
 import ./directory { NoteId }
+import ./folding { fold }
 import ./note { Note, tag_key }
 
 // `note_count` includes the notes of the tags below it.
@@ -89,9 +89,6 @@ fn is_within(own: Str, tag: Str) -> Bool {
   own.strip_prefix(tag) is some(rest) and (rest.is_empty() or rest.starts_with("/"))
 }
 
-// The filter ignores case, spacing and accents.
-fn folded(text: Str) -> Text { text_search.fold(unicode.words(text).join(" ")) }
-
 // One word of a query, folded. `tag` is what it names if it starts with a #.
 type Word { part: Text, tag: Text? }
 
@@ -99,28 +96,28 @@ type Query { whole: Text, words: List<Word> }
 
 fn Query.new(typed: Str) -> Query {
   words = unicode.words(typed).map(word => Word {
-    part: folded(word),
-    tag: word.strip_prefix("#").map(rest => folded(tag_key(rest))),
+    part: fold(word),
+    tag: word.strip_prefix("#").map(rest => fold(tag_key(rest))),
   })
 
-  Query { whole: folded(typed), words }
+  Query { whole: fold(typed), words }
 }
 
 // A word fits if it's part of the title or a nickname, or is a #tag that the note is under.
 spec fn is_fit(word: Word, candidate: Note) -> Bool {
-  folded(candidate.title).contains(word.part)
-    or any nickname in candidate.nicknames { folded(nickname).contains(word.part) }
-    or (word.tag is some(key) and any own in candidate.tags { takes_in(key, folded(own)) })
+  fold(candidate.title).contains(word.part)
+    or any nickname in candidate.nicknames { fold(nickname).contains(word.part) }
+    or (word.tag is some(key) and any own in candidate.tags { takes_in(key, fold(own)) })
 }
 
 // Returns 0 for an exact name, 1 for a name that starts so, and 2 for any other note that fits.
 fn Query.rank(self, candidate: Note) -> Int? {
   claim (result is not none) == every word in @words { is_fit(word, candidate) }
 
-  names = candidate.spoken_names().map(name => folded(name))
+  names = candidate.spoken_names().map(name => fold(name))
   fits = @words.all(word => {
     names.any(name => name.contains(word.part))
-      or (word.tag is some(key) and candidate.tags.any(own => is_within(folded(own), key)))
+      or (word.tag is some(key) and candidate.tags.any(own => is_within(fold(own), key)))
   })
 
   if not fits { return none }
