@@ -89,17 +89,16 @@ fn is_within(own: Str, tag: Str) -> Bool {
   own.strip_prefix(tag) is some(rest) and (rest.is_empty() or rest.starts_with("/"))
 }
 
+// Returns the folded key that a word names, if it starts with a #.
+pub fn typed_tag(word: Str) -> Text? { word.strip_prefix("#").map(rest => fold(tag_key(rest))) }
+
 // One word of a query, folded. `tag` is what it names if it starts with a #.
 type Word { part: Text, tag: Text? }
 
 type Query { whole: Text, words: List<Word> }
 
 fn Query.new(typed: Str) -> Query {
-  words = unicode.words(typed).map(word => Word {
-    part: fold(word),
-    tag: word.strip_prefix("#").map(rest => fold(tag_key(rest))),
-  })
-
+  words = unicode.words(typed).map(word => Word { part: fold(word), tag: typed_tag(word) })
   Query { whole: fold(typed), words }
 }
 

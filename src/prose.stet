@@ -146,6 +146,8 @@ fn link_at(source: Str, at: Size, is_embed: Bool) -> Piece? {
   Piece { shown, role: :link(target, is_embed), end: at + inside.size + 4 }
 }
 
+pub fn starts_with_tag(word: Str) -> Bool { word.starts_with("#") and tag_at(word, 0) is not none }
+
 // A number such as #12 isn't a tag.
 fn tag_at(source: Str, at: Size) -> Piece? {
   if not can_precede_tag(source[..at]) { return none }
