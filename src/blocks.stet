@@ -25,6 +25,11 @@ pub fn Block.heading_level(self) -> Int? {
   if @kind is :heading(level) and @quotes == 0 { level } else { none }
 }
 
+// A rule is drawn as a line, and not as the marks that it was written with.
+pub fn Block.shown_text(self) -> Str {
+  if @kind is :rule { "" } else { @prose.text }
+}
+
 // A block whose markup hasn't been read yet, since more lines may join it.
 type Draft { kind: Kind, source: Text = "", quotes: Size }
 

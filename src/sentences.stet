@@ -1,21 +1,26 @@
-// Finds the sentence around each link or mention.
+// Splits a text into sentences, and finds the one around each link or mention.
 import unicode
 import ./prose { Span }
 
-// `spans` are in order and don't overlap. No sentence ends inside one, as it otherwise would in
-// "Yes! Minister".
+// Returns where each sentence starts, and then where the last ends. `spans` are in order and don't
+// overlap. No sentence ends inside one, as it otherwise would in "Yes! Minister".
+pub fn bounds(text: Str, spans: [Span]) -> List<Size> {
+  var found: List<Size> = [0]
+  for offset in ends(text) {
+    next = spans.get(spans.partition_point(span => span.end <= offset))
+    if not (next is some(span) and span.start < offset) { found.push(offset) }
+  }
+
+  found
+}
+
 pub fn around(text: Str, spans: [Span]) -> List<Span> {
   claim result.size == spans.size
 
-  var bounds: List<Size> = [0]
-  for offset in ends(text) {
-    next = spans.get(spans.partition_point(span => span.end <= offset))
-    if not (next is some(span) and span.start < offset) { bounds.push(offset) }
-  }
-
+  all = bounds(text, spans)
   spans.map(span => {
-    after = bounds.partition_point(bound => bound <= span.start)
-    Span { start: bounds[after - 1], end: bounds[after] }
+    after = all.partition_point(bound => bound <= span.start)
+    Span { start: all[after - 1], end: all[after] }
   })
 }
 
