@@ -92,6 +92,10 @@ fn is_within(own: Str, tag: Str) -> Bool {
 // Returns the folded key that a word names, if it starts with a #.
 pub fn typed_tag(word: Str) -> Text? { word.strip_prefix("#").map(rest => fold(tag_key(rest))) }
 
+pub fn has_typed_tag(candidate: Note, key: Str) -> Bool {
+  candidate.tags.any(own => is_within(fold(own), key))
+}
+
 // One word of a query, folded. `tag` is what it names if it starts with a #.
 type Word { part: Text, tag: Text? }
 
@@ -116,7 +120,7 @@ fn Query.rank(self, candidate: Note) -> Int? {
   names = candidate.spoken_names().map(name => fold(name))
   fits = @words.all(word => {
     names.any(name => name.contains(word.part))
-      or (word.tag is some(key) and candidate.tags.any(own => is_within(fold(own), key)))
+      or (word.tag is some(key) and has_typed_tag(candidate, key))
   })
 
   if not fits { return none }

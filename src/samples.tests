@@ -11,3 +11,39 @@ pub fn library_of(files: [(Str, Str)]) -> Library {
 pub fn id_of(library: Library, path: Str) -> NoteId {
   library.notes.find_where(each => each.path == path) else panic("no note is at {path}")
 }
+
+// Three notes to search. Apollo embeds a section of Deploys.
+pub fn team_notes() -> List<(Str, Str)> {
+  [
+    (
+      "Deploys.md",
+      """
+        #ops/deploys
+
+        Ship small changes. Never on Fridays.
+
+        ## Rollback
+
+        Run `ship undo` at
+        once. Tell [[Ann Okafor|the lead]].
+
+        ```
+        ship status
+        ledger sync --all
+        ```
+        """,
+    ),
+    (
+      "Apollo.md",
+      """
+        ---
+        aliases: [billing]
+        ---
+        The **ledger** is in the café. We ship it weekly. Undo nothing.
+
+        ![[Deploys#Rollback]]
+        """,
+    ),
+    ("Ann Okafor.md", "Ann reads the ledger."),
+  ]
+}
