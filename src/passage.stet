@@ -1,8 +1,10 @@
 // One block of a note, as the search reads it.
 import ./folding
 import ./library { Library, Place }
+import ./matches
 import ./prose { Span }
 import ./sentences
+import ./snippet { Snippet }
 
 // Where one sentence is in the block's text, and in the folded text.
 pub data Part { shown: Span, folded: Span }
@@ -40,4 +42,25 @@ fn parts(bounds: [Size], origins: [Size]) -> List<Part> {
 pub fn Passage.starts_match(self, sentence: Part, term: Str) -> Bool {
   end = min(sentence.folded.end + term.size - 1, @folded.size)
   @folded.bytes[sentence.folded.start..end].contains(term)
+}
+
+// Returns a sentence in which a match starts. `text` is the whole block's. A match that runs into
+// or out of the sentence is cut at its edge.
+pub fn Passage.snippet(self, text: Str, sentence: Part, terms: [Text]) -> Snippet {
+  own = sentence.folded
+  reach = terms.map(term => term.size).max() else 0
+  from = max(own.start - reach, 0)
+  found = matches.occurrences(@folded.bytes[from..min(own.end + reach, @folded.size)], terms)
+    .map(span => Span { start: from + span.start, end: from + span.end })
+    .filter(span => span.overlaps(own))
+  first = found.find_where(span => span.start >= own.start) else panic("a result has a match")
+
+  shown = sentence.shown.of(text)
+  inside = found.map(span => Span {
+    start: max(span.start, own.start) - own.start,
+    end: min(span.end, own.end) - own.start,
+  })
+
+  spans = matches.unfolded(inside, shown)
+  Snippet { text: shown, matches: matches.merged(spans), first: spans[first] }
 }

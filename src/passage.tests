@@ -35,3 +35,11 @@ test "a match belongs to the sentence in which it starts" {
   (term, starts) = each(("go. go", [true, true, false]), (". go. g", [true, false, false]))
   expect passage.sentences.map(part => passage.starts_match(part, term)) == starts
 }
+
+test "a snippet has the parts of the matches that are in its sentence" {
+  text = "Ça  va. Bien sûr. Oui."
+  passage = Passage.new(library_of([("a.md", text)]), Place { note: 0, block: 0 })
+  middle = passage.snippet(text, passage.sentences[1], ["va. bi", "ur. o", "ca"])
+  expect middle.matches.map(span => "{span.of(middle.text)}") == ["Bi", "ûr. "]
+  expect middle.first == middle.matches[1]
+}
