@@ -3,6 +3,7 @@ import ./directory { NoteId }
 import ./finder { Finder }
 import ./library { Library, Reference }
 import ./reader { Reader, Visit }
+import ./search { Search }
 import ./trail { Trail }
 
 // `filter` is the finder with the cursor in its filter.
@@ -17,9 +18,12 @@ pub type App {
   // What was left out when the folder was read.
   pub readonly problems: Frozen<List<Text>>,
   pub finder: Finder,
+  pub search: Search,
   pub reader: Reader? = none,
   pub readonly trail: Trail = Trail.new(),
   pub screen: Screen = :finder,
+  // Whether the search is open, over that screen.
+  pub is_searching: Bool = false,
   pub choice: Choice? = none,
   // The row that's selected in the list of the trail, while that's open.
   pub trail_row: Size? = none,
@@ -29,9 +33,11 @@ pub type App {
 }
 
 pub fn App.new(take library: Library, take problems: List<Text>) -> App {
+  frozen = Frozen.of(library)
   App {
-    finder: Finder.new(library.notes),
-    library: Frozen.of(library),
+    finder: Finder.new(frozen.notes),
+    search: Search.new(frozen),
+    library: frozen,
     problems: Frozen.of(problems),
   }
 }

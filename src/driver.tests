@@ -26,3 +26,15 @@ pub fn Driver.press(edit self, keys: Str) -> Text {
 }
 
 pub fn Driver.highlighted(edit self) -> Text { ui.highlighted_text(@frame()).trim() }
+
+// Returns the text of each match on the screen, in a piece for each of its rows and styles.
+pub fn Driver.matches(edit self) -> List<Text> {
+  var found = List<Text>()
+  for row in @frame().runs() {
+    for run in row {
+      if run.style.background is :blue { found.push(run.text) }
+    }
+  }
+
+  found
+}

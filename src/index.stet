@@ -5,6 +5,7 @@ import ./folding { fold }
 import ./library { Library, Place }
 import ./passage { Passage }
 import ./query { Query }
+import ./snippet { Snippet }
 
 // One sentence of a note: its block, and its position among that block's sentences.
 pub data Spot { block: Size, sentence: Size }
@@ -29,7 +30,12 @@ fn passages_of(library: Library, note: NoteId) -> List<Passage> {
   }))
 }
 
-pub fn Index.passage(self, place: Place) -> read Passage { @passages[place.note][place.block] }
+// Returns the sentence of a result that these terms gave.
+pub fn Index.snippet(self, note: NoteId, spot: Spot, terms: [Text]) -> Snippet {
+  own = @passages[note][spot.block]
+  text = @library.notes[note].blocks[spot.block].shown_text()
+  own.snippet(text, own.sentences[spot.sentence], terms)
+}
 
 pub fn Index.search(self, query: Query) -> Results {
   if query.is_empty() { return Results {} }

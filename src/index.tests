@@ -3,14 +3,13 @@ import ./samples { library_of, team_notes }
 // Returns each result's title, and its sentence if it has one.
 fn found(typed: Str, files: [(Str, Str)] = team_notes()) -> List<Text> {
   all = Index.new(Frozen.of(library_of(files)))
-  results = all.search(query.parse(typed))
+  parsed = query.parse(typed)
+  results = all.search(parsed)
   expect results.note_count == Set.of(results.hits.map(hit => hit.note)).size
   results.hits.map(hit => {
     title = all.library.notes[hit.note].title
     spot = hit.spot else return title
-    place = Place { note: hit.note, block: spot.block }
-    span = all.passage(place).sentences[spot.sentence].shown
-    "{title}: {span.of(all.library.block(place).prose.text).trim()}"
+    "{title}: {all.snippet(hit.note, spot, parsed.terms).text.trim()}"
   })
 }
 

@@ -39,3 +39,8 @@ pub fn of_reference(library: Library, reference: Reference) -> Style {
     else => Style { color: :yellow, underline: true, bold: true }
   }
 }
+
+// Reverse video is left to the selection. Italics show where colors are turned off.
+pub fn of_match(under: Style) -> Style {
+  Style { ..under, color: :white, background: :blue, italic: true, dim: false }
+}

@@ -3,6 +3,7 @@ import extra/term_ui as ui
 import ./app { App }
 import ./finder_view
 import ./reader_view
+import ./search_view
 import ./styles
 
 const help = """
@@ -44,10 +45,12 @@ fn show_screen(edit app: App, footer_rows: Size) {
   }
 
   if not ui.has_focus("filter") {
+    if ui.is_pressed(:char('s')) { app.is_searching = true }
     if ui.is_pressed(:char('?'), help: "keys") { app.shows_help = true }
     if ui.is_pressed(:char('q'), help: "quit") { ui.quit() }
   }
 
+  if app.is_searching { search_view.dialog(edit app) }
   if app.shows_help { help_dialog(edit app) }
   ui.column(height: :fixed(footer_rows), () => {
     if app.message.is_empty() {

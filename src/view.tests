@@ -40,6 +40,7 @@ const keys: List<Text> = [
   "c",
   "/",
   "?",
+  "s",
   up,
   down,
   escape,
