@@ -106,6 +106,19 @@ pub fn App.open_source(edit self, reference: Reference) {
   @move_to(opened)
 }
 
+// Opens the search's selected result, with its matches highlighted.
+pub fn App.open_result(edit self) {
+  hit = @search.chosen() else return
+  terms = @search.query.terms
+  var opened = Reader.new(@library, Visit { note: hit.note, terms })
+  if hit.spot is some(spot) {
+    opened.show_match(spot.block, @search.index.first_match(hit.note, spot, terms))
+  }
+
+  @is_searching = false
+  @move_to(opened)
+}
+
 fn App.move_to(edit self, take opened: Reader) {
   if @reader is some(current) { @trail.leave(current.visit) }
   @reader = opened

@@ -27,14 +27,12 @@ pub fn Driver.press(edit self, keys: Str) -> Text {
 
 pub fn Driver.highlighted(edit self) -> Text { ui.highlighted_text(@frame()).trim() }
 
-// Returns the text of each match on the screen, in a piece for each of its rows and styles.
+// Returns the text of each match on the screen, in a piece for each of its rows and styles. The
+// current one is in brackets.
 pub fn Driver.matches(edit self) -> List<Text> {
-  var found = List<Text>()
-  for row in @frame().runs() {
-    for run in row {
-      if run.style.background is :blue { found.push(run.text) }
-    }
-  }
-
-  found
+  @frame().runs().flat_map(row => row).filter_map(run => match run.style.background {
+    :blue => run.text
+    :magenta => "[{run.text}]"
+    else => none
+  })
 }

@@ -37,6 +37,12 @@ pub fn Index.snippet(self, note: NoteId, spot: Spot, terms: [Text]) -> Snippet {
   own.snippet(text, own.sentences[spot.sentence], terms)
 }
 
+// Returns where in its block the first match that starts in that sentence is.
+pub fn Index.first_match(self, note: NoteId, spot: Spot, terms: [Text]) -> Size {
+  sentence = @passages[note][spot.block].sentences[spot.sentence]
+  sentence.shown.start + @snippet(note, spot, terms).first.start
+}
+
 pub fn Index.search(self, query: Query) -> Results {
   if query.is_empty() { return Results {} }
   notes = @fitting_notes(query)

@@ -4,7 +4,6 @@ import ./prose { Span }
 
 // Returns the matches in order. Those that overlap count as one.
 pub fn find(text: Str, terms: [Text]) -> List<Span> {
-  if terms.is_empty() { return [] }
   merged(unfolded(occurrences(folding.fold(text), terms), text))
 }
 

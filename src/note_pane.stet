@@ -1,6 +1,8 @@
 // The pane that shows the open note.
+import unicode
 import extra/term_ui as ui
 import extra/tui { Frame, Run, Style, StyledRange }
+import ./highlights
 import ./layout { Position, Row }
 import ./library { Library }
 import ./prose { Span }
@@ -78,6 +80,26 @@ fn ranges(library: Library, reader: Reader, row: Row) -> List<StyledRange> {
       ..styles.of_reference(library, reference),
       reverse: is_selected,
     }))
+  }
+
+  found + match_ranges(reader, row, block.prose.text, found)
+}
+
+// A match is drawn over each style that's under it, so that links and mentions still show.
+fn match_ranges(reader: Reader, row: Row, text: Str, under: [StyledRange]) -> List<StyledRange> {
+  var found = List<StyledRange>()
+  (first, after) = highlights.on_row(reader.matches.value, row)
+  for index in first..after {
+    span = reader.matches[index].span
+    is_current = reader.visit.current_match == index
+    for range in under {
+      // A letter is drawn with its marks, in the style of its first byte.
+      start = max(unicode.grapheme_start(text, span.start), range.start)
+      end = min(span.end, range.end)
+      if start < end {
+        found.push(StyledRange { start, end, style: styles.of_match(range.style, is_current) })
+      }
+    }
   }
 
   found

@@ -1,6 +1,7 @@
 // One open note: where it's scrolled to, and what's selected in it and among its backlinks.
 import ./backlinks { Backlinks }
 import ./directory { NoteId }
+import ./highlights { Match }
 import ./layout { Position, Row }
 import ./library { Library, Reference }
 import ./page { Line }
@@ -16,6 +17,11 @@ pub data Visit {
   // The pane that takes the keys, and the sentence that's selected in the side pane.
   pane: Pane = :note,
   backlink: Size = 0,
+  // The terms of the search that opened it, and which of their matches is the current one.
+  terms: List<Text> = [],
+  current_match: Size? = none,
+  // Whether the view keeps to the current match, as it does until it's moved some other way.
+  follows_match: Bool = false,
 }
 
 pub type Reader {
@@ -23,6 +29,7 @@ pub type Reader {
   pub readonly visit: Visit,
   pub readonly lines: Frozen<List<Line>>,
   pub readonly backlinks: Frozen<Backlinks>,
+  pub readonly matches: Frozen<List<Match>>,
   // There are none until `resize` is called.
   pub readonly rows: Frozen<List<Row>> = Frozen.of([]),
   columns: Size = 0,
@@ -30,6 +37,7 @@ pub type Reader {
 }
   // What's shown follows from the visit and the pane's size, so a visit is enough to come back.
   claim @lines.value == page.fill(@library.value, @visit.note)
+  claim @matches.value == highlights.find(@library.value, @lines.value, @visit.terms)
   claim @columns == 0 or @rows.value == layout.wrap(@library.value, @lines.value, @columns)
 
   // The side pane always has the open note's backlinks.
@@ -40,7 +48,13 @@ pub fn Reader.new(take library: Frozen<Library>, visit: Visit) -> Reader {
   claim result.visit == visit
 
   lines = Frozen.of(page.fill(library.value, visit.note))
-  Reader { lines, backlinks: Frozen.of(backlinks.find(library.value, visit.note)), library, visit }
+  Reader {
+    matches: Frozen.of(highlights.find(library.value, lines.value, visit.terms)),
+    lines,
+    backlinks: Frozen.of(backlinks.find(library.value, visit.note)),
+    library,
+    visit,
+  }
 }
 
 pub fn Reader.resize(edit self, columns: Size, height: Size) {
@@ -53,12 +67,24 @@ pub fn Reader.resize(edit self, columns: Size, height: Size) {
   (@columns, @height) = (columns, height)
 }
 
-// Returns the first row in view. It's the visit's, unless that would hide the selection or leave
-// room below the last row.
+// Returns the first row in view. It's the visit's, unless that would hide the selection or the
+// match that's followed, or leave room below the last row.
 pub fn Reader.top_row(self) -> Size {
-  top = min(layout.row_at(@rows.value, @visit.top), @last_top_row())
+  var top = min(layout.row_at(@rows.value, @visit.top), @last_top_row())
+  if @visit.follows_match and @visit.current_match is some(index) {
+    top = @top_row_showing(@matches[index], top)
+  }
+
   selected = layout.row_at(@rows.value, @visit.selected else return top)
   max(min(top, selected), selected + 1 - max(@height, 1))
+}
+
+// Returns `top` if all of the match is in view from there, or else a row that centers it.
+fn Reader.top_row_showing(self, found: Match, top: Size) -> Size {
+  first = layout.row_at(@rows.value, Position { line: found.line, offset: found.span.start })
+  last = layout.row_at(@rows.value, Position { line: found.line, offset: found.span.end - 1 })
+  if top <= first and last < top + @height { return top }
+  (first - max(@height - (last + 1 - first), 0) / 2).clamp(0, @last_top_row())
 }
 
 fn Reader.last_top_row(self) -> Size { max(@rows.size - max(@height, 1), 0) }
@@ -67,6 +93,7 @@ fn Reader.last_top_row(self) -> Size { max(@rows.size - max(@height, 1), 0) }
 pub fn Reader.scroll_by(edit self, rows: Int) {
   top = (@top_row() + rows).clamp(0, @last_top_row())
   @visit.top = @rows.value.get(top)?.start() else return
+  @visit.follows_match = false
   selected = layout.row_at(@rows.value, @visit.selected else return)
   if not top <= selected < top + @height { @visit.selected = none }
 }
@@ -111,12 +138,22 @@ fn Reader.select(edit self, stop: Position) {
 pub fn Reader.show_block(edit self, block: Size, offset: Size? = none) {
   claim @lines[@visit.top.line].depth == 0 and @lines[@visit.top.line].place.block == block
   claim @visit.selected?.offset == offset
-  claim @visit.note == old @visit.note
+  claim @visit.note == old @visit.note and @visit.terms == old @visit.terms
 
   line = @lines.value.find_where(each => each.depth == 0 and each.place.block == block)
     else panic("a page has each of its note's blocks")
   @visit.top = Position { line }
   @visit.selected = offset.map(at => Position { line, offset: at })
+}
+
+// Shows one of the note's own blocks, and makes the match at `offset` in it the current one.
+pub fn Reader.show_match(edit self, block: Size, offset: Size) {
+  @show_block(block)
+  line = @visit.top.line
+  index = @matches.value.find_where(
+    each => each.line == line and each.span.start <= offset < each.span.end
+  ) else panic("a result's match is on its page")
+  (@visit.current_match, @visit.follows_match) = (index, true)
 }
 
 pub fn Reader.switch_pane(edit self) {

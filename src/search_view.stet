@@ -12,7 +12,7 @@ import ./styles
 pub fn dialog(edit app: App) {
   ui.dialog("search", "Search", width: :fill, height: :fill, () => {
     var typed = copy app.search.typed
-    _ = ui.text_input("query", edit typed, placeholder: "words, \"a phrase\" or #tag")
+    is_entered = ui.text_input("query", edit typed, placeholder: "words, \"a phrase\" or #tag")
     app.search.set_typed(typed)
     ui.label(count(app.search), style: styles.muted)
     ui.separator()
@@ -30,8 +30,9 @@ pub fn dialog(edit app: App) {
       )
     })
 
-    if ui.is_pressed(:escape, help: "go back") { app.is_searching = false }
-    ui.key_help()
+    if is_entered { app.open_result() }
+    if ui.is_pressed(:escape) { app.is_searching = false }
+    ui.label("↑ ↓ select  enter open  escape go back", style: styles.muted)
   })
 }
 
@@ -63,7 +64,7 @@ fn show_hit(library: Library, search: Search, hit: Hit, columns: Size) {
 
 fn runs(whole: Snippet, columns: Size, style: Style = Style {}) -> List<Run> {
   (text, spans) = whole.cut(columns)
-  highlight = styles.of_match(style)
+  highlight = styles.of_match(style, is_current: false)
   ranges = spans.map(span => StyledRange { start: span.start, end: span.end, style: highlight })
   tui.styled_runs(text, [StyledRange { start: 0, end: text.size, style }] + ranges)
 }

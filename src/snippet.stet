@@ -19,7 +19,8 @@ pub fn Snippet.cut(self, columns: Size) -> (Text, List<Span>) {
   row = tui.truncate(lead + @text[start..].trim_end(), columns)
   shown = Span { start, end: start + max(row.size - lead.size, 0) }
   spans = @matches.filter(span => span.overlaps(shown)).map(span => Span {
-    start: max(span.start, start) - start + lead.size,
+    // A letter is drawn with its marks, in the style of its first byte.
+    start: max(unicode.grapheme_start(@text, span.start), start) - start + lead.size,
     end: min(span.end, shown.end) - start + lead.size,
   })
 

@@ -40,7 +40,15 @@ pub fn of_reference(library: Library, reference: Reference) -> Style {
   }
 }
 
-// Reverse video is left to the selection. Italics show where colors are turned off.
-pub fn of_match(under: Style) -> Style {
-  Style { ..under, color: :white, background: :blue, italic: true, dim: false }
+// A link keeps its color, unless that's red, which couldn't be read. Reverse video is left to the
+// selection, and italics show where colors are turned off.
+pub fn of_match(under: Style, is_current: Bool) -> Style {
+  Style {
+    ..under,
+    color: if under.color is :cyan | :yellow { under.color } else { :white },
+    background: if is_current { :magenta } else { :blue },
+    bold: under.bold or is_current,
+    italic: true,
+    dim: false,
+  }
 }
