@@ -160,6 +160,21 @@ pub fn App.choose(edit self) {
   @open(choice.notes[choice.selected], choice.heading)
 }
 
+// `step` is 1 for the next match and -1 for the previous. With no current one, it goes to the
+// first.
+pub fn App.move_among_matches(edit self, step: Int) {
+  edit shown = @reader else return
+  count = shown.matches.size
+  if count == 0 { return @message.add("No search has matches here.") }
+
+  wanted = shown.visit.current_match.map(index => index + step) else 0
+  index = wanted.clamp(0, count - 1)
+  shown.go_to_match(index)
+  @message = "Match {(index + 1).with_commas()} of {count.with_commas()}"
+  if wanted < index { @message.add(". This is the first match.") }
+  if wanted > index { @message.add(". This is the last match.") }
+}
+
 pub fn App.go_back(edit self) {
   claim has_gone_to(old self, self, (old self).position() - 1)
 

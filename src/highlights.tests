@@ -85,3 +85,68 @@ test "links and mentions can be told apart, selected and followed under a highli
   expect driver.highlighted() == "Yak" and driver.matches().size == 6
   expect driver.press("\r").contains("Hairy.")
 }
+
+test "] and [ move among the matches, and stay at either end" {
+  var driver = Driver.new(team_notes())
+  _ = driver.press(each("sship\r", "sship\r\t"))
+  expect driver.press("[").ends_with("Match 1 of 3. This is the first match.")
+  expect driver.press("]").ends_with("Match 2 of 3")
+  expect driver.matches() == ["ship", "[ship]", "ship"]
+  expect driver.press("]").ends_with("Match 3 of 3")
+  expect driver.press("]").ends_with("Match 3 of 3. This is the last match.")
+  expect driver.matches() == ["ship", "ship", "[ship]"]
+  expect driver.press("[").ends_with("Match 2 of 3")
+}
+
+test "with no current match they go to the first, and with no matches they say so" {
+  var driver = Driver.new([("Yak.md", "![[b]]"), ("b.md", "A yak, a yak.")])
+  key = each("]", "[")
+  expect driver.press("\r{key}").ends_with("No search has matches here.")
+  expect driver.press("syak{down}\r{key}").ends_with("Match 1 of 2")
+}
+
+test "a match is brought into view, and a selection that leaves the view is dropped" {
+  var driver =
+    Driver.new([("a.md", "[[b]] yak yak\n" + "- x\n".repeat(60) + "- yak"), ("b.md", "")])
+  _ = driver.press("syak\rn]")
+  expect driver.matches() == ["yak", "[yak]"] and driver.highlighted() == "b"
+  _ = driver.press("]")
+  expect driver.matches() == ["[yak]"] and driver.app.reader?.visit.selected is none
+  _ = driver.press("p")
+  expect driver.matches() == ["yak", "yak"] and driver.highlighted() == "b"
+  _ = driver.press("]")
+  expect driver.matches() == ["[yak]"]
+}
+
+test "each match comes into view in turn, on a screen of any size" (
+  gaps: List<u8>,
+  columns: u8,
+  rows: u8,
+) {
+  text = gaps.first_items(8).map(gap => "{"word ".repeat(gap)}z{"\n".repeat(gap % 3)} ").join("")
+  var driver = Driver.new([("a.md", "z {text}")], (20 + columns % 80, 6 + rows % 20))
+  _ = driver.press("sz\r")
+  for key in "]".repeat(min(gaps.size, 8) + 1).chars {
+    expect driver.matches().has("[z]")
+    _ = driver.press("{key}")
+  }
+
+  for _ in 0..8 {
+    _ = driver.press("[")
+    expect driver.matches().has("[z]")
+  }
+}
+
+test "highlights belong to their step of the trail" {
+  var driver = Driver.new(team_notes())
+  expect driver.press("sship\r]").ends_with("Match 2 of 3")
+  left = driver.frame().runs()[..23]
+  _ = driver.press("s")
+  expect driver.app.search.typed == "ship" and driver.highlighted().starts_with("Apollo")
+  expect driver.press("\x15reads\r").starts_with(" Apollo › Ann Okafor\n")
+  _ = driver.press("b")
+  expect driver.frame().runs()[1..23] == left[1..]
+  expect driver.matches() == ["ship", "[ship]", "ship"]
+  expect driver.press("f").contains("╭ Ann Okafor") and driver.matches() == ["[reads]"]
+  expect driver.press("{escape}{down}\r").contains("╭ Apollo") and driver.matches().is_empty()
+}

@@ -156,6 +156,13 @@ pub fn Reader.show_match(edit self, block: Size, offset: Size) {
   (@visit.current_match, @visit.follows_match) = (index, true)
 }
 
+// Makes a match the current one, and brings it into view.
+pub fn Reader.go_to_match(edit self, index: Size) {
+  top = @top_row()
+  @scroll_by(@top_row_showing(@matches[index], top) - top)
+  (@visit.current_match, @visit.follows_match) = (index, true)
+}
+
 pub fn Reader.switch_pane(edit self) {
   @visit.pane = if @visit.pane is :note { :side } else { :note }
 }

@@ -27,6 +27,8 @@ pub fn show(edit app: App) {
     }
   }
 
+  if ui.is_pressed(:char(']')) { app.move_among_matches(1) }
+  if ui.is_pressed(:char('[')) { app.move_among_matches(-1) }
   if ui.is_pressed(:char('b'), help: "back") or ui.is_pressed(:backspace) { app.go_back() }
   if ui.is_pressed(:char('f')) { app.go_forward() }
   if ui.is_pressed(:char('t'), help: "trail") { app.trail_row = app.trail.earlier.size }

@@ -41,6 +41,8 @@ const keys: List<Text> = [
   "/",
   "?",
   "s",
+  "]",
+  "[",
   up,
   down,
   escape,
@@ -51,14 +53,16 @@ test "any keys can be pressed on a screen of any size" (choices: List<u8>, colum
   for choice in choices.first_items(40) { _ = driver.press(keys[choice % keys.size]) }
 }
 
-type Move = next | previous | down | page | switch_pane
+type Move = next | previous | down | page | switch_pane | next_match | previous_match
 
 table key_for(move: Move) -> Str {
-  :next        => "n"
-  :previous    => "p"
-  :down        => "j"
-  :page        => " "
-  :switch_pane => "\t"
+  :next           => "n"
+  :previous       => "p"
+  :down           => "j"
+  :page           => " "
+  :switch_pane    => "\t"
+  :next_match     => "]"
+  :previous_match => "["
 }
 
 // All but the first row, which has the trail, and the last two, which have the keys or a message.
@@ -80,7 +84,21 @@ test "going back shows each screen exactly as it was left" (legs: List<List<Move
   }
 }
 
-type Step = move(Move) | follow(Move) | find_note | back | forward | jump(u8)
+table Sought | typed: Str {
+  common     | "z"
+  linked     | "cow ant"
+  phrase     | "\"buzz. buzz\""
+  tag        | "#c"
+}
+
+type Step =
+  | move(Move)
+  | follow(Move)
+  | find_note
+  | search(Sought, row: u8, opens: Bool)
+  | back
+  | forward
+  | jump(u8)
 
 // Presses Enter, and takes the second note of any choice. Returns whether that should open a note.
 fn follow_selected(edit driver: Driver) -> Bool {
@@ -105,6 +123,11 @@ test "back, forward and jumps agree with a plain list of screens" (steps: List<S
       :move(_) => {}
       :follow(_) => has_opened = follow_selected(edit driver)
       :find_note => has_opened = driver.press("/bee\r").contains("╭ Bee")
+      :search(sought, row, opens) => {
+        _ = driver.press("s\x15{sought.typed}{down.repeat(row % 4)}")
+        _ = driver.press(if opens { "\r" } else { escape })
+        has_opened = opens
+      }
       :back => {
         _ = driver.press("b")
         position = max(position - 1, 0)
