@@ -8,11 +8,14 @@ pub fn fold(text: Str) -> Text { text_search.fold(unicode.words(text).join(" "))
 // the end of the text add one more, as they would if it went on.
 pub fn origins(text: Str) -> List<Size> {
   var found = List<Size>(), is_after_space = true
+  found.reserve(text.size)
   for (at, c) in unicode.char_indices(text) {
-    if not c.is_space() {
-      found.grow_by(if Int(c) < 128 { 1 } else { text_search.fold("{c}").size }, at)
-    } else if not is_after_space {
+    if c.is_space() {
+      if not is_after_space { found.push(at) }
+    } else if Int(c) < 128 {
       found.push(at)
+    } else {
+      found.grow_by(text_search.fold(text[at..at + c.utf8_size()]).size, at)
     }
 
     is_after_space = c.is_space()

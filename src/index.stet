@@ -1,4 +1,5 @@
 // The text of every note, folded once so that each key of a search only has to look through it.
+import parallel
 import ./directory { NoteId }
 import ./filter
 import ./folding { fold }
@@ -19,7 +20,7 @@ pub data Results { hits: List<Hit> = [], note_count: Size = 0 }
 pub type Index { library: Frozen<Library>, passages: List<List<Passage>> }
 
 pub fn Index.new(take library: Frozen<Library>) -> Index {
-  passages = List.filled_by(library.notes.size, note => passages_of(library.value, note))
+  passages = parallel.filled_by(library.notes.size, note => passages_of(library.value, note))
   Index { library, passages }
 }
 

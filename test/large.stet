@@ -48,5 +48,12 @@ fn main() {
   screen.press("/one sentence\r\x1b[F", "finish")
   screen.press("/#a{"/a".repeat(19)}", "1 of 5,065")
   screen.press("\x15word\r", "Links (1)")
+  screen.press("se", "results in 5,0")
+  screen.press("\x15\"still matters, or\" #area/3", "5,000 results in 250 notes")
+  screen.press("\x15cafe tuesday", "200,000 results in 5,000 notes")
+  screen.press("\x15finish", "1 result in 1 note")
+  screen.press("\r]", "Match 1 of 1.")
+  screen.press("s\x15start nick", "1 result in 1 note")
+  screen.press("\r]", "Match 2 of 50,001")
   screen.quit()
 }

@@ -12,5 +12,7 @@ fn main() {
   screen.press("/pag\r", "Links (1)")
   screen.press("\t\r", "Pager › Deploys")
   screen.press("b", "Who is awake.")
+  screen.press("sask", "1 result in 1 note")
+  screen.press("\r]", "Match 1 of 1")
   screen.quit()
 }
