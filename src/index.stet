@@ -31,17 +31,19 @@ fn passages_of(library: Library, note: NoteId) -> List<Passage> {
   }))
 }
 
-// Returns the sentence of a result that these terms gave.
-pub fn Index.snippet(self, note: NoteId, spot: Spot, terms: [Text]) -> Snippet {
+// Returns the sentence of a result that these terms gave, for a row of this many columns.
+pub fn Index.snippet(self, note: NoteId, spot: Spot, terms: [Text], columns: Size) -> Snippet {
   own = @passages[note][spot.block]
   text = @library.notes[note].blocks[spot.block].shown_text()
-  own.snippet(text, own.sentences[spot.sentence], terms)
+  own.snippet(text, own.sentences[spot.sentence], terms, columns)
 }
 
 // Returns where in its block the first match that starts in that sentence is.
 pub fn Index.first_match(self, note: NoteId, spot: Spot, terms: [Text]) -> Size {
-  sentence = @passages[note][spot.block].sentences[spot.sentence]
-  sentence.shown.start + @snippet(note, spot, terms).first.start
+  own = @passages[note][spot.block]
+  text = @library.notes[note].blocks[spot.block].shown_text()
+  sentence = own.sentences[spot.sentence]
+  sentence.shown.start + own.first_match(text, sentence, terms).start
 }
 
 pub fn Index.search(self, query: Query) -> Results {

@@ -9,7 +9,7 @@ fn found(typed: Str, files: [(Str, Str)] = team_notes()) -> List<Text> {
   results.hits.map(hit => {
     title = all.library.notes[hit.note].title
     spot = hit.spot else return title
-    "{title}: {all.snippet(hit.note, spot, parsed.terms).text.trim()}"
+    "{title}: {all.snippet(hit.note, spot, parsed.terms, 80).text.trim()}"
   })
 }
 

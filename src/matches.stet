@@ -24,8 +24,7 @@ pub fn occurrences(folded: [u8], terms: [Text]) -> List<Span> {
 
 // Turns spans of the folded text into spans of the text itself, which cover whole characters.
 pub fn unfolded(spans: [Span], text: Str) -> List<Span> {
-  if spans.is_empty() { return [] }
-  origins = folding.origins(text)
+  origins = folding.origins(text, spans.map(span => span.end).max() else return [])
   spans.map(span => {
     last = origins[span.end - 1]
     (_, size) = text.bytes.decode_char(last) else panic("an origin is the start of a character")

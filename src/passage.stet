@@ -1,4 +1,5 @@
 // One block of a note, as the search reads it.
+import extra/tui
 import ./folding
 import ./library { Library, Place }
 import ./matches
@@ -23,7 +24,7 @@ pub fn Passage.new(library: Library, place: Place) -> Passage {
   }
 
   folded = folding.fold(text)
-  Passage { sentences: parts(bounds, folding.origins(text)[..folded.size]), folded }
+  Passage { sentences: parts(bounds, folding.origins(text, folded.size)), folded }
 }
 
 fn parts(bounds: [Size], origins: [Size]) -> List<Part> {
@@ -40,27 +41,52 @@ fn parts(bounds: [Size], origins: [Size]) -> List<Part> {
 
 // Says whether a match of the term starts in the sentence. It may end in a later one.
 pub fn Passage.starts_match(self, sentence: Part, term: Str) -> Bool {
-  end = min(sentence.folded.end + term.size - 1, @folded.size)
-  @folded.bytes[sentence.folded.start..end].contains(term)
+  @reach(sentence, term).contains(term)
 }
 
-// Returns a sentence in which a match starts. `text` is the whole block's. A match that runs into
-// or out of the sentence is cut at its edge.
-pub fn Passage.snippet(self, text: Str, sentence: Part, terms: [Text]) -> Snippet {
-  own = sentence.folded
-  reach = terms.map(term => term.size).max() else 0
-  from = max(own.start - reach, 0)
-  found = matches.occurrences(@folded.bytes[from..min(own.end + reach, @folded.size)], terms)
+// Returns the folded text that such a match could cover.
+fn Passage.reach(self, sentence: Part, term: Str) -> [u8] {
+  @folded.bytes[sentence.folded.start..min(sentence.folded.end + term.size - 1, @folded.size)]
+}
+
+// Returns the first match that starts in a sentence, which has to have one, as a span of the
+// sentence's own text. `text` is the whole block's.
+pub fn Passage.first_match(self, text: Str, sentence: Part, terms: [Text]) -> Span {
+  unfolded([@first_folded_match(sentence, terms)], text, sentence)[0]
+}
+
+fn Passage.first_folded_match(self, sentence: Part, terms: [Text]) -> Span {
+  found = terms.filter_map(term => {
+    start = sentence.folded.start + try @reach(sentence, term).find_bytes(term)
+    Span { start, end: start + term.size }
+  })
+
+  found.min_by(span => (span.start, -span.end)) else panic("a result has a match")
+}
+
+// Returns that sentence for a row of this many columns. A pasted log can be one sentence of
+// megabytes, so the matches that are too far after the first to be in the row are left out.
+pub fn Passage.snippet(self, text: Str, sentence: Part, terms: [Text], columns: Size) -> Snippet {
+  (own, shown) = (sentence.folded, sentence.shown.of(text))
+  first = @first_match(text, sentence, terms)
+  row_size = folding.fold(tui.truncate(shown[first.start..], columns)).size
+  row_end = min(@first_folded_match(sentence, terms).start + row_size, own.end)
+
+  longest = terms.map(term => term.size).max() else 0
+  from = max(own.start - longest, 0)
+  found = matches.occurrences(@folded.bytes[from..min(row_end + longest, @folded.size)], terms)
     .map(span => Span { start: from + span.start, end: from + span.end })
     .filter(span => span.overlaps(own))
-  first = found.find_where(span => span.start >= own.start) else panic("a result has a match")
+  Snippet { text: shown, matches: matches.merged(unfolded(found, text, sentence)), first }
+}
 
-  shown = sentence.shown.of(text)
-  inside = found.map(span => Span {
+// Turns matches in the folded text into spans of one sentence, and cuts them at its edges.
+fn unfolded(spans: [Span], text: Str, sentence: Part) -> List<Span> {
+  own = sentence.folded
+  inside = spans.map(span => Span {
     start: max(span.start, own.start) - own.start,
     end: min(span.end, own.end) - own.start,
   })
 
-  spans = matches.unfolded(inside, shown)
-  Snippet { text: shown, matches: matches.merged(spans), first: spans[first] }
+  matches.unfolded(inside, sentence.shown.of(text))
 }

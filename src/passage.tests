@@ -39,7 +39,35 @@ test "a match belongs to the sentence in which it starts" {
 test "a snippet has the parts of the matches that are in its sentence" {
   text = "Ça  va. Bien sûr. Oui."
   passage = Passage.new(library_of([("a.md", text)]), Place { note: 0, block: 0 })
-  middle = passage.snippet(text, passage.sentences[1], ["va. bi", "ur. o", "ca"])
+  middle = passage.snippet(text, passage.sentences[1], ["va. bi", "ur. o", "ca"], 80)
   expect middle.matches.map(span => "{span.of(middle.text)}") == ["Bi", "ûr. "]
   expect middle.first == middle.matches[1]
+}
+
+const pieces: List<Text> = [
+  "a",
+  "b",
+  "ab",
+  " ",
+  "\u{a0} ",
+  "ß",
+  "á",
+  "a\u{301}",
+  "\u{ad}",
+  "ﬃ",
+  "東",
+]
+
+test "a snippet's row has the same matches as the whole sentence would give it" (
+  choices: List<u8>,
+  columns: u8,
+) {
+  text = choices.map(choice => pieces[choice % pieces.size]).join("") + "b"
+  terms: List<Text> = ["b", "s", "fi", "a a"]
+  library = library_of([("a.md", "x{text}")])
+  (passage, shown) = (Passage.new(library, Place { note: 0, block: 0 }), "x{text}")
+  width = 1 + columns % 20
+  near = passage.snippet(shown, passage.sentences[0], terms, width)
+  whole = Snippet { text: shown, matches: matches.find(shown, terms), first: near.first }
+  expect near.first.start == whole.matches[0].start and near.cut(width) == whole.cut(width)
 }

@@ -55,11 +55,9 @@ fn show_hit(library: Library, search: Search, hit: Hit, columns: Size) {
   }
 
   ui.styled_text(heading + [Run { text: "  {each.path}", style: styles.muted }])
-  sentence = search.index.snippet(hit.note, hit.spot else return, terms)
-  ui.styled_text(
-    [Run { text: indent }] + runs(sentence, max(columns - indent.size, 0)),
-    wraps: false,
-  )
+  room = max(columns - indent.size, 0)
+  sentence = search.index.snippet(hit.note, hit.spot else return, terms, room)
+  ui.styled_text([Run { text: indent }] + runs(sentence, room), wraps: false)
 }
 
 fn runs(whole: Snippet, columns: Size, style: Style = Style {}) -> List<Run> {
