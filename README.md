@@ -3,6 +3,7 @@
 Reads a folder of interlinked notes in the terminal. It filters them by title and nested tag, and
 shows a note with the sections that it embeds filled in. A side pane lists the sentences that link to
 the note, and then those that only mention it. You can follow either kind, and retrace your steps.
+It also searches the text of every note.
 
     stet build
     tmp/main sample
@@ -21,7 +22,23 @@ Give it your own folder in place of `sample`. It opens 5,000 notes (20 MB) in ab
 | | Enter | Follows what's selected, in either pane |
 | | `b` or Backspace, `f`, `t` | Goes back; goes forward; lists the trail |
 | | `/`, Esc | Finds another note; returns to the list |
-| Both | `?`, `q` | Lists the keys; quits |
+| | `]`, `[` | Goes to the next or the previous match of the search that opened it |
+| Both | `s` | Searches the text of every note |
+| | `?`, `q` | Lists the keys; quits |
+| The search | ↑ ↓, PgUp, PgDn | Selects a result |
+| | Enter, Esc | Opens it; returns to where you were |
+
+## Searching
+    ledger "ship undo" #ops
+
+A note fits if it's under every unquoted #tag, and every term is somewhere in its text, its title or a
+nickname. Text in double quotes is one term. Case, accents and spacing are ignored, and a term may be
+part of a word. What's searched is a note's own text as it's shown, so embedded text is found only
+where it's written.
+
+Each sentence in which a match starts is a result, and notes that have every term in one sentence come
+first. Opening one shows the page's matches on blue, and the current one on magenta. They stay with
+that step of the trail.
 
 ## Notes
 A note is a `.md`, `.markdown` or `.txt` file, at any depth.

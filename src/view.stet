@@ -17,6 +17,12 @@ const help = """
     Enter           follow what's selected, in either pane
     b  f  t         go back, go forward, list the trail
     /  Esc          find a note, return to the list
+    ]  [            go to a search's next or previous match
+  In either
+    s               search every note's text
+  In the search, type words, "a phrase" or a #tag
+    ↑ ↓  PgUp PgDn  select a result
+    Enter  Esc      open it, go back
   Links are cyan, yellow if ambiguous, and red if broken.
   Mentions are only underlined.
   """

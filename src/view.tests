@@ -20,6 +20,20 @@ fn tangle(size: (Int, Int)) -> Driver {
   )
 }
 
+test "the help has the search's keys, and fits on 24 rows" {
+  var driver = tangle((80, 24))
+  screen = driver.press("?")
+  for text in [
+    "In the list",
+    "s               search",
+    "]  [",
+    "select a result",
+    "only underlined",
+  ] {
+    expect screen.contains(text)
+  }
+}
+
 test "? lists the keys" {
   var driver = tangle((80, 24))
   expect driver.press(each("?", "\r?")).contains("go back, go forward")
