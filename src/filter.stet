@@ -92,7 +92,13 @@ fn is_within(own: Str, tag: Str) -> Bool {
 // Returns the folded key that a word names, if it starts with a #.
 pub fn typed_tag(word: Str) -> Text? { word.strip_prefix("#").map(rest => fold(tag_key(rest))) }
 
+pub spec fn is_under_typed(candidate: Note, key: [u8]) -> Bool {
+  any own in candidate.tags { takes_in(key, fold(own)) }
+}
+
 pub fn has_typed_tag(candidate: Note, key: Str) -> Bool {
+  claim result == is_under_typed(candidate, key)
+
   candidate.tags.any(own => is_within(fold(own), key))
 }
 
@@ -102,6 +108,9 @@ type Word { part: Text, tag: Text? }
 type Query { whole: Text, words: List<Word> }
 
 fn Query.new(typed: Str) -> Query {
+  // The prover can't tell from `unicode.words` that an empty text has no words.
+  if typed.is_empty() { return Query { whole: "", words: [] } }
+
   words = unicode.words(typed).map(word => Word { part: fold(word), tag: typed_tag(word) })
   Query { whole: fold(typed), words }
 }
@@ -167,4 +176,12 @@ pub fn matching(notes: [Note], typed: Str, tag: Str?) -> List<NoteId> {
   }
 
   ranked.sorted().map(each => each.1)
+}
+
+// Returns every note, in the order that the list has when nothing narrows it.
+pub fn unfiltered(notes: [Note]) -> List<NoteId> {
+  claim every id: NoteId { result.has(id) == (id < notes.size) }
+  claim every i in 0..result.size, j in 0..i { result[i] != result[j] }
+
+  matching(notes, "", none)
 }

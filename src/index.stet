@@ -4,6 +4,7 @@ import ./directory { NoteId }
 import ./filter
 import ./folding { fold }
 import ./library { Library, Place }
+import ./note { Note }
 import ./passage { Passage }
 import ./query { Query }
 import ./snippet { Snippet }
@@ -18,6 +19,39 @@ pub data Results { hits: List<Hit> = [], note_count: Size = 0 }
 
 // Each note has a passage for each of its blocks.
 pub type Index { library: Frozen<Library>, passages: List<List<Passage>> }
+  // No text is left out or out of date.
+  claim @passages.size == @library.notes.size
+  claim every id, note in @library.notes { has_text_of(@passages[id], note) }
+
+spec fn has_text_of(passages: [Passage], note: Note) -> Bool {
+  passages.size == note.blocks.size
+    and every at, block in note.blocks { passages[at].folded == fold(block.shown_text()) }
+}
+
+// A note fits if it's under every tag, and every term is in its title, a nickname or a block.
+spec fn is_fit(note: Note, query: Query) -> Bool {
+  every tag in query.tags { filter.is_under_typed(note, tag) } and every term in query.terms {
+    fold(note.title).contains(term)
+      or any nickname in note.nicknames { fold(nickname).contains(term) }
+      or any block in note.blocks { fold(block.shown_text()).contains(term) }
+  }
+}
+
+spec fn starts_any(passages: [Passage], spot: Spot, query: Query) -> Bool {
+  spot.block < passages.size
+    and spot.sentence < passages[spot.block].sentences.size
+    and any term in query.terms {
+      passages[spot.block].has_match_from(passages[spot.block].sentences[spot.sentence], term)
+    }
+}
+
+// A note's results are its sentences in which a match starts, or else one with no sentence.
+spec fn is_due(passages: [Passage], spot: Spot?, query: Query) -> Bool {
+  match spot {
+    some(given) => starts_any(passages, given, query)
+    none => every other: Spot { not starts_any(passages, other, query) }
+  }
+}
 
 pub fn Index.new(take library: Frozen<Library>) -> Index {
   passages = parallel.filled_by(library.notes.size, note => passages_of(library.value, note))
@@ -25,6 +59,8 @@ pub fn Index.new(take library: Frozen<Library>) -> Index {
 }
 
 fn passages_of(library: Library, note: NoteId) -> List<Passage> {
+  claim has_text_of(result, library.notes[note])
+
   List.filled_by(library.notes[note].blocks.size, block => Passage.new(library, Place {
     note,
     block,
@@ -47,30 +83,64 @@ pub fn Index.first_match(self, note: NoteId, spot: Spot, terms: [Text]) -> Size 
 }
 
 pub fn Index.search(self, query: Query) -> Results {
+  // It lists all that's due from the notes that fit, and nothing else, once each.
+  claim every hit: Hit {
+    result.hits.has(hit)
+      == (not query.is_empty()
+        and hit.note < @library.notes.size
+        and is_fit(@library.notes[hit.note], query)
+        and is_due(@passages[hit.note], hit.spot, query))
+  }
+
+  claim every i in 0..result.hits.size, j in 0..i { result.hits[i] != result.hits[j] }
+
   if query.is_empty() { return Results {} }
   notes = @fitting_notes(query)
   var hits = List<Hit>()
-  for note in notes { hits.append(@hits_in(note, query.terms)) }
+  for at, note in notes {
+    invariant every hit: Hit {
+      hits.has(hit) == (notes[..at].has(hit.note) and is_due(@passages[hit.note], hit.spot, query))
+    }
+
+    invariant every i in 0..hits.size, j in 0..i { hits[i] != hits[j] }
+
+    hits.append(@hits_in(note, query))
+  }
 
   Results { hits, note_count: notes.size }
 }
 
-// Those that have every term in one sentence come first.
-fn Index.fitting_notes(self, query: Query) -> List<NoteId> {
-  var closest = List<NoteId>(), others = List<NoteId>()
-  for note in filter.matching(@library.notes, "", none) {
-    if not @fits(note, query) { continue }
-    if query.terms.is_empty() or @has_all_in_one_sentence(note, query.terms) {
-      closest.push(note)
-    } else {
-      others.push(note)
+// No match is missed: wherever a term is in a note that fits, a listed sentence has its start.
+pub proof fn misses_nothing(all: Index, query: Query, place: Place, term: Text, at: Int) {
+  require place.note < all.library.notes.size and is_fit(all.library.notes[place.note], query)
+  require place.block < all.library.notes[place.note].blocks.size and query.terms.has(term)
+  require appears_at(fold(all.library.block(place).shown_text()), term, at)
+  claim if all.search(query) returns results {
+    any sentence, part in all.passages[place.note][place.block].sentences {
+      part.folded.start <= at < part.folded.end
+        and results.hits.has(Hit { note: place.note, spot: Spot { block: place.block, sentence } })
     }
   }
+}
 
-  closest + others
+// Those that have every term in one sentence come first.
+fn Index.fitting_notes(self, query: Query) -> List<NoteId> {
+  claim every id: NoteId {
+    result.has(id) == (id < @library.notes.size and is_fit(@library.notes[id], query))
+  }
+
+  claim every i in 0..result.size, j in 0..i { result[i] != result[j] }
+
+  filter.unfiltered(@library.notes)
+    .filter(note => @fits(note, query))
+    .map(note => (query.terms.is_empty() or @has_all_in_one_sentence(note, query.terms), note))
+    .sorted_by(((is_close, _)) => not is_close)
+    .map(each => each.1)
 }
 
 fn Index.fits(self, note: NoteId, query: Query) -> Bool {
+  claim result == is_fit(@library.notes[note], query)
+
   candidate = @library.notes[note]
   names = candidate.spoken_names().map(name => fold(name))
   query.tags.all(tag => filter.has_typed_tag(candidate, tag)) and query.terms.all(term => {
@@ -85,15 +155,47 @@ fn Index.has_all_in_one_sentence(self, note: NoteId, terms: [Text]) -> Bool {
   })
 }
 
-fn Index.hits_in(self, note: NoteId, terms: [Text]) -> List<Hit> {
+fn Index.hits_in(self, note: NoteId, query: Query) -> List<Hit> {
+  claim every hit: Hit {
+    result.has(hit) == (hit.note == note and is_due(@passages[note], hit.spot, query))
+  }
+
+  claim every i in 0..result.size, j in 0..i { result[i] != result[j] }
+
   var hits = List<Hit>()
   for block, each in @passages[note] {
+    invariant has_listed(hits, note, @passages[note], query, block, 0)
+
     for sentence, part in each.sentences {
-      if terms.any(term => each.starts_match(part, term)) {
+      invariant has_listed(hits, note, @passages[note], query, block, sentence)
+
+      if query.terms.any(term => each.starts_match(part, term)) {
         hits.push(Hit { note, spot: Spot { block, sentence } })
       }
     }
   }
 
+  prove every spot: Spot {
+    if starts_any(@passages[note], spot, query) { hits.has(Hit { note, spot }) }
+  }
+
   if hits.is_empty() { [Hit { note, spot: none }] } else { hits }
+}
+
+// Says that the hits are those that are due before this sentence of this block, once each.
+spec fn has_listed(
+  hits: [Hit],
+  note: NoteId,
+  passages: [Passage],
+  query: Query,
+  block: Int,
+  sentence: Int,
+) -> Bool {
+  every hit: Hit {
+    hits.has(hit)
+      == (hit.note == note
+        and hit.spot is some(spot)
+        and (spot.block < block or (spot.block == block and spot.sentence < sentence))
+        and starts_any(passages, spot, query))
+  } and every i in 0..hits.size, j in 0..i { hits[i] != hits[j] }
 }

@@ -11,11 +11,30 @@ import ./snippet { Snippet }
 pub data Part { shown: Span, folded: Span }
 
 pub type Passage { pub readonly folded: Text, pub readonly sentences: List<Part> }
+  // Each byte of the folded text is in one sentence, and no more.
+  claim covers(@sentences, @folded.size)
+
+spec fn covers(sentences: [Part], size: Int) -> Bool {
+  every at in 0..size {
+    any part in sentences { part.folded.start <= at < part.folded.end }
+  }
+    and every part in sentences { part.folded.start <= part.folded.end <= size }
+    and every i in 0..sentences.size, j in 0..i {
+      sentences[j].folded.end <= sentences[i].folded.start
+    }
+}
+
+pub spec fn Passage.has_match_from(self, sentence: Part, term: [u8]) -> Bool {
+  any at in sentence.folded.start..sentence.folded.end { appears_at(@folded, term, at) }
+}
 
 pub fn Passage.new(library: Library, place: Place) -> Passage {
+  claim result.folded == folding.fold(library.block(place).shown_text())
+
   block = library.block(place)
   text = block.shown_text()
-  if text.is_empty() { return Passage { folded: "", sentences: [] } }
+  folded = folding.fold(text)
+  if folded.is_empty() { return Passage { folded, sentences: [] } }
 
   bounds: List<Size> = if block.kind is :code {
     [0, text.size]
@@ -23,24 +42,31 @@ pub fn Passage.new(library: Library, place: Place) -> Passage {
     sentences.bounds(text, library.references_in(place).map(each => each.span))
   }
 
-  folded = folding.fold(text)
   Passage { sentences: parts(bounds, folding.origins(text, folded.size)), folded }
 }
 
 fn parts(bounds: [Size], origins: [Size]) -> List<Part> {
+  claim covers(result, origins.size)
+
   var found = List<Part>(), start: Size = 0
   for index in 1..bounds.size {
+    invariant start <= origins.size and covers(found, start)
+
     shown = Span { start: bounds[index - 1], end: bounds[index] }
     end = start + origins[start..].partition_point(origin => origin < shown.end)
     found.push(Part { shown, folded: Span { start, end } })
     start = end
   }
 
+  if start < origins.size { panic("the last sentence ends where its text does") }
   found
 }
 
 // Says whether a match of the term starts in the sentence. It may end in a later one.
 pub fn Passage.starts_match(self, sentence: Part, term: Str) -> Bool {
+  require not term.is_empty()
+  claim result == @has_match_from(sentence, term)
+
   @reach(sentence, term).contains(term)
 }
 

@@ -6,6 +6,7 @@ import ./prose
 
 // The terms and the tags are folded.
 pub data Query { terms: List<Text> = [], tags: List<Text> = [] }
+  where terms.all(term => not term.is_empty())
 
 pub fn Query.is_empty(self) -> Bool { @terms.is_empty() and @tags.is_empty() }
 

@@ -11,6 +11,9 @@ pub type Search {
   // A position among the results.
   pub selected: Size = 0,
 }
+  // The results are never left over from another query.
+  claim query.parse(@typed) returns _ and @query == query.parse(@typed)
+  claim @index.search(@query) returns _ and @results.value == @index.search(@query)
 
 pub fn Search.new(take library: Frozen<Library>) -> Search {
   Search.of(Frozen.of(Index.new(library)), "")
