@@ -95,9 +95,11 @@ names count as the same, and how long a name is.
   missing section and an ambiguous name each get their own notice. Every other embed is filled in,
   unless its source was filled in further up. That repeats stop only at 200 KB is only tested, against
   a plain version, and so is where a section starts and ends.
-- **The trail.** Opening a note from the list, a link, a choice or the side pane puts the position
-  that was left on the trail. Back, forward and a jump each give back that very position, and lose no
-  other. That the screen then looks the same is only tested, against a plain list of screens.
+- **The trail.** Opening a note from the list, a link, a choice, the side pane or the search puts the
+  position that was left on the trail. Back, forward and a jump each give back that very position, with
+  its search terms and its current match, and lose no other. A page's matches depend only on its own
+  step, and only the search opens a note that has any. That the screen then looks the same is only
+  tested, against a plain list of screens.
 - **The filter.** It lists just the notes that are under the chosen tag and fit every word, once
   each. A tag takes in those that continue it after a slash. The tree has every tag and its ancestors,
   and each count is the number of notes that choosing the tag lists, with nothing typed. Splitting the

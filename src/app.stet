@@ -56,13 +56,22 @@ spec fn has_stayed(before: App, after: App) -> Bool {
   after.visit() == before.visit() and after.trail == before.trail
 }
 
-// The spot that was left is now the last on the way back, and there's no way forward.
+// The spot that was left is now the last on the way back, and there's no way forward. The note
+// highlights just these terms.
+spec fn has_opened_with(before: App, after: App, note: NoteId, terms: [Text]) -> Bool {
+  after.screen is :reader
+    and after.visit()?.note == note
+    and after.visit()?.terms == terms
+    and match before.visit() {
+      some(left) =>
+        after.trail.earlier == before.trail.earlier + [left] and after.trail.later.is_empty()
+      none => after.trail == before.trail
+    }
+}
+
+// Only the search opens a note with highlights.
 spec fn has_opened(before: App, after: App, note: NoteId) -> Bool {
-  after.screen is :reader and after.visit()?.note == note and match before.visit() {
-    some(left) =>
-      after.trail.earlier == before.trail.earlier + [left] and after.trail.later.is_empty()
-    none => after.trail == before.trail
-  }
+  has_opened_with(before, after, note, [])
 }
 
 // If the open note has this section, its heading is the top of the visit.
@@ -108,6 +117,11 @@ pub fn App.open_source(edit self, reference: Reference) {
 
 // Opens the search's selected result, with its matches highlighted.
 pub fn App.open_result(edit self) {
+  claim match (old @search).chosen() {
+    some(chosen) => has_opened_with(old self, self, chosen.note, (old @search).query.terms)
+    none => has_stayed(old self, self)
+  }
+
   hit = @search.chosen() else return
   terms = @search.query.terms
   var opened = Reader.new(@library, Visit { note: hit.note, terms })
@@ -163,6 +177,8 @@ pub fn App.choose(edit self) {
 // `step` is 1 for the next match and -1 for the previous. With no current one, it goes to the
 // first.
 pub fn App.move_among_matches(edit self, step: Int) {
+  claim @trail == old @trail and @visit()?.terms == (old self).visit()?.terms
+
   edit shown = @reader else return
   count = shown.matches.size
   if count == 0 { return @message.add("No search has matches here.") }

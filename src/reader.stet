@@ -148,6 +148,13 @@ pub fn Reader.show_block(edit self, block: Size, offset: Size? = none) {
 
 // Shows one of the note's own blocks, and makes the match at `offset` in it the current one.
 pub fn Reader.show_match(edit self, block: Size, offset: Size) {
+  // It's in that very block, and not in an embedded copy of it.
+  claim @visit.current_match is some(index)
+    and @matches[index].span.start <= offset < @matches[index].span.end
+    and @lines[@matches[index].line].depth == 0
+    and @lines[@matches[index].line].place.block == block
+  claim @visit.note == old @visit.note and @visit.terms == old @visit.terms
+
   @show_block(block)
   line = @visit.top.line
   index = @matches.value.find_where(
