@@ -66,6 +66,7 @@ use any of those names, or a path. `![[…]]` embeds a note or a section. NOTES.
   it's written.
 - There's no dictionary for Korean, Thai or hiragana. A Korean or Thai name is mentioned only between
   spaces or marks, and a hiragana one even inside a longer word.
+- With NO_COLOR set, matches are only in italics, and the current one is bold too.
 
 ## What's proved
 The proofs start from the notes as they were parsed, and stop before anything is drawn. Apart from
@@ -105,6 +106,12 @@ names count as the same, and how long a name is.
   and each count is the number of notes that choosing the tag lists, with nothing typed. Splitting the
   query into words, ignoring case and accents, and the order of the list and the tree are only tested,
   against plain versions.
+- **The search.** It lists just the notes that are under every tag and have every term. Of those, it
+  lists each sentence in which a match starts, once, and no other, or else the note alone. Every match
+  in their text starts in a listed sentence. The results are always those of what's typed. Reading the
+  query, ignoring case, accents and spacing, where a sentence starts and ends, the order of the results
+  and the count of notes are only tested, against a plain version. Which characters are highlighted, how
+  a sentence is cut, and that the current match is its first and is in view are only tested too.
 
 The limits in package.stet, which are enforced as the program runs, let it read the folder and change
 nothing. That every note is loaded or reported is only tested, on a simulated disk that fails. Drawing,
