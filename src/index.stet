@@ -131,11 +131,11 @@ fn Index.fitting_notes(self, query: Query) -> List<NoteId> {
 
   claim every i in 0..result.size, j in 0..i { result[i] != result[j] }
 
-  filter.unfiltered(@library.notes)
-    .filter(note => @fits(note, query))
-    .map(note => (query.terms.is_empty() or @has_all_in_one_sentence(note, query.terms), note))
-    .sorted_by(((is_close, _)) => not is_close)
-    .map(each => each.1)
+  fitting = filter.unfiltered(@library.notes).filter(note => @fits(note, query))
+  if query.terms.is_empty() { return fitting }
+
+  closest = Set.of(fitting.filter(note => @has_all_in_one_sentence(note, query.terms)))
+  fitting.sorted_by(note => not closest.has(note))
 }
 
 fn Index.fits(self, note: NoteId, query: Query) -> Bool {
