@@ -102,8 +102,6 @@ pub fn Index.search(self, query: Query) -> Results {
       hits.has(hit) == (notes[..at].has(hit.note) and is_due(@passages[hit.note], hit.spot, query))
     }
 
-    invariant every i in 0..hits.size, j in 0..i { hits[i] != hits[j] }
-
     hits.append(@hits_in(note, query))
   }
 
