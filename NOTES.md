@@ -8,11 +8,13 @@ None.
 2. When a name fits several notes, I choose. The reader never guesses.
 3. A mention is whole words, and where two overlap, the longer title wins. A name of over 200 characters is never a mention.
 4. Every note opens, whatever it embeds. One that embeds itself stops with a notice.
-5. Going back or forward along the trail puts me exactly where I was, with that step's highlights and current match, whatever I've searched for since.
+5. Going back or forward along the trail puts me exactly where I was, with that step's highlights and current match, whatever I've searched for since. That holds after `r` too, for each step whose page reads as before.
 6. My notes are never changed, and one that can't be read is never left out in silence.
 7. A note reads the same, with the same names, tags, links and mentions, whether it's saved as UTF-8 or as marked UTF-16.
 8. Part of an e-mail address is never a mention.
 9. The search misses nothing and invents nothing. In the notes that fit, each sentence where a match starts is listed once, and no other is.
+10. After `r`, the list, the tags, the search, the open note and any note that I then open have just what a fresh start would give them, embeds and side pane included.
+11. If the folder can't be read again, or has no notes, I keep all that I had.
 
 ## Other rules
 - Notes are Markdown or plain text, with `[[links]]`, `![[embeds]]`, `#tags` and front matter.
@@ -45,5 +47,11 @@ None.
 - A result shows its note's path, and the first nickname that has a match. Its sentence takes one row, and is cut so that the first match that starts in it shows.
 - On a page, matches that overlap count as one, but those that only touch don't. A result with no sentence has no current match, and `]` or `[` then goes to the first, if an embed has one. At either end they bring the current match back into view.
 - Opening a note after going back drops the way forward. The trail isn't saved.
-- The folder is read once, at the start. Hidden files and folders are skipped. Symbolic links, unreadable files, names that vanish, and pipes or devices with a note's name are counted under the list, and named on quitting. Bytes that aren't UTF-8 show as �, and in UTF-16 so does half of a surrogate pair, or an odd last byte.
-- It exits with 1 if the folder can't be read or has no notes, or if there's no terminal.
+- `r` counts notes by their paths, so a renamed file is one new and one gone, and one that can no longer be read has gone. A note has changed if its own text has, even where that doesn't show, but not for another encoding or other line endings. What's left out is as of the last reading that found notes.
+- After `r`, the list keeps its filter, its tag and its selected file. A tag that has gone gives way to all notes, and a file that's no longer listed to the first. The search keeps its query, and selects its first result if anything has changed.
+- A page reads as before if it shows the same text in the same kinds of block, with its embeds and notices, whatever its title and wherever its links lead. It then doesn't move, and keeps its selection if that's still a link or a mention. Any other page stays as many rows from the top as it can, with no link selected.
+- After `r`, a page keeps its search terms, and its current match if the block that it's in reads as before. The side pane's selection keeps to its sentence, or else goes to the first. One that's at the top, while the keys are in the note, stays at the top.
+- `r` treats each step of the trail as it does the open note, and drops those whose files have gone. If the open note's has, I'm shown the list and the message names the file. Esc then returns to the nearest earlier step, or else the nearest later one.
+- The row of keys under the list fits on 80 columns, so it leaves out Esc while it has `c`.
+- The folder is read at the start, and again only at `r`, which does nothing in the help, a choice or the list of the trail. Hidden files and folders are skipped. Symbolic links, unreadable files, names that vanish, and pipes or devices with a note's name are counted under the list, and named on quitting. Bytes that aren't UTF-8 show as �, and in UTF-16 so does half of a surrogate pair, or an odd last byte.
+- It exits with 1 if the folder can't be read or has no notes at the start, or if there's no terminal.
