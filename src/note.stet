@@ -14,6 +14,8 @@ pub data Section { start: Size, end: Size }
 pub data Note {
   // Where the file is below the folder, as in "ops/Deploys.md".
   path: Text,
+  // All that the file says, whatever its encoding and its line endings.
+  text: Text,
   title: Text,
   // The title with any markup that its heading has.
   written_title: Text,
@@ -40,6 +42,7 @@ pub fn parse(path: Str, text: Str) -> Note {
   tags = (front.tags + all.flat_map(block => block.prose.tags())).map(tag => tag_key(tag))
   Note {
     path,
+    text: plain,
     written_title: heading?.written else title,
     title,
     nicknames: front.nicknames,

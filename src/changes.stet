@@ -1,0 +1,27 @@
+// How one reading of the folder differs from the one before.
+import ./note { Note }
+
+// Notes are counted by their paths, so a renamed file is one added and one gone.
+pub data Changes { added: Size = 0, changed: Size = 0, gone: Size = 0 }
+
+pub fn between(before: [Note], after: [Note]) -> Changes {
+  (earlier, later) = (texts_by_path(before), texts_by_path(after))
+  Changes {
+    added: after.count(each => not earlier.has(each.path)),
+    changed: after.count(each => earlier.get(each.path) is some(text) and text != each.text),
+    gone: before.count(each => not later.has(each.path)),
+  }
+}
+
+fn texts_by_path(notes: [Note]) -> Map<Text, Str> {
+  var texts = Map<Text, Str>()
+  for each in notes { texts[each.path] = each.text }
+  texts
+}
+
+pub fn Changes.is_empty(self) -> Bool { self == Changes {} }
+
+pub fn Changes.summary(self) -> Text {
+  if @is_empty() { return "nothing has changed" }
+  "{@added.with_commas()} new, {@changed.with_commas()} changed, {@gone.with_commas()} gone"
+}
