@@ -1,4 +1,5 @@
 // How one reading of the folder differs from the one before.
+import ./directory { NoteId }
 import ./note { Note }
 
 // Notes are counted by their paths, so a renamed file is one added and one gone.
@@ -24,4 +25,10 @@ pub fn Changes.is_empty(self) -> Bool { self == Changes {} }
 pub fn Changes.summary(self) -> Text {
   if @is_empty() { return "nothing has changed" }
   "{@added.with_commas()} new, {@changed.with_commas()} changed, {@gone.with_commas()} gone"
+}
+
+// Returns the note that has the same file in the later reading, or none if that has gone.
+pub fn same_file(before: [Note], id: NoteId, after: [Note]) -> NoteId? {
+  path = before[id].path
+  after.find_where(each => each.path == path)
 }

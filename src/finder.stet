@@ -1,4 +1,5 @@
 // The state of the screen on which a note is chosen.
+import ./changes
 import ./directory { NoteId }
 import ./filter { Tag }
 import ./note { Note }
@@ -34,4 +35,17 @@ pub fn Finder.set_filter(edit self, notes: [Note], query: Str, tag_row: Size) {
   if query == @query and tag_row == @tag_row { return }
   (@query, @tag_row, @selected) = (query, tag_row, 0)
   @matches = filter.matching(notes, query, @tag())
+}
+
+// Returns the finder for a later reading of the notes. It has the same filter, and the same tag and
+// selected file if they're still there.
+pub fn Finder.carried_over(self, before: [Note], after: [Note]) -> Finder {
+  var next = Finder.new(after)
+  position = next.tags.value.find_where(each => each.key[..] == @tag())
+  next.set_filter(after, @query, position.map(at => at + 1) else 0)
+  if @chosen() is some(chosen) and changes.same_file(before, chosen, after) is some(id) {
+    next.selected = next.matches.find(id) else 0
+  }
+
+  next
 }
