@@ -32,3 +32,16 @@ pub fn same_file(before: [Note], id: NoteId, after: [Note]) -> NoteId? {
   path = before[id].path
   after.find_where(each => each.path == path)
 }
+
+// Returns where an item is in a later list. The second of several that are alike stays the second.
+pub fn same_item<T: Equal>(before: [T], position: Size, after: [T]) -> Size? {
+  item = before[position]
+  var to_skip = before[..position].count(each => each == item)
+  for at, each in after {
+    if each != item { continue }
+    if to_skip == 0 { return at }
+    to_skip -= 1
+  }
+
+  none
+}

@@ -1,10 +1,12 @@
 // One open note: where it's scrolled to, and what's selected in it and among its backlinks.
 import ./backlinks { Backlinks }
+import ./changes
 import ./directory { NoteId }
 import ./highlights { Match }
-import ./layout { Position, Row }
+import ./layout { Position, Row, Wording }
 import ./library { Library, Reference }
 import ./page { Line }
+import ./prose { Span }
 
 pub type Pane = note | side
 
@@ -198,3 +200,52 @@ pub fn Reader.backlink(self, index: Size) -> Reference? {
 }
 
 pub fn Reader.selected_backlink(self) -> Reference? { @backlink(@visit.backlink) }
+
+// Returns a reader at the same spot in `note`, which has this one's file in a later reading.
+pub fn Reader.carried_over(self, take library: Frozen<Library>, note: NoteId) -> Reader {
+  var next = Reader.new(library, Visit { note, pane: @visit.pane, terms: @visit.terms })
+  next.resize(@columns, @height)
+  if next.wording() == @wording() {
+    next.visit = Visit { ..@visit, note }
+
+    // A mention comes and goes with other notes' names.
+    if @visit.selected is not none and next.selected_reference() is none {
+      next.visit.selected = none
+      next.scroll_by(@top_row() - next.top_row())
+    }
+  } else {
+    next.scroll_by(@top_row())
+    if @visit.current_match is some(index) {
+      next.visit.current_match = changes.same_item(@match_keys(), index, next.match_keys())
+    }
+  }
+
+  next.visit.backlink = @backlink_in(next) else 0
+  next
+}
+
+fn Reader.wording(self) -> List<Wording> {
+  @lines.value.map(line => layout.wording(@library.value, line))
+}
+
+// The span comes first, so that a long block with many matches is seldom compared.
+fn Reader.match_keys(self) -> List<(Span, Wording)> {
+  @matches.value.map(each => (each.span, layout.wording(@library.value, @lines[each.line])))
+}
+
+// Returns where a later reader lists the side pane's selected sentence. A pane that isn't in use,
+// and is at its top, has none to keep.
+fn Reader.backlink_in(self, later: Reader) -> Size? {
+  if @backlinks.count() == 0 or (@visit.pane is :note and @visit.backlink == 0) { return none }
+  changes.same_item(@backlink_keys(), @visit.backlink, later.backlink_keys())
+}
+
+// Each of the side pane's sentences, with its file.
+fn Reader.backlink_keys(self) -> List<(Str, Str)> {
+  (@backlinks.linking + @backlinks.mentioning).map(
+    each => (
+      @library.notes[each.place.note].path[..],
+      each.span.of(@library.block(each.place).prose.text).trim(),
+    )
+  )
+}
