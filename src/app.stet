@@ -1,6 +1,8 @@
 // The program's state, and what the user can do to it. It knows nothing about keys or drawing.
+import ./changes
 import ./directory { NoteId }
 import ./finder { Finder }
+import ./folder { Contents }
 import ./library { Library, Reference }
 import ./reader { Reader, Visit }
 import ./search { Search }
@@ -15,7 +17,7 @@ pub data Choice { notes: List<NoteId>, heading: Text?, selected: Size = 0 }
 pub type App {
   // The state is copied for each key, so what's large is shared.
   pub readonly library: Frozen<Library>,
-  // What was left out when the folder was read.
+  // What was left out when the folder was last read.
   pub readonly problems: Frozen<List<Text>>,
   pub finder: Finder,
   pub search: Search,
@@ -28,7 +30,7 @@ pub type App {
   // The row that's selected in the list of the trail, while that's open.
   pub trail_row: Size? = none,
   pub shows_help: Bool = false,
-  // Why the last key didn't do what it usually does.
+  // What the last key found, or why it didn't do what it usually does.
   pub message: Text = "",
 }
 
@@ -223,4 +225,46 @@ pub fn App.start_filter(edit self) {
 
   @finder.set_filter(@library.notes, "", @finder.tag_row)
   @screen = :filter
+}
+
+// Takes in what the folder now holds.
+pub fn App.read_again(edit self, contents: Contents) {
+  if contents.notes.is_empty() {
+    @message = "The folder has no notes now"
+    if contents.problems.first() is some(first) {
+      @message.add(". {contents.problems.size.with_commas()} left out. {first}")
+    }
+
+    return
+  }
+
+  found = changes.between(@library.notes, contents.notes)
+  @message = "Read again: {found.summary()}"
+  @problems = Frozen.of(contents.problems)
+  if found.is_empty() { return }
+
+  library = Frozen.of(Library.new(contents.notes))
+  @finder = @finder.carried_over(@library.notes, library.notes)
+  @search = Search.new(library, @search.typed)
+  @carry_visits_over(library)
+  @library = library
+}
+
+// A visit holds positions in its library, so each has to be found again in the next.
+fn App.carry_visits_over(edit self, next: Frozen<Library>) {
+  current = @reader.take() else return
+  before = @library
+  @trail.carry_over(visit => {
+    note = try changes.same_file(before.notes, visit.note, next.notes)
+    current.at(before, visit).carried_over(next, note).visit
+  })
+
+  if changes.same_file(before.notes, current.visit.note, next.notes) is some(note) {
+    @reader = current.carried_over(next, note)
+    return
+  }
+
+  @message.add(". {before.notes[current.visit.note].path} has gone.")
+  if @screen is :reader { @screen = :finder }
+  @reader = current.at(next, @trail.take_nearest() else return)
 }

@@ -1,7 +1,10 @@
 // Types into the view, with no terminal.
+import io
 import extra/term_ui as ui
 import extra/tui { Frame }
 import ./app { App }
+import ./folder { Contents }
+import ./note
 import ./samples { library_of }
 import ./view
 
@@ -9,14 +12,30 @@ pub const up = "\x1b[A"
 pub const down = "\x1b[B"
 pub const escape = "\x1b"
 
-pub data Driver { app: App, session: ui.Session }
+pub data Driver {
+  app: App,
+  session: ui.Session,
+  // What `r` finds: each note's text by its path, and what's left out, unless the folder has moved.
+  files: Map<Text, Text>,
+  problems: List<Text> = [],
+  has_moved: Bool = false,
+}
 
 pub fn Driver.new(files: [(Str, Str)], size: (Int, Int) = (80, 24)) -> Driver {
-  Driver { app: App.new(library_of(files), []), session: ui.Session.new(size) }
+  Driver {
+    app: App.new(library_of(files), []),
+    session: ui.Session.new(size),
+    files: Map.of(files, ((path, text)) => ("{path}", "{text}")),
+  }
 }
 
 pub fn Driver.frame(edit self) -> Frame {
-  @session.render((edit provider) => with ui.View = edit provider { view.show(edit @app) })
+  @session.render((edit provider) => with ui.View = edit provider {
+    view.show(edit @app, () => {
+      if @has_moved { fail io.Error { path: "notes", reason: :missing } }
+      Contents { notes: @files.map((path, text) => note.parse(path, text)), problems: @problems }
+    })
+  })
 }
 
 // Returns the text on the screen afterward.

@@ -26,10 +26,10 @@ const screen_options = ui.Options { uses_mouse: false, uses_alt: false }
 const time_to_stop = 5s
 
 // Takes over the terminal, runs the view until it ends, and then puts the terminal back.
-fn run_on_screen(edit app: App) -> ui.Ending {
+fn run_on_screen(edit app: App, path: Path) -> ui.Ending {
   (ending, received) = terminal.full_screen(time_to_stop, screen => with ScreenIo = screen.io() {
     ui.run(edit app, screen_options, (edit draft, edit provider) => with ui.View = edit provider {
-      view.show(edit draft)
+      view.show(edit draft, () => folder.load(path))
     })
   })
 
@@ -56,7 +56,7 @@ fn main() -> u8 {
   }
 
   var app = App.new(Library.new(contents.notes), contents.problems)
-  ending = run_on_screen(edit app) catch e {
+  ending = run_on_screen(edit app, options.folder.path()) catch e {
     return io.report(1, "linked-notes: can't use the terminal: {e}")
   }
 

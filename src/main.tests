@@ -1,6 +1,7 @@
 // These tests run the real main on a fake terminal. Time is simulated, so waiting takes no time.
 import sockets { FakeSignals }
 import system { FakeDisk, FakeEnv, FakeLog, FakeStdin, FakeStdout }
+import tasks
 import unix { FakeTerminal }
 
 fn disk_with_notes() -> FakeDisk {
@@ -57,4 +58,21 @@ test "a folder that's missing, or has no notes, is an error" {
   (name, message) = each(("nowhere", "no such file"), ("pictures", "there are no"))
   Env.arguments = [name]
   expect main() == 1 and Log.lines.any(line => line.contains(message))
+}
+
+test "r reads the folder from the disk, and keys that are typed meanwhile aren't lost" {
+  run_as_written()
+  Stdin.after(2s, "r/rota\r")
+  Stdin.after(3s, "q")
+  (exit_code, _) = tasks.all(
+    () => main(),
+    () => {
+      _ = tasks.sleep(1s)
+      io.save("notes/Rota.md", "Tuesdays.")
+      Fs.denied = ["notes/Pager.md"]
+    },
+  )
+
+  expect exit_code == 0 and Stdout.out.contains("Tuesdays.")
+  expect Log.lines == ["linked-notes: left out Pager.md: access is denied"]
 }

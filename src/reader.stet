@@ -201,10 +201,16 @@ pub fn Reader.backlink(self, index: Size) -> Reference? {
 
 pub fn Reader.selected_backlink(self) -> Reference? { @backlink(@visit.backlink) }
 
+// Returns a reader of the same size, at another visit.
+pub fn Reader.at(self, take library: Frozen<Library>, visit: Visit) -> Reader {
+  var other = Reader.new(library, visit)
+  other.resize(@columns, @height)
+  other
+}
+
 // Returns a reader at the same spot in `note`, which has this one's file in a later reading.
 pub fn Reader.carried_over(self, take library: Frozen<Library>, note: NoteId) -> Reader {
-  var next = Reader.new(library, Visit { note, pane: @visit.pane, terms: @visit.terms })
-  next.resize(@columns, @height)
+  var next = @at(library, Visit { note, pane: @visit.pane, terms: @visit.terms })
   if next.wording() == @wording() {
     next.visit = Visit { ..@visit, note }
 

@@ -15,8 +15,8 @@ pub type Search {
   claim query.parse(@typed) returns _ and @query == query.parse(@typed)
   claim @index.search(@query) returns _ and @results.value == @index.search(@query)
 
-pub fn Search.new(take library: Frozen<Library>) -> Search {
-  Search.of(Frozen.of(Index.new(library)), "")
+pub fn Search.new(take library: Frozen<Library>, typed: Str = "") -> Search {
+  Search.of(Frozen.of(Index.new(library)), typed)
 }
 
 fn Search.of(take all: Frozen<Index>, typed: Str) -> Search {

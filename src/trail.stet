@@ -24,6 +24,15 @@ pub fn Trail.forward(edit self, current: Visit) -> Visit? {
   next
 }
 
+// Replaces each visit, and drops those that have no replacement.
+pub fn Trail.carry_over(edit self, replacement: fn(Visit) -> Visit?) {
+  @earlier = @earlier.filter_map(visit => replacement(visit))
+  @later = @later.filter_map(visit => replacement(visit))
+}
+
+// Removes the visit that takes the place of a current one that has gone.
+pub fn Trail.take_nearest(edit self) -> Visit? { @earlier.pop() else @later.pop() }
+
 // Returns every visit, oldest first.
 pub fn Trail.visits(self, current: Visit) -> List<Visit> {
   @earlier + [current] + @later.reversed()

@@ -1,7 +1,9 @@
 // What the screen shows, and the keys that work everywhere.
+import io
 import extra/term_ui as ui
 import ./app { App }
 import ./finder_view
+import ./folder { Contents }
 import ./reader_view
 import ./search_view
 import ./styles
@@ -31,20 +33,24 @@ const help = """
 const widest_keys = 80
 
 // This runs again after every key, so it changes the state only in a handler, or in a way that's
-// the same however often it's done.
-pub fn show(edit app: App) {
+// the same however often it's done. `load` reads the folder.
+pub fn show(edit app: App, load: fn() -> Contents fails io.Error) {
   ui.intercept_keys(_ => {
     app.message.clear()
     false
   })
 
   ui.with_size(
-    (columns, _) => show_screen(edit app, footer_rows: if columns < widest_keys { 2 } else { 1 })
+    (columns, _) => show_screen(
+      edit app,
+      load,
+      footer_rows: if columns < widest_keys { 2 } else { 1 },
+    )
   )
 }
 
 // The footer's height doesn't depend on what's in it, or the panes would jump.
-fn show_screen(edit app: App, footer_rows: Size) {
+fn show_screen(edit app: App, load: fn() -> Contents fails io.Error, footer_rows: Size) {
   match app.screen {
     :finder | :filter => finder_view.show(edit app)
     :reader => reader_view.show(edit app)
@@ -52,6 +58,7 @@ fn show_screen(edit app: App, footer_rows: Size) {
 
   if not ui.has_focus("filter") {
     if ui.is_pressed(:char('s')) { app.is_searching = true }
+    if ui.is_pressed(:char('r')) { read_again(edit app, load) }
     if ui.is_pressed(:char('?'), help: "keys") { app.shows_help = true }
     if ui.is_pressed(:char('q'), help: "quit") { ui.quit() }
   }
@@ -65,6 +72,16 @@ fn show_screen(edit app: App, footer_rows: Size) {
       ui.label(app.message, style: styles.warning)
     }
   })
+}
+
+// It waits here, and not in `ui.hand_over`, which would drop the keys that are typed meanwhile.
+fn read_again(edit app: App, load: fn() -> Contents fails io.Error) {
+  contents = load() catch e {
+    app.message = "The folder can't be read: {e.reason}"
+    return
+  }
+
+  app.read_again(contents)
 }
 
 fn help_dialog(edit app: App) {

@@ -1,0 +1,180 @@
+// Reads the folder again with r.
+import ./driver { Driver, down, escape }
+
+const end = "\x1b[F"
+
+fn start() -> Driver {
+  Driver.new([
+    ("Ann.md", "Ann reads the ledger."),
+    ("Apollo.md", "Ask [[Ann]] about Mercury."),
+    ("Deploys.md", "#ops\n\nShip small changes."),
+  ])
+}
+
+fn message(screen: Str) -> Text { screen.lines()[23] }
+
+// The rows of a screen's left or right panel that aren't blank.
+fn panel(screen: Str, side: Size) -> List<Text> {
+  screen.lines()
+    .filter_map(line => line.split_text("│").get(1 + side * 2).map(row => "{row.trim()}"))
+    .filter(row => row != "")
+}
+
+// The list's rows, without its filter.
+fn listed(screen: Str) -> List<Text> { panel(screen, 1)[2..] }
+
+test "r with nothing changed keeps the selected link, and is only a letter in the filter" {
+  var driver = start()
+  _ = driver.press("{down}\rn")
+  driver.files["Deploys.md"] = "#ops\n\nShip small changes."
+  expect message(driver.press("r")) == "Read again: nothing has changed"
+  expect driver.highlighted() == "Ann"
+
+  driver.files["Bee.md"] = ""
+  expect driver.press("/r").contains(" of 3") and driver.app.finder.query == "r"
+}
+
+test "the side pane stays as it is until r" {
+  var driver = start()
+  before = driver.press("\r")
+  expect before.contains("Links (1)")
+  driver.files["Deploys.md"] = "#ops\n\nShip small changes.\n\nTell [[Ann]]."
+  expect driver.press("j") == before
+
+  screen = driver.press("r")
+  expect message(screen) == "Read again: 0 new, 1 changed, 0 gone" and screen.contains("Links (2)")
+  expect panel(screen, 1)[1..5] == ["Apollo", "Ask Ann about Mercury.", "Deploys", "Tell Ann."]
+}
+
+test "a new note is mentioned in the open one, and found by the search's query" {
+  var driver = start()
+  expect driver.press("{down}\rsplanet").contains("No results.")
+  driver.files["Mercury.md"] = "A small planet."
+  screen = driver.press("{escape}r")
+  expect message(screen) == "Read again: 1 new, 0 changed, 0 gone" and screen.contains("╭ Apollo")
+  _ = driver.press("nn")
+  expect driver.highlighted() == "Mercury"
+  expect driver.app.reader?.selected_reference()?.kind == :mention
+
+  results = driver.press("s")
+  expect results.contains("│ planet") and results.contains("1 result in 1 note")
+}
+
+test "the list keeps its selected file, and a tag that has gone gives way to all notes" {
+  var driver = start()
+  _ = driver.press(down + down)
+  driver.files["Aardvark.md"] = ""
+  expect driver.press("r").contains("Notes: 4 of 4")
+  expect driver.highlighted() == "Deploys  Deploys.md"
+
+  expect driver.press("t{down}\r").contains("Notes in #ops: 1 of 4")
+  driver.files["Deploys.md"] = "Ship small changes."
+  screen = driver.press("r")
+  expect screen.contains("Notes: 4 of 4") and not screen.contains("#ops")
+  expect listed(screen).size == 4 and driver.highlighted() == "Deploys  Deploys.md"
+}
+
+test "the open note is the same file under a new title" {
+  var driver = start()
+  _ = driver.press("\r")
+  driver.files["Ann.md"] = "# Okafor\nAnn reads the ledger."
+  screen = driver.press("r")
+  expect screen.contains("╭ Okafor") and screen.contains("Links (1)")
+  expect panel(screen, 1)[1..3] == ["Apollo", "Ask Ann about Mercury."]
+  expect listed(driver.press(escape))
+    == ["Apollo  Apollo.md", "Deploys  Deploys.md", "Okafor  Ann.md"]
+}
+
+test "if the open note's file has gone, the list is shown, and the message names it" {
+  var driver = start()
+  _ = driver.press(each("\r", "\r{escape}"))
+  driver.files["Bea.md"] = driver.files.swap_remove("Ann.md") else panic("it's there")
+  screen = driver.press("r")
+  expect listed(screen) == ["Apollo  Apollo.md", "Bea  Bea.md", "Deploys  Deploys.md"]
+  expect message(screen) == "Read again: 1 new, 0 changed, 1 gone. Ann.md has gone."
+  expect driver.press(escape).contains("Notes: 3 of 3")
+  expect driver.press("\r").starts_with(" Apollo\n")
+}
+
+fn entries(count: Size) -> Text { List.filled_by(count, n => "Entry {n + 1}.").join("\n\n") }
+
+test "a page that has changed stays as many rows from the top, as far as it can" {
+  var driver = Driver.new([("Log.md", entries(500)), ("Zed.md", "")])
+  expect driver.press("\r" + " ".repeat(20) + "j".repeat(18)).lines()[2].contains("Entry 200.")
+  driver.files["Log.md"] = entries(501)
+  expect driver.press("r").lines()[2].contains("Entry 200.")
+  expect driver.press(end).contains("Entry 501.")
+  driver.files["Log.md"] = entries(3)
+  expect panel(driver.press("r"), 0) == ["Entry 1.", "Entry 2.", "Entry 3."]
+}
+
+test "if the folder can't be read, or has no notes, all is kept" {
+  var driver = start()
+  (before, files) = (driver.press("{down}\rn"), driver.files)
+  (has_moved, problems, expected) = each<(Bool, List<Text>, Str)>(
+    (true, [], "The folder can't be read: no such file or folder"),
+    (false, [], "The folder has no notes now"),
+    (false, ["a.md: it's locked"], "The folder has no notes now. 1 left out. a.md: it's locked"),
+  )
+  (driver.has_moved, driver.files, driver.problems) = (has_moved, Map(), problems)
+  screen = driver.press("r")
+  expect message(screen) == expected and screen.lines()[..23] == before.lines()[..23]
+  expect driver.press("\r").contains("Ann reads the ledger.") and driver.app.problems.is_empty()
+
+  (driver.has_moved, driver.files, driver.problems) = (false, files, [])
+  expect message(driver.press("r")) == "Read again: nothing has changed"
+}
+
+test "the search keeps its selected result only if nothing has changed" {
+  var driver = start()
+  _ = driver.press("sann{down}{escape}rs")
+  expect driver.app.search.selected == 1
+  driver.files["Deploys.md"] = ""
+  expect driver.press("{escape}rs").contains("2 results in 2 notes")
+  expect driver.app.search.selected == 0
+}
+
+test "r is only a letter in the search, and does nothing in a dialog" {
+  var driver = Driver.new([("a.md", "[[b]]"), ("x/b.md", ""), ("y/b.md", "")])
+  driver.files["c.md"] = ""
+  _ = driver.press(each("s", "\rs", "?", "\rt", "\rn\r") + "r")
+  expect driver.app.library.notes.size == 3
+  expect driver.app.search.typed == if driver.app.is_searching { "r" } else { "" }
+}
+
+test "what's left out is brought up to date, even if no note has changed" {
+  var driver = start()
+  driver.problems = ["Bee.md: access is denied"]
+  screen = driver.press("r")
+  expect screen.contains("1 left out") and screen.contains("Bee.md: access is denied")
+  expect message(screen) == "Read again: nothing has changed"
+  driver.problems = []
+  expect not driver.press("r").contains("left out")
+}
+
+test "the trail follows its files, and keeps each step's selection and matches" {
+  var driver = start()
+  _ = driver.press("sa{down}\r]n")
+  matches = driver.matches()
+  expect driver.press("\r/dep\rb").starts_with(" Apollo › Ann › Deploys\n╭ Ann")
+  driver.files["Aardvark.md"] = ""
+  driver.files["Deploys.md"] = "# Abc"
+  expect driver.press("r").starts_with(" Apollo › Ann › Abc\n╭ Ann")
+  expect driver.press("b").contains("╭ Apollo") and driver.highlighted() == "Ann"
+  expect driver.matches() == matches and matches.has("[A]")
+  expect driver.press("ff").contains("╭ Abc")
+}
+
+test "steps whose files have gone are dropped, and the nearest stands in for the open one" {
+  var driver = start()
+  expect driver.press("\r/apo\r/dep\rb").starts_with(" Ann › Apollo › Deploys\n╭ Apollo")
+  (gone, keys, top) = each<(List<Text>, Str, Str)>(
+    (["Ann.md"], "b", " Apollo › Deploys\n╭ Apollo"),
+    (["Deploys.md"], "f", " Ann › Apollo\n╭ Apollo"),
+    (["Apollo.md"], escape, " Ann › Deploys\n╭ Ann"),
+    (["Apollo.md"], "\r", " Ann › Deploys\n╭ Deploys"),
+    (["Ann.md", "Apollo.md"], escape, " Deploys\n╭ Deploys"),
+  )
+  driver.files.retain((path, _) => not gone.has(path))
+  expect driver.press("r{keys}").starts_with(top)
+}
