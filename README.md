@@ -24,6 +24,7 @@ Give it your own folder in place of `sample`. It opens 5,000 notes (20 MB) in ab
 | | `/`, Esc | Finds another note; returns to the list |
 | | `]`, `[` | Goes to the next or the previous match of the search that opened it |
 | Both | `s` | Searches the text of every note |
+| | `r` | Reads the folder again |
 | | `?`, `q` | Lists the keys; quits |
 | The search | ↑ ↓, PgUp, PgDn | Selects a result |
 | | Enter, Esc | Opens it; returns to where you were |
@@ -39,6 +40,13 @@ where it's written.
 Each sentence in which a match starts is a result, and notes that have every term in one sentence come
 first. Opening one shows the page's matches on blue, and the current one on magenta. They stay with
 that step of the trail.
+
+## Reading again
+Nothing is read again until you press `r`, which takes about as long as starting does. A message counts
+the notes that are new, changed and gone. The list keeps its filter, its tag and its selected file, and
+the search keeps its query. The open note and each step of the trail keep their file, and their place
+as far as the page allows. If the open note's file has gone, you're shown the list. If the folder can't
+be read, or has no notes, you keep all that you had.
 
 ## Notes
 A note is a `.md`, `.markdown` or `.txt` file, at any depth.

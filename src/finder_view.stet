@@ -13,13 +13,16 @@ pub fn show(edit app: App) {
 
   if not ui.has_focus("filter") and ui.is_pressed(:char('/'), help: "filter") { ui.focus("filter") }
   if not ui.has_focus("filter") and ui.is_pressed(:char('t'), help: "tags") { ui.focus("tags") }
-  if app.finder.query != "" or app.finder.tag_row != 0 {
+  is_narrowed = app.finder.query != "" or app.finder.tag_row != 0
+  if is_narrowed {
     if not ui.has_focus("filter") and ui.is_pressed(:char('c'), help: "clear") {
       app.finder.set_filter(app.library.notes, "", 0)
     }
   }
 
-  if app.reader is not none and ui.is_pressed(:escape, help: "back to the note") {
+  // The row of keys has no room for both c and Esc.
+  if app.reader is not none
+      and ui.is_pressed(:escape, help: if is_narrowed { "" } else { "back" }) {
     app.screen = :reader
   }
 
@@ -43,7 +46,7 @@ fn tag_panel(edit app: App) {
     })
 
     app.finder.set_filter(app.library.notes, app.finder.query, row)
-    if ui.is_pressed(:enter, help: "list its notes")
+    if ui.is_pressed(:enter, help: "list notes")
         or ui.is_pressed(:right)
         or ui.is_pressed(:escape) {
       ui.focus("notes")

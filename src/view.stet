@@ -22,6 +22,7 @@ const help = """
     ]  [            go to a search's next or previous match
   In either
     s               search every note's text
+    r               read the folder again
   In the search, type words, "a phrase" or a #tag
     ↑ ↓  PgUp PgDn  select a result
     Enter  Esc      open it, go back
@@ -57,8 +58,10 @@ fn show_screen(edit app: App, load: fn() -> Contents fails io.Error, footer_rows
   }
 
   if not ui.has_focus("filter") {
-    if ui.is_pressed(:char('s')) { app.is_searching = true }
-    if ui.is_pressed(:char('r')) { read_again(edit app, load) }
+    // The row of keys under a note has no room for these two.
+    (search, reread) = if app.screen is :reader { ("", "") } else { ("search", "reread") }
+    if ui.is_pressed(:char('s'), help: search) { app.is_searching = true }
+    if ui.is_pressed(:char('r'), help: reread) { read_again(edit app, load) }
     if ui.is_pressed(:char('?'), help: "keys") { app.shows_help = true }
     if ui.is_pressed(:char('q'), help: "quit") { ui.quit() }
   }

@@ -34,6 +34,11 @@ test "the help has the search's keys, and fits on 24 rows" {
   }
 }
 
+test "the help has r" {
+  var driver = tangle((80, 24))
+  expect driver.press("?").contains("r               read the folder again")
+}
+
 test "? lists the keys" {
   var driver = tangle((80, 24))
   expect driver.press(each("?", "\r?")).contains("go back, go forward")
@@ -171,6 +176,18 @@ test "the keys fit on one row of 80 columns" {
   var driver = tangle((80, 24))
   screen = driver.press(each("\rn", "\r\t", "\r{escape}/a{escape}"))
   expect screen.lines()[22].starts_with("╰") and screen.lines()[23].ends_with("q quit")
+}
+
+test "the keys under the list have s and r, and always fit on 80 columns" {
+  var driver = tangle((80, 24))
+  (typed, own_keys) = each<(Text, Str)>(
+    ("", "enter open  / filter  t tags"),
+    ("\r{escape}", "enter open  / filter  t tags  escape back"),
+    ("\r{escape}/a{escape}", "enter open  / filter  t tags  c clear"),
+    ("\r{escape}t", "enter list notes  / filter  t tags"),
+    ("\r{escape}t{down}", "enter list notes  / filter  t tags  c clear"),
+  )
+  expect driver.press(typed).lines()[23] == "{own_keys}  s search  r reread  ? keys  q quit"
 }
 
 test "a message doesn't move the panes on 60 columns" {
