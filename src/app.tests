@@ -96,6 +96,15 @@ test "if the open note's file has gone, the list is shown, and the message names
   expect driver.press("\r").starts_with(" Apollo\n")
 }
 
+test "the message names a file that has gone, however long its path" {
+  path = "teams/platform/{"y".repeat(each(1, 30, 200))}/Quarterly-review.md"
+  var driver = Driver.new([(path, ""), ("Zed.md", "")], (each(30, 80), 24))
+  _ = driver.press("\r")
+  _ = driver.files.swap_remove(path)
+  screen = driver.press("r")
+  expect screen.replace("\n", "").contains(path) and screen.contains("Notes: 1 of 1")
+}
+
 fn entries(count: Size) -> Text { List.filled_by(count, n => "Entry {n + 1}.").join("\n\n") }
 
 test "a page that has changed stays as many rows from the top, as far as it can" {

@@ -1,6 +1,7 @@
 // What the screen shows, and the keys that work everywhere.
 import io
 import extra/term_ui as ui
+import extra/tui { Run }
 import ./app { App }
 import ./finder_view
 import ./folder { Contents }
@@ -41,17 +42,10 @@ pub fn show(edit app: App, load: fn() -> Contents fails io.Error) {
     false
   })
 
-  ui.with_size(
-    (columns, _) => show_screen(
-      edit app,
-      load,
-      footer_rows: if columns < widest_keys { 2 } else { 1 },
-    )
-  )
+  ui.with_size((columns, _) => show_screen(edit app, load, columns))
 }
 
-// The footer's height doesn't depend on what's in it, or the panes would jump.
-fn show_screen(edit app: App, load: fn() -> Contents fails io.Error, footer_rows: Size) {
+fn show_screen(edit app: App, load: fn() -> Contents fails io.Error, columns: Size) {
   match app.screen {
     :finder | :filter => finder_view.show(edit app)
     :reader => reader_view.show(edit app)
@@ -68,13 +62,21 @@ fn show_screen(edit app: App, load: fn() -> Contents fails io.Error, footer_rows
 
   if app.is_searching { search_view.dialog(edit app) }
   if app.shows_help { help_dialog(edit app) }
-  ui.column(height: :fixed(footer_rows), () => {
-    if app.message.is_empty() {
-      ui.key_help()
-    } else {
-      ui.label(app.message, style: styles.warning)
-    }
-  })
+  footer(app, columns)
+}
+
+// Under a note its height doesn't depend on what's in it, or the panes would jump. Under the list a
+// message is shown whole, since it may end in a file's path.
+fn footer(app: App, columns: Size) {
+  key_rows: Size = if columns < widest_keys { 2 } else { 1 }
+  if app.message.is_empty() {
+    ui.column(height: :fixed(key_rows), () => ui.key_help())
+  } else if app.screen is :reader {
+    ui.column(height: :fixed(key_rows), () => ui.label(app.message, style: styles.warning))
+  } else {
+    rows = max(tui.wrap([Run { text: app.message }], max(columns, 1)).size, key_rows)
+    ui.column(height: :fixed(rows), () => ui.text(app.message, style: styles.warning))
+  }
 }
 
 // It waits here, and not in `ui.hand_over`, which would drop the keys that are typed meanwhile.
