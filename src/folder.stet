@@ -9,6 +9,10 @@ pub data Contents { notes: List<Note> = [], problems: List<Text> = [] }
 pub fn load(folder: Path) -> Contents {
   var contents = Contents {}
   contents.add_folder(folder, "")
+
+  // If the folder was moved partway through, or a signal stopped the reading, then this fails too.
+  // The rest of the notes would otherwise seem to have gone.
+  if not contents.problems.is_empty() { _ = io.list_names(folder) }
   contents
 }
 

@@ -1,5 +1,7 @@
 import file_details
+import sim
 import system { FakeDisk }
+import tasks
 import ./backlinks
 import ./library { Library }
 
@@ -63,6 +65,20 @@ test "a name that's listed but can't be found is reported" {
   add_files(["a.md"])
   Fs.list.answer_next(:ok(["a.md", "gone"]))
   expect load("notes").problems == ["gone: it's listed, but can't be found"]
+}
+
+test "a folder that's moved once it has been listed is a failure" {
+  Fs.list.answer_next(:ok(["a.md", "b.md"]))
+  expect load("notes") fails io.Error { reason: :missing, .. }
+}
+
+test "a reading that's stopped partway is a failure, and leaves no note out" {
+  add_files(["a.md", "b.md", "c/d.md"])
+  contents = simulate(() => tasks.limit_waits(1ms * Sim.below(100), () => load("notes"))) catch _ {
+    return
+  }
+
+  expect not contents.problems.any(problem => problem.contains("it was stopped"))
 }
 
 type ByteOrder = little | big
