@@ -15,7 +15,8 @@ spec fn mentions(library: Library, reference: Reference, target: NoteId) -> Bool
     and reference.sentence.place.note != target
 }
 
-// This looks through every reference, which takes milliseconds, so there's no index to keep right.
+// Reading the folder again does this twice for each step of the trail, so it doesn't look through
+// every reference.
 pub fn find(library: Library, target: NoteId) -> Backlinks {
   // Every link that resolves is among its target's backlinks, and nothing else is.
   claim every each in library.references {
@@ -49,11 +50,14 @@ pub fn find(library: Library, target: NoteId) -> Backlinks {
   }
 
   var linking = Set<Sentence>(), own = Set<Sentence>(), mentioning = Set<Sentence>()
-  for index, reference in library.references {
+  candidates = library.candidates_for(target)
+  for index, position in candidates {
     // Every link so far is listed. The prover can find this and the next, but only by a long
     // search.
-    invariant every each in library.references[..index] {
-      if links_to(library, each, target) { linking.has(each.sentence) or own.has(each.sentence) }
+    invariant every at, each in library.references {
+      if candidates[..index].has(at) and links_to(library, each, target) {
+        linking.has(each.sentence) or own.has(each.sentence)
+      }
     }
 
     // Nothing else is.
@@ -65,8 +69,10 @@ pub fn find(library: Library, target: NoteId) -> Backlinks {
       }
     }
 
-    invariant every each in library.references[..index] {
-      if mentions(library, each, target) { mentioning.has(each.sentence) }
+    invariant every at, each in library.references {
+      if candidates[..index].has(at) and mentions(library, each, target) {
+        mentioning.has(each.sentence)
+      }
     }
 
     invariant every sentence in mentioning {
@@ -78,6 +84,7 @@ pub fn find(library: Library, target: NoteId) -> Backlinks {
     invariant every sentence in linking { sentence.place.note != target }
     invariant every sentence in own { sentence.place.note == target }
 
+    reference = library.references[position]
     if not library.targets(reference).has(target) { continue }
     is_own = reference.sentence.place.note == target
     if reference.kind is :mention {

@@ -22,6 +22,15 @@ test "a note's links to itself come last, and its mentions of itself don't count
     == (["To Cat.", "See #Food."], [])
 }
 
+test "sentences are in the order that they're written, whichever name they use" {
+  text = "To [[c.md]]. To [[Puss]]. To [[Cat]]. To [[c]]. To [[c.md]] too. A puss. A cat. Puss."
+  expect backlinks_of([("c.md", "---\nalias: Puss\n---\n# Cat"), ("b.md", text)])
+    == (
+      ["To c.md.", "To Puss.", "To Cat.", "To c.", "To c.md too."],
+      ["A puss.", "A cat.", "Puss."],
+    )
+}
+
 test "a longer title wins even in its own note" {
   expect backlinks_of([("Cat.md", ""), ("Cat food.md", "Cat food is dear.")]) == ([], [])
 }

@@ -31,7 +31,10 @@ pub type Library {
   link_names: Directory,
   spoken_names: Directory,
   mention_names: Directory,
+  // Where each name is among the references. Those with no name are under "".
+  positions_by_name: Map<Text, List<Size>>,
 }
+  claim has_positions(@positions_by_name, @references)
   // The references are in order of note, block and position.
   claim every i in 0..@references.size, j in 0..i { is_in_order(@references[j], @references[i]) }
   // A name leads to all the notes that have it, and to no others.
@@ -46,6 +49,12 @@ pub type Library {
     @mention_names.notes_named(key).has(id)
       == (id < @notes.size and has_mention_name(@notes[id], key))
   }
+
+spec fn has_positions(positions: Map<Text, List<Size>>, references: [Reference]) -> Bool {
+  every at, each in references {
+    positions.get(each.name else "") is some(own) and own.has(at)
+  }
+}
 
 pub spec fn has_link_name(note: Note, key: [u8]) -> Bool {
   any name in note.link_names() { names.key(name) == key }
@@ -162,12 +171,26 @@ pub fn Library.new(unsorted: [Note]) -> Library {
   }
 
   Library {
+    positions_by_name: group_by_name(references),
     notes,
     references,
     link_names,
     spoken_names: Directory.new(spoken_keys),
     mention_names: Directory.new(notes.map(note => mention_keys(note))),
   }
+}
+
+fn group_by_name(references: [Reference]) -> Map<Text, List<Size>> {
+  claim has_positions(result, references)
+
+  var positions = Map<Text, List<Size>>()
+  for at, each in references {
+    invariant has_positions(positions, references[..at])
+
+    positions.get_or_insert(each.name else "", []).push(at)
+  }
+
+  positions
 }
 
 fn mention_keys(note: Note) -> List<Text> {
@@ -288,6 +311,42 @@ pub fn Library.targets(self, reference: Reference) -> List<NoteId> {
   } else {
     @link_names.notes_named(name)
   }
+}
+
+// Returns the positions, in order, of the references that have one of a note's names, or none.
+pub fn Library.candidates_for(self, target: NoteId) -> List<Size> {
+  // No reference that could mean it is left out.
+  claim every at, each in @references {
+    if @targets(each).has(target) { result.has(at) }
+  }
+
+  keys = referring_keys(@notes[target])
+  var positions = List<Size>()
+  for index, key in keys {
+    invariant every at, each in @references {
+      if keys[..index].has(each.name else "") { positions.has(at) }
+    }
+
+    if @positions_by_name.get(key) is some(own) { positions.extend(own) }
+  }
+
+  prove every each in @references {
+    if @targets(each).has(target) { keys.has(each.name else "") }
+  }
+
+  prove every at, each in @references {
+    if @targets(each).has(target) { positions.has(at) }
+  }
+
+  positions.sorted()
+}
+
+fn referring_keys(note: Note) -> List<Text> {
+  claim result.has("") and every key: Text {
+    if has_link_name(note, key) or has_mention_name(note, key) { result.has(key) }
+  }
+
+  Set.of(note.link_names().map(name => names.key(name)) + [""]).keys()
 }
 
 pub fn Library.is_ambiguous(self, title: Str) -> Bool {
