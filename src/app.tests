@@ -1,4 +1,5 @@
 // Reads the folder again with r.
+import extra/tui { Run }
 import ./driver { Driver, down, escape }
 
 const end = "\x1b[F"
@@ -186,4 +187,106 @@ test "steps whose files have gone are dropped, and the nearest stands in for the
   )
   driver.files.retain((path, _) => not gone.has(path))
   expect driver.press("r{keys}").starts_with(top)
+}
+
+table File | path: Str {
+  ant      | "Ant.md"
+  bee      | "Bee.md"
+  cow      | "x/Cow.md"
+  twin     | "y/Cow.md"
+}
+
+table Piece | text: Str {
+  title     | "# Cow"
+  section   | "## Far\nAn ant. A bee."
+  links     | "[[Bee#Far]] and [[Cow]] #a/b"
+  embeds    | "![[Ant]] ![[Bee#Far]]"
+  long      | "- a cow\n- 1\n- [[Ant]]\n- 3\n- 4\n- 5\n- a bee\n- 7\n- 8\n- 9 #c"
+}
+
+table Keys   | typed: Str {
+  open       | "\r"
+  follow     | "n\r"
+  select     | "p"
+  scroll     | " "
+  side       | "\tj"
+  back       | "b"
+  leave      | "\x1b"
+  tag        | "t\x1b[B\r"
+  find       | "/\x15o\x1b[B\r"
+  search     | "s\x15a\x1b[B\r"
+  next_match | "]"
+}
+
+type Action = press(Keys) | save(File, Piece, Piece?) | remove(File)
+
+// All but the trail's row and the footer.
+fn panes_after(edit driver: Driver, keys: Str) -> List<List<Run>> {
+  _ = driver.press(keys)
+  driver.frame().runs()[1..11]
+}
+
+fn route(app: App) -> List<Text> {
+  current = app.reader?.visit else return []
+  app.trail.visits(current).map(visit => app.library.notes[visit.note].path)
+}
+
+// Presses r, and compares all that there is with a fresh start.
+fn check_reading(edit driver: Driver) {
+  before = driver.app
+  screen = driver.press("r")
+  app = driver.app
+  if driver.files.is_empty() {
+    expect screen.contains("no notes") and app.library.notes == before.library.notes
+    expect app.reader?.visit == before.reader?.visit and app.trail == before.trail
+    return
+  }
+
+  var fresh = Driver.new(driver.files.map((path, text) => (path[..], text[..])), (80, 12))
+  fresh.app.finder.set_filter(fresh.app.library.notes, before.finder.query, app.finder.tag_row)
+  fresh.app.search.set_typed(before.search.typed)
+  expect app.finder.tags == fresh.app.finder.tags and app.finder.matches == fresh.app.finder.matches
+  expect app.search.results == fresh.app.search.results
+  expect route(app) == route(before).filter(path => driver.files.has(path))
+
+  // Every step of the trail can be shown and used, and every note opens as it would afresh.
+  var walker = copy driver
+  if walker.app.screen is not :reader {
+    walker.app.screen = if app.reader is none { :finder } else { :reader }
+  }
+
+  for keys in ["f", "b"] { _ = walker.press("{keys}][np".repeat(route(app).size)) }
+  for id in 0..driver.files.size {
+    walker.app.open(id)
+    fresh.app.open(id)
+    expect panes_after(edit walker, "") == panes_after(edit fresh, "")
+    expect panes_after(edit walker, end) == panes_after(edit fresh, end)
+  }
+}
+
+test "whatever was done and has changed, r gives what a fresh start would" (
+  rounds: List<List<Action>>,
+) {
+  pieces = Piece.all.map(piece => piece.text)
+  texts = File.all.map(file => pieces[Int(file)..].join("\n\n"))
+  var driver = Driver.new(File.all.map(file => (file.path, texts[Int(file)][..])), (80, 12))
+  _ = driver.press("\rn")
+  for actions in rounds.first_items(3) {
+    for action in actions.first_items(10) {
+      match action {
+        :press(keys) => {
+          _ = driver.press(keys.typed)
+          is_typing = driver.app.is_searching or driver.session.focused_name() == "filter"
+          if is_typing or driver.app.choice is not none or driver.app.trail_row is not none {
+            _ = driver.press(escape)
+          }
+        }
+        :save(file, first, second) =>
+          driver.files[file.path] = "{first.text}\n\n{second?.text else ""}"
+        :remove(file) => _ = driver.files.swap_remove(file.path)
+      }
+    }
+
+    check_reading(edit driver)
+  }
 }

@@ -60,6 +60,7 @@ const keys: List<Text> = [
   "/",
   "?",
   "s",
+  "r",
   "]",
   "[",
   up,
@@ -118,6 +119,7 @@ type Step =
   | back
   | forward
   | jump(u8)
+  | add_unrelated_note
 
 // Presses Enter, and takes the second note of any choice. Returns whether that should open a note.
 fn follow_selected(edit driver: Driver) -> Bool {
@@ -158,6 +160,10 @@ test "back, forward and jumps agree with a plain list of screens" (steps: List<S
       :jump(row) => {
         position = row % screens.size
         _ = driver.press("t\x1b[H{down.repeat(position)}\r")
+      }
+      :add_unrelated_note => {
+        driver.files["Aa{driver.files.size}.md"] = ""  // It comes first, so every id changes.
+        expect driver.press("r").contains("1 new, 0 changed, 0 gone")
       }
     }
 

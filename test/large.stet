@@ -55,5 +55,11 @@ fn main() {
   screen.press("\r]", "Match 1 of 1.")
   screen.press("s\x15start nick", "1 result in 1 note")
   screen.press("\r]", "Match 2 of 50,001")
+  screen.press("r", "Read again: nothing has changed")
+  save("One sentence", "Start " + "[[Fork 0]] nick 1 `[[ ".repeat(50_000) + "finish\n\nMore.")
+  save("Aardvark", "It comes first.")
+  screen.press("r", "Read again: 1 new, 1 changed, 0 gone")
+  screen.press("]", "Match 3 of 50,001")
+  screen.press("t\x1b[H\r", "│ Topic 998")  // Hub's side pane was left at its end.
   screen.quit()
 }
