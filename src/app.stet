@@ -1,6 +1,7 @@
 // The program's state, and what the user can do to it. It knows nothing about keys or drawing.
 import ./changes
 import ./directory { NoteId }
+import ./filter
 import ./finder { Finder }
 import ./folder { Contents }
 import ./library { Library, Reference }
@@ -227,8 +228,29 @@ pub fn App.start_filter(edit self) {
   @screen = :filter
 }
 
+// The list, the tags, the search and the open note are all worked out from this library.
+spec fn App.is_up_to_date(self) -> Bool {
+  @finder.tags.value == filter.tag_tree(@library.notes)
+    and @finder.matches == filter.matching(@library.notes, @finder.query, @finder.tag())
+    and identical(@search.index.library.value, @library.value)
+    and if @reader is some(shown) { identical(shown.library.value, @library.value) }
+}
+
 // Takes in what the folder now holds.
 pub fn App.read_again(edit self, contents: Contents) {
+  // With no notes, I keep all that I had.
+  claim if contents.notes.is_empty() { identical(self, App { ..old self, message: @message }) }
+
+  // Otherwise either no file has changed and nothing moves, or nothing is left of the old notes.
+  claim if not contents.notes.is_empty() {
+    (changes.is_unchanged((old @library).notes, contents.notes)
+        and identical(self, App { ..old self, message: @message, problems: @problems }))
+      or (identical(@library.value, Library.new(contents.notes)) and @is_up_to_date())
+  }
+
+  claim if not contents.notes.is_empty() { @problems.value == contents.problems }
+  claim @finder.query == (old @finder).query and @search.typed == (old @search).typed
+
   if contents.notes.is_empty() {
     @message = "The folder has no notes now"
     if contents.problems.first() is some(first) {
@@ -252,6 +274,8 @@ pub fn App.read_again(edit self, contents: Contents) {
 
 // A visit holds positions in its library, so each has to be found again in the next.
 fn App.carry_visits_over(edit self, next: Frozen<Library>) {
+  claim if @reader is some(shown) { identical(shown.library.value, next.value) }
+
   current = @reader.take() else return
   before = @library
   @trail.carry_over(visit => {

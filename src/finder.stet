@@ -40,6 +40,10 @@ pub fn Finder.set_filter(edit self, notes: [Note], query: Str, tag_row: Size) {
 // Returns the finder for a later reading of the notes. It has the same filter, and the same tag and
 // selected file if they're still there.
 pub fn Finder.carried_over(self, before: [Note], after: [Note]) -> Finder {
+  // Nothing in the tree or the list is left over from the earlier reading.
+  claim result.query == @query and result.tags.value == filter.tag_tree(after)
+  claim result.matches == filter.matching(after, @query, result.tag())
+
   var next = Finder.new(after)
   position = next.tags.value.find_where(each => each.key[..] == @tag())
   next.set_filter(after, @query, position.map(at => at + 1) else 0)

@@ -18,7 +18,7 @@ pub data Hit { note: NoteId, spot: Spot? }
 pub data Results { hits: List<Hit> = [], note_count: Size = 0 }
 
 // Each note has a passage for each of its blocks.
-pub type Index { library: Frozen<Library>, passages: List<List<Passage>> }
+pub type Index { pub readonly library: Frozen<Library>, passages: List<List<Passage>> }
   // No text is left out or out of date.
   claim @passages.size == @library.notes.size
   claim every id, note in @library.notes { has_text_of(@passages[id], note) }

@@ -27,7 +27,7 @@ pub data Visit {
 }
 
 pub type Reader {
-  library: Frozen<Library>,
+  pub readonly library: Frozen<Library>,
   pub readonly visit: Visit,
   pub readonly lines: Frozen<List<Line>>,
   pub readonly backlinks: Frozen<Backlinks>,
@@ -210,6 +210,9 @@ pub fn Reader.at(self, take library: Frozen<Library>, visit: Visit) -> Reader {
 
 // Returns a reader at the same spot in `note`, which has this one's file in a later reading.
 pub fn Reader.carried_over(self, take library: Frozen<Library>, note: NoteId) -> Reader {
+  claim identical(result.library.value, library.value)
+  claim result.visit.note == note and result.visit.terms == @visit.terms
+
   var next = @at(library, Visit { note, pane: @visit.pane, terms: @visit.terms })
   if next.wording() == @wording() {
     next.visit = Visit { ..@visit, note }
