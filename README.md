@@ -120,6 +120,15 @@ names count as the same, and how long a name is.
   query, ignoring case, accents and spacing, where a sentence starts and ends, the order of the results
   and the count of notes are only tested, against a plain version. Which characters are highlighted, how
   a sentence is cut, and that the current match is its first and is in view are only tested too.
+- **Reading again.** If `r` finds no notes, only the message changes. Otherwise either every file has
+  the text that it had and nothing moves, or the library is the one that a fresh start builds from those
+  notes, and the list, the tags, the search and the open note all come from it. The filter and the query
+  are kept. The open note is the same file, or else no note is shown. Carrying the trail over drops just
+  the steps whose files have gone, and the others keep their files. A page that reads as before keeps
+  its current match, and its place too unless its selection is dropped. Any other has no link selected.
+  Which pages read as before, when a selection is dropped, where a changed page is scrolled to, what's
+  selected in the list, the search and the side pane, which step stands in for one that has gone, the
+  message's counts, and keeping all when the folder can't be read are only tested.
 
 The limits in package.stet, which are enforced as the program runs, let it read the folder and change
 nothing. That every note is loaded or reported is only tested, on a simulated disk that fails. Drawing,

@@ -276,19 +276,22 @@ pub fn App.read_again(edit self, contents: Contents) {
 fn App.carry_visits_over(edit self, next: Frozen<Library>) {
   claim if @reader is some(shown) { identical(shown.library.value, next.value) }
 
-  current = @reader.take() else return
-  before = @library
-  @trail.carry_over(visit => {
-    note = try changes.same_file(before.notes, visit.note, next.notes)
-    current.at(before, visit).carried_over(next, note).visit
-  })
+  // The open note is the same file, on the same screen. If that has gone, no other is shown for it.
+  claim if old @reader is some(former) {
+    match changes.same_file(@library.notes, former.visit.note, next.notes) {
+      some(note) => @visit()?.note == note and @screen == old @screen
+      none => @screen is not :reader
+    }
+  }
 
-  if changes.same_file(before.notes, current.visit.note, next.notes) is some(note) {
+  current = @reader.take() else return
+  @trail = @trail.carried_over(current, next)
+  if changes.same_file(@library.notes, current.visit.note, next.notes) is some(note) {
     @reader = current.carried_over(next, note)
     return
   }
 
-  @message.add(". {before.notes[current.visit.note].path} has gone.")
+  @message.add(". {@library.notes[current.visit.note].path} has gone.")
   if @screen is :reader { @screen = :finder }
   @reader = current.at(next, @trail.take_nearest() else return)
 }

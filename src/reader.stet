@@ -213,6 +213,17 @@ pub fn Reader.carried_over(self, take library: Frozen<Library>, note: NoteId) ->
   claim identical(result.library.value, library.value)
   claim result.visit.note == note and result.visit.terms == @visit.terms
 
+  // A page that reads as before keeps its current match. Unless its selection is dropped, it keeps
+  // that and its top too. Any other page has no link selected.
+  claim if result.wording() == @wording() {
+    result.visit.current_match == @visit.current_match
+      and if @visit.selected is none or result.visit.selected is not none {
+        result.visit == Visit { ..@visit, note, backlink: result.visit.backlink }
+      }
+  } else {
+    result.visit.selected is none
+  }
+
   var next = @at(library, Visit { note, pane: @visit.pane, terms: @visit.terms })
   if next.wording() == @wording() {
     next.visit = Visit { ..@visit, note }

@@ -1,5 +1,8 @@
 // The visits before and after the current one, which the reader holds.
-import ./reader { Visit }
+import ./changes
+import ./library { Library }
+import ./note { Note }
+import ./reader { Reader, Visit }
 
 // In both lists, the visit that's nearest to the current one comes last.
 pub type Trail { pub readonly earlier: List<Visit> = [], pub readonly later: List<Visit> = [] }
@@ -24,10 +27,38 @@ pub fn Trail.forward(edit self, current: Visit) -> Visit? {
   next
 }
 
-// Replaces each visit, and drops those that have no replacement.
-pub fn Trail.carry_over(edit self, replacement: fn(Visit) -> Visit?) {
-  @earlier = @earlier.filter_map(visit => replacement(visit))
-  @later = @later.filter_map(visit => replacement(visit))
+// Returns the trail for a later reading. Each visit is carried over as if `current` showed it.
+pub fn Trail.carried_over(self, current: Reader, next: Frozen<Library>) -> Trail {
+  claim follows_files(@earlier, current.library.notes, result.earlier, next.notes)
+  claim follows_files(@later, current.library.notes, result.later, next.notes)
+
+  Trail { earlier: carry_over(@earlier, current, next), later: carry_over(@later, current, next) }
+}
+
+// Says that just the visits whose files have gone are dropped, and that the others keep their
+// files.
+spec fn follows_files(former: [Visit], before: [Note], visits: [Visit], after: [Note]) -> Bool {
+  visits.map(visit => visit.note)
+    == former.filter_map(visit => moved_note(before, visit.note, after))
+}
+
+spec fn moved_note(before: [Note], id: Size, after: [Note]) -> Size? {
+  path = (try before.get(id)).path
+  after.find_where(each => each.path == path)
+}
+
+fn carry_over(visits: [Visit], current: Reader, next: Frozen<Library>) -> List<Visit> {
+  claim follows_files(visits, current.library.notes, result, next.notes)
+
+  var carried = List<Visit>()
+  for index, visit in visits {
+    invariant follows_files(visits[..index], current.library.notes, carried, next.notes)
+
+    note = changes.same_file(current.library.notes, visit.note, next.notes) else continue
+    carried.push(current.at(current.library, visit).carried_over(next, note).visit)
+  }
+
+  carried
 }
 
 // Removes the visit that takes the place of a current one that has gone.
