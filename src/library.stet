@@ -334,10 +334,6 @@ pub fn Library.candidates_for(self, target: NoteId) -> List<Size> {
     if @targets(each).has(target) { keys.has(each.name else "") }
   }
 
-  prove every at, each in @references {
-    if @targets(each).has(target) { positions.has(at) }
-  }
-
   positions.sorted()
 }
 
