@@ -118,6 +118,23 @@ test "a page that has changed stays as many rows from the top, as far as it can"
   expect panel(driver.press("r"), 0) == ["Entry 1.", "Entry 2.", "Entry 3."]
 }
 
+test "so does a step of the trail, even if r is typed before the last note is drawn" {
+  var driver = Driver.new([("Log.md", entries(500)), ("Zed.md", "")])
+  expect driver.press("\r j").lines()[2].contains("Entry 11.")
+  driver.files["Log.md"] = "New.\n\n" + entries(500)
+  keys = each("/zed\rrb", "/zed\rbr", "/zed\r{escape}r{escape}b")
+  expect driver.press(keys).lines()[2].contains("Entry 10.")
+}
+
+test "a list that was scrolled far shows all that's left of it" {
+  files = List.filled_by(100, n => ("{n}.md", "#t{n}"))
+  var driver = Driver.new(files.map(file => (file.0[..], file.1[..])))
+  _ = driver.press(each(end, "t{end}"))
+  driver.files.retain((path, _) => path is "1.md" | "2.md")
+  screen = driver.press("r")
+  expect listed(screen) == ["1  1.md", "2  2.md"] and panel(screen, 0).size == 3
+}
+
 test "if the folder can't be read, or has no notes, all is kept" {
   var driver = start()
   (before, files) = (driver.press("{down}\rn"), driver.files)
