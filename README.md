@@ -77,10 +77,10 @@ use any of those names, or a path. `![[…]]` embeds a note or a section. NOTES.
 - With NO_COLOR set, matches are only in italics, and the current one is bold too.
 
 ## What's proved
-The proofs start from the notes as they were parsed, and stop before anything is drawn. Apart from
-the one that embeds end, they're about calls that return, so they don't rule out a panic. Decoding a
-file, and reading a note's links, headings, names and tags from its text, are only tested. So are which
-names count as the same, and how long a name is.
+The proofs start from the notes as they were parsed, and stop before anything is drawn. So reading a
+file is only tested: decoding it, splitting it into paragraphs and lists, telling its text from its
+markup, and finding its links, headings, names and tags. So are which names count as the same, and how
+long a name is. The proofs don't rule out a crash, nor a hang anywhere but in filling in embeds.
 
 - **Backlinks.** No note is lost from the library. A paragraph has a sentence among a note's links
   just when one of its own links leads to that note. Every mention that was found in another note is
@@ -120,15 +120,15 @@ names count as the same, and how long a name is.
   query, ignoring case, accents and spacing, where a sentence starts and ends, the order of the results
   and the count of notes are only tested, against a plain version. Which characters are highlighted, how
   a sentence is cut, and that the current match is its first and is in view are only tested too.
-- **Reading again.** If `r` finds no notes, only the message changes. Otherwise either every file has
-  the text that it had and nothing moves, or the library is the one that a fresh start builds from those
-  notes, and the list, the tags, the search and the open note all come from it. The filter and the query
-  are kept. The open note is the same file, or else no note is shown. Carrying the trail over drops just
-  the steps whose files have gone, and the others keep their files. A page that reads as before keeps
-  its current match, and its place too unless its selection is dropped. Any other has no link selected.
-  Which pages read as before, when a selection is dropped, where a changed page is scrolled to, what's
-  selected in the list, the search and the side pane, which step stands in for one that has gone, the
-  message's counts, and keeping all when the folder can't be read are only tested.
+- **Reading again.** If `r` finds no notes, only the message changes. If it finds that any note is new,
+  changed or gone, then the list, the tags, the search and the open note all come from just the notes
+  that a fresh start would have. What's typed in the filter and the search is kept. Keeping all when the
+  folder can't be read is only tested, as are the message's counts.
+- **Keeping your place after `r`.** This is only tested as a whole, including the chosen tag, the
+  scrolling, what stays selected, and that nothing moves if nothing has changed. Some of its parts are
+  proved, but not that `r` puts them together rightly. Those parts find the open note's file again, drop
+  just the trail's steps whose files have gone, keep the current match on a page that reads as before,
+  and select no link on any other.
 
 The limits in package.stet, which are enforced as the program runs, let it read the folder and change
 nothing. That every note is loaded or reported is only tested, on a simulated disk that fails. Drawing,
