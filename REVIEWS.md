@@ -51,3 +51,87 @@ Each of these was seen. They follow NOTES.md or README.md, or could fairly be me
    Its steps are dropped for good, and a note that's empty for one `r` loses its place.
 8. **Should more emphasis be read?** `**bold *both***` and `これは**重要**です` keep their asterisks, so a
    search for a phrase that runs over them, such as `は重要`, finds nothing.
+
+## 2027-01-07, a second review, of e615a37
+
+The code is the same as above, so that review's bug and questions are still open.
+
+### What was tried
+All of it was with the built program, on a terminal, and aimed at what the first review left out.
+- Runbooks with indented commands, tables, task lists, fences in lists, nested front matter, and
+  terminal escapes in a note and in a file's name.
+- The same word spelled in two of Unicode's ways, in eight scripts, as a link, a filter and a search.
+- 100 rounds of moving about a page, opening a search result, resizing and going back, with the screens
+  compared. Also long lists of notes, tags, results and choices, and keys pressed over a choice.
+- A folder that's hidden, inside another, too deep to read or not a folder, no terminal, and three signals.
+- `r` on 5,000 notes with a trail of up to 200 steps, and pages that embed up to 1,000 notes.
+
+Files that are denied by permissions still haven't been tried, since this session runs as root too.
+
+### Bug 1: an indented `# comment` cuts an embed short, and takes away the note's title
+Take this runbook.md:
+
+    # Release runbook
+
+    ## Rollback
+
+    Run this:
+
+        # stop the workers first
+        systemctl stop workers
+
+    Then restore the database.
+
+    ## Contacts
+
+Oncall.md holds `![[runbook#Rollback]]` and `See [[Release runbook]].`
+
+- **Right:** Oncall shows all of Rollback, down to "Then restore the database." The note's title is
+  "Release runbook", and the link opens it and is among its backlinks. That's what happens without the
+  comment's line. In Markdown, a line that's indented by four spaces outside a list isn't a heading.
+  NOTES.md says that indented text isn't code, so that its links count, but not that it makes headings.
+- **Seen:** the embed ends at "Run this:", with no notice, so the steps of the rollback are missing. The
+  note is listed as "runbook". Following `[[Release runbook]]` says "No note has that name.", and that
+  link isn't among the backlinks. On the note's own page the comment has lost its `#`, so it reads like
+  a command. A tab does the same as four spaces.
+
+### Bug 2: the filter and the search miss Japanese and Korean that's stored decomposed
+Take ガイド.md, 서울.md, and Trip.md holding "Read ガイド in 서울 now." Save the names and the text in
+Unicode's form NFD, as files from a Mac are often named. So ガ is U+30AB U+3099, and 서 is U+1109 U+1165.
+Then type `ガイド` or `서울` in the usual, composed form.
+
+- **Right:** the filter lists that note, and the search gives it and Trip's sentence. The two forms are
+  the same text, and look alike. The search misses nothing (rule 9), and both ignore accents. A link that's
+  typed composed does reach the decomposed ガイド, and `café`, `Việt` and `йод` are found in either form.
+- **Seen:** the filter says "No note fits.", and the search says "No results." It's the same with composed
+  notes and a decomposed query, and with Tamil `கொடி` and Bengali `বোন`.
+
+### Bug 3, a small one: the percentage above a page is missing or wrong until the next key
+Log.md holds `[[Ann]]` and the 100 paragraphs "Entry 1." to "Entry 100." On 80 columns and 24 rows, open
+it from the list, and its pane is titled "Log · 9%". Follow the link, and press `b`.
+
+- **Right:** "Log · 9%" again, since going back puts me exactly where I was (rule 5). A title with no
+  percentage otherwise means that the whole note is in view.
+- **Seen:** just "Log", until another key is pressed. The same goes for reaching Log by a link, by the side
+  pane or by `f`. After the terminal grows to 50 rows it still says 9%, and the next key makes that 22%.
+
+### For the owner to decide
+Each of these was seen too. They're numbered on from those above.
+
+9. **Should commands outside a fence be shown as they're written?** In an indented block of a .txt note,
+   `rm -rf /srv/*/tmp/*` is shown as `rm -rf /srv//tmp/`, and `if [[ -z "$A" || -z "$B" ]]; then` as
+   `if | -z "$B"; then`. A reader who copies one gets another command. `__init__.py` is shown as
+   `init.py`, and the search for `__init__` finds nothing.
+10. **Should a table without bars at its edges be a table?** `Owner | Project` above `--- | ---` and its
+    rows is run together as one paragraph. A row that ends in "Apollo" above one that starts with "11" is
+    then a mention of Apollo 11.
+11. **Should `...` close front matter,** as it does in YAML and Pandoc? If such a note has a `---` rule
+    further down, all the text above that is read as front matter. A paragraph "Tags: secret words"
+    vanishes from the page and the search, and one that starts with "Title:" renames the note.
+12. **Should a tag be found as it's written?** `#node.js`, `#v1.2` and `#c++` in a note's text are the tags
+    #node, #v1 and #c, so the search for any of the three as written says "No results."
+13. **Is "d'Apollo" a mention of Apollo?** It isn't, and nor is "l'Apollo 11" or "Ann'll". French and
+    Italian notes would lose many mentions.
+14. **Is `r` quick enough with a long trail?** README.md says that it takes about as long as starting,
+    which was 1 second. After 100 visits to a page of 1 MB it took 5 seconds, and 11 if that page embeds
+    1,000 notes.
