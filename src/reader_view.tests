@@ -152,3 +152,13 @@ test "a spaced line of marks is drawn as a rule" {
   expect rows[..8] == ["One", rule, "Two", rule, "Three", rule, "", "• • item"]
   expect driver.app.library.notes[0].blocks.count(block => block.kind is :paragraph) == 3
 }
+
+test "the title has its percentage at once after b, and after a resize" {
+  entries = List.filled_by(100, n => "Entry {n + 1}.").join("\n\n")
+  var driver = Driver.new([("Ann.md", "Hello."), ("Log.md", "[[Ann]]\n\n{entries}")])
+  expect driver.press("{down}\r").contains("╭ Log · 9% ─")
+  expect driver.press("n\r").contains("╭ Ann ─")
+  expect driver.press("b").contains("╭ Log · 9% ─")
+  driver.session.resize((80, 50))
+  expect driver.frame().text().contains("╭ Log · 22% ─")
+}
