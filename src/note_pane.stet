@@ -10,20 +10,18 @@ import ./reader { Reader }
 import ./styles
 
 pub fn show(library: Library, edit reader: Reader) {
-  border = styles.border(reader.visit.pane is :note)
-  ui.panel(
-    title(library, reader),
-    width: :fill,
-    height: :fill,
-    padding: (1, 0),
-    border_style: border,
-    () => {
-      ui.with_size((columns, rows) => {
-        reader.resize(columns, rows)
-        ui.canvas((edit frame) => draw(edit frame, library, reader))
-      })
-    },
-  )
+  // The title depends on the size too, so that's measured outside the border and the padding.
+  ui.with_size((columns, rows) => {
+    reader.resize(max(columns - 4, 1), max(rows - 2, 0))
+    ui.panel(
+      title(library, reader),
+      width: :fill,
+      height: :fill,
+      padding: (1, 0),
+      border_style: styles.border(reader.visit.pane is :note),
+      () => { ui.canvas((edit frame) => draw(edit frame, library, reader)) },
+    )
+  })
 }
 
 pub fn handle_keys(edit reader: Reader) {
