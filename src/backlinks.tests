@@ -157,3 +157,16 @@ test "an overlong name isn't mentioned along with a shorter way to spell it" {
   expect backlinks_of([("a.md", short), ("b.md", long), ("c.md", name)]).1.has(name)
   expect backlinks_of([("b.md", long), ("a.md", short), ("c.md", name)]) == ([], [])
 }
+
+const prices = """
+  Prices etc. are with Ann at 5 p.m. on Jan. 5.
+
+  See ann@www.example.org now.
+
+  Buy pens etc. Desk has them.
+  """
+
+test "etc., p.m. and a month don't cut a sentence short" {
+  expect backlinks_of([("Ann.md", "Hello."), ("Prices.md", prices)])
+    == ([], ["Prices etc. are with Ann at 5 p.m. on Jan. 5."])
+}
