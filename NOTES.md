@@ -31,7 +31,7 @@ None.
 - Only fences and backticks make code. Indented text isn't code, so its links count.
 - A block of code runs to a fence that's indented less than four columns further than its first, or else to the end of its quote or its note. A heading in a quote is neither a title nor a section.
 - A line of three or more of one of `*`, `-` and `_`, with only spaces or tabs between them, is a rule. That holds in a quote, but not after a bullet. A spaced one never opens or closes front matter, or makes a heading of the line above it.
-- A sentence ends at a full stop, ! or ? and a space, but not inside a link or a mention, or after a common abbreviation such as "Dr.". It never runs past its paragraph or list item.
+- A sentence ends at a full stop, ! or ? and a space, but not inside a link or a mention, or after a common abbreviation such as "Dr.". Nor does it end after "etc.", "a.m.", "p.m." or an English month's short name, in any case, if a lower-case letter or a digit comes next. "Sept." is such a name, but "May." isn't. A sentence never runs past its paragraph or list item.
 - An embed counts as a link. A sentence is listed once, and as a link if it both links and mentions. A very long one is cut to 200 bytes on each side.
 - A link to a section that's missing still counts, and opens the note at its top with a message. Of two headings that are alike, the first is meant.
 - An embed of a missing note, a missing section or an ambiguous name shows a notice. Following an ambiguous one offers the choice, and opens that note.

@@ -26,6 +26,14 @@ pub fn around(text: Str, spans: [Span]) -> List<Span> {
 
 const abbreviations: List<Text> = ["cf", "dr", "e.g", "i.e", "mr", "mrs", "ms", "prof", "st", "vs"]
 
+// These often end a sentence too, so what follows them decides.
+const closing_abbreviations: List<Text> = [
+  "etc", "a.m", "p.m", "jan", "feb", "mar", "apr", "jun", "jul", "aug", "sep", "sept", "oct", "nov",
+  "dec",
+]
+
+const time_bytes = ascii_set("0123456789.")
+
 fn is_stop(c: Char) -> Bool { c is '.' | '!' | '?' | '؟' | '।' or is_wide_stop(c) }
 
 // These need no space after them.
@@ -39,20 +47,30 @@ fn ends(text: Str) -> List<Size> {
   while rest.next_char() is some(stop) {
     if not is_stop(stop) { continue }
     before = text[..text.size - rest.size - stop.utf8_size()]
-    (_, closed) = unicode.split_prefix_where(rest, c => is_stop(c) or is_closer(c))
+    (closers, closed) = unicode.split_prefix_where(rest, c => is_stop(c) or is_closer(c))
     (spaces, next) = unicode.split_prefix_where(closed, c => c.is_space())
     rest = next
     if rest.is_empty() or (spaces.is_empty() and not is_wide_stop(stop)) { continue }
-    if stop != '.' or not ends_in_abbreviation(before) { found.push(text.size - rest.size) }
+    if stop == '.' and goes_on(last_word(before), closers, rest) { continue }
+    found.push(text.size - rest.size)
   }
 
   found + [text.size]
 }
 
-fn ends_in_abbreviation(text: Str) -> Bool {
+fn last_word(text: Str) -> Text {
   (_, word) =
     unicode.split_suffix_where(text, c => unicode.is_letter(c) or c.is_digit() or c == '.')
-  abbreviations.has(word.lower_ascii())
+  word.lower_ascii()
+}
+
+// Says whether a sentence goes on after a word's full stop. `closers` come right after that stop.
+fn goes_on(word: Str, closers: Str, rest: Str) -> Bool {
+  if abbreviations.has(word) { return true }
+  closing_abbreviations.has(word.trim_start_chars(time_bytes))  // A time may be written 5p.m.
+    and not closers.chars.any(c => is_stop(c))
+    and rest.bytes.decode_char(0) is some((next, _))
+    and (unicode.is_lower(next) or unicode.is_digit(next))
 }
 
 test "a sentence doesn't end inside a span" {
