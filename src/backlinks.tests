@@ -170,3 +170,9 @@ test "etc., p.m. and a month don't cut a sentence short" {
   expect backlinks_of([("Ann.md", "Hello."), ("Prices.md", prices)])
     == ([], ["Prices etc. are with Ann at 5 p.m. on Jan. 5."])
 }
+
+test "an e-mail address that has www. in it may be a nickname" {
+  desk = ("Desk.md", "---\nalias: ann@www.example.org\n---")
+  expect backlinks_of([desk, ("Ann.md", "Hello."), ("Prices.md", prices)])
+    == ([], ["See ann@www.example.org now.", "Desk has them."])
+}
