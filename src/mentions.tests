@@ -346,3 +346,18 @@ test "a name that ends inside an e-mail address doesn't beat a shorter one" {
 test "a long run of @ signs or of an address's marks isn't read again for each" {
   expect mentioned(["Cat"], "{each("a@", "a-", "a@b.").repeat(100_000)}x@y.z cat") == ["cat"]
 }
+
+test "an e-mail address is mentioned whatever its parts are, unless it's in a URL" (
+  is_www: [Bool; 4],
+) {
+  parts = is_www.map(each => if each { "www" } else { "ann" })
+  email = "{parts[0]}.{parts[1]}@{parts[2]}.{parts[3]}.org"
+  for (before, after) in [("", " "), ("\"", "\" "), ("**", "**,"), ("<", ">"), ("[", "];")] {
+    written = "{before}{email}{after}"
+    expect mentioned([email, "Cat"], "{written}{written}Cat") == [email, email, "Cat"]
+  }
+
+  for url in ["https://", "https://x.example/?to=", "www.x.example/"] {
+    expect mentioned([email, "Cat"], "{url}{email}/cat").is_empty()
+  }
+}
