@@ -27,7 +27,7 @@ None.
 - Only titles and nicknames are mentions, and not file names or paths. A name with no letter or digit is never mentioned.
 - "Ann's" and "Ann-like" mention Ann, but "Ann_2" and "Ann.txt" don't. Nor does "Annex" with soft hyphens, joiners or direction marks in it. Words are those of the text as it's shown, so `[[Jo]]Ann` is one. Each Chinese or Japanese ideograph is a word. Length is in characters, with accents composed and a run of spaces as one. Of two titles that are as long, the earlier wins.
 - An e-mail address is one word. It's a run of ASCII letters, digits and `. _ % + -`, then `@`, then two or more runs of ASCII letters, digits and hyphens, joined by dots. No mention starts or ends inside one, but a name may take in the whole of it. "@Ann" is no address, and mentions Ann.
-- Code holds no links, tags or mentions. Nor is there a mention in a link's text, a tag or a URL, which starts with `scheme://` or `www.`. A Markdown `[text](file.md)` isn't a link between notes, so its text may mention one.
+- Code holds no links, tags or mentions. Nor is there a mention in a link's text, a tag or a URL, which starts with `scheme://`, or with a `www.` that isn't in an e-mail address. A Markdown `[text](file.md)` isn't a link between notes, so its text may mention one.
 - Only fences and backticks make code. Indented text isn't code, so its links count.
 - A block of code runs to a fence that's indented less than four columns further than its first, or else to the end of its quote or its note. A heading in a quote is neither a title nor a section.
 - A line of three or more of one of `*`, `-` and `_`, with only spaces or tabs between them, is a rule. That holds in a quote, but not after a bullet. A spaced one never opens or closes front matter, or makes a heading of the line above it.

@@ -1,5 +1,4 @@
 // Says where e-mail addresses are.
-import ./overlaps
 import ./prose { Span }
 
 const mailbox_bytes =
@@ -44,7 +43,7 @@ pub fn insides(text: [u8]) -> List<Bool> {
     }
 
     address = longest_at(text, sign) else continue
-    overlaps.occupy(edit found, Span { start: address.start + 1, end: address.end })
+    for offset in address.start + 1..address.end { found[offset] = true }
   }
 
   found

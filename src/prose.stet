@@ -1,5 +1,6 @@
 // Reads the markup inside one paragraph: links, embeds, tags, code, addresses and emphasis.
 import unicode
+import ./emails
 
 // A range of bytes in a text.
 pub data Span { start: Size, end: Size }
@@ -71,9 +72,10 @@ pub fn parse(source: Str) -> Prose {
 }
 
 fn split(source: Str) -> List<Piece> {
+  is_in_email: List<Bool> = if source.has('@') { emails.insides(source) } else { [] }
   var pieces = List<Piece>(), plain_start: Size = 0, at: Size = 0
   while at < source.size {
-    piece = markup_at(source, at) else {
+    piece = markup_at(source, at, is_in_email.get(at + 1) == true) else {
       at += 1
       continue
     }
@@ -87,7 +89,7 @@ fn split(source: Str) -> List<Piece> {
   pieces
 }
 
-fn markup_at(source: Str, at: Size) -> Piece? {
+fn markup_at(source: Str, at: Size, is_in_email: Bool) -> Piece? {
   match source[at] {
     '\\' if source.get(at + 1) is some(next) and escapable.has(next) => Piece {
       shown: source[at + 1..at + 2],
@@ -101,7 +103,7 @@ fn markup_at(source: Str, at: Size) -> Piece? {
     '*' | '_' => delimiter_at(source, at)
     '(' if source[..at].ends_with("]") and not source[..at].ends_with("]]") =>
       address_from(source, at)
-    _ if starts_address(source, at) => address_from(source, at)
+    _ if starts_address(source, at, is_in_email) => address_from(source, at)
     else => none
   }
 }
@@ -184,12 +186,13 @@ pub fn is_invisible(c: Char) -> Bool {
   Int(c) >= 128 and c != '\u{200b}' and unicode.category(c) is :format
 }
 
-fn starts_address(source: Str, at: Size) -> Bool {
+fn starts_address(source: Str, at: Size, is_in_email: Bool) -> Bool {
   if not scheme_bytes.has(source[at]) or (at > 0 and scheme_bytes.has(source[at - 1])) {
     return false
   }
 
-  source[source.skip(at, scheme_bytes)..].starts_with("://") or source[at..].starts_with("www.")
+  source[source.skip(at, scheme_bytes)..].starts_with("://")
+    or (source[at..].starts_with("www.") and not is_in_email)
 }
 
 // Chinese and Japanese put no space after a URL, so their punctuation ends one.
