@@ -1,3 +1,4 @@
+import unicode
 import ./driver { Driver, down, escape, up }
 import ./samples { team_notes }
 
@@ -95,4 +96,42 @@ test "notes whose titles are alike show their whole paths, and a sentence, at an
   )
   screen = driver.press("syak")
   expect screen.contains("α") and screen.contains("β") and screen.count("One yak.") == 2
+}
+
+fn in_form(text: Str, is_composed: Bool) -> Text {
+  if is_composed { unicode.nfc(text) } else { unicode.nfd(text) }
+}
+
+fn start_in_form(files: [(Str, Str)], is_composed: Bool) -> Driver {
+  saved = files.map(((path, text)) => (in_form(path, is_composed), in_form(text, is_composed)))
+  Driver.new(saved.map(file => (file.0[..], file.1[..])))
+}
+
+test "the filter and the search find decomposed text, and what's typed may be decomposed" {
+  is_composed = each(false, true)
+  var driver = start_in_form(
+    [
+      ("Ann.md", "Hello."),
+      ("ガイド.md", ""),
+      ("서울.md", ""),
+      ("Trip.md", "Read ガイド in 서울 now. கொடி বোন"),
+    ],
+    is_composed,
+  )
+  expect driver.press(in_form("/ガイド", not is_composed)).contains("Notes: 1 of 4")
+  _ = driver.press(escape)
+  expect unicode.nfc(driver.highlighted()) == "ガイド  ガイド.md"
+
+  expect listed(unicode.nfc(driver.press(in_form("s서울", not is_composed))))
+    == ["2 results in 2 notes", "Trip  Trip.md", "Read ガイド in 서울 now.", "서울  서울.md"]
+  _ = driver.press("\r")
+  expect driver.matches() == [in_form("[서울]", is_composed)]
+
+  _ = driver.press("s")
+  for word in ["கொடி", "বোন"] {
+    expect listed(driver.press(clear + in_form(word, not is_composed)))[..2]
+      == ["1 result in 1 note", "Trip  Trip.md"]
+  }
+
+  expect listed(driver.press(clear + each("カイト", "ガイト", "서우"))) == ["No results."]
 }
