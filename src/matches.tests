@@ -1,3 +1,5 @@
+import unicode
+
 // Returns the text with each match in brackets.
 fn marked(text: Str, terms: [Text]) -> Text {
   var shown = "", done: Size = 0
@@ -24,4 +26,17 @@ test "matches that overlap count as one, but not those that only touch" {
 test "part of a character matches all of it, once" {
   expect marked("Maße", ["s"]) == "Ma[ß]e"
   expect marked("ﬁx", each(["ix"], ["fi", "x", "ix"])) == "[ﬁx]"
+}
+
+test "every character that has two forms is matched whole, in either and by either" {
+  for code in 0x80..0x30000 {
+    written = "{Char.of(u32(code)) else continue}"
+    if unicode.nfd(written) == written or written.is_blank() { continue }
+    forms = [written, unicode.nfd(written), unicode.nfc(written)]
+    term = folding.fold(written)
+    for form in forms {
+      expect folding.fold(form) == term
+      if not term.is_empty() { expect marked("1 {form}2", [term]) == "1 [{form}]2" }
+    }
+  }
 }

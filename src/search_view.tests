@@ -135,3 +135,56 @@ test "the filter and the search find decomposed text, and what's typed may be de
 
   expect listed(driver.press(clear + each("カイト", "ガイト", "서우"))) == ["No results."]
 }
+
+// Most have two forms. The others part or join them, or end a sentence.
+const syllables: List<Text> = [
+  "서",
+  "울",
+  "우",
+  "ガ",
+  "カ",
+  "é",
+  "й",
+  "ệ",
+  "≠",
+  "≯",
+  "क़",
+  "\u{3099}",
+  "\u{ad}",
+  "st. ",
+  "。",
+  " ",
+  "\n",
+  "서울서울서울서울서울서울",
+]
+
+fn spelled(choices: [u8]) -> Text {
+  choices.map(choice => syllables[choice % syllables.size]).join("")
+}
+
+// Returns the screen and its highlights, for the filter, the results and the first one's page.
+fn screens(edit driver: Driver, typed: Str) -> List<Text> {
+  var shown = List<Text>()
+  for keys in ["/{typed}", "{escape}s{typed}", "\r", "]"] {
+    shown.append([driver.press(keys)] + driver.matches())
+  }
+
+  shown.map(text => unicode.nfc(text))
+}
+
+test "Unicode's form makes no difference to what's listed or highlighted" (
+  before: List<u8>,
+  sought: (u8, u8?),
+  after: List<u8>,
+) {
+  word = spelled([sought.0] + [sought.1].filter_map(choice => choice))
+  text = spelled(before.first_items(20)) + word + spelled(after.first_items(20))
+  files = [("a{word.trim()}.md"[..], ""), ("b.md", text[..]), ("c.md", word[..])]
+  typed = word.replace("\n", " ")
+  var usual = start_in_form(files, true)
+  expected = screens(edit usual, unicode.nfc(typed))
+  for (is_saved_composed, is_typed_composed) in [(true, false), (false, true), (false, false)] {
+    var driver = start_in_form(files, is_saved_composed)
+    expect screens(edit driver, in_form(typed, is_typed_composed)) == expected
+  }
+}
