@@ -12,7 +12,7 @@ None.
 6. My notes are never changed, and one that can't be read is never left out in silence.
 7. A note reads the same, with the same names, tags, links and mentions, whether it's saved as UTF-8 or as marked UTF-16.
 8. Part of an e-mail address is never a mention.
-9. The search misses nothing and invents nothing. In the notes that fit, each sentence where a match starts is listed once, and no other is.
+9. The search misses nothing and invents nothing. In the notes that fit, each sentence where a match starts is listed once, and no other is. Unicode's form, in a note or in what's typed, makes no difference to that, to the filter or to the highlights.
 10. After `r`, the list, the tags, the search, the open note and any note that I then open have just what a fresh start would give them, embeds and side pane included.
 11. If the folder can't be read again, or has no notes, I keep all that I had.
 
@@ -41,6 +41,7 @@ None.
 - A tag takes in those below it. A number such as #12 isn't a tag. One that's typed in the filter counts as its first 20 levels, as a note's does.
 - A tag may be in emphasis of either kind, as in `_#ops_`. A tag in the text never ends in an underscore, but `#on_call` keeps its own. It can't follow an underscore that's in a word or escaped, so `a_#no` is no tag.
 - In a search, a straight double quote opens or closes a term even inside a word. Spaces at a term's ends don't count, and a term with nothing else, or only accents, is ignored.
+- Text is compared in its composed form, and shown as it's stored. So `カ` doesn't find ガ, nor `우` 울, nor `=` ≠. A match takes in a whole letter, with its marks.
 - An unquoted word of a search is a tag if it starts as a tag in a note's text would, so `#c++` is one, but `#`, `#12` and `#!/bin/sh` are terms. A note has to be under every tag.
 - The search reads an embed's label, like a link's, and a Markdown `[text](file.md)` as it's shown. Bullets, rules, and an embed's caption or notice hold no matches. A match may run past a sentence's end, but not past its paragraph, list item, heading, table row, line of code or line of front matter.
 - Notes that have a sentence in which every term starts a match are listed first. Each group is in the order of the unfiltered list, and a note's results are in the order that they're written. A change to the query selects the first result.

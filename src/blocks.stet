@@ -104,7 +104,9 @@ fn indent_of(text: Str) -> Size { text.size - text.trim_start().size }
 fn inside_quotes(line: Str, quotes: Size) -> Str? {
   var rest = line
   for _ in 0..quotes {
-    rest = (try rest.trim_start().strip_prefix(">")).trim_prefix(" ")
+    rest = try rest.trim_start().strip_prefix(">")
+    if rest.starts_with("\u{338}") { return none }  // That's a decomposed ≯.
+    rest = rest.trim_prefix(" ")
   }
 
   rest

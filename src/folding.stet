@@ -1,24 +1,43 @@
-// How what's typed is compared with a note: without regard to case, accents or spacing.
+// How what's typed is compared with a note: without regard to case, accents, spacing or Unicode's
+// form.
 import text_search
 import unicode
+import ./words { is_attached }
 
-pub fn fold(text: Str) -> Text { text_search.fold(unicode.words(text).join(" ")) }
+// It's composed, so that カ isn't part of ガ, nor 우 of 울.
+pub fn fold(text: Str) -> Text { text_search.fold(unicode.nfc(unicode.words(text).join(" "))) }
+
+// Returns where the character at `at` ends, with all that's attached to it. Nothing is composed
+// across that point. A sentence may end after a space or punctuation, so those stand alone.
+pub fn character_end(text: Str, at: Size) -> Size {
+  var rest = text[at..]
+  first = rest.next_char() else panic("a character starts here")
+  if (rest.get(0) else 0) < 128
+      or first.is_space()
+      or unicode.category(first).label.starts_with("P") {
+    return text.size - rest.size
+  }
+
+  text.size - unicode.split_prefix_where(rest, c => is_attached(c)).1.size
+}
 
 // For each of the first `count` bytes of `fold(text)`, returns where the character that it came
 // from starts. Spaces at the end of the text give one more, as they would if it went on.
 pub fn origins(text: Str, count: Size) -> List<Size> {
   claim result.size == count
 
-  var found = List<Size>(), is_after_space = true
+  var found = List<Size>(), is_after_space = true, end: Size = 0
   found.reserve(count)
   for (at, c) in unicode.char_indices(text) {
     if found.size >= count { break }
+    if at < end { continue }
+    end = character_end(text, at)
     if c.is_space() {
       if not is_after_space { found.push(at) }
-    } else if Int(c) < 128 {
+    } else if end == at + 1 {
       found.push(at)
     } else {
-      found.grow_by(text_search.fold(text[at..at + c.utf8_size()]).size, at)
+      found.grow_by(text_search.fold(unicode.nfc(text[at..end])).size, at)
     }
 
     is_after_space = c.is_space()
@@ -36,7 +55,9 @@ expect origins("aßc", 2) == [0, 1]
 test "each byte comes from the character that adds it" (characters: List<Char>) {
   text = characters.map(c => "{c}").join("") + "и\u{306} ."
   all = origins(text, fold(text).size)
-  for (at, _) in unicode.char_indices(text) {
+  var at: Size = 0
+  while at < text.size {
     expect all.count(origin => origin < at) == fold("{text[..at]}.").size - 1
+    at = character_end(text, at)
   }
 }

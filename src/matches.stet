@@ -25,10 +25,9 @@ pub fn occurrences(folded: [u8], terms: [Text]) -> List<Span> {
 // Turns spans of the folded text into spans of the text itself, which cover whole characters.
 pub fn unfolded(spans: [Span], text: Str) -> List<Span> {
   origins = folding.origins(text, spans.map(span => span.end).max() else return [])
-  spans.map(span => {
-    last = origins[span.end - 1]
-    (_, size) = text.bytes.decode_char(last) else panic("an origin is the start of a character")
-    Span { start: origins[span.start], end: last + size }
+  spans.map(span => Span {
+    start: origins[span.start],
+    end: folding.character_end(text, origins[span.end - 1]),
   })
 }
 

@@ -33,8 +33,16 @@ fn Snippet.cut_start(self, columns: Size) -> Size {
   if tui.display_width(@text.trim()) <= columns { return start }
 
   // The match goes in the middle, unless the text ends sooner. Columns can be counted off as bytes,
-  // since no character has more of the first.
+  // since no character has more of the first. They're composed, so that either form is cut alike.
   half = max(columns - 2 - tui.display_width(@first.of(@text)), 0) / 2
-  room = max(half, columns - 1 - tui.display_width(@text[@first.start..].trim_end()))
-  unicode.grapheme_start(@text, @first.start - @text[..@first.start].last_bytes(room).size)
+  var room = max(half, columns - 1 - tui.display_width(@text[@first.start..].trim_end()))
+  var from = unicode.grapheme_start(@text, @first.start)
+  while from > 0 {
+    previous = unicode.grapheme_start(@text, from - 1)
+    room -= unicode.nfc(@text[previous..from]).size
+    if room < 0 { break }
+    from = previous
+  }
+
+  from
 }

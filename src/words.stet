@@ -18,6 +18,13 @@ fn class_of(c: Char) -> Class {
   }
 }
 
+// Says whether a character is written as part of the one before it. Besides marks, those are the
+// vowels and final consonants of decomposed Korean, and two vowels of Kirat Rai.
+pub fn is_attached(c: Char) -> Bool {
+  c is '\u{1160}'..='\u{11ff}' | '\u{16d67}' | '\u{16d68}'
+    or unicode.category(c) is :nonspacing_mark | :spacing_mark | :enclosing_mark
+}
+
 pub fn has_word(text: Str) -> Bool {
   text.char_list().any(c => c != '_' and class_of(c) is :letter | :katakana | :ideograph)
 }
