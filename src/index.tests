@@ -1,4 +1,4 @@
-import ./samples { library_of, team_notes }
+import ./samples { id_of, library_of, team_notes }
 
 // Returns each result's title, and its sentence if it has one.
 fn found(typed: Str, files: [(Str, Str)] = team_notes()) -> List<Text> {
@@ -156,4 +156,21 @@ test "the search agrees with a plain version" (
   files = List.filled_by(drafts.size, number => ("{number}.md", drafts[number].written()))
   typed = terms.map(term => term.typed).join(" ") + if wants_tag { " #T" } else { "" }
   expect found(typed, files.reversed().map(file => (file.0[..], file.1[..]))) == expected
+}
+
+test "a number that starts a wrapped line is found, and is part of a mention" {
+  (first, rest) = each(("", ""), ("> ", "> "), ("- ", "  "))
+  net = """
+    {first}The gateway listens on port
+    {rest}8080. We copied that from Apollo
+    {rest}11. Nobody knows why.
+    """
+  files = [("Ann.md", "Hello."), ("Apollo.md", ""), ("Apollo 11.md", ""), ("Net.md", net[..])]
+  expect found("8080", files) == ["Net: The gateway listens on port 8080."]
+
+  library = library_of(files)
+  [mention] = library.references else panic("there's one mention")
+  expect library.targets(mention) == [id_of(library, "Apollo 11.md")]
+  expect mention.sentence.span.of(library.block(mention.sentence.place).prose.text).trim()
+    == "We copied that from Apollo 11."
 }
