@@ -111,3 +111,44 @@ test "a line with anything else in it is no rule, and nor is code" {
   text = each("* - *", "* * * a", "+ + +", "= = =", "- * * *", "1. - - -", "```\n* * *")
   expect outline(text).all(((kind, _)) => kind is not :rule)
 }
+
+const wrapped_words: List<Text> = ["port", "8080.", "11)", "0.", "01.", "2.", "[[a", "b]]"]
+
+test "a paragraph reads the same wherever it's wrapped" (
+  words: List<(u8, Bool)>,
+  containers: [Container?; 3],
+  is_after_item: Bool,
+) {
+  around = containers.filter_map(container => container)
+  start = "{if is_after_item { "1. One\n\n" } else { "" }}{around.map(each => each.first).join("")}"
+  margin = around.map(each => each.rest).join("")
+  var whole = "{start}On", wrapped = "{start}On"
+  for (choice, starts_line) in words {
+    word = wrapped_words[choice % wrapped_words.size]
+    whole.add(" {word}")
+    wrapped.add(if starts_line { "\n{margin}{word}" } else { " {word}" })
+  }
+
+  expect parse(wrapped.lines()) == parse(whole.lines())
+}
+
+test "so it does without a quote's mark, and in an item that's written with tabs" {
+  text =
+    each("> On\n80. a", "- > On\n  80. a", "1.\tOn\n\t80. a", "-\tOn\n\t80. a", "On\n    80. a")
+  expect outline(text).map(block => block.1) == ["On 80. a"]
+}
+
+test "a list may start at 1 in mid-paragraph, and its later items at any number" {
+  margin = each("", "> ", "    ")
+  (one, two) = each(("1.", "2."), ("1)", "7)"))
+  between = each("", "\n{margin}   more", "\n{margin}more", "\n{margin}   - inner")
+  all = outline("{margin}Steps:\n{margin}{one} One{between}\n{margin}{two} Two")
+  indent = margin.trim_prefix("> ").size
+  expect all[0] == (:paragraph, "Steps:") and all[1].0 == :item(indent, one)
+  expect all.last() == (:item(indent, two), "Two")
+}
+
+test "a list that isn't in mid-paragraph starts at any number" {
+  above = each("", "a\n\n", "# a\n", "| a |\n", "a\n```\n```\n", "a\n> ", "1. a\n\n   b\n")
+  expect outline("{above}5. Five").last() == (:item(0, "5."), "Five")
+}
