@@ -1,4 +1,5 @@
 // Splits a note's lines into headings, paragraphs, list items and the like.
+import ./nesting { Margin, Nesting }
 import ./prose { Prose }
 
 pub type Kind =
@@ -35,7 +36,14 @@ type Draft { kind: Kind, source: Text = "", quotes: Size }
 
 // A line, split from the marks of quotes and items that it starts with. `indent` and `column` are
 // where its first bullet and its text start, counting from the last quote's mark.
-type Line { text: Str, quotes: Size = 0, bullets: List<Str> = [], indent: Size, column: Size }
+type Line {
+  text: Str,
+  quotes: Size = 0,
+  bullets: List<Str> = [],
+  indent: Size,
+  column: Size,
+  margin: Margin = Margin {},
+}
 
 // What opened a block of code, and where.
 type Fence { marks: Text, quotes: Size, column: Size }
@@ -44,6 +52,7 @@ const digits = ascii_set("0123456789")
 
 pub fn parse(lines: [Str]) -> List<Block> {
   var drafts = List<Draft>(), open_fence: Fence? = none
+  var containers = List<nesting.Container>(), is_in_paragraph = false
   for with_tabs in lines {
     written = with_tabs.replace("\t", "    ")
     if open_fence is some(fence) and inside_quotes(written, fence.quotes) is some(code) {
@@ -56,7 +65,19 @@ pub fn parse(lines: [Str]) -> List<Block> {
       continue
     }
 
-    line = Line.new(written)
+    var line = Line.new(written)
+    margin = if with_tabs.has('\t') {
+      Line.new(with_tab_stops(with_tabs)).margin
+    } else {
+      line.margin
+    }
+
+    inside = Nesting.new(containers, margin)
+    is_wrapped =
+      is_in_paragraph and inside.starts_list() and line.bullets[0] is not "•" | "1." | "1)"
+    if is_wrapped { line = Line.as_text(written, inside.quotes()) }
+
+    count = drafts.size
     open_fence =
       fence_of(line.text).map(marks => Fence { marks, quotes: line.quotes, column: line.column })
     if open_fence is none {
@@ -64,6 +85,10 @@ pub fn parse(lines: [Str]) -> List<Block> {
     } else if not line.bullets.is_empty() {
       drafts.push(classify(Line { ..line, text: "" }))
     }
+
+    // A paragraph's later lines needn't repeat its margin.
+    is_in_paragraph = open_fence is none and drafts.last()?.kind is some(:paragraph | :item(_, _))
+    if not is_in_paragraph or drafts.size > count { containers = inside.kept + inside.opened }
   }
 
   if drafts.last()?.kind == :blank { _ = drafts.pop() }
@@ -81,21 +106,45 @@ pub fn parse(lines: [Str]) -> List<Block> {
 
 fn Line.new(written: Str) -> Line {
   var rest = written, quoted = written, quotes: Size = 0, bullets = List<Str>()
+  var marks = List<nesting.Container>()
+  end = written.trim_end().size
   loop {
+    start = end - rest.trim().size
     if inside_quotes(rest, 1) is some(inside) {
       (rest, quoted) = (inside, inside)
       quotes += 1
+      marks.push(nesting.Container { is_quote: true, mark: start, text: start + 2 })
     } else if rest.trim().cut(' ') is (marker, some(inside))
         and bullet_for(marker) is some(bullet)
         and not (bullets.is_empty() and is_rule(rest.trim())) {
       rest = inside
       bullets.push(bullet)
+      marks.push(nesting.Container { is_quote: false, mark: start, text: end - inside.trim().size })
     } else {
       text = rest.trim()
       column = quoted.trim_end().size - text.size
-      return Line { text, quotes, bullets, indent: indent_of(quoted), column }
+      margin = Margin { marks, text: if text.is_empty() { none } else { start } }
+      return Line { text, quotes, bullets, indent: indent_of(quoted), column, margin }
     }
   }
+}
+
+// Reads all that follows the marks of this many quotes as text.
+fn Line.as_text(written: Str, quotes: Size) -> Line {
+  rest = inside_quotes(written, quotes) else panic("it has those marks")
+  Line { text: rest.trim(), quotes, indent: indent_of(rest), column: indent_of(rest) }
+}
+
+// A tab in an indent is four columns, but one after a bullet only reaches the next tab stop.
+fn with_tab_stops(line: Str) -> Text {
+  var spaced = "", rest = line
+  while rest.cut('\t') is (before, some(after)) {
+    spaced.add(before)
+    spaced.add(" ".repeat(if spaced.ends_with(" ") { 4 } else { 4 - spaced.size % 4 }))
+    rest = after
+  }
+
+  spaced + rest
 }
 
 fn indent_of(text: Str) -> Size { text.size - text.trim_start().size }
