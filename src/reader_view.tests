@@ -162,3 +162,40 @@ test "the title has its percentage at once after b, and after a resize" {
   driver.session.resize((80, 50))
   expect driver.frame().text().contains("╭ Log · 22% ─")
 }
+
+const commands: List<Text> = [
+  "# stop the workers first",
+  "rm -rf /srv/*/tmp/*",
+  `if [[ -z "$A" || -z "$B" ]]; then`,
+  "cat __init__.py",
+  "tell [[Ann]]",
+]
+
+fn start_with_runbook(indent: Str) -> Driver {
+  runbook = """
+    # Release runbook
+
+    ## Rollback
+
+    Run this:
+
+    {commands.map(line => "{indent}{line}").join("\n")}
+
+    Then restore the database.
+
+    ## Contacts
+    """
+  Driver.new([
+    ("Ann.md", "Hello."),
+    ("Oncall.md", "![[runbook#Rollback]]\n\nSee [[Release runbook]]."),
+    ("runbook.md", runbook),
+  ])
+}
+
+test "an indented comment neither takes a note's title nor cuts an embed short" {
+  var driver = start_with_runbook(each("    ", "\t"))
+  expect driver.press("").contains("Release runbook  runbook.md")
+  screen = driver.press("/oncall\r")
+  expect screen.contains("┃ Then restore the database.") and not screen.contains("Contacts")
+  expect driver.press("p\r").starts_with(" Oncall › Release runbook\n")
+}
