@@ -152,3 +152,18 @@ test "a list that isn't in mid-paragraph starts at any number" {
   above = each("", "a\n\n", "# a\n", "| a |\n", "a\n```\n```\n", "a\n> ", "1. a\n\n   b\n")
   expect outline("{above}5. Five").last() == (:item(0, "5."), "Five")
 }
+
+test "a line that's indented by four columns is never a heading, and underlines none" {
+  above = each("", "a\n", "a\n\n", "- a\n", "10. a\n\n", "| a |\n", "```\n```\n")
+  text = each("_# b", "_## b ##", "b\n_===", "b\n_---", "_b\n===", "b\n_c\n---", "_> # b")
+  for indent in ["    ", "\t", " \t", "         "] {
+    for quote in ["", "> "] {
+      lines = (above + text.replace("_", indent)).lines().map(line => "{quote}{line}")
+      expect outline(lines.join("\n")).all(((kind, _)) => kind is not :heading(_))
+    }
+  }
+}
+
+test "three columns leave a heading as it is" {
+  expect outline(each("   # b", "   b\n   ===", ">    # b", "   > # b")) == [(:heading(1), "b")]
+}
