@@ -29,6 +29,7 @@ None.
 - An e-mail address is one word. It's a run of ASCII letters, digits and `. _ % + -`, then `@`, then two or more runs of ASCII letters, digits and hyphens, joined by dots. No mention starts or ends inside one, but a name may take in the whole of it. "@Ann" is no address, and mentions Ann.
 - Code holds no links, tags or mentions. Nor is there a mention in a link's text, a tag or a URL, which starts with `scheme://`, or with a `www.` that isn't in an e-mail address. A Markdown `[text](file.md)` isn't a link between notes, so its text may mention one.
 - Only fences and backticks make code. Indented text isn't code, so its links count.
+- A line that's indented by four columns or a tab, in a quote or a list item too, is never a heading or part of one, and underlines none.
 - A block of code runs to a fence that's indented less than four columns further than its first, or else to the end of its quote or its note. A heading in a quote is neither a title nor a section.
 - A line of three or more of one of `*`, `-` and `_`, with only spaces or tabs between them, is a rule. That holds in a quote, but not after a bullet. A spaced one never opens or closes front matter, or makes a heading of the line above it.
 - A sentence ends at a full stop, ! or ? and a space, but not inside a link or a mention, or after a common abbreviation such as "Dr.". Nor does it end after "etc.", "a.m.", "p.m." or an English month's short name, in any case, if a lower-case letter or a digit comes next. "Sept." is such a name, but "May." isn't. A sentence never runs past its paragraph or list item.

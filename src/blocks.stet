@@ -32,7 +32,7 @@ pub fn Block.shown_text(self) -> Str {
 }
 
 // A block whose markup hasn't been read yet, since more lines may join it.
-type Draft { kind: Kind, source: Text = "", quotes: Size }
+type Draft { kind: Kind, source: Text = "", quotes: Size, has_indented_line: Bool = false }
 
 // A line, split from the marks of quotes and items that it starts with. `indent` and `column` are
 // where its first bullet and its text start, counting from the last quote's mark.
@@ -42,6 +42,8 @@ type Line {
   bullets: List<Str> = [],
   indent: Size,
   column: Size,
+  // Whether it's indented by four columns or more, before or after the mark of any quote.
+  is_indented: Bool,
   margin: Margin = Margin {},
 }
 
@@ -75,7 +77,10 @@ pub fn parse(lines: [Str]) -> List<Block> {
     inside = Nesting.new(containers, margin)
     is_wrapped =
       is_in_paragraph and inside.starts_list() and line.bullets[0] is not "•" | "1." | "1)"
-    if is_wrapped { line = Line.as_text(written, inside.quotes()) }
+    if is_wrapped {
+      quotes = inside.quotes()
+      line = Line { ..line, text: unquoted(written, quotes).trim(), quotes, bullets: [] }
+    }
 
     count = drafts.size
     open_fence =
@@ -106,13 +111,14 @@ pub fn parse(lines: [Str]) -> List<Block> {
 
 fn Line.new(written: Str) -> Line {
   var rest = written, quoted = written, quotes: Size = 0, bullets = List<Str>()
-  var marks = List<nesting.Container>()
+  var marks = List<nesting.Container>(), is_indented = indent_of(written) >= 4
   end = written.trim_end().size
   loop {
     start = end - rest.trim().size
     if inside_quotes(rest, 1) is some(inside) {
       (rest, quoted) = (inside, inside)
       quotes += 1
+      if indent_of(inside) >= 4 { is_indented = true }
       marks.push(nesting.Container { is_quote: true, mark: start, text: start + 2 })
     } else if rest.trim().cut(' ') is (marker, some(inside))
         and bullet_for(marker) is some(bullet)
@@ -124,15 +130,9 @@ fn Line.new(written: Str) -> Line {
       text = rest.trim()
       column = quoted.trim_end().size - text.size
       margin = Margin { marks, text: if text.is_empty() { none } else { start } }
-      return Line { text, quotes, bullets, indent: indent_of(quoted), column, margin }
+      return Line { text, quotes, bullets, indent: indent_of(quoted), column, is_indented, margin }
     }
   }
-}
-
-// Reads all that follows the marks of this many quotes as text.
-fn Line.as_text(written: Str, quotes: Size) -> Line {
-  rest = inside_quotes(written, quotes) else panic("it has those marks")
-  Line { text: rest.trim(), quotes, indent: indent_of(rest), column: indent_of(rest) }
 }
 
 // A tab in an indent is four columns, but one after a bullet only reaches the next tab stop.
@@ -159,6 +159,10 @@ fn inside_quotes(line: Str, quotes: Size) -> Str? {
   }
 
   rest
+}
+
+fn unquoted(line: Str, quotes: Size) -> Str {
+  inside_quotes(line, quotes) else panic("the line has that many marks")
 }
 
 fn bullet_for(marker: Str) -> Str? {
@@ -188,13 +192,17 @@ fn add_line(edit drafts: List<Draft>, line: Line) {
     return
   }
 
-  can_underline = next.quotes == last.quotes and not line.text.has(' ')
+  can_underline = next.quotes == last.quotes
+    and not line.text.has(' ')
+    and not (line.is_indented or last.has_indented_line)
   match (last.kind, next.kind) {
     (:blank, :blank) => last.quotes = min(last.quotes, next.quotes)
     (:paragraph, :rule) if can_underline and line.text.starts_with("=") => last.kind = :heading(1)
     (:paragraph, :rule) if can_underline and line.text.starts_with("-") => last.kind = :heading(2)
-    (:paragraph | :item(_, _), :paragraph) if next.quotes <= last.quotes =>
+    (:paragraph | :item(_, _), :paragraph) if next.quotes <= last.quotes => {
       last.source.add(" {next.source}")
+      if line.is_indented { last.has_indented_line = true }
+    }
     else => drafts.push(next)
   }
 }
@@ -207,13 +215,17 @@ fn classify(line: Line) -> Draft {
 
   if text.is_empty() { return Draft { kind: :blank, quotes } }
   if is_rule(text) { return Draft { kind: :rule, quotes } }
-  if text.cut(' ') is (marker, some(rest)) and marker.size <= 6 and is_hashes(marker) {
+  if not line.is_indented
+      and text.cut(' ') is (marker, some(rest))
+      and marker.size <= 6
+      and is_hashes(marker) {
     // It may end in hashes too.
     source = if rest.cut_last(' ') is (name, some(end)) and is_hashes(end) { name } else { rest }
     return Draft { kind: :heading(marker.size), source: source.trim(), quotes }
   }
 
-  Draft { kind: if text.starts_with("|") { :table_row } else { :paragraph }, source: text, quotes }
+  kind: Kind = if text.starts_with("|") { :table_row } else { :paragraph }
+  Draft { kind, source: text, quotes, has_indented_line: line.is_indented }
 }
 
 // A rule is three or more of one mark. There may be spaces between them, unless it's =.
