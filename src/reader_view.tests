@@ -143,11 +143,13 @@ test "notes that share a title show their whole paths, at any length and width" 
   }
 }
 
+fn page_rows(screen: Str) -> List<Text> {
+  screen.lines().filter_map(line => line.split_text("│").get(1).map(row => "{row.trim()}"))
+}
+
 test "a spaced line of marks is drawn as a rule" {
   var driver = Driver.new([("a.md", "One\n* * *\nTwo\n- - -\nThree\n_ _ _ _\n\n- - item")])
-  rows = driver.press("\r")
-    .lines()
-    .filter_map(line => line.split_text("│").get(1).map(row => "{row.trim()}"))
+  rows = page_rows(driver.press("\r"))
   rule = "─".repeat(46)
   expect rows[..8] == ["One", rule, "Two", rule, "Three", rule, "", "• • item"]
   expect driver.app.library.notes[0].blocks.count(block => block.kind is :paragraph) == 3
@@ -198,4 +200,24 @@ test "an indented comment neither takes a note's title nor cuts an embed short" 
   screen = driver.press("/oncall\r")
   expect screen.contains("┃ Then restore the database.") and not screen.contains("Contacts")
   expect driver.press("p\r").starts_with(" Oncall › Release runbook\n")
+}
+
+test "indented commands are shown and searched as they're written, and their links count" {
+  var driver = start_with_runbook(each("    ", "\t"))
+  expect page_rows(driver.press("/oncall\r"))[5..10] == commands.map(line => "┃     {line}")
+  expect page_rows(driver.press("/release\r"))[6..11] == commands
+  expect driver.press("s__init__").contains("1 result in 1 note")
+  _ = driver.press("{escape}p")
+  expect driver.highlighted() == "[[Ann]]"
+
+  screen = driver.press("\r")
+  expect screen.contains("╭ Ann") and screen.contains("Links (1)")
+  expect screen.contains("│ Release runbook ") and screen.contains("│ tell [[Ann]] ")
+}
+
+test "in a list, a command is indented beyond its item's text" {
+  steps = "1. Clear the cache:\n\n       rm /a/*/b/*\n\n2. Tell people:\n\n    - *ask* [[Ann]]"
+  var driver = Driver.new([("Ann.md", "Hello."), ("Steps.md", steps)])
+  expect page_rows(driver.press("{down}\r")).filter(row => row != "")
+    == ["1. Clear the cache:", "rm /a/*/b/*", "2. Tell people:", "• ask Ann"]
 }
