@@ -176,3 +176,46 @@ test "an e-mail address that has www. in it may be a nickname" {
   expect backlinks_of([desk, ("Ann.md", "Hello."), ("Prices.md", prices)])
     == ([], ["See ann@www.example.org now.", "Desk has them."])
 }
+
+const link_parts: List<Text> = [
+  "[[Big cat]]",
+  "![[Big\n    cat]]",
+  "[[Big cat|a\n    big\n    cat]]",
+  "`",
+  "a`b\n    c`",
+  "*",
+  "\\",
+  "[[",
+  "]]",
+  " ",
+  "\n    a",
+]
+
+test "an indented block loses no link that its lines have, alone or as a paragraph" (
+  choices: List<u8>,
+) {
+  // A letter after each part keeps backticks from making a fence.
+  text = "a" + choices.map(choice => "{link_parts[choice % link_parts.size]}a").join("")
+  count = link_count("Run:\n\n    {text}")
+  expect count >= link_count(text) and count <= text.count("[[Big")
+  expect count >= link_count(text.replace("\n    ", "\n\n"))
+}
+
+fn link_count(text: Str) -> Size {
+  library = library_of([("Big cat.md", ""), ("b.md", text)])
+  library.references.count(each => each.kind is not :mention and each.name == "big cat")
+}
+
+test "its tags and mentions count too, a line at a time, but not in a link or in backticks" {
+  text = """
+    Run:
+
+        feed cat. Then #ops *cat*
+        echo `cat [[Cat]] #no` [[Big
+        cat #not]] www.x.example/cat
+        see [[Cat|a cat]]
+    """
+  expect backlinks_of([("Cat.md", ""), ("b.md", text)])
+    == (["see [[Cat|a cat]]"], ["feed cat. Then #ops *cat*"])
+  expect library_of([("b.md", text)]).notes[0].tags == ["ops"]
+}

@@ -167,3 +167,67 @@ test "a line that's indented by four columns is never a heading, and underlines 
 test "three columns leave a heading as it is" {
   expect outline(each("   # b", "   b\n   ===", ">    # b", "   > # b")) == [(:heading(1), "b")]
 }
+
+const command_parts: List<Text> = [
+  "# ", "- ", "> ", "2. ", "| ", "---", "*a*", "__", "\\*", "`a", "[[a|b]]", "[[", "]]", "www.a",
+  "  ", "\n", "\n\n\n",
+]
+
+test "an indented block keeps every character, inside any quotes and items" (
+  choices: List<u8>,
+  containers: [Container?; 3],
+) {
+  around = containers.filter_map(container => container)
+  (first, rest) = (around.map(each => each.first).join(""), around.map(each => each.rest).join(""))
+  lines = (
+    "x\n" + choices.map(choice => command_parts[choice % command_parts.size]).join("") + "x"
+  ).lines().map(line => if line.is_blank() { "" } else { "     {line}" })
+  block = lines.map(line => "{rest}{line}").join("\n")
+
+  // The margin is left out as far as the last quote's mark, and the space after that.
+  margin = rest.cut_last('>').1 else " {rest}"
+  shown = outline("{first}Run:\n{rest}\n{block}\n\nDone *now*.").map(each => each.1)
+  expect shown[2..]
+    == lines.map(line => if line.is_empty() { "" } else { "{"{margin}{line}"[1..]}" })
+      + ["", "Done now."]
+}
+
+fn is_as_written(text: Str) -> Bool { outline(text).last()?.1.contains("*a*") == true }
+
+test "it starts the note or follows a blank line, four columns beyond the margin or its item's text" {
+  (above, margin) = each(
+    ("", 0),
+    ("b\n\n", 0),
+    ("- b\n\n", 2),
+    ("10. b\nlazy\n\n", 4),
+    ("1.\tb\n\n", 4),
+    ("- b\n  - c\n\n    d\n\n", 4),
+    ("- b\n  - c\n\n  d\n\n", 2),
+    ("- b\n\nc\n\n", 0),
+    ("- b\n# c\n\n", 0),
+    ("> - b\n\n", 0),
+    ("b\n80. c\n\n", 0),
+  )
+  for indent in 0..12 {
+    expect is_as_written("{above}{" ".repeat(indent)}*a*") == (indent >= margin + 4)
+    expect is_as_written("{above}{"\t".repeat(indent)}*a*") == (indent * 4 >= margin + 4)
+  }
+}
+
+test "other indented lines are read as before" {
+  above = each("b\n", "- b\n", "# b\n", "b\n    1. c\n\n    2. ", "b\n    > c\n    >\n    > ")
+  expect not is_as_written("{above}{if above.ends_with("\n") { "        " } else { "" }}*a*")
+}
+
+test "an indented fence is still a fence, and the block goes on after it" {
+  expect outline("a\n\n    ```\n    [[b]]\n    ```\n    *c*").map(each => each.1)
+    == ["a", "", "    [[b]]", "    *c*"]
+  expect parse("a\n\n    ```\n    [[b]]".lines())[2].kind is :code
+}
+
+test "but marks in the middle of a block, which nothing in it closes, are text" {
+  marks = each("~~~~^^^", "```", "> ~~~")
+  expect outline("    a\n    {marks}\n\n    b\n\n*c*\n~~~~\n```").map(each => each.1)
+    == ["    a", "    {marks}", "", "    b", "", "c", "```"]
+  expect outline("    a\n    ```\n\n    b\n    ```")[1..] == [(:code, ""), (:code, "    b")]
+}
