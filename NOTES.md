@@ -1,7 +1,7 @@
 # Notes
 
 ## Open questions
-None.
+- Should indented text be shown as it's written when it comes directly under a heading, a fence or a line of text, with no blank line? The ticket asks for that only after a blank line, so such commands are still joined and lose their emphasis marks. Markdown would keep them under a heading or a fence.
 
 ## Rules that always hold
 1. Every link that leads to a note is among that note's backlinks, however long the name, and nothing else is listed as a link.
@@ -15,6 +15,7 @@ None.
 9. The search misses nothing and invents nothing. In the notes that fit, each sentence where a match starts is listed once, and no other is. Unicode's form, in a note or in what's typed, makes no difference to that, to the filter or to the highlights.
 10. After `r`, the list, the tags, the search, the open note and any note that I then open have just what a fresh start would give them, embeds and side pane included.
 11. If the folder can't be read again, or has no notes, I keep all that I had.
+12. An indented block is shown with every character that was written, and loses no link.
 
 ## Other rules
 - Notes are Markdown or plain text, with `[[links]]`, `![[embeds]]`, `#tags` and front matter.
@@ -28,10 +29,13 @@ None.
 - "Ann's" and "Ann-like" mention Ann, but "Ann_2" and "Ann.txt" don't. Nor does "Annex" with soft hyphens, joiners or direction marks in it. Words are those of the text as it's shown, so `[[Jo]]Ann` is one. Each Chinese or Japanese ideograph is a word. Length is in characters, with accents composed and a run of spaces as one. Of two titles that are as long, the earlier wins.
 - An e-mail address is one word. It's a run of ASCII letters, digits and `. _ % + -`, then `@`, then two or more runs of ASCII letters, digits and hyphens, joined by dots. No mention starts or ends inside one, but a name may take in the whole of it. "@Ann" is no address, and mentions Ann.
 - Code holds no links, tags or mentions. Nor is there a mention in a link's text, a tag or a URL, which starts with `scheme://`, or with a `www.` that isn't in an e-mail address. A Markdown `[text](file.md)` isn't a link between notes, so its text may mention one.
-- Only fences and backticks make code. Indented text isn't code, so its links count.
+- Only fences and backticks make code. An indented block isn't code, so its links, embeds, tags and mentions count, outside backticks.
+- An indented block starts the note's text or follows a blank line, four columns beyond the margin, its quote's mark or its list item's text. It runs until a line that's indented less. A list's later item doesn't start one, however far in the whole list is. A tab is four columns, or after a bullet reaches the next tab stop.
+- Each line of an indented block is one sentence, and is shown with its indent, and with four spaces for a tab. A link there may wrap, and is selected and listed on its first line, brackets included. A mention can't wrap. A shell's `[[ -z "$A" ]]` is a link to no note.
+- An indented fence is still a fence. But in the middle of an indented block, one that the block doesn't close is text, as a traceback's `~~~^^^` is.
 - A line that's indented by four columns or a tab, in a quote or a list item too, is never a heading or part of one, and underlines none.
 - A block of code runs to a fence that's indented less than four columns further than its first, or else to the end of its quote or its note. A heading in a quote is neither a title nor a section.
-- A line of three or more of one of `*`, `-` and `_`, with only spaces or tabs between them, is a rule. That holds in a quote, but not after a bullet. A spaced one never opens or closes front matter, or makes a heading of the line above it.
+- A line of three or more of one of `*`, `-` and `_`, with only spaces or tabs between them, is a rule. That holds in a quote, but not after a bullet or in an indented block. A spaced one never opens or closes front matter, or makes a heading of the line above it.
 - A sentence ends at a full stop, ! or ? and a space, but not inside a link or a mention, or after a common abbreviation such as "Dr.". Nor does it end after "etc.", "a.m.", "p.m." or an English month's short name, in any case, if a lower-case letter or a digit comes next. "Sept." is such a name, but "May." isn't. A sentence never runs past its paragraph or list item.
 - An embed counts as a link. A sentence is listed once, and as a link if it both links and mentions. A very long one is cut to 200 bytes on each side.
 - A link to a section that's missing still counts, and opens the note at its top with a message. Of two headings that are alike, the first is meant.
@@ -45,7 +49,7 @@ None.
 - In a search, a straight double quote opens or closes a term even inside a word. Spaces at a term's ends don't count, and a term with nothing else, or only accents, is ignored.
 - Text is compared in its composed form, and shown as it's stored. So `カ` doesn't find ガ, nor `우` 울, nor `=` ≠. A match takes in a whole letter, with its marks.
 - An unquoted word of a search is a tag if it starts as a tag in a note's text would, so `#c++` is one, but `#`, `#12` and `#!/bin/sh` are terms. A note has to be under every tag.
-- The search reads an embed's label, like a link's, and a Markdown `[text](file.md)` as it's shown. Bullets, rules, and an embed's caption or notice hold no matches. A match may run past a sentence's end, but not past its paragraph, list item, heading, table row, line of code or line of front matter.
+- The search reads an embed's label, like a link's, and a Markdown `[text](file.md)` as it's shown. Bullets, rules, and an embed's caption or notice hold no matches. A match may run past a sentence's end, but not past its paragraph, list item, heading, table row, or line of code, of an indented block or of front matter.
 - Notes that have a sentence in which every term starts a match are listed first. Each group is in the order of the unfiltered list, and a note's results are in the order that they're written. A change to the query selects the first result.
 - A result shows its note's path, and the first nickname that has a match. Its sentence takes one row, and is cut so that the first match that starts in it shows.
 - On a page, matches that overlap count as one, but those that only touch don't. A result with no sentence has no current match, and `]` or `[` then goes to the first, if an embed has one. At either end they bring the current match back into view.

@@ -9,6 +9,7 @@ pub type Kind =
   | table_row
   | field  // A line of front matter.
   | code
+  | indented  // A line that's shown as it's written, like code, but whose links count.
   | rule
   | blank
 
@@ -31,6 +32,9 @@ pub fn Block.shown_text(self) -> Str {
   if @kind is :rule { "" } else { @prose.text }
 }
 
+// A command isn't cut at its full stops.
+pub fn Block.is_one_sentence(self) -> Bool { @kind is :code | :indented }
+
 // A block whose markup hasn't been read yet, since more lines may join it.
 type Draft { kind: Kind, source: Text = "", quotes: Size, has_indented_line: Bool = false }
 
@@ -52,61 +56,109 @@ type Fence { marks: Text, quotes: Size, column: Size }
 
 const digits = ascii_set("0123456789")
 
+// What a line comes after. A fence that's in an indented block counts as a part of that.
+type Above = blank(count: Size) | paragraph | indented | other
+
+type Parser {
+  drafts: List<Draft> = [],
+  fence: Fence? = none,
+  // The quotes and list items that are open.
+  containers: List<nesting.Container> = [],
+  above: Above = :blank(0),
+}
+
 pub fn parse(lines: [Str]) -> List<Block> {
-  var drafts = List<Draft>(), open_fence: Fence? = none
-  var containers = List<nesting.Container>(), is_in_paragraph = false
-  for with_tabs in lines {
-    written = with_tabs.replace("\t", "    ")
-    if open_fence is some(fence) and inside_quotes(written, fence.quotes) is some(code) {
-      if fence.is_closed_by(code) {
-        open_fence = none
-      } else {
-        drafts.push(Draft { kind: :code, source: code, quotes: fence.quotes })
-      }
+  var parser = Parser {}
+  for index, line in lines { parser.read(line, lines[index + 1..]) }
+  if parser.drafts.last()?.kind == :blank { _ = parser.drafts.pop() }
 
-      continue
-    }
-
-    var line = Line.new(written)
-    margin = if with_tabs.has('\t') {
-      Line.new(with_tab_stops(with_tabs)).margin
+  var blocks = List<Block>()
+  for run in parser.drafts.chunks_by(draft => draft.kind is :indented) {
+    texts = if run[0].kind is :indented {
+      prose.parse_as_written(run.map(draft => draft.source[..]))
     } else {
-      line.margin
+      run.map(draft => {
+        if draft.kind is :code { Prose { text: draft.source } } else { prose.parse(draft.source) }
+      })
     }
 
-    inside = Nesting.new(containers, margin)
-    is_wrapped =
-      is_in_paragraph and inside.starts_list() and line.bullets[0] is not "•" | "1." | "1)"
-    if is_wrapped {
-      quotes = inside.quotes()
-      line = Line { ..line, text: unquoted(written, quotes).trim(), quotes, bullets: [] }
+    for index, text in take texts {
+      draft = run[index]
+      written = if draft.kind is :heading(_) { draft.source } else { "" }
+      blocks.push(Block { kind: draft.kind, prose: text, quotes: draft.quotes, written })
     }
-
-    count = drafts.size
-    open_fence =
-      fence_of(line.text).map(marks => Fence { marks, quotes: line.quotes, column: line.column })
-    if open_fence is none {
-      add_line(edit drafts, line)
-    } else if not line.bullets.is_empty() {
-      drafts.push(classify(Line { ..line, text: "" }))
-    }
-
-    // A paragraph's later lines needn't repeat its margin.
-    is_in_paragraph = open_fence is none and drafts.last()?.kind is some(:paragraph | :item(_, _))
-    if not is_in_paragraph or drafts.size > count { containers = inside.kept + inside.opened }
   }
 
-  if drafts.last()?.kind == :blank { _ = drafts.pop() }
-  drafts.map(draft => Block {
-    kind: draft.kind,
-    prose: if draft.kind is :code {
-      Prose { text: draft.source }
+  blocks
+}
+
+fn Parser.read(edit self, with_tabs: Str, below: [Str]) {
+  written = with_tabs.replace("\t", "    ")
+  if @fence is some(fence) and inside_quotes(written, fence.quotes) is some(code) {
+    if fence.is_closed_by(code) {
+      @fence = none
     } else {
-      prose.parse(draft.source)
-    },
-    quotes: draft.quotes,
-    written: if draft.kind is :heading(_) { draft.source } else { "" },
-  })
+      @drafts.push(Draft { kind: :code, source: code, quotes: fence.quotes })
+    }
+
+    return
+  }
+
+  var line = Line.new(written)
+  margin = if with_tabs.has('\t') {
+    Line.new(with_tab_stops(with_tabs)).margin
+  } else {
+    line.margin
+  }
+
+  inside = Nesting.new(@containers, margin)
+  quotes = inside.quotes
+
+  // Any other number has only wrapped to the start of a line.
+  if @above is :paragraph and inside.starts_list and line.bullets[0] is not "•" | "1." | "1)" {
+    line = Line { ..line, text: unquoted(written, quotes).trim(), quotes, bullets: [] }
+  }
+
+  is_indented = @above is :blank(_) | :indented and inside.is_indented
+  @fence =
+    fence_of(line.text).map(marks => Fence { marks, quotes: line.quotes, column: line.column })
+  if is_indented
+      and @above is :indented
+      and @fence is some(fence)
+      and not fence.ends_in_block(below) {
+    @fence = none
+  }
+
+  count = @drafts.size
+  if @fence is not none {
+    if not line.bullets.is_empty() { @drafts.push(classify(Line { ..line, text: "" })) }
+  } else if is_indented {
+    @add_indented(Draft { kind: :indented, source: unquoted(written, quotes), quotes })
+  } else {
+    add_line(edit @drafts, line)
+  }
+
+  @above = match @drafts.last()?.kind {
+    _ if is_indented => :indented
+    _ if @fence is not none => :other
+    none | some(:blank) => :blank(if @above is :blank(earlier) { earlier + 1 } else { 1 })
+    some(:paragraph | :item(_, _)) => :paragraph
+    else => :other
+  }
+
+  // A paragraph's later lines needn't repeat its margin.
+  if @above is :paragraph and @drafts.size == count { return }
+  @containers.truncate(inside.depth)
+  if not is_indented { @containers.extend(inside.opened) }
+}
+
+// Elsewhere a run of blank lines is one block, but inside an indented block they're all kept.
+fn Parser.add_indented(edit self, take draft: Draft) {
+  if @above is :blank(count) and @drafts.get(@drafts.size - 2)?.kind == :indented {
+    @drafts.grow_by(count - 1, @drafts[@drafts.size - 1])
+  }
+
+  @drafts.push(draft)
 }
 
 fn Line.new(written: Str) -> Line {
@@ -181,6 +233,19 @@ fn fence_of(text: Str) -> Str? {
 fn Fence.is_closed_by(self, code: Str) -> Bool {
   text = code.trim()
   text.starts_with(@marks) and fence_of(text) == text and indent_of(code) < @column + 4
+}
+
+// Says whether it's closed before the indented block that it's in has ended. Otherwise its marks
+// are just text, as a traceback's tildes are.
+fn Fence.ends_in_block(self, below: [Str]) -> Bool {
+  for with_tabs in below {
+    written = with_tabs.replace("\t", "    ")
+    code = inside_quotes(written, @quotes) else return false
+    if @is_closed_by(code) { return true }
+    if not code.is_blank() and indent_of(code) < 4 { return false }
+  }
+
+  false
 }
 
 // A sentence, and a link or a title in it, may run over several lines, so those are joined. The

@@ -99,6 +99,11 @@ test "a spaced line of one mark reads as *** does" (before: List<Gap>, after: Li
     line = mark + gaps.map(gap => gap.written + mark).join("")
     for above in ["", "a\n", "- a\n", "> a\n", "| a |\n"] {
       for margin in ["", "  ", "\t", "> ", ">>"] {
+        if above == "" and margin == "\t" {
+          expect outline("\t{line}") == [(:indented, "\t{line}".replace("\t", "    "))]
+          continue
+        }
+
         is_alike =
           parse("{above}{margin}{line} \nb".lines()) == parse("{above}{margin}***\nb".lines())
         expect is_alike == (line.count(mark) >= 3)
@@ -142,7 +147,7 @@ test "a list may start at 1 in mid-paragraph, and its later items at any number"
   margin = each("", "> ", "    ")
   (one, two) = each(("1.", "2."), ("1)", "7)"))
   between = each("", "\n{margin}   more", "\n{margin}more", "\n{margin}   - inner")
-  all = outline("{margin}Steps:\n{margin}{one} One{between}\n{margin}{two} Two")
+  all = outline("{margin.trim()}Steps:\n{margin}{one} One{between}\n{margin}{two} Two")
   indent = margin.trim_prefix("> ").size
   expect all[0] == (:paragraph, "Steps:") and all[1].0 == :item(indent, one)
   expect all.last() == (:item(indent, two), "Two")

@@ -68,7 +68,9 @@ pub fn wrap(library: Library, lines: [Line], columns: Size) -> List<Row> {
     text = text_of(library, line)
 
     // An embed that's alone in its block needs no caption, since the block is one.
-    if line.content is :embed(_) and text == library.block(line.place).prose.text { continue }
+    if line.content is :embed(_) and text.trim() == library.block(line.place).prose.text.trim() {
+      continue
+    }
 
     width = max(columns - tui.display_width(margins(library, line, columns).0), 1)
     if text.is_empty() {

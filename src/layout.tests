@@ -37,3 +37,8 @@ test "no text is lost at any width" (text: Text, columns: u8) {
     expect own.size > 0 and own.map(row => row.span.of(whole)).join("") == whole
   }
 }
+
+test "an indented line keeps its indent, and an embed that's alone on one needs no caption" {
+  expect drawn([("a.md", "    ![[b]]\n      one two"), ("b.md", "*x*")], 10)
+    == ["    ![[b]]", "┃ x", "      one", "two"]
+}

@@ -165,7 +165,7 @@ pub fn Library.new(unsorted: [Note]) -> Library {
 
       if block.kind is :code { continue }
       references.append(
-        find_references(block.prose, Place { note: id, block: index }, link_names, vocabulary)
+        find_references(block, Place { note: id, block: index }, link_names, vocabulary)
       )
     }
   }
@@ -200,26 +200,26 @@ fn mention_keys(note: Note) -> List<Text> {
 }
 
 fn find_references(
-  paragraph: Prose,
+  block: Block,
   place: Place,
   link_names: Directory,
   vocabulary: Vocabulary,
 ) -> List<Reference> {
   claim every each in result { each.sentence.place == place }
-  claim every link in paragraph.links {
+  claim every link in block.prose.links {
     any each in result { stands_for(each, link, place, link_names) }
   }
 
   claim every each in result {
     each.kind is :mention
-      or any link in paragraph.links { stands_for(each, link, place, link_names) }
+      or any link in block.prose.links { stands_for(each, link, place, link_names) }
   }
 
   claim every i in 0..result.size, j in 0..i { result[j].span.start <= result[i].span.start }
 
   // Where the sentences end depends on all the references, so each starts with the whole block.
-  sentence = Sentence { place, span: Span { start: 0, end: paragraph.text.size } }
-  links = paragraph.links.map(link => {
+  sentence = Sentence { place, span: Span { start: 0, end: block.prose.text.size } }
+  links = block.prose.links.map(link => {
     (name, heading) = split_target(link.target, link_names)
     Reference {
       kind: if link.is_embed { :embed } else { :link },
@@ -230,12 +230,12 @@ fn find_references(
     }
   })
 
-  mentioned = vocabulary.find(paragraph)
+  mentioned = vocabulary.find(block.prose)
     .map(found => Reference { kind: :mention, span: found.span, sentence, name: found.name })
 
   var references = (links + mentioned).sorted_by(each => each.span.start)
-  if references.is_empty() { return references }
-  for index, span in sentences.around(paragraph.text, references.map(each => each.span)) {
+  if references.is_empty() or block.is_one_sentence() { return references }
+  for index, span in sentences.around(block.prose.text, references.map(each => each.span)) {
     references[index].sentence.span = span
   }
 

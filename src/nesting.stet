@@ -7,35 +7,41 @@ pub data Container { is_quote: Bool, mark: Size, text: Size }
 pub data Margin { marks: List<Container> = [], text: Size? = none }
 
 pub data Nesting {
-  // The containers that the line continues, outermost first, and those that it doesn't.
-  kept: [Container],
-  left: [Container],
+  // How many of the containers the line continues, and how many of those are quotes.
+  depth: Size,
+  quotes: Size,
   // Those that its other marks would start.
-  opened: [Container],
+  opened: List<Container>,
+  // Whether it has a bullet, and no list item ends at it.
+  starts_list: Bool,
+  // Whether the rest of it is four columns beyond their text, or else the margin. A list's later
+  // item isn't, however far in the whole list is.
+  is_indented: Bool,
 }
 
+// `above` has the outermost first.
 pub fn Nesting.new(above: [Container], margin: Margin) -> Nesting {
-  var depth: Size = 0, rest = margin.marks[..]
+  var depth: Size = 0, edge: Size = 0, rest = margin.marks[..]
   for container in above {
     if container.is_quote {
-      if not (rest.first() is some(own) and own.is_quote and own.mark < container.mark + 4) {
-        break
-      }
-
-      rest = rest[1..]
-    } else if (rest.first()?.mark else margin.text) is some(start) and start < container.text {
-      break
+      own = rest.first() else break
+      if not own.is_quote or own.mark >= container.mark + 4 { break }
+      (edge, rest) = (own.text, rest[1..])
+    } else {
+      if (rest.first()?.mark else margin.text) is some(start) and start < container.text { break }
+      edge = container.text
     }
 
     depth += 1
   }
 
-  Nesting { kept: above[..depth], left: above[depth..], opened: rest }
-}
-
-pub fn Nesting.quotes(self) -> Size { @kept.count(each => each.is_quote) }
-
-// Says whether the line has a bullet, and no list item ends at it.
-pub fn Nesting.starts_list(self) -> Bool {
-  @opened.first()?.is_quote == false and @left.all(each => each.is_quote)
+  (has_bullet, ended) = (rest.first()?.is_quote == false, above[depth..])
+  is_later_item = has_bullet and ended.first()?.is_quote == false
+  Nesting {
+    depth,
+    quotes: margin.marks.size - rest.size,
+    opened: rest,
+    starts_list: has_bullet and ended.all(each => each.is_quote),
+    is_indented: (rest.first()?.mark else margin.text else edge) >= edge + 4 and not is_later_item,
+  }
 }

@@ -36,7 +36,7 @@ pub fn Passage.new(library: Library, place: Place) -> Passage {
   folded = folding.fold(text)
   if folded.is_empty() { return Passage { folded, sentences: [] } }
 
-  bounds: List<Size> = if block.kind is :code {
+  bounds: List<Size> = if block.is_one_sentence() {
     [0, text.size]
   } else {
     sentences.bounds(text, library.references_in(place).map(each => each.span))

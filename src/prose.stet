@@ -17,13 +17,14 @@ pub table MarkKind | is_literal: Bool {
   code             | true
   address          | true
   tag              | true
+  rest_of_link     | true
   strong           | false
   emphasis         | false
 }
 
 pub data Mark { span: Span, kind: MarkKind }
 
-// `text` is what the reader sees, without its markup. The links are in order, and don't overlap.
+// `text` is what the reader sees. The links are in order, and don't overlap.
 pub data Prose { text: Text = "", links: List<Link> = [], marks: List<Mark> = [] }
 
 // Returns the tags, without their `#`.
@@ -60,15 +61,68 @@ pub fn parse(source: Str) -> Prose {
     }
 
     prose.text.add(piece.shown)
-    span = Span { start, end: prose.text.size }
-    match piece.role {
-      :literal(kind) => prose.marks.push(Mark { span, kind })
-      :link(target, is_embed) => prose.links.push(Link { span, target, is_embed })
-      :plain | :delimiter(_, _) => {}
-    }
+    prose.record(piece.role, Span { start, end: prose.text.size })
   }
 
   prose
+}
+
+// Reads the lines of an indented block. Each is shown with all of its markup, so a link's span
+// takes in its brackets.
+pub fn parse_as_written(lines: [Str]) -> List<Prose> {
+  var all = lines.map(line => as_written(line))
+
+  // A link that wraps belongs to its first line, and only the joined lines have it.
+  var row: Size = 0, row_start: Size = 0
+  for link in as_written(lines.join(" ")).links {
+    while link.span.start > row_start + lines[row].size {
+      (row, row_start) = (row + 1, row_start + lines[row].size + 1)
+    }
+
+    end = link.span.end - row_start
+    span = Span { start: link.span.start - row_start, end: min(end, lines[row].size) }
+    position = all[row].links.partition_point(own => own.span.end <= span.start)
+    if all[row].links.get(position)?.span.overlaps(span) == true { continue }
+    all[row].marks.retain(mark => not mark.span.overlaps(span))
+    all[row].links.insert(position, Link { ..link, span })
+    mark_rest_of_link(edit all[row + 1..], end - lines[row].size - 1)
+  }
+
+  all
+}
+
+// Marks the first `size` bytes of the joined lines.
+fn mark_rest_of_link(edit lines: [Prose], size: Int) {
+  var left = size
+  for edit line in lines {
+    if left <= 0 { break }
+    span = Span {
+      start: line.text.size - line.text.trim_start().size,
+      end: min(left, line.text.size),
+    }
+
+    line.marks.retain(mark => not mark.span.overlaps(span))
+    line.marks.push(Mark { span, kind: :rest_of_link })
+    left -= line.text.size + 1
+  }
+}
+
+fn as_written(source: Str) -> Prose {
+  var prose = Prose { text: source }, start: Size = 0
+  for piece in split(source) {
+    prose.record(piece.role, Span { start, end: piece.end })
+    start = piece.end
+  }
+
+  prose
+}
+
+fn Prose.record(edit self, role: Role, span: Span) {
+  match role {
+    :literal(kind) => @marks.push(Mark { span, kind })
+    :link(target, is_embed) => @links.push(Link { span, target, is_embed })
+    :plain | :delimiter(_, _) => {}
+  }
 }
 
 fn split(source: Str) -> List<Piece> {

@@ -16,19 +16,20 @@ pub fn of_block(block: blocks.Block) -> Style {
 }
 
 table of_kind(kind: blocks.Kind) -> Style {
-  :heading(1)     => Style { bold: true, underline: true }
-  :heading(_)     => Style { bold: true }
-  :code           => Style { color: :green }
-  :field or :rule => muted
+  :heading(1)                                       => Style { bold: true, underline: true }
+  :heading(_)                                       => Style { bold: true }
+  :code or :indented                                => Style { color: :green }
+  :field or :rule                                   => muted
   :paragraph or :item(_, _) or :table_row or :blank => Style {}
 }
 
 pub table of_mark(kind: MarkKind) -> Style {
-  :code     => Style { color: :green }
-  :address  => muted
-  :tag      => Style { color: :magenta }
-  :strong   => Style { bold: true }
-  :emphasis => Style { italic: true }
+  :code         => Style { color: :green }
+  :address      => muted
+  :rest_of_link => Style { color: :cyan }
+  :tag          => Style { color: :magenta }
+  :strong       => Style { bold: true }
+  :emphasis     => Style { italic: true }
 }
 
 pub fn of_reference(library: Library, reference: Reference) -> Style {
