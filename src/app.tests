@@ -307,3 +307,10 @@ test "whatever was done and has changed, r gives what a fresh start would" (
     check_reading(edit driver)
   }
 }
+
+test "r in a note says that a file is left out" {
+  var driver = start()
+  _ = driver.press("\r")
+  driver.problems = ["New.md: symbolic links aren't followed"]
+  expect message(driver.press("r")) == "Read again: nothing has changed. 1 file is left out."
+}
