@@ -314,3 +314,36 @@ test "r in a note says that a file is left out" {
   driver.problems = ["New.md: symbolic links aren't followed"]
   expect message(driver.press("r")) == "Read again: nothing has changed. 1 file is left out."
 }
+
+// All that's under the panels, with its rows joined.
+fn footer(screen: Str) -> Text {
+  rows = screen.lines()
+  bottom = rows.find_last_where(row => row.starts_with("╰")) else panic("it has a panel")
+  rows[bottom + 1..].map(row => row.trim()).join(" ")
+}
+
+test "on any screen and at any width, all of r's message shows, and counts what's left out" {
+  var driver = start()
+  driver.session.resize((each(20, 40, 80), 24))
+  _ = driver.press(each("", "t", "\r", "\r\t"))
+  for (count, said) in [(1, "1 file is"), (1200, "1,200 files are")] {
+    driver.problems = List.filled(count, "New.md: it's locked")
+    driver.files["Deploys.md"] = "{count}"
+    for found in ["0 new, 1 changed, 0 gone", "nothing has changed"] {
+      expect footer(driver.press("r")).ends_with("Read again: {found}. {said} left out.")
+    }
+  }
+
+  driver.problems = []
+  expect footer(driver.press("r")) == "Read again: nothing has changed"
+}
+
+test "a long message covers the page's last rows, and doesn't move it" {
+  text = List.filled_by(50, n => "- [[x]] {n}\n").join("")
+  var driver = Driver.new([("Log.md", text)], (22, 24))
+  before = panel(driver.press("\r" + "n".repeat(30)), 0)
+  driver.problems = ["New.md: it's locked"]
+  screen = driver.press("rr")
+  expect footer(screen).ends_with("1 file is left out.") and panel(screen, 0) == before[..18]
+  expect panel(driver.press("j"), 0)[..18] == before[1..]
+}
