@@ -1,4 +1,5 @@
 // The program's state, and what the user can do to it. It knows nothing about keys or drawing.
+import unicode
 import ./changes
 import ./directory { NoteId }
 import ./filter
@@ -8,6 +9,9 @@ import ./library { Library, Reference }
 import ./reader { Reader, Visit }
 import ./search { Search }
 import ./trail { Trail }
+
+// A title or a heading may be of any length, and a message about one shouldn't cover the page.
+const max_name_columns = 50
 
 // `filter` is the finder with the cursor in its filter.
 pub type Screen = finder | filter | reader
@@ -100,7 +104,7 @@ pub fn App.open(edit self, note: NoteId, heading: Str? = none) {
   if heading is some(name) {
     match @library.notes[note].section(name) {
       some(section) => opened.show_block(section.start)
-      none => @message = "This note has no section “{name}”."
+      none => @message = "This note has no section “{unicode.truncate(name, max_name_columns)}”."
     }
   }
 
@@ -263,13 +267,23 @@ pub fn App.read_again(edit self, contents: Contents) {
   found = changes.between(@library.notes, contents.notes)
   @message = "Read again: {found.summary()}"
   @problems = Frozen.of(contents.problems)
-  if found.is_empty() { return }
+  if not found.is_empty() {
+    library = Frozen.of(Library.new(contents.notes))
+    @finder = @finder.carried_over(@library.notes, library.notes)
+    @search = Search.new(library, @search.typed)
+    @carry_visits_over(library)
+    @library = library
+  }
 
-  library = Frozen.of(Library.new(contents.notes))
-  @finder = @finder.carried_over(@library.notes, library.notes)
-  @search = Search.new(library, @search.typed)
-  @carry_visits_over(library)
-  @library = library
+  if not contents.problems.is_empty() {
+    left_out = contents.problems.size.with_noun("file is", "files are")
+    @message = followed_by(@message, "{left_out} left out.")
+  }
+}
+
+// A message of one sentence may have no full stop.
+fn followed_by(message: Str, sentence: Str) -> Text {
+  if message.is_empty() { sentence } else { "{message.trim_suffix(".")}. {sentence}" }
 }
 
 // A visit holds positions in its library, so each has to be found again in the next.
@@ -291,7 +305,7 @@ fn App.carry_visits_over(edit self, next: Frozen<Library>) {
     return
   }
 
-  @message.add(". {@library.notes[current.visit.note].path} has gone.")
+  @message = followed_by(@message, "{@library.notes[current.visit.note].path} has gone.")
   if @screen is :reader { @screen = :finder }
   @reader = current.at(next, @trail.take_nearest() else return)
 }

@@ -174,7 +174,7 @@ test "what's left out is brought up to date, even if no note has changed" {
   driver.problems = ["Bee.md: access is denied"]
   screen = driver.press("r")
   expect screen.contains("1 left out") and screen.contains("Bee.md: access is denied")
-  expect message(screen) == "Read again: nothing has changed"
+  expect message(screen) == "Read again: nothing has changed. 1 file is left out."
   driver.problems = []
   expect not driver.press("r").contains("left out")
 }

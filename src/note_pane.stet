@@ -9,12 +9,14 @@ import ./prose { Span }
 import ./reader { Reader }
 import ./styles
 
-pub fn show(library: Library, edit reader: Reader) {
+// `height` is the pane's usual one. The page keeps to that while a long message takes some of its
+// rows, so that it doesn't move.
+pub fn show(library: Library, edit reader: Reader, height: Int) {
   // The title depends on the size too, so that's measured outside the border and the padding.
   ui.with_size((columns, rows) => {
-    reader.resize(max(columns - 4, 1), max(rows - 2, 0))
+    reader.resize(max(columns - 4, 1), max(height - 2, 0))
     ui.panel(
-      title(library, reader),
+      title(library, reader, max(rows - 2, 0)),
       width: :fill,
       height: :fill,
       padding: (1, 0),
@@ -36,10 +38,10 @@ pub fn handle_keys(edit reader: Reader) {
   if ui.is_pressed(:char('p')) or ui.is_pressed(:left) { reader.select_previous() }
 }
 
-fn title(library: Library, reader: Reader) -> Text {
+fn title(library: Library, reader: Reader, shown_rows: Size) -> Text {
   name = library.notes[reader.visit.note].title
-  if reader.rows.size <= reader.height { return name }
-  "{name} · {(reader.top_row() + reader.height) * 100 / reader.rows.size}%"
+  if reader.rows.size <= shown_rows { return name }
+  "{name} · {(reader.top_row() + shown_rows) * 100 / reader.rows.size}%"
 }
 
 fn draw(edit frame: Frame, library: Library, reader: Reader) {

@@ -6,11 +6,12 @@ import ./note_pane
 import ./side_pane
 import ./trail_view
 
-pub fn show(edit app: App) {
+// `rows` is how many the screen has above its row of keys. The trail takes the first.
+pub fn show(edit app: App, rows: Int) {
   edit reader = app.reader else panic("this screen is shown only once a note is open")
   trail_view.crumbs(app.library.value, app.trail, reader.visit)
   ui.row(() => {
-    note_pane.show(app.library.value, edit reader)
+    note_pane.show(app.library.value, edit reader, rows - 1)
     side_pane.show(app.library.value, reader)
   })
 

@@ -42,13 +42,13 @@ pub fn show(edit app: App, load: fn() -> Contents fails io.Error) {
     false
   })
 
-  ui.with_size((columns, _) => show_screen(edit app, load, columns))
+  ui.with_size((columns, rows) => show_screen(edit app, load, columns, rows))
 }
 
-fn show_screen(edit app: App, load: fn() -> Contents fails io.Error, columns: Size) {
+fn show_screen(edit app: App, load: fn() -> Contents fails io.Error, columns: Size, rows: Size) {
   match app.screen {
     :finder | :filter => finder_view.show(edit app)
-    :reader => reader_view.show(edit app)
+    :reader => reader_view.show(edit app, rows - key_rows(columns))
   }
 
   if not ui.has_focus("filter") {
@@ -65,18 +65,16 @@ fn show_screen(edit app: App, load: fn() -> Contents fails io.Error, columns: Si
   footer(app, columns)
 }
 
-// Under a note its height doesn't depend on what's in it, or the panes would jump. Under the list a
-// message is shown whole, since it may end in a file's path.
+fn key_rows(columns: Size) -> Size {
+  if columns < widest_keys { 2 } else { 1 }
+}
+
+// A message is shown whole, so a long one takes more rows than the keys do.
 fn footer(app: App, columns: Size) {
-  key_rows: Size = if columns < widest_keys { 2 } else { 1 }
-  if app.message.is_empty() {
-    ui.column(height: :fixed(key_rows), () => ui.key_help())
-  } else if app.screen is :reader {
-    ui.column(height: :fixed(key_rows), () => ui.label(app.message, style: styles.warning))
-  } else {
-    rows = max(tui.wrap([Run { text: app.message }], max(columns, 1)).size, key_rows)
-    ui.column(height: :fixed(rows), () => ui.text(app.message, style: styles.warning))
-  }
+  rows = max(tui.wrap([Run { text: app.message }], max(columns, 1)).size, key_rows(columns))
+  ui.column(height: :fixed(rows), () => {
+    if app.message.is_empty() { ui.key_help() } else { ui.text(app.message, style: styles.warning) }
+  })
 }
 
 // It waits here, and not in `ui.hand_over`, which would drop the keys that are typed meanwhile.
