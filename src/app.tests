@@ -347,3 +347,46 @@ test "a long message covers the page's last rows, and doesn't move it" {
   expect footer(screen).ends_with("1 file is left out.") and panel(screen, 0) == before[..18]
   expect panel(driver.press("j"), 0)[..18] == before[1..]
 }
+
+fn linked_entries() -> List<Text> { List.filled_by(100, n => "Entry {n + 1} [[Ann]].") }
+
+fn added(count: Size) -> List<Text> { List.filled_by(count, n => "New {n + 1}.") }
+
+// Leaves Log with Entry 50 at the top, by that entry's link.
+fn leave_log() -> Driver {
+  var driver = Driver.new([("Ann.md", "Hello."), ("Log.md", linked_entries().join("\n\n"))])
+  expect driver.press("{down}\r{"j".repeat(98)}n").lines()[2].contains("Entry 50 Ann.")
+  expect driver.press("\r").contains("╭ Ann")
+  driver
+}
+
+// The text of the row that has the selection.
+fn selected_row(edit driver: Driver) -> Text? {
+  row = try driver.frame().runs().first_where(runs => runs.any(run => run.style.reverse))
+  panel(row.map(run => run.text).join(""), 0)[0]
+}
+
+test "going back after r finds my paragraph and my link, and so does the open note" {
+  var driver = leave_log()
+  for keys in ["rb", "r"] {
+    driver.files["Log.md"] = (added(20) + [driver.files["Log.md"]]).join("\n\n")
+    screen = driver.press(keys)
+    expect screen.lines()[2].contains("Entry 50 Ann.") and not screen.contains("Log has changed")
+    expect selected_row(edit driver) == "Entry 50 Ann."
+  }
+
+  driver.files["Log.md"] = "Newest.\n\n" + driver.files["Log.md"]
+  screen = driver.press("\x1b[Hr")
+  expect screen.lines()[2].contains("Newest.") and not screen.contains("Log has changed")
+}
+
+test "a step whose paragraph has gone says so, once, when it's next shown" {
+  var driver = leave_log()
+  driver.files["Log.md"] = driver.files["Log.md"].replace("Entry 50 [[Ann]].\n\n", "")
+  expect message(driver.press("r")) == "Read again: 0 new, 1 changed, 0 gone"
+  driver.files["Ann.md"] = "Hello.\n\nAgain."
+  screen = driver.press(each("b", "rb", "t\x1b[H\r"))
+  expect screen.lines()[2].contains("Entry 51 Ann.") and driver.highlighted() == ""
+  expect message(screen) == "Log has changed."
+  expect not driver.press("fb").contains("changed")
+}
