@@ -390,3 +390,55 @@ test "a step whose paragraph has gone says so, once, when it's next shown" {
   expect message(screen) == "Log has changed."
   expect not driver.press("fb").contains("changed")
 }
+
+type EditKind = insert | insert_long | delete | reword | move_to_end
+data Edit { kind: EditKind, at: u8 }
+
+// No two paragraphs are alike, before or after.
+fn Edit.apply(self, edit paragraphs: List<Text>, name: Str) {
+  at = @at % paragraphs.size
+  match @kind {
+    :insert => paragraphs.insert(at, "New {name}.")
+    :insert_long => paragraphs.insert(at, "Long {name}{" word".repeat(60)}.")
+    :delete => _ = paragraphs.remove(at)
+    :reword => paragraphs[at] = "Reworded {name} [[Ann]]."
+    :move_to_end => paragraphs.push(paragraphs.remove(at))
+  }
+}
+
+test "however a note is edited, I'm back at my text and my link, or am told that it has changed" (
+  scrolled: u8,
+  selections: u8,
+  rounds: [[Edit?; 4]; 2],
+  is_open: Bool,
+) {
+  var paragraphs = copy linked_entries()[..20]
+  var driver = Driver.new([("Ann.md", "Hello."), ("Log.md", paragraphs.join("\n\n"))], (80, 12))
+  left = panel(driver.press("{down}\r{"j".repeat(scrolled % 24)}{"n".repeat(selections % 5)}"), 0)
+  (link, was_at_top) = (selected_row(edit driver), driver.app.reader?.top_row() == 0)
+  in_view = left.map(row => row.replace("Ann", "[[Ann]]")).join("\n\n")
+  if not is_open { _ = driver.press("/ann\r") }
+
+  var is_undisturbed = not was_at_top
+  for round, edits in rounds {
+    for index, change in edits {
+      if change is some(given) { given.apply(edit paragraphs, "{round}-{index}") }
+    }
+
+    driver.files["Log.md"] = paragraphs.join("\n\n")
+    if (driver.files["Log.md"].find_bytes(in_view) else 0) == 0 { is_undisturbed = false }
+    _ = driver.press("r")
+    if is_open { break }
+  }
+
+  screen = driver.press(if is_open { "" } else { "b" })
+  (shown, is_told) = (panel(screen, 0), screen.contains("Log has changed."))
+  has_stopped = driver.app.reader?.top_row() == 0 or screen.contains("100%")
+  is_back = (shown[0] == left[0] or (has_stopped and shown.has(left[0])))
+    and selected_row(edit driver) == link
+  expect is_back or is_told
+  if was_at_top { expect driver.app.reader?.top_row() == 0 }
+
+  // Edits that are all above or below what I had in view cost me nothing, away from the top.
+  if is_undisturbed { expect is_back and not is_told }
+}
