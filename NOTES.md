@@ -8,7 +8,7 @@
 2. When a name fits several notes, I choose. The reader never guesses.
 3. A mention is whole words, and where two overlap, the longer title wins. A name of over 200 characters is never a mention.
 4. Every note opens, whatever it embeds. One that embeds itself stops with a notice.
-5. Going back or forward along the trail puts me exactly where I was, with that step's highlights and current match, whatever I've searched for since. That holds after `r` too, for each step whose page reads as before.
+5. Going back or forward along the trail puts me exactly where I was, with that step's highlights and current match, whatever I've searched for since. After `r` too, it puts me at the text that I left, or tells me that it has changed.
 6. My notes are never changed, and one that can't be read is never left out in silence.
 7. A note reads the same, with the same names, tags, links and mentions, whether it's saved as UTF-8 or as marked UTF-16.
 8. Part of an e-mail address is never a mention.
@@ -56,7 +56,10 @@
 - Opening a note after going back drops the way forward. The trail isn't saved.
 - `r` counts notes by their paths, so a renamed file is one new and one gone, and one that can no longer be read has gone. A note has changed if its own text has, even where that doesn't show, but not for another encoding or other line endings. What's left out is as of the last reading that found notes.
 - After `r`, the list keeps its filter, its tag and its selected file. A tag that has gone gives way to all notes, and a file that's no longer listed to the first. The search keeps its query, and selects its first result if anything has changed.
-- A page reads as before if it shows the same text in the same kinds of block, with its embeds and notices, whatever its title and wherever its links lead. It then doesn't move, and keeps its selection if that's still a link or a mention. Any other page stays as many rows from the top as it can, with no link selected.
+- A page reads as before if it shows the same text in the same kinds of block, with its embeds and notices, whatever its title and wherever its links lead. It then doesn't move, and keeps its selection if that's still a link or a mention.
+- Any other page keeps its top paragraph and its selected link, wherever they've moved, if they read as before. The top paragraph is the first text in view, and a list item's number counts as part of it. A page that's at its top stays there. If the top paragraph has changed or gone, the page stays as many rows from the top as it can, with any link that's kept in view. A link is dropped if its paragraph has changed or gone, or no longer fits under the top.
+- Of paragraphs that are alike, the top is the one nearest the old place, or the earlier of two, but one that has the selected link in view comes first. The link's is the one nearest its old distance from the top.
+- A step that has lost its selection, or whose top paragraph has changed, gone or left the view, says "Log has changed." when it's next shown, until a key is pressed. The open note says so after `r`'s message.
 - After `r`, a page keeps its search terms, and its current match if the block that it's in reads as before. The side pane's selection keeps to its sentence, or else goes to the first. One that's at the top, while the keys are in the note, stays at the top.
 - `r` treats each step of the trail as it does the open note, and drops those whose files have gone. If the open note's has, I'm shown the list and the message names the file. Esc then returns to the nearest earlier step, or else the nearest later one.
 - `r`'s message counts what's left out, on every screen. A message that's too long for the footer covers the page's last rows until the next key, and doesn't move the page.

@@ -97,6 +97,19 @@ spec fn has_gone_to(before: App, after: App, position: Int) -> Bool {
   after.visit() == visit and after.position() == position and after.route() == before.route()
 }
 
+// The message, with word of a place that was lost in the note on the screen.
+pub fn App.full_message(self) -> Text {
+  shown = @reader else return @message
+  if @screen is not :reader or shown.visit.drift is not :lost { return @message }
+  title = unicode.truncate(@library.notes[shown.visit.note].title, max_name_columns)
+  followed_by(@message, "{title} has changed.")
+}
+
+pub fn App.dismiss_message(edit self) {
+  @message.clear()
+  if @screen is :reader and edit @reader is some(shown) { shown.forget_drift() }
+}
+
 pub fn App.open(edit self, note: NoteId, heading: Str? = none) {
   claim has_opened(old self, self, note) and @is_at_section(heading)
 

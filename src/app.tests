@@ -108,7 +108,7 @@ test "the message names a file that has gone, however long its path" {
 
 fn entries(count: Size) -> Text { List.filled_by(count, n => "Entry {n + 1}.").join("\n\n") }
 
-test "a page that has changed stays as many rows from the top, as far as it can" {
+test "a page that has changed keeps its paragraph at the top, or else as many rows as it can" {
   var driver = Driver.new([("Log.md", entries(500)), ("Zed.md", "")])
   expect driver.press("\r" + " ".repeat(20) + "j".repeat(18)).lines()[2].contains("Entry 200.")
   driver.files["Log.md"] = entries(501)
@@ -118,12 +118,12 @@ test "a page that has changed stays as many rows from the top, as far as it can"
   expect panel(driver.press("r"), 0) == ["Entry 1.", "Entry 2.", "Entry 3."]
 }
 
-test "so does a step of the trail, even if r is typed before the last note is drawn" {
+test "a step of the trail does too, even if r is typed before the last note is drawn" {
   var driver = Driver.new([("Log.md", entries(500)), ("Zed.md", "")])
   expect driver.press("\r j").lines()[2].contains("Entry 11.")
   driver.files["Log.md"] = "New.\n\n" + entries(500)
   keys = each("/zed\rrb", "/zed\rbr", "/zed\r{escape}r{escape}b")
-  expect driver.press(keys).lines()[2].contains("Entry 10.")
+  expect driver.press(keys).lines()[2].contains("Entry 11.")
 }
 
 test "a list that was scrolled far shows all that's left of it" {

@@ -68,3 +68,15 @@ pub fn same_item<T: Equal>(before: [T], position: Size, after: [T]) -> Size? {
 
   none
 }
+
+// Returns the position that fits and is nearest to `place`, or the earlier of two.
+pub fn nearest<T>(items: [T], place: Int, fits: fn(Size) -> Bool) -> Size? {
+  var best: Size? = none
+  for at in 0..items.size {
+    if fits(at) and not (best is some(other) and (other - place).abs() <= (at - place).abs()) {
+      best = at
+    }
+  }
+
+  best
+}

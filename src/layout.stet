@@ -37,6 +37,8 @@ pub fn text_of(library: Library, line: Line) -> Str {
 // How a line reads. It leaves out which note it's from, and where its links lead.
 pub data Wording { depth: Size, is_block: Bool, kind: blocks.Kind, quotes: Size, text: Str }
 
+pub fn Wording.is_blank(self) -> Bool { @text.is_blank() }
+
 pub fn wording(library: Library, line: Line) -> Wording {
   (block, is_block) = (library.block(line.place), line.content is :block)
   text = if is_block { block.shown_text() } else { text_of(library, line) }

@@ -10,6 +10,13 @@ import ./prose { Span }
 
 pub type Pane = note | side
 
+pub type Drift =
+  | nothing
+  // The text that was at the top is in view, but further down, as the page can't scroll to it.
+  | lowered(Position)
+  // That text, or the selected link, has changed, gone or left the view.
+  | lost
+
 // All that it takes to come back to the same spot.
 pub data Visit {
   note: NoteId,
@@ -24,6 +31,8 @@ pub data Visit {
   current_match: Size? = none,
   // Whether the view keeps to the current match, as it does until it's moved some other way.
   follows_match: Bool = false,
+  // What reading the folder again has done to this spot since it was last shown.
+  drift: Drift = :nothing,
 }
 
 pub type Reader {
@@ -214,18 +223,28 @@ pub fn Reader.carried_over(self, take library: Frozen<Library>, note: NoteId) ->
   claim result.visit.note == note and result.visit.terms == @visit.terms
 
   // A page that reads as before keeps its current match. Unless its selection is dropped, it keeps
-  // that and its top too. Any other page has no link selected.
+  // that and its top too.
   claim if result.wording() == @wording() {
     result.visit.current_match == @visit.current_match
       and if @visit.selected is none or result.visit.selected is not none {
         result.visit == Visit { ..@visit, note, backlink: result.visit.backlink }
       }
-  } else {
-    result.visit.selected is none
   }
 
-  var next = @at(library, Visit { note, pane: @visit.pane, terms: @visit.terms })
-  if next.wording() == @wording() {
+  // No other link is ever selected in place of mine, and mine is never dropped in silence.
+  claim match (@visit.selected, result.visit.selected) {
+    (some(former), some(kept)) => is_same_spot(@wording(), former, result.wording(), kept)
+    (some(_), none) => result.visit.drift is :lost
+    (none, kept) => kept is none
+  }
+
+  // A loss that I haven't been told of isn't forgotten.
+  claim if @visit.drift is :lost { result.visit.drift is :lost }
+
+  fresh = @at(library, Visit { note, pane: @visit.pane, terms: @visit.terms })
+  (before, after) = (@wording(), fresh.wording())
+  var next = copy fresh
+  if after == before {
     next.visit = Visit { ..@visit, note }
 
     // A mention comes and goes with other notes' names.
@@ -234,15 +253,96 @@ pub fn Reader.carried_over(self, take library: Frozen<Library>, note: NoteId) ->
       next.scroll_by(@top_row() - next.top_row())
     }
   } else {
-    next.scroll_by(@top_row())
+    next.find_place(self, before, after)
     if @visit.current_match is some(index) {
       next.visit.current_match = changes.same_item(@match_keys(), index, next.match_keys())
     }
   }
 
+  if @visit.drift is :lost or (@visit.selected is not none and next.visit.selected is none) {
+    next.visit.drift = :lost
+  }
+
   next.visit.backlink = @backlink_in(next) else 0
   next
 }
+
+spec fn is_same_spot(
+  before: [Wording],
+  former: Position,
+  after: [Wording],
+  kept: Position,
+) -> Bool {
+  kept.offset == former.offset and after.get(kept.line) == before.get(former.line)
+}
+
+// Goes to the text and the link that `former` had, on a page that has changed since. `before` and
+// `after` are the two pages' wordings.
+fn Reader.find_place(edit self, former: Reader, before: [Wording], after: [Wording]) {
+  (top, text) = (former.top_row(), former.top_text(before))
+  var found: Position? = none, shift = 0
+  if text is some(left) and former.line_for_top(before, left.line, after) is some(line) {
+    (found, shift) = (Position { ..left, line }, line - left.line)
+  }
+
+  var row = top
+  if top > 0 and found is some(position) {
+    row = layout.row_at(@rows.value, position)
+
+    // Blank rows that were above the text stay there.
+    for above in former.rows.value[top..] {
+      if row == 0 or not before[above.line].is_blank() { break }
+      if after[@rows[row - 1].line].is_blank() { row -= 1 }
+    }
+  }
+
+  @scroll_by(row)
+  placed = @top_row()
+  if former.visit.selected is some(link) {
+    line = changes.nearest(after, link.line + shift, at => after[at] == before[link.line])
+    @visit.selected = line.map(at => Position { ..link, line: at })
+
+    // The view keeps to a selection, which it may only do if there's no top to keep.
+    has_top = top == 0 or found is not none
+    if @selected_reference() is none or (has_top and @top_row() != placed) {
+      @visit.selected = none
+    }
+  }
+
+  if text is not none { @visit.drift = @drift_of(found, after) }
+}
+
+// Returns the line of a later page that reads as `line` does. Of several it's the nearest, but one
+// that has the selection's line in view comes first.
+fn Reader.line_for_top(self, before: [Wording], line: Size, after: [Wording]) -> Size? {
+  if @visit.selected is some(link) {
+    reach = max(@height, link.line + 1 - line)
+    with_link = changes.nearest(after, line, at => {
+      after[at] == before[line] and after[at..].first_items(reach).has(before[link.line])
+    })
+
+    if with_link is not none { return with_link }
+  }
+
+  changes.nearest(after, line, at => after[at] == before[line])
+}
+
+// `text` is where the text that was at the top now is.
+fn Reader.drift_of(self, text: Position?, wording: [Wording]) -> Drift {
+  position = text else return :lost
+  if layout.row_at(@rows.value, position) >= @top_row() + max(@height, 1) { return :lost }
+  if @top_text(wording) == position { :nothing } else { :lowered(position) }
+}
+
+// Returns where the first text in view starts. Blank lines and rules are all alike, so they say
+// nothing of where I am.
+fn Reader.top_text(self, wording: [Wording]) -> Position? {
+  if @visit.drift is :lowered(position) { return position }
+  @rows.value[@top_row()..].first_where(row => not wording[row.line].is_blank())?.start()
+}
+
+// The visit has been on the screen, so what `r` did to it is no longer news.
+pub fn Reader.forget_drift(edit self) { @visit.drift = :nothing }
 
 fn Reader.wording(self) -> List<Wording> {
   @lines.value.map(line => layout.wording(@library.value, line))

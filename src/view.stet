@@ -38,7 +38,7 @@ const widest_keys = 80
 // the same however often it's done. `load` reads the folder.
 pub fn show(edit app: App, load: fn() -> Contents fails io.Error) {
   ui.intercept_keys(_ => {
-    app.message.clear()
+    app.dismiss_message()
     false
   })
 
@@ -62,7 +62,7 @@ fn show_screen(edit app: App, load: fn() -> Contents fails io.Error, columns: Si
 
   if app.is_searching { search_view.dialog(edit app) }
   if app.shows_help { help_dialog(edit app) }
-  footer(app, columns)
+  footer(app.full_message(), columns)
 }
 
 fn key_rows(columns: Size) -> Size {
@@ -70,10 +70,10 @@ fn key_rows(columns: Size) -> Size {
 }
 
 // A message is shown whole, so a long one takes more rows than the keys do.
-fn footer(app: App, columns: Size) {
-  rows = max(tui.wrap([Run { text: app.message }], max(columns, 1)).size, key_rows(columns))
+fn footer(message: Str, columns: Size) {
+  rows = max(tui.wrap([Run { text: message }], max(columns, 1)).size, key_rows(columns))
   ui.column(height: :fixed(rows), () => {
-    if app.message.is_empty() { ui.key_help() } else { ui.text(app.message, style: styles.warning) }
+    if message.is_empty() { ui.key_help() } else { ui.text(message, style: styles.warning) }
   })
 }
 
