@@ -61,7 +61,7 @@
 - Of paragraphs that are alike, the top is the one nearest the old place, or the earlier of two, but one that has the selected link in view comes first. The link's is the one nearest its old distance from the top.
 - A step that has lost its selection, or whose top paragraph has changed, gone or left the view, says "Log has changed." when it's next shown, until a key is pressed. The open note says so after `r`'s message.
 - After `r`, a page keeps its search terms, and its current match if the block that it's in reads as before. The side pane's selection keeps to its sentence, or else goes to the first. One that's at the top, while the keys are in the note, stays at the top.
-- `r` treats each step of the trail as it does the open note, and drops those whose files have gone. If the open note's has, I'm shown the list and the message names the file. Esc then returns to the nearest earlier step, or else the nearest later one.
+- `r` treats each step of the trail as it does the open note, and drops those whose files have gone, which its message counts. If the open note's has, I'm shown the list and the message names the file, without counting it as a step. Esc then returns to the nearest earlier step, or else the nearest later one.
 - `r`'s message counts what's left out, on every screen. A message that's too long for the footer covers the page's last rows until the next key, and doesn't move the page.
 - The row of keys under the list fits on 80 columns, so it leaves out Esc while it has `c`.
 - The folder is read at the start, and again only at `r`, which does nothing in the help, a choice or the list of the trail. Hidden files and folders are skipped. Symbolic links, unreadable files, names that vanish, and pipes or devices with a note's name are counted under the list, and named on quitting. Bytes that aren't UTF-8 show as �, and in UTF-16 so does half of a surrogate pair, or an odd last byte.

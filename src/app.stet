@@ -312,7 +312,13 @@ fn App.carry_visits_over(edit self, next: Frozen<Library>) {
   }
 
   current = @reader.take() else return
+  steps = @trail.size()
   @trail = @trail.carried_over(current, next)
+  if @trail.size() < steps {
+    dropped = (steps - @trail.size()).with_noun("step was", "steps were")
+    @message = followed_by(@message, "{dropped} dropped from the trail.")
+  }
+
   if changes.same_file(@library.notes, current.visit.note, next.notes) is some(note) {
     @reader = current.carried_over(next, note)
     return

@@ -442,3 +442,24 @@ test "however a note is edited, I'm back at my text and my link, or am told that
   // Edits that are all above or below what I had in view cost me nothing, away from the top.
   if is_undisturbed { expect is_back and not is_told }
 }
+
+test "r counts the steps that it drops, and what's left out" {
+  var driver = leave_log()
+  driver.files["Log.md"] = driver.files["Log.md"].replace("Entry 50 [[Ann]].\n\n", "")
+  _ = driver.press("rbf")
+  _ = driver.files.swap_remove("Log.md")
+  driver.problems = ["New.md: symbolic links aren't followed"]
+  screen = driver.press("r")
+  expect screen.starts_with(" Ann\n╭ Ann")
+    and footer(screen)
+      == "Read again: 0 new, 0 changed, 1 gone. 1 step was dropped from the trail. 1 file is left out."
+  expect footer(driver.press("r")) == "Read again: nothing has changed. 1 file is left out."
+}
+
+test "it counts those on both sides, and names the open note's file" {
+  var driver = start()
+  expect driver.press("\r/dep\r/ann\r/ann\rb").starts_with(" Ann › Deploys › Ann › Ann\n")
+  _ = driver.files.swap_remove("Ann.md")
+  expect footer(driver.press("r"))
+    .ends_with("1 gone. 2 steps were dropped from the trail. Ann.md has gone.")
+}

@@ -9,6 +9,8 @@ pub type Trail { pub readonly earlier: List<Visit> = [], pub readonly later: Lis
 
 pub fn Trail.new() -> Trail { Trail {} }
 
+pub fn Trail.size(self) -> Size { @earlier.size + @later.size }
+
 // Going somewhere new drops the way forward, as in a browser.
 pub fn Trail.leave(edit self, current: Visit) {
   @earlier.push(current)
