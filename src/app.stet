@@ -314,17 +314,17 @@ fn App.carry_visits_over(edit self, next: Frozen<Library>) {
   current = @reader.take() else return
   steps = @trail.size()
   @trail = @trail.carried_over(current, next)
-  if @trail.size() < steps {
-    dropped = (steps - @trail.size()).with_noun("step was", "steps were")
-    @message = followed_by(@message, "{dropped} dropped from the trail.")
-  }
-
+  dropped = steps - @trail.size()
   if changes.same_file(@library.notes, current.visit.note, next.notes) is some(note) {
     @reader = current.carried_over(next, note)
-    return
+  } else {
+    @message = followed_by(@message, "{@library.notes[current.visit.note].path} has gone.")
+    if @screen is :reader { @screen = :finder }
+    if @trail.take_nearest() is some(visit) { @reader = current.at(next, visit) }
   }
 
-  @message = followed_by(@message, "{@library.notes[current.visit.note].path} has gone.")
-  if @screen is :reader { @screen = :finder }
-  @reader = current.at(next, @trail.take_nearest() else return)
+  if dropped > 0 {
+    counted = dropped.with_noun("step was", "steps were")
+    @message = followed_by(@message, "{counted} dropped from the trail.")
+  }
 }

@@ -461,5 +461,5 @@ test "it counts those on both sides, and names the open note's file" {
   expect driver.press("\r/dep\r/ann\r/ann\rb").starts_with(" Ann › Deploys › Ann › Ann\n")
   _ = driver.files.swap_remove("Ann.md")
   expect footer(driver.press("r"))
-    .ends_with("1 gone. 2 steps were dropped from the trail. Ann.md has gone.")
+    .ends_with("1 gone. Ann.md has gone. 2 steps were dropped from the trail.")
 }
