@@ -61,5 +61,19 @@ fn main() {
   screen.press("r", "Read again: 1 new, 1 changed, 0 gone")
   screen.press("]", "Match 3 of 50,001")
   screen.press("t\x1b[H\r", "│ Topic 998")  // Hub's side pane was left at its end.
+
+  // A pasted log of 50,000 indented lines, in decomposed Korean.
+  log = List.filled_by(
+    50_000,
+    n => "    # {n} \u{1109}\u{1165}\u{110b}\u{116e}\u{11af} *a* [[Pasted]]",
+  )
+  save("Pasted", log.join("\n"))
+  screen.press("r", "Read again: 1 new")
+  screen.press("s\x15서울", "50,000 results in 1 note")
+  screen.press("\x15\"# 25000 서\"", "1 result in 1 note")
+  screen.press("\rn\r", "Pasted › Pasted")
+  save("Pasted", "New.\n\n".repeat(100) + log.join("\n"))
+  screen.press("r", "Pasted has changed.")
+  screen.press("b", "# 25000 ")
   screen.quit()
 }
