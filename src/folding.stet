@@ -12,9 +12,7 @@ pub fn fold(text: Str) -> Text { text_search.fold(unicode.nfc(unicode.words(text
 pub fn character_end(text: Str, at: Size) -> Size {
   var rest = text[at..]
   first = rest.next_char() else panic("a character starts here")
-  if (rest.get(0) else 0) < 128
-      or first.is_space()
-      or unicode.category(first).label.starts_with("P") {
+  if first.is_space() or unicode.category(first).label.starts_with("P") {
     return text.size - rest.size
   }
 
@@ -31,7 +29,14 @@ pub fn origins(text: Str, count: Size) -> List<Size> {
   for (at, c) in unicode.char_indices(text) {
     if found.size >= count { break }
     if at < end { continue }
-    end = character_end(text, at)
+
+    // Nearly all text is ASCII, and a call for each of its bytes would slow the start.
+    end = if Int(c) < 128 and (text.get(at + 1) else 0) < 128 {
+      at + 1
+    } else {
+      character_end(text, at)
+    }
+
     if c.is_space() {
       if not is_after_space { found.push(at) }
     } else if end == at + 1 {
