@@ -44,7 +44,7 @@
 - The lines of a paragraph are joined, in .txt files too, and in a quote even if the later ones have no `>`. Front matter is shown, and its links count. The title, nicknames and tags are left out of it, unless they hold a link or a line of comment.
 - Only `1.` or `1)` starts a numbered list in mid-paragraph, in a quote or a list item too. Any other number there is text. Under a list item, a number that starts to the left of that item's text is a later item.
 - In front matter, a value may wrap, and may use YAML's quotes and escapes. `null` and `~` are no value. A # starts a comment only if it's a word by itself, so `tags: #ops` and `title: Bug #12` are kept.
-- A tag takes in those below it. A number such as #12 isn't a tag. One that's typed in the filter counts as its first 20 levels, as a note's does.
+- A tag takes in those below it. In the text, a number such as #12 isn't a tag. One that's typed in the filter counts as its first 20 levels, as a note's does.
 - A tag may be in emphasis of either kind, as in `_#ops_`. A tag in the text never ends in an underscore, but `#on_call` keeps its own. It can't follow an underscore that's in a word or escaped, so `a_#no` is no tag.
 - In a search, a straight double quote opens or closes a term even inside a word. Spaces at a term's ends don't count, and a term with nothing else, or only accents, is ignored.
 - Text is compared in its composed form, and shown as it's stored. So `カ` doesn't find ガ, nor `우` 울, nor `=` ≠. A match takes in a whole letter, with its marks.

@@ -33,20 +33,22 @@ Give it your own folder in place of `sample`. It opens 5,000 notes (20 MB) in ab
     ledger "ship undo" #ops
 
 A note fits if it's under every unquoted #tag, and every term is somewhere in its text, its title or a
-nickname. Text in double quotes is one term. Case, accents and spacing are ignored, and a term may be
-part of a word. What's searched is a note's own text as it's shown, so embedded text is found only
-where it's written.
+nickname. Text in double quotes is one term. Case, accents, spacing and Unicode's form are ignored,
+and a term may be part of a word. What's searched is a note's own text as it's shown, so embedded text
+is found only where it's written.
 
 Each sentence in which a match starts is a result, and notes that have every term in one sentence come
 first. Opening one shows the page's matches on blue, and the current one on magenta. They stay with
 that step of the trail.
 
 ## Reading again
-Nothing is read again until you press `r`, which takes about as long as starting does. A message counts
-the notes that are new, changed and gone. The list keeps its filter, its tag and its selected file, and
-the search keeps its query. The open note and each step of the trail keep their file, and their place
-as far as the page allows. If the open note's file has gone, you're shown the list. If the folder can't
-be read, or has no notes, you keep all that you had.
+Nothing is read again until you press `r`, which usually takes about as long as starting does. A message
+counts the notes that are new, changed and gone, the steps that it drops from the trail, and the files
+that are left out. The list keeps its filter, its tag and its selected file, and the search keeps its
+query. The open note and each step of the trail keep their file, the paragraph at their top and their
+selected link, wherever those have moved. One that loses either says, when it's next shown, that its
+note has changed. If the open note's file has gone, you're shown the list. If the folder can't be read,
+or has no notes, you keep all that you had.
 
 ## Notes
 A note is a `.md`, `.markdown` or `.txt` file, at any depth.
@@ -63,11 +65,32 @@ A note is a `.md`, `.markdown` or `.txt` file, at any depth.
 
 Its title is the `title:` in its front matter, or else a `# heading` that comes first and is the only
 one of its level, or else the file's name. `aliases:` or `nicknames:` gives its nicknames. A link may
-use any of those names, or a path. `![[…]]` embeds a note or a section. NOTES.md has the finer rules.
+use any of those names, or a path. `![[…]]` embeds a note or a section.
+
+Text that follows a blank line, and is indented four columns beyond the margin or its list item's text,
+is shown and searched line by line, as it's written. Unlike in a fence, its links, embeds, tags and
+mentions count. NOTES.md has the finer rules.
 
 ## Limits
 - A file is read as UTF-16 only if it begins with a UTF-16 byte order mark, of either order. Any other
-  is read as UTF-8, so UTF-16 without its mark is garbled.
+  is read as UTF-8, so UTF-16 without its mark is garbled, as are the accents of Windows-1252. Neither
+  is counted as left out.
+- A `---` rule on a note's first line reads as front matter, as far as the next `---`. A line of `...`
+  doesn't close front matter.
+- A line of tildes starts code, in a .txt note too, and even if it's meant as an underline.
+- Markdown links such as `[x](Deploys.md)`, and relative ones such as `[[../Deploys]]`, lead to no note.
+- A table needs a bar at the start of each row, or else it's run together as a paragraph.
+- `**bold *both***`, and emphasis inside a word, as in `これは**重要**です`, keep their asterisks, so a
+  search for a phrase that runs over them finds nothing.
+- Wrapped lines are joined with a space, in Chinese and Japanese too, so a word that's split over two
+  is neither found nor mentioned.
+- A tag in the text ends at a mark such as `.` or `+`, so `#node.js` is #node, and a search for it as
+  it's written finds nothing. A number in `tags:` is in the tree and the filter, but the search reads
+  `#2024` as a term.
+- An apostrophe joins a name to its neighbor, except in a final 's, so "d'Apollo" doesn't mention Apollo.
+- A file that's away for one `r` loses its steps of the trail for good, and a note that's empty for one
+  loses its place.
+- `r` is slower with a long trail of large pages: 5 to 11 seconds after 100 visits to one of 1 MB.
 - A title or a nickname of more than 200 characters is never mentioned, and so never beats a shorter
   one. It's still shown, found by the filter and reached by links.
 - A tag of more than 20 levels counts as its first 20, in the tree and the filter. Its note shows it as
@@ -79,8 +102,9 @@ use any of those names, or a path. `![[…]]` embeds a note or a section. NOTES.
 ## What's proved
 The proofs start from the notes as they were parsed, and stop before anything is drawn. So reading a
 file is only tested: decoding it, splitting it into paragraphs and lists, telling its text from its
-markup, and finding its links, headings, names and tags. So are which names count as the same, and how
-long a name is. The proofs don't rule out a crash, nor a hang anywhere but in filling in embeds.
+markup, keeping indented blocks as they're written, and finding its links, headings, names and tags.
+So are which names count as the same, and how long a name is. The proofs don't rule out a crash, nor a
+hang anywhere but in filling in embeds.
 
 - **Backlinks.** No note is lost from the library. A paragraph has a sentence among a note's links
   just when one of its own links leads to that note. Every mention that was found in another note is
@@ -112,14 +136,15 @@ long a name is. The proofs don't rule out a crash, nor a hang anywhere but in fi
 - **The filter.** It lists just the notes that are under the chosen tag and fit every word, once
   each. A tag takes in those that continue it after a slash. The tree has every tag and its ancestors,
   and each count is the number of notes that choosing the tag lists, with nothing typed. Splitting the
-  query into words, ignoring case and accents, and the order of the list and the tree are only tested,
-  against plain versions.
+  query into words, ignoring case, accents and Unicode's form, and the order of the list and the tree
+  are only tested, all but the form against plain versions.
 - **The search.** It lists just the notes that are under every tag and have every term. Of those, it
   lists each sentence in which a match starts, once, and no other, or else the note alone. Every match
   in their text starts in a listed sentence. The results are always those of what's typed. Reading the
   query, ignoring case, accents and spacing, where a sentence starts and ends, the order of the results
   and the count of notes are only tested, against a plain version. Which characters are highlighted, how
-  a sentence is cut, and that the current match is its first and is in view are only tested too.
+  a sentence is cut, that the current match is its first and is in view, and that Unicode's form makes no
+  difference are only tested too.
 - **Reading again.** If `r` finds no notes, only the message changes. If it finds that any note is new,
   changed or gone, then the list, the tags, the search and the open note all come from just the notes
   that a fresh start would have. What's typed in the filter and the search is kept. Keeping all when the
@@ -128,7 +153,8 @@ long a name is. The proofs don't rule out a crash, nor a hang anywhere but in fi
   scrolling, what stays selected, and that nothing moves if nothing has changed. Some of its parts are
   proved, but not that `r` puts them together rightly. Those parts find the open note's file again, drop
   just the trail's steps whose files have gone, keep the current match on a page that reads as before,
-  and select no link on any other.
+  and either keep a selection at the same spot of a paragraph that reads as before, or mark it as lost.
+  Finding the top paragraph again, and telling you of a loss, are only tested.
 
 The limits in package.stet, which are enforced as the program runs, let it read the folder and change
 nothing. That every note is loaded or reported is only tested, on a simulated disk that fails. Drawing,
