@@ -229,10 +229,11 @@ fn can_precede_tag(before: Str) -> Bool {
   not is_alphanumeric(outside) and outside != '\\'
 }
 
+// U+0338 is the stroke of a decomposed symbol, such as ≠.
 fn is_alphanumeric(c: Char) -> Bool {
   unicode.is_letter(c)
     or unicode.is_digit(c)
-    or unicode.category(c) is :nonspacing_mark | :spacing_mark
+    or (unicode.category(c) is :nonspacing_mark | :spacing_mark and c != '\u{338}')
 }
 
 // Soft hyphens, joiners, direction marks and the like. A zero-width space is there to part words.

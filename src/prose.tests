@@ -100,3 +100,12 @@ test "an underscore that's in a word, or escaped, starts no tag" {
   source = each("a_#no", "é__#no_", "1_#no", "a\u{ad}_#no", "\\_#no", "_#12_")
   expect parse(source).tags().is_empty()
 }
+
+test "emphasis and tags read the same beside a symbol in either of its forms" {
+  for code in 0x2190..0x2b00 {
+    symbol = "{Char.of(u32(code)) else continue}"
+    source = "{symbol}*a*{symbol} {symbol}_#b_"
+    expect unicode.nfc(parse(unicode.nfd(source)).text) == parse(unicode.nfc(source)).text
+    expect marks_of(unicode.nfd(source)) == marks_of(source)
+  }
+}
