@@ -268,6 +268,7 @@ fn check_reading(edit driver: Driver) {
 
   // Every step of the trail can be shown and used, and every note opens as it would afresh.
   var walker = copy driver
+  walker.app.dismiss_message()  // A key would, and a long one covers part of the panes.
   if walker.app.screen is not :reader {
     walker.app.screen = if app.reader is none { :finder } else { :reader }
   }
