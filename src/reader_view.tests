@@ -221,3 +221,74 @@ test "in a list, a command is indented beyond its item's text" {
   expect page_rows(driver.press("{down}\r")).filter(row => row != "")
     == ["1. Clear the cache:", "rm /a/*/b/*", "2. Tell people:", "• ask Ann"]
 }
+
+// Opens the first note, which is in a folder with Ann.
+fn opened(path: Str, text: Str, others: [(Str, Str)] = []) -> Driver {
+  var driver = Driver.new([(path, text), ("Ann.md", "Hello.")] + others)
+  _ = driver.press("/{path.cut('.').0}\r")
+  driver
+}
+
+test "commands directly under a heading are kept whole, in its note and in an embed" {
+  lines: List<Text> = [
+    "# stop the workers first",
+    "rm -rf /srv/*/tmp/*",
+    "cat __init__.py",
+    "tell [[Ann]]",
+  ]
+  (heading, indent) = (each("## Rollback", "Rollback\n--------"), each("    ", "\t"))
+  block = lines.map(line => "{indent}{line}\n").join("")
+  runbook = "{heading}\n{block}Then *restore* it.\n## Contacts\n"
+  var driver = opened("Oncall.md", "![[runbook#Rollback]]", [("runbook.md", runbook)])
+  expect page_rows(driver.press(""))[1..8]
+    == ["┃ Rollback"] + lines.map(line => "┃     {line}") + ["┃ Then restore it.", ""]
+  expect page_rows(driver.press("/runbook\r"))[..7]
+    == ["Rollback"] + lines + ["Then restore it.", "Contacts"]
+
+  screen = driver.press("s__init__")
+  expect screen.contains("1 result in 1 note") and screen.contains("  cat __init__.py ")
+  _ = driver.press(escape)
+  links = driver.press("/ann\r")
+  expect links.contains("Links (1)") and links.contains("│ tell [[Ann]] ")
+}
+
+test "so they are under a closing fence, a rule or a heading in a quote" {
+  (above, shown, mark) = each(
+    ("```\nls\n```", "ls", ""),
+    ("***", "─".repeat(46), ""),
+    ("> ## Rollback", "> Rollback", "> "),
+  )
+  var driver = opened("Log.md", "{above}\n{mark}    rm /a/*/b/*\n{mark}    rm /c/*/d/*\n")
+  expect page_rows(driver.press(""))[..4]
+    == [shown, "{mark}    rm /a/*/b/*".trim(), "{mark}    rm /c/*/d/*".trim(), ""]
+}
+
+test "so they are under a line that ends in a colon" {
+  steps = "Run this:{each("", "  ")}\n    rm /a/*/b/*\n    rm /c/*/d/*\nThen *restore* it.\n"
+  var driver = opened("Steps.txt", steps)
+  expect page_rows(driver.press(""))[..5]
+    == ["Run this:", "rm /a/*/b/*", "rm /c/*/d/*", "Then restore it.", ""]
+  screen = driver.press("s/a/*/b")
+  expect screen.contains("1 result in 1 note") and screen.contains("  rm /a/*/b/* ")
+}
+
+test "under an item's colon, a command is indented beyond the item's text, and a list is a list" {
+  rest = "rm /a/*/b/*\n2. Tell people:\n        - *ask* [[Ann]]\n"
+  var driver = opened("Steps.md", "1. Clear the cache:\n       {rest}")
+  expect page_rows(driver.press(""))[..5]
+    == ["1. Clear the cache:", "rm /a/*/b/*", "2. Tell people:", "• ask Ann", ""]
+
+  driver = opened("Steps.md", "1. Clear the cache:\n   {rest}")
+  expect page_rows(driver.press(""))[..4]
+    == ["1. Clear the cache: rm /a//b/", "2. Tell people:", "• ask Ann", ""]
+}
+
+test "a sentence that wraps onto an indented line still reads as one" {
+  net = "We copied that from Apollo\n    11 last *year*.\n"
+  var driver = opened("Net.md", net, [("Apollo 11.md", "")])
+  expect page_rows(driver.press(""))[..2] == ["We copied that from Apollo 11 last year.", ""]
+
+  screen = driver.press("/apollo\r")
+  expect screen.contains("Mentions (1)")
+  expect screen.contains("│ We copied that from Apollo │") and screen.contains("│ 11 last year. ")
+}
