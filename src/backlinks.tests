@@ -194,11 +194,29 @@ const link_parts: List<Text> = [
 test "an indented block loses no link that its lines have, alone or as a paragraph" (
   choices: List<u8>,
 ) {
-  // A letter after each part keeps backticks from making a fence.
-  text = "a" + choices.map(choice => "{link_parts[choice % link_parts.size]}a").join("")
-  count = link_count("Run:\n\n    {text}")
-  expect count >= link_count(text) and count <= text.count("[[Big")
-  expect count >= link_count(text.replace("\n    ", "\n\n"))
+  text = link_text(choices)
+  for above in ["Run:\n\n", "# Run\n", "***\n", "```\n```\n", "Run:\n", "Don`t run [[this:\n"] {
+    count = link_count("{above}    {text}")
+    expect count >= link_count(text) and count <= text.count("[[Big")
+    expect count >= link_count(text.replace("\n    ", "\n\n"))
+  }
+}
+
+test "nor one that it would have if it were joined to the colon above" (
+  before: List<u8>,
+  after: List<u8>,
+) {
+  (first, second) = (link_text(before), link_text(after))
+  for (end, start) in [("", ""), ("[[Big cat|see", "this]]"), ("`b", "c`")] {
+    count = link_count("{first}{end}:\n    {start}{second}")
+    expect count >= link_count("{first}{end}: {start}{second}")
+    expect count <= "{first}{end}{second}".count("[[Big")
+  }
+}
+
+// A letter after each part keeps backticks from making a fence.
+fn link_text(choices: [u8]) -> Text {
+  "a" + choices.map(choice => "{link_parts[choice % link_parts.size]}a").join("")
 }
 
 fn link_count(text: Str) -> Size {

@@ -178,28 +178,46 @@ const command_parts: List<Text> = [
   "  ", "\n", "\n\n\n",
 ]
 
-test "an indented block keeps every character, inside any quotes and items" (
+// What an indented block may come directly under, and the text of the blocks that it shows as.
+table Opener | source: Str     | shown: Str {
+  blank_line | "a\n\n"         | "a;;"
+  hashes     | "## a\n"        | "a;"
+  underline  | "a\n===\n"      | "a;"
+  rule       | "_ _ _\n"       | "_ _ _;"
+  fence      | "~~~\n~~~\n"    | ""
+  colon      | "*a*\nb:\n"     | "a b:;"
+  spaces     | "a:\u{a0} \t\n" | "a:\u{a0};"
+  wide_colon | "実行：\n"      | "実行：;"
+}
+
+test "an indented block keeps every character, whatever it's under, inside any quotes and items" (
   choices: List<u8>,
   containers: [Container?; 3],
+  opener: Opener,
 ) {
   around = containers.filter_map(container => container)
   (first, rest) = (around.map(each => each.first).join(""), around.map(each => each.rest).join(""))
+  if opener is :hashes | :underline and rest.contains("    ") { return }  // That's no heading.
+
   lines = (
     "x\n" + choices.map(choice => command_parts[choice % command_parts.size]).join("") + "x"
   ).lines().map(line => if line.is_blank() { "" } else { "     {line}" })
+  above = opener.source.lines().map(line => "{rest}{line}\n").join("")
   block = lines.map(line => "{rest}{line}").join("\n")
 
   // The margin is left out as far as the last quote's mark, and the space after that.
   margin = rest.cut_last('>').1 else " {rest}"
-  shown = outline("{first}Run:\n{rest}\n{block}\n\nDone *now*.").map(each => each.1)
-  expect shown[2..]
-    == lines.map(line => if line.is_empty() { "" } else { "{"{margin}{line}"[1..]}" })
-      + ["", "Done now."]
+  kept = lines.map(line => if line.is_empty() { ";" } else { "{"{margin}{line}"[1..]};" })
+  for (gap, blank) in [("\n", ""), ("\n\n", ";")] {
+    shown = outline("{first}Run:\n{rest}\n{above}{block}{gap}Done *now*.")
+    expect shown.map(each => "{each.1};").join("")
+      == "Run:;;{opener.shown}{kept.join("")}{blank}Done now.;"
+  }
 }
 
 fn is_as_written(text: Str) -> Bool { outline(text).last()?.1.contains("*a*") == true }
 
-test "it starts the note or follows a blank line, four columns beyond the margin or its item's text" {
+test "it's four columns beyond the margin or its item's text" {
   (above, margin) = each(
     ("", 0),
     ("b\n\n", 0),
@@ -212,6 +230,15 @@ test "it starts the note or follows a blank line, four columns beyond the margin
     ("- b\n# c\n\n", 0),
     ("> - b\n\n", 0),
     ("b\n80. c\n\n", 0),
+    ("- b\n# c\n", 0),
+    ("- b\n---\n", 0),
+    ("- b\n  # c\n", 2),
+    ("1. ```\n   b\n   ```\n", 3),
+    ("b\n    c:\n", 0),
+    ("> b:\n", 0),
+    ("- b\n  - c:\n", 4),
+    ("10. b\nlazy:\n", 4),
+    ("1.\tb:\n", 4),
   )
   for indent in 0..12 {
     expect is_as_written("{above}{" ".repeat(indent)}*a*") == (indent >= margin + 4)
@@ -219,9 +246,42 @@ test "it starts the note or follows a blank line, four columns beyond the margin
   }
 }
 
-test "other indented lines are read as before" {
-  above = each("b\n", "- b\n", "# b\n", "b\n    1. c\n\n    2. ", "b\n    > c\n    >\n    > ")
+test "other indented lines are text" {
+  above = each(
+    "b\n",
+    "- b\n",
+    "b:\nc\n",
+    "**b:**\n",
+    "| b |\n",
+    "| b:\n",
+    "b\n    1. c\n\n    2. ",
+    "b\n    > c\n    >\n    > ",
+  )
   expect not is_as_written("{above}{if above.ends_with("\n") { "        " } else { "" }}*a*")
+}
+
+test "under a colon, a line that would start a list item or a quote does" {
+  (above, margin) = each(("b:\n", "    "), ("1. b:\n", "       "), ("> b:\n", ">     "))
+  for mark in ["- ", "* ", "1. ", "1) ", "> ", "> - "] {
+    all = parse("{above}{margin}{mark}*a*".lines())
+    expect all.size == 2 and all[1].prose.text == "a"
+  }
+
+  for mark in ["8080. ", "# ", "-", "--- "] { expect is_as_written("{above}{margin}{mark}*a*") }
+}
+
+test "under a heading, a rule or a fence, such a line is in the block" {
+  expect is_as_written("{each("# b", "***", "```\n```")}\n    {each("- ", "1. ", "> ")}*a*")
+}
+
+test "an indented fence or table row that follows no blank line starts no block" {
+  above = each("# b", "***", "```\nb\n```", "b:")
+  expect outline("{above}\n    | *a* |\n    | c |")[1..]
+    == [(:table_row, "| a |"), (:table_row, "| c |")]
+  expect outline("{above}\n    ```\n    a\n    ```\n    ~~~\nc")[1..]
+    == [(:code, "    a"), (:code, "c")]
+  expect outline("{above}\n    a\n    | *c* |\n    ~~~^^^")[1..]
+    == [(:indented, "    a"), (:indented, "    | *c* |"), (:indented, "    ~~~^^^")]
 }
 
 test "an indented fence is still a fence, and the block goes on after it" {
