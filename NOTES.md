@@ -1,7 +1,7 @@
 # Notes
 
 ## Open questions
-- Should indented text be shown as it's written when it comes directly under a heading, a fence or a line of text, with no blank line? The ticket asks for that only after a blank line, so such commands are still joined and lose their emphasis marks. Markdown would keep them under a heading or a fence.
+- Should an indented line that starts with `|`, directly under a heading, a rule, a fence or a colon, start an indented block? The ticket says that table rows are unchanged, so it's still a table row, and loses its emphasis marks. After a blank line it starts a block.
 
 ## Rules that always hold
 1. Every link that leads to a note is among that note's backlinks, however long the name, and nothing else is listed as a link.
@@ -15,7 +15,8 @@
 9. The search misses nothing and invents nothing. In the notes that fit, each sentence where a match starts is listed once, and no other is. Unicode's form, in a note or in what's typed, makes no difference to that, to the filter or to the highlights.
 10. After `r`, the list, the tags, the search, the open note and any note that I then open have just what a fresh start would give them, embeds and side pane included.
 11. If the folder can't be read again, or has no notes, I keep all that I had.
-12. An indented block is shown with every character that was written, and loses no link.
+12. An indented block is shown with every character that was written, and loses no link, whatever is above it.
+13. A sentence that wraps onto an indented line still reads as one, unless it wraps after a colon.
 
 ## Other rules
 - Notes are Markdown or plain text, with `[[links]]`, `![[embeds]]`, `#tags` and front matter.
@@ -30,8 +31,9 @@
 - An e-mail address is one word. It's a run of ASCII letters, digits and `. _ % + -`, then `@`, then two or more runs of ASCII letters, digits and hyphens, joined by dots. No mention starts or ends inside one, but a name may take in the whole of it. "@Ann" is no address, and mentions Ann.
 - Code holds no links, tags or mentions. Nor is there a mention in a link's text, a tag or a URL, which starts with `scheme://`, or with a `www.` that isn't in an e-mail address. A Markdown `[text](file.md)` isn't a link between notes, so its text may mention one.
 - Only fences and backticks make code. An indented block isn't code, so its links, embeds, tags and mentions count, outside backticks.
-- An indented block starts the note's text or follows a blank line, four columns beyond the margin, its quote's mark or its list item's text. It runs until a line that's indented less. A list's later item doesn't start one, however far in the whole list is. A tab is four columns, or after a bullet reaches the next tab stop.
-- Each line of an indented block is one sentence, and is shown with its indent, and with four spaces for a tab. A link there may wrap, and is selected and listed on its first line, brackets included. A mention can't wrap. A shell's `[[ -z "$A" ]]` is a link to no note.
+- An indented block is four columns beyond the margin, its quote's mark or its list item's text. It starts the note's text, or follows a blank line, a heading, a rule, a closing fence, or a line of a paragraph or a list item that ends in a colon. No blank row is added above it. It runs until a line that's indented less. A list's later item doesn't start one, however far in the whole list is. A tab is four columns, or after a bullet reaches the next tab stop.
+- The colon may be full-width (：), and may have any spaces after it, but no markup, as `**Run this:**` has. Under it, a line that would start a list item or a quote does. A fence or a table row starts an indented block only after a blank line or at the start of the note's text.
+- Each line of an indented block is one sentence, and is shown with its indent, and with four spaces for a tab. A link there may wrap, from the colon's line above too, and is selected and listed on its first line, brackets included. A mention can't wrap. A shell's `[[ -z "$A" ]]` is a link to no note.
 - An indented fence is still a fence. But in the middle of an indented block, one that the block doesn't close is text, as a traceback's `~~~^^^` is.
 - A line that's indented by four columns or a tab, in a quote or a list item too, is never a heading or part of one, and underlines none.
 - A block of code runs to a fence that's indented less than four columns further than its first, or else to the end of its quote or its note. A heading in a quote is neither a title nor a section.

@@ -67,9 +67,10 @@ Its title is the `title:` in its front matter, or else a `# heading` that comes 
 one of its level, or else the file's name. `aliases:` or `nicknames:` gives its nicknames. A link may
 use any of those names, or a path. `![[…]]` embeds a note or a section.
 
-Text that follows a blank line, and is indented four columns beyond the margin or its list item's text,
-is shown and searched line by line, as it's written. Unlike in a fence, its links, embeds, tags and
-mentions count. NOTES.md has the finer rules.
+Text that's indented four columns beyond the margin, its quote's mark or its list item's text is shown
+and searched line by line, as it's written. It has to follow a blank line, a heading, a rule, a closing
+fence or a line that ends in a colon. Unlike in a fence, its links, embeds, tags and mentions count.
+NOTES.md has the finer rules.
 
 ## Limits
 - A file is read as UTF-16 only if it begins with a UTF-16 byte order mark, of either order. Any other
@@ -77,6 +78,8 @@ mentions count. NOTES.md has the finer rules.
   is counted as left out.
 - A `---` rule on a note's first line reads as front matter, as far as the next `---`. A line of `...`
   doesn't close front matter.
+- Directly under a line of text that doesn't end in a colon, an indented line may just be a wrapped
+  sentence, so it's joined. A command there, or in running text, needs backticks to keep its `*` and `_`.
 - A line of tildes starts code, in a .txt note too, and even if it's meant as an underline.
 - Markdown links such as `[x](Deploys.md)`, and relative ones such as `[[../Deploys]]`, lead to no note.
 - A table needs a bar at the start of each row, or else it's run together as a paragraph.

@@ -214,6 +214,15 @@ test "nor one that it would have if it were joined to the colon above" (
   }
 }
 
+test "a link that wraps after a colon is listed on its first line, and its rest is no mention" {
+  text = "*See* [[Big cat]] and [[Project:\n    Cat]] now\n    rm /a/*/b/*"
+  files = [("Project: Cat.md", ""), ("Cat.md", ""), ("b.md", text)]
+  expect backlinks_of(files) == (["See Big cat and [[Project:"], [])
+  expect backlinks_of(files[1..]) == ([], [])
+  expect library_of(files).notes[0].blocks[1..].map(block => block.prose.text)
+    == ["    Cat]] now", "    rm /a/*/b/*"]
+}
+
 // A letter after each part keeps backticks from making a fence.
 fn link_text(choices: [u8]) -> Text {
   "a" + choices.map(choice => "{link_parts[choice % link_parts.size]}a").join("")

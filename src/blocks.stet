@@ -1,4 +1,5 @@
 // Splits a note's lines into headings, paragraphs, list items and the like.
+import unicode
 import ./nesting { Margin, Nesting }
 import ./prose { Prose }
 
@@ -38,6 +39,11 @@ pub fn Block.is_one_sentence(self) -> Bool { @kind is :code | :indented }
 // A block whose markup hasn't been read yet, since more lines may join it.
 type Draft { kind: Kind, source: Text = "", quotes: Size, has_indented_line: Bool = false }
 
+fn Draft.ends_in_colon(self) -> Bool {
+  var text = unicode.trim(@source)
+  @kind is :paragraph | :item(_, _) and text.next_back() is some(':' | '：')
+}
+
 // A line, split from the marks of quotes and items that it starts with. `indent` and `column` are
 // where its first bullet and its text start, counting from the last quote's mark.
 type Line {
@@ -56,8 +62,9 @@ type Fence { marks: Text, quotes: Size, column: Size }
 
 const digits = ascii_set("0123456789")
 
-// What a line comes after. A fence that's in an indented block counts as a part of that.
-type Above = blank(count: Size) | paragraph | indented | other
+// What a line comes after. A `divider` is a heading, a rule or a closing fence, but a fence that's
+// in an indented block counts as a part of that.
+type Above = blank(count: Size) | paragraph | divider | indented | other
 
 type Parser {
   drafts: List<Draft> = [],
@@ -74,12 +81,18 @@ pub fn parse(lines: [Str]) -> List<Block> {
 
   var blocks = List<Block>()
   for run in parser.drafts.chunks_by(draft => draft.kind is :indented) {
-    texts = if run[0].kind is :indented {
+    var texts = if run[0].kind is :indented {
       prose.parse_as_written(run.map(draft => draft.source[..]))
     } else {
       run.map(draft => {
         if draft.kind is :code { Prose { text: draft.source } } else { prose.parse(draft.source) }
       })
+    }
+
+    if run[0].kind is :indented
+        and parser.drafts.get(blocks.size - 1) is some(above)
+        and above.ends_in_colon() {
+      blocks[blocks.size - 1].prose = prose.parse_lead_in(above.source, edit texts)
     }
 
     for index, text in take texts {
@@ -97,6 +110,7 @@ fn Parser.read(edit self, with_tabs: Str, below: [Str]) {
   if @fence is some(fence) and inside_quotes(written, fence.quotes) is some(code) {
     if fence.is_closed_by(code) {
       @fence = none
+      if @above is not :indented { @above = :divider }
     } else {
       @drafts.push(Draft { kind: :code, source: code, quotes: fence.quotes })
     }
@@ -119,7 +133,7 @@ fn Parser.read(edit self, with_tabs: Str, below: [Str]) {
     line = Line { ..line, text: unquoted(written, quotes).trim(), quotes, bullets: [] }
   }
 
-  is_indented = @above is :blank(_) | :indented and inside.is_indented
+  is_indented = inside.is_indented and @allows_indented(line, quotes)
   @fence =
     fence_of(line.text).map(marks => Fence { marks, quotes: line.quotes, column: line.column })
   if is_indented
@@ -143,6 +157,7 @@ fn Parser.read(edit self, with_tabs: Str, below: [Str]) {
     _ if @fence is not none => :other
     none | some(:blank) => :blank(if @above is :blank(earlier) { earlier + 1 } else { 1 })
     some(:paragraph | :item(_, _)) => :paragraph
+    some(:heading(_) | :rule) => :divider
     else => :other
   }
 
@@ -150,6 +165,19 @@ fn Parser.read(edit self, with_tabs: Str, below: [Str]) {
   if @above is :paragraph and @drafts.size == count { return }
   @containers.truncate(inside.depth)
   if not is_indented { @containers.extend(inside.opened) }
+}
+
+// Says whether a line that's indented far enough, inside that many quotes, is in an indented block.
+fn Parser.allows_indented(self, line: Line, quotes: Size) -> Bool {
+  match @above {
+    :blank(_) | :indented => true
+    _ if fence_of(line.text) is not none or classify(line).kind is :table_row => false
+    :divider => true
+    :paragraph => @drafts[@drafts.size - 1].ends_in_colon()
+      and line.bullets.is_empty()
+      and line.quotes == quotes
+    :other => false
+  }
 }
 
 // Elsewhere a run of blank lines is one block, but inside an indented block they're all kept.

@@ -183,7 +183,7 @@ table Opener | source: Str     | shown: Str {
   blank_line | "a\n\n"         | "a;;"
   hashes     | "## a\n"        | "a;"
   underline  | "a\n===\n"      | "a;"
-  rule       | "_ _ _\n"       | "_ _ _;"
+  rule       | "_ _ _\n"       | ";"
   fence      | "~~~\n~~~\n"    | ""
   colon      | "*a*\nb:\n"     | "a b:;"
   spaces     | "a:\u{a0} \t\n" | "a:\u{a0};"
