@@ -292,3 +292,9 @@ test "a sentence that wraps onto an indented line still reads as one" {
   expect screen.contains("Mentions (1)")
   expect screen.contains("│ We copied that from Apollo │") and screen.contains("│ 11 last year. ")
 }
+
+test "a command on the first line of a quote is kept whole" {
+  var driver = opened("Log.md", "## Rollback\n>     rm /a/*/b/*\n>     rm /c/*/d/*\n")
+  expect page_rows(driver.press(""))[..4]
+    == ["Rollback", ">     rm /a/*/b/*", ">     rm /c/*/d/*", ""]
+}
