@@ -215,6 +215,19 @@ test "an indented block keeps every character, whatever it's under, inside any q
   }
 }
 
+test "a block reads the same whether its quotes start on its first line or above it" {
+  (opener, quotes) = (each(Opener.all), each("> ", ">> ", "  > > "))
+  (first, rest) = each(("", ""), ("- ", "  "), ("> ", "> "))
+  above = "{first}Run:\n{rest}\n{opener.source.lines().map(line => "{rest}{line}\n").join("")}"
+  for indent in 0..7 {
+    margin = "{rest}{quotes}{" ".repeat(indent)}"
+    block = "{margin}*a*\n{margin}> b\n{rest}{quotes}\n{margin}- c\n{rest}{quotes}*d*"
+    shown = parse("{above}{block}".lines())
+    expect shown.last_items(5) == parse("{above}{rest}{quotes}\n{block}".lines()).last_items(5)
+    expect shown.any(each => each.prose.text.contains("*a*")) == (indent >= 4)
+  }
+}
+
 fn is_as_written(text: Str) -> Bool { outline(text).last()?.1.contains("*a*") == true }
 
 test "it's four columns beyond the margin or its item's text" {
