@@ -164,6 +164,7 @@ fn Parser.read(edit self, with_tabs: Str, below: [Str]) {
   // A paragraph's later lines needn't repeat its margin.
   if @above is :paragraph and @drafts.size == count { return }
   @containers.truncate(inside.depth)
+  @containers.extend(inside.new_quotes)
   if not is_indented { @containers.extend(inside.opened) }
 }
 

@@ -223,7 +223,9 @@ test "a block reads the same whether its quotes start on its first line or above
     margin = "{rest}{quotes}{" ".repeat(indent)}"
     block = "{margin}*a*\n{margin}> b\n{rest}{quotes}\n{margin}- c\n{rest}{quotes}*d*"
     shown = parse("{above}{block}".lines())
-    expect shown.last_items(5) == parse("{above}{rest}{quotes}\n{block}".lines()).last_items(5)
+    count = if indent >= 4 { 5 } else { 4 }  // An item takes in the last line.
+    expect shown.last_items(count)
+      == parse("{above}{rest}{quotes}\n{block}".lines()).last_items(count)
     expect shown.any(each => each.prose.text.contains("*a*")) == (indent >= 4)
   }
 }

@@ -7,10 +7,12 @@ pub data Container { is_quote: Bool, mark: Size, text: Size }
 pub data Margin { marks: List<Container> = [], text: Size? = none }
 
 pub data Nesting {
-  // How many of the containers the line continues, and how many of those are quotes.
+  // How many of the containers the line continues.
   depth: Size,
+  // The quotes that it starts straight after those, and how many it's then inside.
+  new_quotes: List<Container>,
   quotes: Size,
-  // Those that its other marks would start.
+  // The containers that its other marks would start.
   opened: List<Container>,
   // Whether it has a bullet, and no list item ends at it.
   starts_list: Bool,
@@ -37,8 +39,15 @@ pub fn Nesting.new(above: [Container], margin: Margin) -> Nesting {
 
   (has_bullet, ended) = (rest.first()?.is_quote == false, above[depth..])
   is_later_item = has_bullet and ended.first()?.is_quote == false
+  var new_quotes = List<Container>()
+  while rest.first() is some(own) and own.is_quote and own.mark < edge + 4 {
+    new_quotes.push(own)
+    (edge, rest) = (own.text, rest[1..])
+  }
+
   Nesting {
     depth,
+    new_quotes,
     quotes: margin.marks.size - rest.size,
     opened: rest,
     starts_list: has_bullet and ended.all(each => each.is_quote),
