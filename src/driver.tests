@@ -1,7 +1,7 @@
 // Types into the view, with no terminal.
 import io
 import extra/term_ui as ui
-import extra/tui { Frame }
+import extra/tui { Frame, Style }
 import ./app { App }
 import ./folder { Contents }
 import ./note
@@ -54,4 +54,9 @@ pub fn Driver.matches(edit self) -> List<Text> {
     :magenta => "[{run.text}]"
     else => none
   })
+}
+
+// Returns the text of each run on the screen whose style fits.
+pub fn Driver.styled(edit self, fits: fn(Style) -> Bool) -> List<Text> {
+  @frame().runs().flat_map(row => row).filter(run => fits(run.style)).map(run => run.text)
 }

@@ -298,3 +298,14 @@ test "a command on the first line of a quote is kept whole" {
   expect page_rows(driver.press(""))[..4]
     == ["Rollback", ">     rm /a/*/b/*", ">     rm /c/*/d/*", ""]
 }
+
+test "a shell's test in an indented block is red, but isn't struck through" {
+  test_link = `[[ -z "$A" ]]`
+  var driver = opened("Check.md", "Run:\n\n    if {test_link}; then\n\nSee [[Nobody]].\n")
+  expect driver.styled(style => style.strike) == ["Nobody"]
+  expect driver.styled(style => style.color is :red) == [test_link, "Nobody"]
+
+  _ = driver.press("n")
+  expect driver.highlighted() == test_link
+  expect driver.press("\r").contains("No note has that name.")
+}
