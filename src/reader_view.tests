@@ -309,3 +309,15 @@ test "a shell's test in an indented block is red, but isn't struck through" {
   expect driver.highlighted() == test_link
   expect driver.press("\r").contains("No note has that name.")
 }
+
+test "just the broken links outside an indented block are struck through, however it's shown" {
+  block = each("[[xx]]", "![[xx]]", "a ![[xx#b]] [[c|xx]]", "[[xx\n    b]]", "~~xx~~ [[ -z xx ]]")
+  log = "{each("", "# Run\n", "Run:\n")}    {block}\n\n[[p]]\n\n# [[h]]\n- [[i]]\n\n| [[t]] |"
+  var driver = Driver.new([("Embeds.md", "![[Log]]"), ("Log.md", log)])
+
+  // It's embedded, on its own page, selected, and under a search's matches.
+  for keys in ["\r", "/log\r", "n", "sxx\r"] {
+    expect driver.press(keys).contains("xx")
+    expect driver.styled(style => style.strike) == ["p", "h", "i", "t"]
+  }
+}
