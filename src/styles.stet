@@ -35,7 +35,11 @@ pub table of_mark(kind: MarkKind) -> Style {
 pub fn of_reference(library: Library, reference: Reference) -> Style {
   if reference.kind is :mention { return Style { underline: true } }
   match library.targets(reference).size {
-    0 => Style { color: :red, strike: true }
+    // A shell's [[ -z "$A" ]] leads to no note, but mustn't look crossed out.
+    0 => Style {
+      color: :red,
+      strike: library.block(reference.sentence.place).kind is not :indented,
+    }
     1 => Style { color: :cyan, underline: true, bold: true }
     else => Style { color: :yellow, underline: true, bold: true }
   }
