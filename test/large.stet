@@ -75,5 +75,12 @@ fn main() {
   save("Pasted", "New.\n\n".repeat(100) + log.join("\n"))
   screen.press("r", "Pasted has changed.")
   screen.press("b", "# 25000 ")
+
+  // A runbook of 20,000 steps with no blank line, and a huge paragraph that ends in a colon.
+  step = "## Step\n    rm /a/*/b/*\nThen [[Steps|run:\n    this]] /c/*/d/*\n"
+  save("Steps", step.repeat(20_000) + "Go on\n".repeat(100_000) + "and run:\n    rm /e/*/f/*")
+  screen.press("r", "Read again: 1 new")
+  screen.press("s\x15/*/", "40,001 results in 1 note")
+  screen.press("\x15/e/*/f\r", "    rm /e/*/f/*")
   screen.quit()
 }
