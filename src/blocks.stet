@@ -72,6 +72,9 @@ type Parser {
   // The quotes and list items that are open.
   containers: List<nesting.Container> = [],
   above: Above = :blank(0),
+  // For each fence that an indented block didn't close, how many lines come after that block. A log
+  // may have thousands of tracebacks, and they mustn't each look through the rest of it.
+  unclosed: Map<Fence, Size> = Map(),
 }
 
 pub fn parse(lines: [Str]) -> List<Block> {
@@ -139,7 +142,7 @@ fn Parser.read(edit self, with_tabs: Str, below: [Str]) {
   if is_indented
       and @above is :indented
       and @fence is some(fence)
-      and not fence.ends_in_block(below) {
+      and not @closes_in_block(fence, below) {
     @fence = none
   }
 
@@ -264,16 +267,21 @@ fn Fence.is_closed_by(self, code: Str) -> Bool {
   text.starts_with(@marks) and fence_of(text) == text and indent_of(code) < @column + 4
 }
 
-// Says whether it's closed before the indented block that it's in has ended. Otherwise its marks
-// are just text, as a traceback's tildes are.
-fn Fence.ends_in_block(self, below: [Str]) -> Bool {
-  for with_tabs in below {
+// Says whether a fence is closed before the indented block that it's in has ended. Otherwise its
+// marks are just text, as a traceback's tildes are.
+fn Parser.closes_in_block(edit self, fence: Fence, below: [Str]) -> Bool {
+  if @unclosed.get(fence) is some(after) and below.size >= after { return false }
+
+  var rest = below
+  while rest.first() is some(with_tabs) {
     written = with_tabs.replace("\t", "    ")
-    code = inside_quotes(written, @quotes) else return false
-    if @is_closed_by(code) { return true }
-    if not code.is_blank() and indent_of(code) < 4 { return false }
+    code = inside_quotes(written, fence.quotes) else break
+    if fence.is_closed_by(code) { return true }
+    if not code.is_blank() and indent_of(code) < 4 { break }
+    rest = rest[1..]
   }
 
+  @unclosed[fence] = rest.size
   false
 }
 

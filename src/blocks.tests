@@ -311,3 +311,9 @@ test "but marks in the middle of a block, which nothing in it closes, are text" 
     == ["    a", "    {marks}", "", "    b", "", "c", "```"]
   expect outline("    a\n    ```\n\n    b\n    ```")[1..] == [(:code, ""), (:code, "    b")]
 }
+
+test "marks that one block left open may still be a fence in the next" {
+  expect outline("    a\n    ~~~^\n    ~~~^\nb:\n    c\n    ~~~\n    d\n    ~~~")
+      .map(each => each.0)
+    == [:indented, :indented, :indented, :paragraph, :indented, :code]
+}

@@ -82,5 +82,11 @@ fn main() {
   screen.press("r", "Read again: 1 new")
   screen.press("s\x15/*/", "40,001 results in 1 note")
   screen.press("\x15/e/*/f\r", "    rm /e/*/f/*")
+
+  // A log of 50,000 tracebacks, whose tildes each look like a fence.
+  save("Errors", "Output:\n" + "    divide(a, b)\n    ~~~~~~^^^^^^\n".repeat(50_000))
+  screen.press("r", "Read again: 1 new")
+  screen.press("s\x15~^", "50,000 results in 1 note")
+  screen.press("\r]", "Match 2 of 50,000")
   screen.quit()
 }
