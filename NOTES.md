@@ -32,7 +32,7 @@
 - Code holds no links, tags or mentions. Nor is there a mention in a link's text, a tag or a URL, which starts with `scheme://`, or with a `www.` that isn't in an e-mail address. A Markdown `[text](file.md)` isn't a link between notes, so its text may mention one.
 - Only fences and backticks make code. An indented block isn't code, so its links, embeds, tags and mentions count, outside backticks.
 - An indented block is four columns beyond the margin, its quote's mark or its list item's text, even on a quote's first line. It starts the note's text, or follows a blank line, a heading, a rule, a closing fence, or a line of a paragraph or a list item that ends in a colon. No blank row is added above it. It runs until a line that's indented less. A list's later item doesn't start one, however far in the whole list is. A tab is four columns, or after a bullet reaches the next tab stop.
-- The colon may be full-width (：), and may have any spaces after it, but no markup, as `**Run this:**` has. Under it, a line that would start a list item or a quote does. A fence or a table row starts an indented block only after a blank line or at the start of the note's text.
+- The colon may be full-width (：), and may have any spaces after it, but no markup, as `**Run this:**` has. Under it, a line that would start a list item or a quote does. Directly under a heading, a rule, a fence or a colon, a line that starts with `|` is a table row, however far it's indented.
 - Each line of an indented block is one sentence, and is shown with its indent, and with four spaces for a tab. A link there may wrap, from the colon's line above too, and is selected and listed on its first line, brackets included. A mention can't wrap. A shell's `[[ -z "$A" ]]` is a link to no note. Such a link is red and can be selected, but nothing in an indented block is struck through.
 - An indented fence is still a fence. But in the middle of an indented block, one that the block doesn't close is text, as a traceback's `~~~^^^` is.
 - A line that's indented by four columns or a tab, in a quote or a list item too, is never a heading or part of one, and underlines none.
