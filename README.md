@@ -70,7 +70,7 @@ use any of those names, or a path. `![[…]]` embeds a note or a section.
 Text that's indented four columns beyond the margin, its quote's mark or its list item's text is shown
 and searched line by line, as it's written. It has to follow a blank line, a heading, a rule, a closing
 fence or a line that ends in a colon. Unlike in a fence, its links, embeds, tags and mentions count.
-NOTES.md has the finer rules.
+A tag takes in those below it, so `#ops` finds the note above. NOTES.md has the finer rules.
 
 ## Limits
 - A file is read as UTF-16 only if it begins with a UTF-16 byte order mark, of either order. Any other
@@ -80,6 +80,9 @@ NOTES.md has the finer rules.
   doesn't close front matter.
 - Directly under a line of text that doesn't end in a colon, an indented line may just be a wrapped
   sentence, so it's joined. A command there, or in running text, needs backticks to keep its `*` and `_`.
+- Directly under a heading, a rule, a fence or a colon, a line that starts with `|` is a table row,
+  however far it's indented, so it loses its indent and its emphasis marks. After a blank line it
+  starts an indented block.
 - A line of tildes starts code, in a .txt note too, and even if it's meant as an underline.
 - Markdown links such as `[x](Deploys.md)`, and relative ones such as `[[../Deploys]]`, lead to no note.
 - A table needs a bar at the start of each row, or else it's run together as a paragraph.
