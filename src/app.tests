@@ -464,3 +464,33 @@ test "it counts those on both sides, and names the open note's file" {
   expect footer(driver.press("r"))
     .ends_with("1 gone. Ann.md has gone. 2 steps were dropped from the trail.")
 }
+
+// Opens Ann, Bee and Log in turn. Then Bee is deleted, and a symbolic link is made.
+fn start_with_losses() -> Driver {
+  var driver = Driver.new([("Ann.md", "Hello."), ("Bee.md", "Buzz."), ("Log.md", "Old text.")])
+  expect driver.press("\r" + "{escape}{down}\r".repeat(2)).starts_with(" Ann › Bee › Log\n")
+  _ = driver.files.swap_remove("Bee.md")
+  driver.problems = ["Link.md: symbolic links aren't followed"]
+  driver
+}
+
+test "r's message has the counts, the dropped steps, what's left out and then my lost place" {
+  var driver = start_with_losses()
+  driver.files["Log.md"] = "New text."
+  driver.files["Cow.md"] = "Moo."
+  expect driver.press("r").lines()[22..].map(row => row.trim()).join(" ")
+    == "Read again: 1 new, 1 changed, 1 gone. 1 step was dropped from the trail. "
+      + "1 file is left out. Log has changed."
+  expect driver.press("\x7f").contains("╭ Ann")
+}
+
+test "r's message names the open note's file, if that has gone, right after the counts" {
+  var driver = start_with_losses()
+  _ = driver.files.swap_remove("Log.md")
+  screen = driver.press("r")
+  expect listed(screen) == ["Ann  Ann.md"]
+  expect screen.lines()[22..].map(row => row.trim()).join(" ")
+    == "Read again: 0 new, 0 changed, 2 gone. Log.md has gone. "
+      + "1 step was dropped from the trail. 1 file is left out."
+  expect driver.press(escape).contains("╭ Ann")
+}

@@ -321,3 +321,38 @@ test "just the broken links outside an indented block are struck through, howeve
     expect driver.styled(style => style.strike) == ["p", "h", "i", "t"]
   }
 }
+
+test "under an item that's written with a tab, a command needs two tabs" {
+  var driver = opened("Log.md", "-\tClear:\n\t\trm /a/*/b/*")
+  expect page_rows(driver.press(""))[..3] == ["• Clear:", "rm /a/*/b/*", ""]
+
+  driver = opened("Log.md", "-\tClear:\n\trm /a/*/b/*")
+  expect page_rows(driver.press(""))[..2] == ["• Clear: rm /a//b/", ""]
+}
+
+test "an indented table row stays one directly under a heading, but not after a blank line" {
+  (gap, shown) = each(("\n", "│ | a | b | "), ("\n\n", "│     | a | *b* | "))
+  var driver = opened("Log.md", "## Sizes{gap}    | a | *b* |")
+  expect driver.press("").contains(shown)
+}
+
+test "a deep quote shows its depth as a number, and a decomposed ≯ starts no quote" {
+  var driver = opened("Log.md", ">>>> deep *x*\n\n>\u{338} *y*")
+  expect page_rows(driver.press(""))[..3] == [">4> deep x", "", ">\u{338} y"]
+  expect driver.app.library.notes[1].blocks.last()?.quotes == 0
+}
+
+test "the arrows, the page keys, Home and End scroll the note by its own height" {
+  (columns, views) = each(
+    (80, [(1, 20), (20, 39), (19, 38), (81, 100), (62, 81)]),
+    (60, [(1, 19), (19, 37), (18, 36), (82, 100), (64, 82)]),
+  )
+  text = List.filled_by(100, n => "- Entry {n + 1}").join("\n")
+  var driver = Driver.new([("Ann.md", "Hello."), ("Log.md", text)], (columns, 24))
+  for index, keys in ["{down}\r"[..], "\x1b[6~", "k", "\x1b[F", "\x1b[5~"] {
+    (first, last) = views[index]
+    screen = driver.press(keys)
+    expect page_rows(screen) == List.filled_by(last + 1 - first, n => "• Entry {first + n}")
+    expect screen.contains("╭ Log · {last}% ─")
+  }
+}

@@ -81,3 +81,28 @@ test "a title of over 200 characters is linked to and found, but isn't mentioned
   rows = side_rows(driver.press("\r"))
   expect rows.first() == "Links (1)" and rows.last() == "Mentions (0)"
 }
+
+test "a name in an e-mail address or a URL isn't listed, and etc. doesn't cut a sentence" {
+  text = "Mail ann@www.example.org or see www.example.org/Ann today. Ask Ann etc. and wait."
+  var driver = Driver.new([("Ann.md", "Hello."), ("Log.md", text)])
+  expect side_rows(driver.press("\r"))
+    == ["Links (0)", "Mentions (1)", "Log", "Ask Ann etc. and wait."]
+}
+
+test "the page keys move five entries, and Home and End go to the first and the last" {
+  text = List.filled_by(12, n => "Entry {n + 1} [[Ann]].").join("\n\n")
+  var driver = Driver.new([("Ann.md", "Hello."), ("Log.md", text)])
+  _ = driver.press("\r\t")
+  for (key, entry) in [
+    ("\x1b[6~", 6),
+    (" ", 11),
+    ("\x1b[6~", 12),
+    ("\x1b[5~", 7),
+    ("k", 6),
+    ("\x1b[H", 1),
+    ("\x1b[F", 12),
+  ] {
+    _ = driver.press(key)
+    expect driver.app.reader?.visit.backlink == entry - 1 and driver.highlighted() == "Log"
+  }
+}
