@@ -1,5 +1,5 @@
 // Says where e-mail addresses are.
-import ./prose { Span }
+import ./spans { Span }
 
 const mailbox_bytes =
   ascii_set_where(c => c is 'a'..='z' | 'A'..='Z' | '0'..='9' | '.' | '_' | '%' | '+' | '-')

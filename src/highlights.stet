@@ -3,7 +3,7 @@ import ./layout { Row }
 import ./library { Library }
 import ./matches
 import ./page { Line }
-import ./prose { Span }
+import ./spans { Span }
 
 pub data Match { line: Size, span: Span }
 

@@ -3,7 +3,7 @@ import extra/tui
 import ./blocks
 import ./library { Library }
 import ./page { Line, Notice }
-import ./prose { Span }
+import ./spans { Span }
 
 // A byte in the text of one of a page's lines. Unlike a row, it doesn't depend on the pane's width.
 pub data Position { line: Size, offset: Size = 0 }

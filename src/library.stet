@@ -4,8 +4,9 @@ import ./directory { Directory, NoteId }
 import ./mentions { Vocabulary }
 import ./names
 import ./note { Note }
-import ./prose { Link, Prose, Span }
+import ./prose { Link, Prose }
 import ./sentences
+import ./spans { Span }
 
 // One block of one note.
 pub data Place { note: NoteId, block: Size }

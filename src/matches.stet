@@ -1,6 +1,6 @@
 // Finds where the terms of a search match in a text. The terms are folded, and none is empty.
 import ./folding
-import ./prose { Span }
+import ./spans { Span }
 
 // Returns the matches in order. Those that overlap count as one.
 pub fn find(text: Str, terms: [Text]) -> List<Span> {

@@ -2,7 +2,8 @@
 import ./emails
 import ./names
 import ./overlaps { Candidate }
-import ./prose { Prose, Span }
+import ./prose { Prose }
+import ./spans { Span }
 import ./words
 
 // Maps the key of each name to the name's length, and each shorter run of words that begins one
@@ -23,7 +24,7 @@ pub fn Vocabulary.new(spoken_names: [Text]) -> Vocabulary {
   Vocabulary { lengths }
 }
 
-// The mentions don't overlap each other, or any link, code, tag or address.
+// The mentions don't overlap each other, or any link, code, tag or URL.
 pub fn Vocabulary.find(self, paragraph: Prose) -> List<Candidate> {
   claim every i in 0..result.size, j in 0..i { not result[i].span.overlaps(result[j].span) }
 

@@ -49,7 +49,7 @@ test "length is in characters" {
   expect mentioned(["Mass ab", "Maß ab", "ab cdef"], "Mass ab cdef") == ["Mass ab"]
 }
 
-test "links, code, tags and addresses mention nothing" {
+test "links, code, tags and URLs mention nothing" {
   expect mentioned(["Cat", "big cat"], "big [[cat]] [[x|cat]] `cat` #cat https://x.example/cat")
     .is_empty()
 }

@@ -5,8 +5,8 @@ import extra/tui { Frame, Run, Style, StyledRange }
 import ./highlights
 import ./layout { Position, Row }
 import ./library { Library }
-import ./prose { Span }
 import ./reader { Reader }
+import ./spans { Span }
 import ./styles
 
 // `height` is the pane's usual one. The page keeps to that while a long message takes some of its

@@ -1,5 +1,5 @@
 // Decides between mentions that overlap.
-import ./prose { Span }
+import ./spans { Span }
 
 // `length` is the name's, in characters, which doesn't depend on how it was typed in the text.
 pub data Candidate { span: Span, name: Text, length: Size }

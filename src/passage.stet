@@ -3,9 +3,9 @@ import extra/tui
 import ./folding
 import ./library { Library, Place }
 import ./matches
-import ./prose { Span }
 import ./sentences
 import ./snippet { Snippet }
+import ./spans { Span }
 
 // Where one sentence is in the block's text, and in the folded text.
 pub data Part { shown: Span, folded: Span }

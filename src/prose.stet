@@ -1,13 +1,7 @@
-// Reads the markup inside one paragraph: links, embeds, tags, code, addresses and emphasis.
+// Reads the markup inside one paragraph: links, embeds, tags, code, URLs and emphasis.
 import unicode
 import ./emails
-
-// A range of bytes in a text.
-pub data Span { start: Size, end: Size }
-
-pub fn Span.of(self, text: Str) -> Str { text[@start..@end] }
-
-pub fn Span.overlaps(self, other: Span) -> Bool { @start < other.end and other.start < @end }
+import ./spans { Span }
 
 // `target` is what was written before any `|`, such as "Deploys#Rollback".
 pub data Link { span: Span, target: Text, is_embed: Bool = false }
@@ -15,7 +9,7 @@ pub data Link { span: Span, target: Text, is_embed: Bool = false }
 // What's literal is never a mention.
 pub table MarkKind | is_literal: Bool {
   code             | true
-  address          | true
+  url              | true
   tag              | true
   rest_of_link     | true
   strong           | false
@@ -173,9 +167,8 @@ fn markup_at(source: Str, at: Size, is_in_email: Bool) -> Piece? {
     '!' => link_at(source, at + 1, is_embed: true)
     '#' => tag_at(source, at)
     '*' | '_' => delimiter_at(source, at)
-    '(' if source[..at].ends_with("]") and not source[..at].ends_with("]]") =>
-      address_from(source, at)
-    _ if starts_address(source, at, is_in_email) => address_from(source, at)
+    '(' if source[..at].ends_with("]") and not source[..at].ends_with("]]") => url_from(source, at)
+    _ if starts_url(source, at, is_in_email) => url_from(source, at)
     else => none
   }
 }
@@ -259,7 +252,7 @@ pub fn is_invisible(c: Char) -> Bool {
   Int(c) >= 128 and c != '\u{200b}' and unicode.category(c) is :format
 }
 
-fn starts_address(source: Str, at: Size, is_in_email: Bool) -> Bool {
+fn starts_url(source: Str, at: Size, is_in_email: Bool) -> Bool {
   if not scheme_bytes.has(source[at]) or (at > 0 and scheme_bytes.has(source[at - 1])) {
     return false
   }
@@ -269,16 +262,16 @@ fn starts_address(source: Str, at: Size, is_in_email: Bool) -> Bool {
 }
 
 // Chinese and Japanese put no space after a URL, so their punctuation ends one.
-fn ends_address(c: Char) -> Bool {
+fn ends_url(c: Char) -> Bool {
   c.is_space() or c is '<' | '>' | '`' | '|' | '、' | '。' | '，' | '！' | '？' | '（' | '）' | '」'
 }
 
 // Reads a URL, or the (destination) of a Markdown link.
-fn address_from(source: Str, at: Size) -> Piece {
+fn url_from(source: Str, at: Size) -> Piece {
   var rest = source[at..], end = at
   while not rest.starts_with("[[") and not rest.starts_with("**") {
     c = rest.next_char() else break
-    if ends_address(c) { break }
+    if ends_url(c) { break }
 
     // At its end, these belong to the sentence or to emphasis.
     if not c is '*' | '_' | '.' | ',' | ';' | ':' | '!' | '?' | ')' {
@@ -291,7 +284,7 @@ fn address_from(source: Str, at: Size) -> Piece {
     }
   }
 
-  Piece { shown: source[at..end], role: :literal(:address), end }
+  Piece { shown: source[at..end], role: :literal(:url), end }
 }
 
 // A run of * or _ counts only at the edge of a word, so snake_case and 2 * 3 stay as they are.

@@ -37,9 +37,9 @@ test "tags are nested, and start a word" {
     == ["ops/on-call", "équipe", "v2"]
 }
 
-test "an address is literal" {
+test "a URL is literal" {
   expect marks_of("at https://x.example/#top or [docs](a/b.md).")
-    == ["address https://x.example/#top", "address (a/b.md)"]
+    == ["url https://x.example/#top", "url (a/b.md)"]
   expect links_of("https://x.example[[a]]") == ["a>a"]
 }
 

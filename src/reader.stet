@@ -6,7 +6,7 @@ import ./highlights { Match }
 import ./layout { Position, Row, Wording }
 import ./library { Library, Reference }
 import ./page { Line }
-import ./prose { Span }
+import ./spans { Span }
 
 pub type Pane = note | side
 

@@ -1,6 +1,6 @@
 // Splits a text into sentences, and finds the one around each link or mention.
 import unicode
-import ./prose { Span }
+import ./spans { Span }
 import ./words { is_attached }
 
 // Returns where each sentence starts, and then where the last ends. `spans` are in order and don't

@@ -2,7 +2,7 @@
 import unicode
 import extra/tui
 import ./matches
-import ./prose { Span }
+import ./spans { Span }
 
 // `first` is the match that has to show, or else is empty.
 pub data Snippet { text: Str, matches: List<Span>, first: Span }

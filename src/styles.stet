@@ -25,7 +25,7 @@ table of_kind(kind: blocks.Kind) -> Style {
 
 pub table of_mark(kind: MarkKind) -> Style {
   :code         => Style { color: :green }
-  :address      => muted
+  :url          => muted
   :rest_of_link => Style { color: :cyan }
   :tag          => Style { color: :magenta }
   :strong       => Style { bold: true }

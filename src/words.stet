@@ -1,6 +1,7 @@
 // Says where words begin and end.
 import unicode
-import ./prose { Span, is_invisible }
+import ./prose { is_invisible }
+import ./spans { Span }
 
 // Chinese and Japanese have no spaces, so each `ideograph` is a word, and so is a run of katakana.
 type Class = letter | katakana | ideograph | accent | space | other
