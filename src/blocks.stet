@@ -1,5 +1,6 @@
 // Splits a note's lines into headings, paragraphs, list items and the like.
 import unicode
+import ./characters
 import ./nesting { Margin, Nesting }
 import ./prose { Prose }
 
@@ -237,9 +238,7 @@ fn indent_of(text: Str) -> Size { text.size - text.trim_start().size }
 fn inside_quotes(line: Str, quotes: Size) -> Str? {
   var rest = line
   for _ in 0..quotes {
-    rest = try rest.trim_start().strip_prefix(">")
-    if rest.starts_with("\u{338}") { return none }  // That's a decomposed ≯.
-    rest = rest.trim_prefix(" ")
+    rest = (try characters.after_symbol(rest.trim_start(), ">")).trim_prefix(" ")
   }
 
   rest

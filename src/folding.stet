@@ -2,7 +2,7 @@
 // form.
 import text_search
 import unicode
-import ./words { is_attached }
+import ./characters { is_attached }
 
 // It's composed, so that カ isn't part of ガ, nor 우 of 울.
 pub fn fold(text: Str) -> Text { text_search.fold(unicode.nfc(unicode.words(text).join(" "))) }

@@ -1,5 +1,6 @@
 // Reads the markup inside one paragraph: links, embeds, tags, code, URLs and emphasis.
 import unicode
+import ./characters { is_alphanumeric, is_invisible }
 import ./emails
 import ./spans { Span }
 
@@ -238,18 +239,6 @@ fn can_precede_tag(before: Str) -> Bool {
   rest = unicode.split_suffix_where(rest, c => c == '_' or is_invisible(c)).0
   outside = rest.next_back() else ' '
   not is_alphanumeric(outside) and outside != '\\'
-}
-
-// U+0338 is the stroke of a decomposed symbol, such as ≠.
-fn is_alphanumeric(c: Char) -> Bool {
-  unicode.is_letter(c)
-    or unicode.is_digit(c)
-    or (unicode.category(c) is :nonspacing_mark | :spacing_mark and c != '\u{338}')
-}
-
-// Soft hyphens, joiners, direction marks and the like. A zero-width space is there to part words.
-pub fn is_invisible(c: Char) -> Bool {
-  Int(c) >= 128 and c != '\u{200b}' and unicode.category(c) is :format
 }
 
 fn starts_url(source: Str, at: Size, is_in_email: Bool) -> Bool {

@@ -1,7 +1,7 @@
 // Splits a text into sentences, and finds the one around each link or mention.
 import unicode
+import ./characters { is_attached, is_in_abbreviation }
 import ./spans { Span }
-import ./words { is_attached }
 
 // Returns where each sentence starts, and then where the last ends. `spans` are in order and don't
 // overlap. No sentence ends inside one, as it otherwise would in "Yes! Minister".
@@ -60,10 +60,7 @@ fn ends(text: Str) -> List<Size> {
 }
 
 fn last_word(text: Str) -> Text {
-  (_, word) = unicode.split_suffix_where(
-    text,
-    c => unicode.is_letter(c) or is_attached(c) or c.is_digit() or c == '.',
-  )
+  (_, word) = unicode.split_suffix_where(text, c => is_in_abbreviation(c))
 
   // Any marks at its start belong to the symbol before it.
   unicode.split_prefix_where(word, c => is_attached(c)).1.lower_ascii()

@@ -1,36 +1,12 @@
 // Says where words begin and end.
-import unicode
-import ./prose { is_invisible }
+import ./characters { Class, class_of, is_invisible }
 import ./spans { Span }
-
-// Chinese and Japanese have no spaces, so each `ideograph` is a word, and so is a run of katakana.
-type Class = letter | katakana | ideograph | accent | space | other
-
-fn class_of(c: Char) -> Class {
-  if c is 'a'..='z' | 'A'..='Z' | '0'..='9' | '_' { return :letter }
-  if c.is_space() { return :space }
-  if Int(c) < 128 { return :other }
-  if unicode.category(c) is :nonspacing_mark | :spacing_mark | :enclosing_mark { return :accent }
-  if not unicode.is_letter(c) and not unicode.is_digit(c) { return :other }
-  match unicode.script(c) {
-    :han | :hiragana => :ideograph
-    :katakana => :katakana
-    else => if c == 'ー' { :katakana } else { :letter }
-  }
-}
-
-// Says whether a character is written as part of the one before it. Besides marks, those are the
-// vowels and final consonants of decomposed Korean, and two vowels of Kirat Rai.
-pub fn is_attached(c: Char) -> Bool {
-  c is '\u{1160}'..='\u{11ff}' | '\u{16d67}' | '\u{16d68}'
-    or unicode.category(c) is :nonspacing_mark | :spacing_mark | :enclosing_mark
-}
 
 pub fn has_word(text: Str) -> Bool {
   text.char_list().any(c => c != '_' and class_of(c) is :letter | :katakana | :ideograph)
 }
 
-// Splits a text into words, runs of spaces and single marks.
+// Splits a text into words, runs of spaces and single symbols.
 pub fn split(text: Str) -> List<Span> {
   var pieces = List<Span>(), rest = text
   while rest.next_char() is some(first) {
@@ -49,7 +25,7 @@ fn continued(piece: Class, rest: Str) -> Str? {
   (next, after) = try first_visible(rest)
   belongs = match (piece, class_of(next)) {
     (:space, :space) => rest.size == after.size + next.utf8_size()
-    (:letter, :letter) | (:katakana, :katakana) | (_, :accent) => true
+    (:letter, :letter) | (:katakana, :katakana) | (_, :mark) => true
     (:letter, _) if next == '.' => starts_with_letter(after)
     (:letter, _) if next is '\'' | '’' => starts_with_letter(after) and not is_possessive(after)
     else => false
@@ -74,7 +50,7 @@ fn starts_with_letter(text: Str) -> Bool {
 
 fn is_possessive(suffix: Str) -> Bool {
   first_visible(suffix) is some(('s' | 'S', rest))
-    and not (first_visible(rest) is some((c, _)) and class_of(c) is :letter | :accent)
+    and not (first_visible(rest) is some((c, _)) and class_of(c) is :letter | :mark)
 }
 
 test "words, spaces and marks are told apart" {
