@@ -1,6 +1,7 @@
 // Splits a note's lines into headings, paragraphs, list items and the like.
 import unicode
 import ./characters
+import ./indented
 import ./nesting { Margin, Nesting }
 import ./prose { Prose }
 
@@ -38,11 +39,24 @@ pub fn Block.shown_text(self) -> Str {
 pub fn Block.is_one_sentence(self) -> Bool { @kind is :code | :indented }
 
 // A block whose markup hasn't been read yet, since more lines may join it.
-type Draft { kind: Kind, source: Text = "", quotes: Size, has_indented_line: Bool = false }
+type Draft {
+  kind: Kind,
+  source: Text = "",
+  quotes: Size,
+  has_indented_line: Bool = false,
+  // Whether it ends in a colon, and has an indented block under it.
+  is_lead_in: Bool = false,
+}
+
+fn Draft.block(self, take text: Prose) -> Block {
+  written = if @kind is :heading(_) { @source } else { "" }
+  Block { kind: @kind, prose: text, quotes: @quotes, written }
+}
 
 fn Draft.ends_in_colon(self) -> Bool {
+  if @kind is not :paragraph | :item(_, _) { return false }
   var text = unicode.trim(@source)
-  @kind is :paragraph | :item(_, _) and text.next_back() is some(':' | '：')
+  text.next_back() is some(':' | '：')
 }
 
 // A line, split from the marks of quotes and items that it starts with. `indent` and `column` are
@@ -67,6 +81,9 @@ const digits = ascii_set("0123456789")
 // in an indented block counts as a part of that.
 type Above = blank(count: Size) | paragraph | divider | indented | other
 
+// Whether a line is read for its structure, or is a part of an indented block.
+type Role = structure | indented(has_lead_in: Bool)
+
 type Parser {
   drafts: List<Draft> = [],
   fence: Fence? = none,
@@ -82,27 +99,28 @@ pub fn parse(lines: [Str]) -> List<Block> {
   var parser = Parser {}
   for index, line in lines { parser.read(line, lines[index + 1..]) }
   if parser.drafts.last()?.kind == :blank { _ = parser.drafts.pop() }
+  blocks_of(parser.drafts)
+}
 
+// Reads the markup of each draft. An indented block's lines are read together, with any lead-in.
+fn blocks_of(drafts: [Draft]) -> List<Block> {
   var blocks = List<Block>()
-  for run in parser.drafts.chunks_by(draft => draft.kind is :indented) {
-    var texts = if run[0].kind is :indented {
-      prose.parse_as_written(run.map(draft => draft.source[..]))
+  while drafts.get(blocks.size) is some(first) {
+    if first.is_lead_in or first.kind is :indented {
+      below = drafts[blocks.size + 1..]
+      size = below.find_where(draft => draft.kind is not :indented) else below.size
+      sources = drafts[blocks.size..][..1 + size].map(draft => draft.source[..])
+      texts = if first.is_lead_in {
+        indented.parse_with_lead_in(sources[0], sources[1..])
+      } else {
+        indented.parse(sources)
+      }
+
+      for text in take texts { blocks.push(drafts[blocks.size].block(text)) }
+    } else if first.kind is :code {
+      blocks.push(first.block(Prose { text: first.source }))
     } else {
-      run.map(draft => {
-        if draft.kind is :code { Prose { text: draft.source } } else { prose.parse(draft.source) }
-      })
-    }
-
-    if run[0].kind is :indented
-        and parser.drafts.get(blocks.size - 1) is some(above)
-        and above.ends_in_colon() {
-      blocks[blocks.size - 1].prose = prose.parse_lead_in(above.source, edit texts)
-    }
-
-    for index, text in take texts {
-      draft = run[index]
-      written = if draft.kind is :heading(_) { draft.source } else { "" }
-      blocks.push(Block { kind: draft.kind, prose: text, quotes: draft.quotes, written })
+      blocks.push(first.block(prose.parse(first.source)))
     }
   }
 
@@ -137,7 +155,8 @@ fn Parser.read(edit self, with_tabs: Str, below: [Str]) {
     line = Line { ..line, text: unquoted(written, quotes).trim(), quotes, bullets: [] }
   }
 
-  is_indented = inside.is_indented and @allows_indented(line, quotes)
+  role = @role_of(line, inside)
+  is_indented = role is :indented(_)
   @fence =
     fence_of(line.text).map(marks => Fence { marks, quotes: line.quotes, column: line.column })
   if is_indented
@@ -150,8 +169,8 @@ fn Parser.read(edit self, with_tabs: Str, below: [Str]) {
   count = @drafts.size
   if @fence is not none {
     if not line.bullets.is_empty() { @drafts.push(classify(Line { ..line, text: "" })) }
-  } else if is_indented {
-    @add_indented(Draft { kind: :indented, source: unquoted(written, quotes), quotes })
+  } else if role is :indented(has_lead_in) {
+    @add_indented(unquoted(written, quotes), quotes, has_lead_in)
   } else {
     add_line(edit @drafts, line)
   }
@@ -172,26 +191,29 @@ fn Parser.read(edit self, with_tabs: Str, below: [Str]) {
   if not is_indented { @containers.extend(inside.opened) }
 }
 
-// Says whether a line that's indented far enough, inside that many quotes, is in an indented block.
-fn Parser.allows_indented(self, line: Line, quotes: Size) -> Bool {
-  match @above {
+fn Parser.role_of(self, line: Line, inside: Nesting) -> Role {
+  if not inside.is_indented { return :structure }
+  has_lead_in = @drafts.last()?.ends_in_colon() == true
+  is_in_block = match @above {
     :blank(_) | :indented => true
     _ if fence_of(line.text) is not none or classify(line).kind is :table_row => false
     :divider => true
-    :paragraph => @drafts[@drafts.size - 1].ends_in_colon()
-      and line.bullets.is_empty()
-      and line.quotes == quotes
+    :paragraph => has_lead_in and line.bullets.is_empty() and line.quotes == inside.quotes
     :other => false
   }
+
+  if is_in_block { :indented(has_lead_in) } else { :structure }
 }
 
-// Elsewhere a run of blank lines is one block, but inside an indented block they're all kept.
-fn Parser.add_indented(edit self, take draft: Draft) {
+fn Parser.add_indented(edit self, source: Str, quotes: Size, has_lead_in: Bool) {
+  if has_lead_in { @drafts[@drafts.size - 1].is_lead_in = true }
+
+  // Elsewhere a run of blank lines is one block, but inside an indented block they're all kept.
   if @above is :blank(count) and @drafts.get(@drafts.size - 2)?.kind == :indented {
     @drafts.grow_by(count - 1, @drafts[@drafts.size - 1])
   }
 
-  @drafts.push(draft)
+  @drafts.push(Draft { kind: :indented, source, quotes })
 }
 
 fn Line.new(written: Str) -> Line {

@@ -62,65 +62,9 @@ pub fn parse(source: Str) -> Prose {
   prose
 }
 
-// Reads the lines of an indented block. Each is shown with all of its markup, so a link's span
-// takes in its brackets.
-pub fn parse_as_written(lines: [Str]) -> List<Prose> {
-  var all = lines.map(line => as_written(line))
-  add_joined_links(edit all)
-  all
-}
-
-// Reads a paragraph that ends in a colon, and gives the indented block under it any links that the
-// two have only when they're joined. One that wraps into the block is shown as it's written.
-pub fn parse_lead_in(source: Str, edit block: List<Prose>) -> Prose {
-  block.insert(0, as_written(source))
-  add_joined_links(edit block)
-  wrapped =
-    block.remove(0).links.last_where(link => link.span.end == source.size) else return parse(source)
-
-  var prose = parse(source[..wrapped.span.start])
-  start = prose.text.size
-  prose.text.add(wrapped.span.of(source))
-  prose.links.push(Link { ..wrapped, span: Span { start, end: prose.text.size } })
-  prose
-}
-
-// A link that wraps belongs to its first line, and only the joined lines have it.
-fn add_joined_links(edit all: [Prose]) {
-  joined = all.map(line => line.text[..]).join(" ")
-  var row: Size = 0, row_start: Size = 0
-  for link in as_written(joined).links {
-    while link.span.start > row_start + all[row].text.size {
-      (row, row_start) = (row + 1, row_start + all[row].text.size + 1)
-    }
-
-    (end, size) = (link.span.end - row_start, all[row].text.size)
-    span = Span { start: link.span.start - row_start, end: min(end, size) }
-    position = all[row].links.partition_point(own => own.span.end <= span.start)
-    if all[row].links.get(position)?.span.overlaps(span) == true { continue }
-    all[row].marks.retain(mark => not mark.span.overlaps(span))
-    all[row].links.insert(position, Link { ..link, span })
-    mark_rest_of_link(edit all[row + 1..], end - size - 1)
-  }
-}
-
-// Marks the first `size` bytes of the joined lines.
-fn mark_rest_of_link(edit lines: [Prose], size: Int) {
-  var left = size
-  for edit line in lines {
-    if left <= 0 { break }
-    span = Span {
-      start: line.text.size - line.text.trim_start().size,
-      end: min(left, line.text.size),
-    }
-
-    line.marks.retain(mark => not mark.span.overlaps(span))
-    line.marks.push(Mark { span, kind: :rest_of_link })
-    left -= line.text.size + 1
-  }
-}
-
-fn as_written(source: Str) -> Prose {
+// Finds the same links and literal marks, but keeps every character. So a link's span takes in its
+// brackets, and nothing is in emphasis.
+pub fn parse_as_written(source: Str) -> Prose {
   var prose = Prose { text: source }, start: Size = 0
   for piece in split(source) {
     prose.record(piece.role, Span { start, end: piece.end })
