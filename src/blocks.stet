@@ -4,6 +4,7 @@ import ./characters
 import ./indented
 import ./nesting { Margin, Nesting }
 import ./prose { Prose }
+import ./tabs { Expanded }
 
 pub type Kind =
   | heading(level: Int)
@@ -97,7 +98,8 @@ type Parser {
 
 pub fn parse(lines: [Str]) -> List<Block> {
   var parser = Parser {}
-  for index, line in lines { parser.read(line, lines[index + 1..]) }
+  expanded = lines.map(line => tabs.expand(line))
+  for index, line in expanded { parser.read(line, expanded[index + 1..]) }
   if parser.drafts.last()?.kind == :blank { _ = parser.drafts.pop() }
   blocks_of(parser.drafts)
 }
@@ -127,8 +129,8 @@ fn blocks_of(drafts: [Draft]) -> List<Block> {
   blocks
 }
 
-fn Parser.read(edit self, with_tabs: Str, below: [Str]) {
-  written = with_tabs.replace("\t", "    ")
+fn Parser.read(edit self, source: Expanded, below: [Expanded]) {
+  written = source.text
   if @fence is some(fence) and inside_quotes(written, fence.quotes) is some(code) {
     if fence.is_closed_by(code) {
       @fence = none
@@ -140,14 +142,8 @@ fn Parser.read(edit self, with_tabs: Str, below: [Str]) {
     return
   }
 
-  var line = Line.new(written)
-  margin = if with_tabs.has('\t') {
-    Line.new(with_tab_stops(with_tabs)).margin
-  } else {
-    line.margin
-  }
-
-  inside = Nesting.new(@containers, margin)
+  var line = Line.new(source)
+  inside = Nesting.new(@containers, line.margin)
   quotes = inside.quotes
 
   // Any other number has only wrapped to the start of a line.
@@ -216,12 +212,13 @@ fn Parser.add_indented(edit self, source: Str, quotes: Size, has_lead_in: Bool) 
   @drafts.push(Draft { kind: :indented, source, quotes })
 }
 
-fn Line.new(written: Str) -> Line {
+fn Line.new(source: Expanded) -> Line {
+  written = source.text[..]
   var rest = written, quoted = written, quotes: Size = 0, bullets = List<Str>()
   var marks = List<nesting.Container>(), is_indented = indent_of(written) >= 4
   end = written.trim_end().size
   loop {
-    start = end - rest.trim().size
+    start = source.column_at(end - rest.trim().size)
     if inside_quotes(rest, 1) is some(inside) {
       (rest, quoted) = (inside, inside)
       quotes += 1
@@ -232,7 +229,8 @@ fn Line.new(written: Str) -> Line {
         and not (bullets.is_empty() and is_rule(rest.trim())) {
       rest = inside
       bullets.push(bullet)
-      marks.push(nesting.Container { is_quote: false, mark: start, text: end - inside.trim().size })
+      text = source.column_at(end - inside.trim().size)
+      marks.push(nesting.Container { is_quote: false, mark: start, text })
     } else {
       text = rest.trim()
       column = quoted.trim_end().size - text.size
@@ -240,18 +238,6 @@ fn Line.new(written: Str) -> Line {
       return Line { text, quotes, bullets, indent: indent_of(quoted), column, is_indented, margin }
     }
   }
-}
-
-// A tab in an indent is four columns, but one after a bullet only reaches the next tab stop.
-fn with_tab_stops(line: Str) -> Text {
-  var spaced = "", rest = line
-  while rest.cut('\t') is (before, some(after)) {
-    spaced.add(before)
-    spaced.add(" ".repeat(if spaced.ends_with(" ") { 4 } else { 4 - spaced.size % 4 }))
-    rest = after
-  }
-
-  spaced + rest
 }
 
 fn indent_of(text: Str) -> Size { text.size - text.trim_start().size }
@@ -290,13 +276,12 @@ fn Fence.is_closed_by(self, code: Str) -> Bool {
 
 // Says whether a fence is closed before the indented block that it's in has ended. Otherwise its
 // marks are just text, as a traceback's tildes are.
-fn Parser.closes_in_block(edit self, fence: Fence, below: [Str]) -> Bool {
+fn Parser.closes_in_block(edit self, fence: Fence, below: [Expanded]) -> Bool {
   if @unclosed.get(fence) is some(after) and below.size >= after { return false }
 
   var rest = below
-  while rest.first() is some(with_tabs) {
-    written = with_tabs.replace("\t", "    ")
-    code = inside_quotes(written, fence.quotes) else break
+  while rest.first() is some(line) {
+    code = inside_quotes(line.text, fence.quotes) else break
     if fence.is_closed_by(code) { return true }
     if not code.is_blank() and indent_of(code) < 4 { break }
     rest = rest[1..]
