@@ -1,9 +1,10 @@
 // Splits a note's lines into headings, paragraphs, list items and the like.
 import unicode
-import ./characters
+import ./fences { Fence, Lookahead }
 import ./indented
-import ./nesting { Margin, Nesting }
+import ./nesting { Nesting }
 import ./prose { Prose }
+import ./source_line { Line, inside_quotes, is_rule, unquoted }
 import ./tabs { Expanded }
 
 pub type Kind =
@@ -44,7 +45,8 @@ type Draft {
   kind: Kind,
   source: Text = "",
   quotes: Size,
-  has_indented_line: Bool = false,
+  // Whether an underline would make it a heading, which all of its lines have to allow.
+  may_be_heading: Bool = true,
   // Whether it ends in a colon, and has an indented block under it.
   is_lead_in: Bool = false,
 }
@@ -60,24 +62,6 @@ fn Draft.ends_in_colon(self) -> Bool {
   text.next_back() is some(':' | '：')
 }
 
-// A line, split from the marks of quotes and items that it starts with. `indent` and `column` are
-// where its first bullet and its text start, counting from the last quote's mark.
-type Line {
-  text: Str,
-  quotes: Size = 0,
-  bullets: List<Str> = [],
-  indent: Size,
-  column: Size,
-  // Whether it's indented by four columns or more, before or after the mark of any quote.
-  is_indented: Bool,
-  margin: Margin = Margin {},
-}
-
-// What opened a block of code, and where.
-type Fence { marks: Text, quotes: Size, column: Size }
-
-const digits = ascii_set("0123456789")
-
 // What a line comes after. A `divider` is a heading, a rule or a closing fence, but a fence that's
 // in an indented block counts as a part of that.
 type Above = blank(count: Size) | paragraph | divider | indented | other
@@ -91,9 +75,7 @@ type Parser {
   // The quotes and list items that are open.
   containers: List<nesting.Container> = [],
   above: Above = :blank(0),
-  // For each fence that an indented block didn't close, how many lines come after that block. A log
-  // may have thousands of tracebacks, and they mustn't each look through the rest of it.
-  unclosed: Map<Fence, Size> = Map(),
+  lookahead: Lookahead = Lookahead.new(),
 }
 
 pub fn parse(lines: [Str]) -> List<Block> {
@@ -153,12 +135,11 @@ fn Parser.read(edit self, source: Expanded, below: [Expanded]) {
 
   role = @role_of(line, inside)
   is_indented = role is :indented(_)
-  @fence =
-    fence_of(line.text).map(marks => Fence { marks, quotes: line.quotes, column: line.column })
+  @fence = Fence.of(line)
   if is_indented
       and @above is :indented
       and @fence is some(fence)
-      and not @closes_in_block(fence, below) {
+      and not @lookahead.closes_in_block(fence, below) {
     @fence = none
   }
 
@@ -188,11 +169,11 @@ fn Parser.read(edit self, source: Expanded, below: [Expanded]) {
 }
 
 fn Parser.role_of(self, line: Line, inside: Nesting) -> Role {
-  if not inside.is_indented { return :structure }
+  if not inside.is_four_further_in { return :structure }
   has_lead_in = @drafts.last()?.ends_in_colon() == true
   is_in_block = match @above {
     :blank(_) | :indented => true
-    _ if fence_of(line.text) is not none or classify(line).kind is :table_row => false
+    _ if Fence.of(line) is not none or line.is_table_row() => false
     :divider => true
     :paragraph => has_lead_in and line.bullets.is_empty() and line.quotes == inside.quotes
     :other => false
@@ -212,85 +193,6 @@ fn Parser.add_indented(edit self, source: Str, quotes: Size, has_lead_in: Bool) 
   @drafts.push(Draft { kind: :indented, source, quotes })
 }
 
-fn Line.new(source: Expanded) -> Line {
-  written = source.text[..]
-  var rest = written, quoted = written, quotes: Size = 0, bullets = List<Str>()
-  var marks = List<nesting.Container>(), is_indented = indent_of(written) >= 4
-  end = written.trim_end().size
-  loop {
-    start = source.column_at(end - rest.trim().size)
-    if inside_quotes(rest, 1) is some(inside) {
-      (rest, quoted) = (inside, inside)
-      quotes += 1
-      if indent_of(inside) >= 4 { is_indented = true }
-      marks.push(nesting.Container { is_quote: true, mark: start, text: start + 2 })
-    } else if rest.trim().cut(' ') is (marker, some(inside))
-        and bullet_for(marker) is some(bullet)
-        and not (bullets.is_empty() and is_rule(rest.trim())) {
-      rest = inside
-      bullets.push(bullet)
-      text = source.column_at(end - inside.trim().size)
-      marks.push(nesting.Container { is_quote: false, mark: start, text })
-    } else {
-      text = rest.trim()
-      column = quoted.trim_end().size - text.size
-      margin = Margin { marks, text: if text.is_empty() { none } else { start } }
-      return Line { text, quotes, bullets, indent: indent_of(quoted), column, is_indented, margin }
-    }
-  }
-}
-
-fn indent_of(text: Str) -> Size { text.size - text.trim_start().size }
-
-// Returns none if the line isn't inside that many.
-fn inside_quotes(line: Str, quotes: Size) -> Str? {
-  var rest = line
-  for _ in 0..quotes {
-    rest = (try characters.after_symbol(rest.trim_start(), ">")).trim_prefix(" ")
-  }
-
-  rest
-}
-
-fn unquoted(line: Str, quotes: Size) -> Str {
-  inside_quotes(line, quotes) else panic("the line has that many marks")
-}
-
-fn bullet_for(marker: Str) -> Str? {
-  if marker is "-" | "*" | "+" { return "•" }
-  if marker.size > 1 and marker.trim_start_chars(digits) is "." | ")" { marker } else { none }
-}
-
-// Returns the backticks or tildes with which this text opens or closes a block of code.
-fn fence_of(text: Str) -> Str? {
-  rest = if text.starts_with("~") { text.trim_start_chars("~") } else { text.trim_start_chars("`") }
-  size = text.size - rest.size
-  if size >= 3 and not rest.has('`') { text[..size] } else { none }
-}
-
-// A fence that's four columns further in is part of the code.
-fn Fence.is_closed_by(self, code: Str) -> Bool {
-  text = code.trim()
-  text.starts_with(@marks) and fence_of(text) == text and indent_of(code) < @column + 4
-}
-
-// Says whether a fence is closed before the indented block that it's in has ended. Otherwise its
-// marks are just text, as a traceback's tildes are.
-fn Parser.closes_in_block(edit self, fence: Fence, below: [Expanded]) -> Bool {
-  if @unclosed.get(fence) is some(after) and below.size >= after { return false }
-
-  var rest = below
-  while rest.first() is some(line) {
-    code = inside_quotes(line.text, fence.quotes) else break
-    if fence.is_closed_by(code) { return true }
-    if not code.is_blank() and indent_of(code) < 4 { break }
-    rest = rest[1..]
-  }
-
-  @unclosed[fence] = rest.size
-  false
-}
-
 // A sentence, and a link or a title in it, may run over several lines, so those are joined. The
 // later ones needn't repeat the marks of a quote.
 fn add_line(edit drafts: List<Draft>, line: Line) {
@@ -302,14 +204,15 @@ fn add_line(edit drafts: List<Draft>, line: Line) {
 
   can_underline = next.quotes == last.quotes
     and not line.text.has(' ')
-    and not (line.is_indented or last.has_indented_line)
+    and line.may_be_heading
+    and last.may_be_heading
   match (last.kind, next.kind) {
     (:blank, :blank) => last.quotes = min(last.quotes, next.quotes)
     (:paragraph, :rule) if can_underline and line.text.starts_with("=") => last.kind = :heading(1)
     (:paragraph, :rule) if can_underline and line.text.starts_with("-") => last.kind = :heading(2)
     (:paragraph | :item(_, _), :paragraph) if next.quotes <= last.quotes => {
       last.source.add(" {next.source}")
-      if line.is_indented { last.has_indented_line = true }
+      if not line.may_be_heading { last.may_be_heading = false }
     }
     else => drafts.push(next)
   }
@@ -323,7 +226,7 @@ fn classify(line: Line) -> Draft {
 
   if text.is_empty() { return Draft { kind: :blank, quotes } }
   if is_rule(text) { return Draft { kind: :rule, quotes } }
-  if not line.is_indented
+  if line.may_be_heading
       and text.cut(' ') is (marker, some(rest))
       and marker.size <= 6
       and is_hashes(marker) {
@@ -332,16 +235,8 @@ fn classify(line: Line) -> Draft {
     return Draft { kind: :heading(marker.size), source: source.trim(), quotes }
   }
 
-  kind: Kind = if text.starts_with("|") { :table_row } else { :paragraph }
-  Draft { kind, source: text, quotes, has_indented_line: line.is_indented }
-}
-
-// A rule is three or more of one mark. There may be spaces between them, unless it's =.
-fn is_rule(text: Str) -> Bool {
-  mark = text.get(0) else return false
-  mark is '-' | '=' | '*' | '_'
-    and text.bytes.all(byte => byte == mark or (byte == ' ' and mark != '='))
-    and text.bytes.count(byte => byte == mark) >= 3
+  kind: Kind = if line.is_table_row() { :table_row } else { :paragraph }
+  Draft { kind, source: text, quotes, may_be_heading: line.may_be_heading }
 }
 
 fn is_hashes(word: Str) -> Bool { word.bytes.all(byte => byte == '#') }

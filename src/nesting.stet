@@ -18,7 +18,7 @@ pub data Nesting {
   starts_list: Bool,
   // Whether the rest of it is four columns beyond their text, or else the margin. A list's later
   // item isn't, however far in the whole list is.
-  is_indented: Bool,
+  is_four_further_in: Bool,
 }
 
 // `above` has the outermost first.
@@ -51,6 +51,7 @@ pub fn Nesting.new(above: [Container], margin: Margin) -> Nesting {
     quotes: margin.marks.size - rest.size,
     opened: rest,
     starts_list: has_bullet and ended.all(each => each.is_quote),
-    is_indented: (rest.first()?.mark else margin.text else edge) >= edge + 4 and not is_later_item,
+    is_four_further_in: (rest.first()?.mark else margin.text else edge) >= edge + 4
+      and not is_later_item,
   }
 }
