@@ -69,6 +69,9 @@ type Above = blank(count: Size) | paragraph | divider | indented | other
 // Whether a line is read for its structure, or is a part of an indented block.
 type Role = structure | indented(has_lead_in: Bool)
 
+// Whether a line has become a part of the paragraph above it.
+type Joining = joined | apart
+
 type Parser {
   drafts: List<Draft> = [],
   fence: Fence? = none,
@@ -112,60 +115,44 @@ fn blocks_of(drafts: [Draft]) -> List<Block> {
 }
 
 fn Parser.read(edit self, source: Expanded, below: [Expanded]) {
-  written = source.text
-  if @fence is some(fence) and inside_quotes(written, fence.quotes) is some(code) {
-    if fence.is_closed_by(code) {
-      @fence = none
-      if @above is not :indented { @above = :divider }
-    } else {
-      @drafts.push(Draft { kind: :code, source: code, quotes: fence.quotes })
-    }
-
-    return
+  if @fence is some(fence) and inside_quotes(source.text, fence.quotes) is some(code) {
+    return @read_code(code, fence)
   }
 
   var line = Line.new(source)
   inside = Nesting.new(@containers, line.margin)
-  quotes = inside.quotes
-
-  // Any other number has only wrapped to the start of a line.
-  if @above is :paragraph and inside.starts_list and line.bullets[0] is not "•" | "1." | "1)" {
-    line = Line { ..line, text: unquoted(written, quotes).trim(), quotes, bullets: [] }
+  rest = unquoted(source.text, inside.quotes)
+  if @is_wrapped_number(line, inside) {
+    line = Line { ..line, text: rest.trim(), quotes: inside.quotes, bullets: [] }
   }
 
   role = @role_of(line, inside)
-  is_indented = role is :indented(_)
-  @fence = Fence.of(line)
-  if is_indented
-      and @above is :indented
-      and @fence is some(fence)
-      and not @lookahead.closes_in_block(fence, below) {
-    @fence = none
-  }
-
-  count = @drafts.size
+  @fence = @fence_opened_by(line, role, below)
   if @fence is not none {
-    if not line.bullets.is_empty() { @drafts.push(classify(Line { ..line, text: "" })) }
+    @add_opening_fence(line, role)
   } else if role is :indented(has_lead_in) {
-    @add_indented(unquoted(written, quotes), quotes, has_lead_in)
-  } else {
-    add_line(edit @drafts, line)
+    @add_indented(rest, inside.quotes, has_lead_in)
+  } else if @add_line(line) is :joined {
+    return  // A paragraph's later lines needn't repeat its margin.
   }
 
-  @above = match @drafts.last()?.kind {
-    _ if is_indented => :indented
-    _ if @fence is not none => :other
-    none | some(:blank) => :blank(if @above is :blank(earlier) { earlier + 1 } else { 1 })
-    some(:paragraph | :item(_, _)) => :paragraph
-    some(:heading(_) | :rule) => :divider
-    else => :other
-  }
-
-  // A paragraph's later lines needn't repeat its margin.
-  if @above is :paragraph and @drafts.size == count { return }
   @containers.truncate(inside.depth)
   @containers.extend(inside.new_quotes)
-  if not is_indented { @containers.extend(inside.opened) }
+  if role is :structure { @containers.extend(inside.opened) }
+}
+
+fn Parser.read_code(edit self, code: Str, fence: Fence) {
+  if fence.is_closed_by(code) {
+    @fence = none
+    if @above is not :indented { @above = :divider }
+  } else {
+    @drafts.push(Draft { kind: :code, source: code, quotes: fence.quotes })
+  }
+}
+
+// A list may break into a paragraph at 1. Any other number has only wrapped to the start of a line.
+fn Parser.is_wrapped_number(self, line: Line, inside: Nesting) -> Bool {
+  @above is :paragraph and inside.starts_list and line.bullets[0] is not "•" | "1." | "1)"
 }
 
 fn Parser.role_of(self, line: Line, inside: Nesting) -> Role {
@@ -182,6 +169,20 @@ fn Parser.role_of(self, line: Line, inside: Nesting) -> Role {
   if is_in_block { :indented(has_lead_in) } else { :structure }
 }
 
+// In the middle of an indented block, marks that the block doesn't close are just text, as a
+// traceback's tildes are.
+fn Parser.fence_opened_by(edit self, line: Line, role: Role, below: [Expanded]) -> Fence? {
+  fence = try Fence.of(line)
+  is_mid_block = role is :indented(_) and @above is :indented
+  if is_mid_block and not @lookahead.closes_in_block(fence, below) { none } else { fence }
+}
+
+// A fence isn't shown, but any bullets before it are.
+fn Parser.add_opening_fence(edit self, line: Line, role: Role) {
+  if not line.bullets.is_empty() { @drafts.push(classify(Line { ..line, text: "" })) }
+  @above = if role is :indented(_) { :indented } else { :other }
+}
+
 fn Parser.add_indented(edit self, source: Str, quotes: Size, has_lead_in: Bool) {
   if has_lead_in { @drafts[@drafts.size - 1].is_lead_in = true }
 
@@ -191,30 +192,50 @@ fn Parser.add_indented(edit self, source: Str, quotes: Size, has_lead_in: Bool) 
   }
 
   @drafts.push(Draft { kind: :indented, source, quotes })
+  @above = :indented
 }
 
 // A sentence, and a link or a title in it, may run over several lines, so those are joined. The
 // later ones needn't repeat the marks of a quote.
-fn add_line(edit drafts: List<Draft>, line: Line) {
+fn Parser.add_line(edit self, line: Line) -> Joining {
   next = classify(line)
-  edit last = drafts.last() else {
-    if next.kind is not :blank { drafts.push(next) }
-    return
+  if edit @drafts.last() is some(last) {
+    match (last.kind, next.kind) {
+      (:paragraph | :item(_, _), :paragraph) if next.quotes <= last.quotes => {
+        last.source.add(" {next.source}")
+        if not line.may_be_heading { last.may_be_heading = false }
+        @above = :paragraph
+        return :joined
+      }
+      (:paragraph, :rule) if underlined_level(last, line) is some(level) =>
+        last.kind = :heading(level)
+      (:blank, :blank) => last.quotes = min(last.quotes, next.quotes)
+      else => @drafts.push(next)
+    }
+  } else if next.kind is not :blank {
+    @drafts.push(next)
   }
 
-  can_underline = next.quotes == last.quotes
-    and not line.text.has(' ')
-    and line.may_be_heading
-    and last.may_be_heading
-  match (last.kind, next.kind) {
-    (:blank, :blank) => last.quotes = min(last.quotes, next.quotes)
-    (:paragraph, :rule) if can_underline and line.text.starts_with("=") => last.kind = :heading(1)
-    (:paragraph, :rule) if can_underline and line.text.starts_with("-") => last.kind = :heading(2)
-    (:paragraph | :item(_, _), :paragraph) if next.quotes <= last.quotes => {
-      last.source.add(" {next.source}")
-      if not line.may_be_heading { last.may_be_heading = false }
-    }
-    else => drafts.push(next)
+  @above = match @drafts.last()?.kind {
+    none | some(:blank) => :blank(if @above is :blank(earlier) { earlier + 1 } else { 1 })
+    some(:paragraph | :item(_, _)) => :paragraph
+    some(:heading(_) | :rule) => :divider
+    else => :other
+  }
+
+  :apart
+}
+
+// Returns the level of heading that a rule makes of the paragraph above it, if it underlines that.
+fn underlined_level(paragraph: Draft, rule: Line) -> Int? {
+  can_underline = paragraph.may_be_heading
+    and rule.may_be_heading
+    and rule.quotes == paragraph.quotes
+    and not rule.text.has(' ')
+  match rule.text[0] {
+    '=' if can_underline => 1
+    '-' if can_underline => 2
+    else => none
   }
 }
 
