@@ -55,28 +55,3 @@ pub fn same_file(before: [Note], id: NoteId, after: [Note]) -> NoteId? {
   path = before[id].path
   after.find_where(each => each.path == path)
 }
-
-// Returns where an item is in a later list. The second of several that are alike stays the second.
-pub fn same_item<T: Equal>(before: [T], position: Size, after: [T]) -> Size? {
-  item = before[position]
-  var to_skip = before[..position].count(each => each == item)
-  for at, each in after {
-    if each != item { continue }
-    if to_skip == 0 { return at }
-    to_skip -= 1
-  }
-
-  none
-}
-
-// Returns the position that fits and is nearest to `place`, or the earlier of two.
-pub fn nearest<T>(items: [T], place: Int, fits: fn(Size) -> Bool) -> Size? {
-  var best: Size? = none
-  for at in 0..items.size {
-    if fits(at) and not (best is some(other) and (other - place).abs() <= (at - place).abs()) {
-      best = at
-    }
-  }
-
-  best
-}

@@ -1,6 +1,5 @@
 // Wraps a page's lines into rows for a pane.
 import extra/tui
-import ./blocks
 import ./library { Library }
 import ./page { Line, Notice }
 import ./spans { Span }
@@ -32,17 +31,6 @@ pub fn text_of(library: Library, line: Line) -> Str {
     :embed(reference) => reference.span.of(text)
     :notice(notice) => explanation(notice)
   }
-}
-
-// How a line reads. It leaves out which note it's from, and where its links lead.
-pub data Wording { depth: Size, is_block: Bool, kind: blocks.Kind, quotes: Size, text: Str }
-
-pub fn Wording.is_blank(self) -> Bool { @text.is_blank() }
-
-pub fn wording(library: Library, line: Line) -> Wording {
-  (block, is_block) = (library.block(line.place), line.content is :block)
-  text = if is_block { block.shown_text() } else { text_of(library, line) }
-  Wording { depth: line.depth, is_block, kind: block.kind, quotes: block.quotes, text }
 }
 
 // Returns what's drawn to the left of a line's first row, and of its others. They're equally wide.
