@@ -7,6 +7,7 @@ import ./finder { Finder }
 import ./folder { Contents }
 import ./library { Library, Reference }
 import ./reader { Reader, Visit }
+import ./reading_message { Losses }
 import ./search { Search }
 import ./trail { Trail }
 
@@ -102,7 +103,7 @@ pub fn App.full_message(self) -> Text {
   shown = @reader else return @message
   if @screen is not :reader or shown.visit.drift is not :lost { return @message }
   title = unicode.truncate(@library.notes[shown.visit.note].title, max_name_columns)
-  followed_by(@message, "{title} has changed.")
+  reading_message.with_lost_place(@message, title)
 }
 
 pub fn App.dismiss_message(edit self) {
@@ -269,38 +270,26 @@ pub fn App.read_again(edit self, contents: Contents) {
   claim @finder.query == (old @finder).query and @search.typed == (old @search).typed
 
   if contents.notes.is_empty() {
-    @message = "The folder has no notes now"
-    if contents.problems.first() is some(first) {
-      @message.add(". {contents.problems.size.with_commas()} left out. {first}")
-    }
-
+    @message = reading_message.no_notes(contents.problems)
     return
   }
 
   found = changes.between(@library.notes, contents.notes)
-  @message = "Read again: {found.summary()}"
-  @problems = Frozen.of(contents.problems)
+  var losses = Losses {}
   if not found.is_empty() {
     library = Frozen.of(Library.new(contents.notes))
     @finder = @finder.carried_over(@library.notes, library.notes)
     @search = Search.new(library, @search.typed)
-    @carry_visits_over(library)
+    losses = @carry_visits_over(library)
     @library = library
   }
 
-  if not contents.problems.is_empty() {
-    left_out = contents.problems.size.with_noun("file is", "files are")
-    @message = followed_by(@message, "{left_out} left out.")
-  }
-}
-
-// A message of one sentence may have no full stop.
-fn followed_by(message: Str, sentence: Str) -> Text {
-  if message.is_empty() { sentence } else { "{message.trim_suffix(".")}. {sentence}" }
+  @problems = Frozen.of(contents.problems)
+  @message = reading_message.read_again(found, losses, contents.problems.size)
 }
 
 // A visit holds positions in its library, so each has to be found again in the next.
-fn App.carry_visits_over(edit self, next: Frozen<Library>) {
+fn App.carry_visits_over(edit self, next: Frozen<Library>) -> Losses {
   claim if @reader is some(shown) { identical(shown.library.value, next.value) }
 
   // The open note is the same file, on the same screen. If that has gone, no other is shown for it.
@@ -311,20 +300,17 @@ fn App.carry_visits_over(edit self, next: Frozen<Library>) {
     }
   }
 
-  current = @reader.take() else return
+  current = @reader.take() else return Losses {}
   steps = @trail.size()
   @trail = @trail.carried_over(current, next)
-  dropped = steps - @trail.size()
+  var losses = Losses { steps: steps - @trail.size() }
   if changes.same_file(@library.notes, current.visit.note, next.notes) is some(note) {
     @reader = current.carried_over(next, note)
   } else {
-    @message = followed_by(@message, "{@library.notes[current.visit.note].path} has gone.")
+    losses.open_file = @library.notes[current.visit.note].path
     if @screen is :reader { @screen = :finder }
     if @trail.take_nearest() is some(visit) { @reader = current.at(next, visit) }
   }
 
-  if dropped > 0 {
-    counted = dropped.with_noun("step was", "steps were")
-    @message = followed_by(@message, "{counted} dropped from the trail.")
-  }
+  losses
 }

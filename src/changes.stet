@@ -40,11 +40,6 @@ fn texts_by_path(notes: [Note]) -> Map<Text, Str> {
 
 pub fn Changes.is_empty(self) -> Bool { self == Changes {} }
 
-pub fn Changes.summary(self) -> Text {
-  if @is_empty() { return "nothing has changed" }
-  "{@added.with_commas()} new, {@changed.with_commas()} changed, {@gone.with_commas()} gone"
-}
-
 // Returns the note that has the same file in the later reading, or none if that has gone.
 pub fn same_file(before: [Note], id: NoteId, after: [Note]) -> NoteId? {
   claim match result {

@@ -6,6 +6,7 @@ import ./app { App }
 import ./finder_view
 import ./folder { Contents }
 import ./reader_view
+import ./reading_message
 import ./search_view
 import ./styles
 
@@ -80,7 +81,7 @@ fn footer(message: Str, columns: Size) {
 // It waits here, and not in `ui.hand_over`, which would drop the keys that are typed meanwhile.
 fn read_again(edit app: App, load: fn() -> Contents fails io.Error) {
   contents = load() catch e {
-    app.message = "The folder can't be read: {e.reason}"
+    app.message = reading_message.unreadable(e)
     return
   }
 
