@@ -2,6 +2,7 @@
 import unicode
 import extra/term_ui as ui
 import extra/tui { Frame, Run, Style, StyledRange }
+import ./heights
 import ./highlights
 import ./layout { Position, Row }
 import ./library { Library }
@@ -9,14 +10,12 @@ import ./reader { Reader }
 import ./spans { Span }
 import ./styles
 
-// `height` is the pane's usual one. The page keeps to that while a long message takes some of its
-// rows, so that it doesn't move.
-pub fn show(library: Library, edit reader: Reader, height: Int) {
+pub fn show(library: Library, edit reader: Reader, page_height: Size) {
   // The title depends on the size too, so that's measured outside the border and the padding.
   ui.with_size((columns, rows) => {
-    reader.resize(max(columns - 4, 1), max(height - 2, 0))
+    reader.resize(max(columns - 4, 1), page_height)
     ui.panel(
-      title(library, reader, max(rows - 2, 0)),
+      title(library, reader, heights.inside_pane(rows)),
       width: :fill,
       height: :fill,
       padding: (1, 0),

@@ -6,12 +6,11 @@ import ./note_pane
 import ./side_pane
 import ./trail_view
 
-// `rows` is how many the screen has above its row of keys. The trail takes the first.
-pub fn show(edit app: App, rows: Int) {
+pub fn show(edit app: App, page_height: Size) {
   edit reader = app.reader else panic("this screen is shown only once a note is open")
   trail_view.crumbs(app.library.value, app.trail, reader.visit)
   ui.row(() => {
-    note_pane.show(app.library.value, edit reader, rows - 1)
+    note_pane.show(app.library.value, edit reader, page_height)
     side_pane.show(app.library.value, reader)
   })
 

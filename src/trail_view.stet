@@ -2,6 +2,7 @@
 import extra/term_ui as ui
 import extra/tui { Run, Style }
 import ./app { App }
+import ./heights
 import ./library { Library }
 import ./note_list
 import ./reader { Visit }
@@ -12,7 +13,7 @@ const separator = " › "
 
 // A row that has the current note, as many earlier ones as fit, and then the later ones.
 pub fn crumbs(library: Library, trail: Trail, current: Visit) {
-  ui.with_size(height: :fixed(1), (columns, _) => {
+  ui.with_size(height: :fixed(heights.trail), (columns, _) => {
     title = library.notes[current.note].title
     var before = ""
     for visit in reverse trail.earlier {

@@ -1,10 +1,10 @@
 // What the screen shows, and the keys that work everywhere.
 import io
 import extra/term_ui as ui
-import extra/tui { Run }
 import ./app { App }
 import ./finder_view
 import ./folder { Contents }
+import ./heights
 import ./reader_view
 import ./reading_message
 import ./search_view
@@ -32,9 +32,6 @@ const help = """
   Mentions are only underlined.
   """
 
-// The row of keys always fits in this many columns.
-const widest_keys = 80
-
 // This runs again after every key, so it changes the state only in a handler, or in a way that's
 // the same however often it's done. `load` reads the folder.
 pub fn show(edit app: App, load: fn() -> Contents fails io.Error) {
@@ -49,7 +46,7 @@ pub fn show(edit app: App, load: fn() -> Contents fails io.Error) {
 fn show_screen(edit app: App, load: fn() -> Contents fails io.Error, columns: Size, rows: Size) {
   match app.screen {
     :finder | :filter => finder_view.show(edit app)
-    :reader => reader_view.show(edit app, rows - key_rows(columns))
+    :reader => reader_view.show(edit app, heights.page(columns, rows))
   }
 
   if not ui.has_focus("filter") {
@@ -66,14 +63,8 @@ fn show_screen(edit app: App, load: fn() -> Contents fails io.Error, columns: Si
   footer(app.full_message(), columns)
 }
 
-fn key_rows(columns: Size) -> Size {
-  if columns < widest_keys { 2 } else { 1 }
-}
-
-// A message is shown whole, so a long one takes more rows than the keys do.
 fn footer(message: Str, columns: Size) {
-  rows = max(tui.wrap([Run { text: message }], max(columns, 1)).size, key_rows(columns))
-  ui.column(height: :fixed(rows), () => {
+  ui.column(height: :fixed(heights.footer(message, columns)), () => {
     if message.is_empty() { ui.key_help() } else { ui.text(message, style: styles.warning) }
   })
 }
