@@ -6,6 +6,7 @@ import ./heights
 import ./highlights
 import ./layout { Position, Row }
 import ./library { Library }
+import ./moves
 import ./reader { Reader }
 import ./spans { Span }
 import ./styles
@@ -27,12 +28,7 @@ pub fn show(library: Library, edit reader: Reader, page_height: Size) {
 
 pub fn handle_keys(edit reader: Reader) {
   page = max(reader.height - 1, 1)
-  if ui.is_pressed(:down) or ui.is_pressed(:char('j')) { reader.scroll_by(1) }
-  if ui.is_pressed(:up) or ui.is_pressed(:char('k')) { reader.scroll_by(-1) }
-  if ui.is_pressed(:page_down) or ui.is_pressed(:char(' ')) { reader.scroll_by(page) }
-  if ui.is_pressed(:page_up) { reader.scroll_by(-page) }
-  if ui.is_pressed(:home) { reader.scroll_by(-reader.rows.size) }
-  if ui.is_pressed(:end) { reader.scroll_by(reader.rows.size) }
+  if moves.pressed(page, reader.rows.size) is some(rows) { reader.scroll_by(rows) }
   if ui.is_pressed(:char('n'), help: "next link") or ui.is_pressed(:right) { reader.select_next() }
   if ui.is_pressed(:char('p')) or ui.is_pressed(:left) { reader.select_previous() }
 }

@@ -2,6 +2,7 @@
 import extra/term_ui as ui
 import extra/tui { Frame, Run, Style }
 import ./library { Library, Reference }
+import ./moves
 import ./reader { Reader }
 import ./styles
 
@@ -23,15 +24,10 @@ pub fn show(library: Library, reader: Reader) {
 }
 
 pub fn handle_keys(edit reader: Reader) {
-  if ui.is_pressed(:down) or ui.is_pressed(:char('j')) { reader.move_among_backlinks(1) }
-  if ui.is_pressed(:up) or ui.is_pressed(:char('k')) { reader.move_among_backlinks(-1) }
-  if ui.is_pressed(:page_down) or ui.is_pressed(:char(' ')) {
-    reader.move_among_backlinks(entries_per_page)
+  if moves.pressed(entries_per_page, reader.backlinks.count()) is some(entries) {
+    reader.move_among_backlinks(entries)
   }
 
-  if ui.is_pressed(:page_up) { reader.move_among_backlinks(-entries_per_page) }
-  if ui.is_pressed(:home) { reader.move_among_backlinks(-reader.backlinks.count()) }
-  if ui.is_pressed(:end) { reader.move_among_backlinks(reader.backlinks.count()) }
   if not reader.backlinks.mentioning.is_empty() and ui.is_pressed(:char('m'), help: "mentions") {
     reader.move_among_backlinks(reader.backlinks.linking.size - reader.visit.backlink)
   }
