@@ -128,7 +128,7 @@ test "a step of the trail does too, even if r is typed before the last note is d
 
 test "a list that was scrolled far shows all that's left of it" {
   files = List.filled_by(100, n => ("{n}.md", "#t{n}"))
-  var driver = Driver.new(files.map(file => (file.0[..], file.1[..])))
+  var driver = Driver.new(files)
   _ = driver.press(each(end, "t{end}"))
   driver.files.retain((path, _) => path is "1.md" | "2.md")
   screen = driver.press("r")
@@ -259,7 +259,7 @@ fn check_reading(edit driver: Driver) {
     return
   }
 
-  var fresh = Driver.new(driver.files.map((path, text) => (path[..], text[..])), (80, 12))
+  var fresh = Driver.new(driver.files.map((path, text) => (path, text)), (80, 12))
   fresh.app.finder.set_filter(fresh.app.library.notes, before.finder.query, app.finder.tag_row)
   fresh.app.search.set_typed(before.search.typed)
   expect app.finder.tags == fresh.app.finder.tags and app.finder.matches == fresh.app.finder.matches
@@ -287,7 +287,7 @@ test "whatever was done and has changed, r gives what a fresh start would" (
 ) {
   pieces = Piece.all.map(piece => piece.text)
   texts = File.all.map(file => pieces[Int(file)..].join("\n\n"))
-  var driver = Driver.new(File.all.map(file => (file.path, texts[Int(file)][..])), (80, 12))
+  var driver = Driver.new(File.all.map(file => (file.path, texts[Int(file)])), (80, 12))
   _ = driver.press("\rn")
   for actions in rounds.first_items(3) {
     for action in actions.first_items(10) {

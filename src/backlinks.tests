@@ -5,7 +5,7 @@ fn texts(library: Library, sentences: [Sentence]) -> List<Text> {
 }
 
 // Returns the sentences that link to the first file, and those that mention it.
-fn backlinks_of(files: [(Str, Str)]) -> (List<Text>, List<Text>) {
+fn backlinks_of(files: [(Text, Text)]) -> (List<Text>, List<Text>) {
   library = library_of(files)
   found = find(library, id_of(library, files[0].0))
   (texts(library, found.linking), texts(library, found.mentioning))
@@ -71,7 +71,7 @@ test "from the files on, each link is a backlink of every note that has its name
     files.push(("{index}.md", "---\n{front}---\n{body}"))
   }
 
-  library = library_of(files.map(file => (file.0[..], file.1[..])))
+  library = library_of(files)
   for index, target in drafts {
     linking = find(library, id_of(library, "{index}.md")).linking
     for source_index, source in drafts {
@@ -216,7 +216,7 @@ test "nor one that it would have if it were joined to the colon above" (
 
 test "a link that wraps after a colon is listed on its first line, and its rest is no mention" {
   text = "*See* [[Big cat]] and [[Project:\n    Cat]] now\n    rm /a/*/b/*"
-  files = [("Project: Cat.md", ""), ("Cat.md", ""), ("b.md", text)]
+  files: List<(Text, Text)> = [("Project: Cat.md", ""), ("Cat.md", ""), ("b.md", text)]
   expect backlinks_of(files) == (["See Big cat and [[Project:"], [])
   expect backlinks_of(files[1..]) == ([], [])
   expect library_of(files).notes[0].blocks[1..].map(block => block.prose.text)

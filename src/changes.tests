@@ -1,8 +1,10 @@
-fn counted(before: [(Str, Str)], after: [(Str, Str)]) -> Changes {
+fn counted(before: [(Text, Text)], after: [(Text, Text)]) -> Changes {
   between(parsed(before), parsed(after))
 }
 
-fn parsed(files: [(Str, Str)]) -> List<Note> { files.map(((path, text)) => note.parse(path, text)) }
+fn parsed(files: [(Text, Text)]) -> List<Note> {
+  files.map(((path, text)) => note.parse(path, text))
+}
 
 test "notes are counted by their paths, in any order" {
   expect counted(

@@ -21,11 +21,11 @@ pub data Driver {
   has_moved: Bool = false,
 }
 
-pub fn Driver.new(files: [(Str, Str)], size: (Int, Int) = (80, 24)) -> Driver {
+pub fn Driver.new(files: [(Text, Text)], size: (Int, Int) = (80, 24)) -> Driver {
   Driver {
     app: App.new(library_of(files), []),
     session: ui.Session.new(size),
-    files: Map.of(files, ((path, text)) => ("{path}", "{text}")),
+    files: Map.of_pairs(files),
   }
 }
 

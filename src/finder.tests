@@ -6,7 +6,7 @@ const beetle = ("Beetle.md", "#b/c")
 
 // Filters by "be" under #b/c, and selects Beetle. Returns the tag and the selected file once the
 // folder has these files.
-fn kept_with(files: [(Str, Str)]) -> (Text?, Text?) {
+fn kept_with(files: [(Text, Text)]) -> (Text?, Text?) {
   (before, after) = (library_of([ant, bee, beetle]), library_of(files))
   var finder = Finder.new(before.notes)
   finder.set_filter(before.notes, "be", 3)

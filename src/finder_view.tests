@@ -6,7 +6,7 @@ const files: List<(Text, Text)> = [
   ("Quiz.md", "#fun"),
 ]
 
-fn start() -> Driver { Driver.new(files.map(file => (file.0[..], file.1[..]))) }
+fn start() -> Driver { Driver.new(files) }
 
 test "it starts with every note, and the tree of tags" {
   var driver = start()

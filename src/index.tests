@@ -1,7 +1,7 @@
 import ./samples { id_of, library_of, team_notes }
 
 // Returns each result's title, and its sentence if it has one.
-fn found(typed: Str, files: [(Str, Str)] = team_notes()) -> List<Text> {
+fn found(typed: Str, files: [(Text, Text)] = team_notes()) -> List<Text> {
   all = Index.new(Frozen.of(library_of(files)))
   parsed = query.parse(typed)
   results = all.search(parsed)
@@ -55,7 +55,9 @@ test "a tag keeps only the notes under it" {
 }
 
 test "only what's shown is searched" {
-  files = [("n.md", "---\ntags: hid\nowner: Kim\n---\n## *Kim*\n\n| Kim |\n\n1. Kim\n\n***\n> Kim")]
+  files: List<(Text, Text)> = [
+    ("n.md", "---\ntags: hid\nowner: Kim\n---\n## *Kim*\n\n| Kim |\n\n1. Kim\n\n***\n> Kim"),
+  ]
   expect found("kim", files) == ["n: owner: Kim", "n: Kim", "n: | Kim |", "n: Kim", "n: Kim"]
   expect found(each("hid", "*", "1.", ">", "##"), files).is_empty()
 }
@@ -155,7 +157,7 @@ test "the search agrees with a plain version" (
 
   files = List.filled_by(drafts.size, number => ("{number}.md", drafts[number].written()))
   typed = terms.map(term => term.typed).join(" ") + if wants_tag { " #T" } else { "" }
-  expect found(typed, files.reversed().map(file => (file.0[..], file.1[..]))) == expected
+  expect found(typed, files.reversed()) == expected
 }
 
 test "a number that starts a wrapped line is found, and is part of a mention" {
@@ -165,7 +167,12 @@ test "a number that starts a wrapped line is found, and is part of a mention" {
     {rest}8080. We copied that from Apollo
     {rest}11. Nobody knows why.
     """
-  files = [("Ann.md", "Hello."), ("Apollo.md", ""), ("Apollo 11.md", ""), ("Net.md", net[..])]
+  files: List<(Text, Text)> = [
+    ("Ann.md", "Hello."),
+    ("Apollo.md", ""),
+    ("Apollo 11.md", ""),
+    ("Net.md", net),
+  ]
   expect found("8080", files) == ["Net: The gateway listens on port 8080."]
 
   library = library_of(files)

@@ -1,7 +1,7 @@
 import ./samples { id_of, library_of }
 
 // Returns the rows of the first file's page, as they're drawn.
-fn drawn(files: [(Str, Str)], columns: Size) -> List<Text> {
+fn drawn(files: [(Text, Text)], columns: Size) -> List<Text> {
   library = library_of(files)
   lines = page.fill(library, id_of(library, files[0].0))
   wrap(library, lines, columns).map(row => {
@@ -22,7 +22,12 @@ test "an embed has a bar, and a caption if it shares its block" {
 }
 
 test "a deep embed shows its depth as a number" {
-  files = [("a.md", "![[b]]"), ("b.md", "![[c]]"), ("c.md", "![[d]]"), ("d.md", "![[a]]")]
+  files: List<(Text, Text)> = [
+    ("a.md", "![[b]]"),
+    ("b.md", "![[c]]"),
+    ("c.md", "![[d]]"),
+    ("d.md", "![[a]]"),
+  ]
   expect drawn(files, 60)[3..] == ["┃ ┃ ┃ a", "┃4┃ ↻ Stopped here: this embeds itself."]
 }
 

@@ -2,7 +2,7 @@ import ./samples { id_of, library_of }
 
 // Returns the first file's page, with a > for each level of embedding.
 fn shown(files: [(Text, Text)], max_repeated: Size = max_repeated_bytes) -> List<Text> {
-  library = library_of(files.map(file => (file.0[..], file.1[..])))
+  library = library_of(files)
   fill(library, id_of(library, files[0].0), max_repeated).filter_map(line => {
     text = match line.content {
       :block => library.block(line.place).prose.text

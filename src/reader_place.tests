@@ -1,14 +1,14 @@
 import ./samples { id_of, library_of }
 
 // Opens Ant.md in a pane of three rows.
-fn open_among(files: [(Str, Str)], terms: List<Text> = []) -> Reader {
+fn open_among(files: [(Text, Text)], terms: List<Text> = []) -> Reader {
   library = library_of(files)
   var reader = Reader.new(Frozen.of(library), Visit { note: id_of(library, "Ant.md"), terms })
   reader.resize(40, 3)
   reader
 }
 
-fn Reader.carried_to(self, files: [(Str, Str)]) -> Reader {
+fn Reader.carried_to(self, files: [(Text, Text)]) -> Reader {
   library = library_of(files)
   @carried_over(Frozen.of(library), id_of(library, "Ant.md"))
 }
@@ -133,7 +133,7 @@ test "the side pane's selection keeps to its sentence, or else goes to the first
 
 test "a side pane that's at its top stays there, unless it has the keys" {
   var reader = open_among([("Ant.md", ""), ("Cow.md", "[[Ant]]")])
-  files: List<(Str, Str)> = [("Ant.md", ""), ("Bee.md", "[[Ant]]"), ("Cow.md", "[[Ant]]")]
+  files: List<(Text, Text)> = [("Ant.md", ""), ("Bee.md", "[[Ant]]"), ("Cow.md", "[[Ant]]")]
   expect reader.carried_to(files).visit.backlink == 0
   reader.switch_pane()
   expect reader.carried_to(files).visit.backlink == 1

@@ -223,7 +223,7 @@ test "in a list, a command is indented beyond its item's text" {
 }
 
 // Opens the first note, which is in a folder with Ann.
-fn opened(path: Str, text: Str, others: [(Str, Str)] = []) -> Driver {
+fn opened(path: Str, text: Str, others: [(Text, Text)] = []) -> Driver {
   var driver = Driver.new([(path, text), ("Ann.md", "Hello.")] + others)
   _ = driver.press("/{path.cut('.').0}\r")
   driver

@@ -4,7 +4,7 @@ import ./library { Library }
 import ./note
 
 // Each file is a path and its text.
-pub fn library_of(files: [(Str, Str)]) -> Library {
+pub fn library_of(files: [(Text, Text)]) -> Library {
   Library.new(files.map(((path, text)) => note.parse(path, text)))
 }
 
@@ -13,7 +13,7 @@ pub fn id_of(library: Library, path: Str) -> NoteId {
 }
 
 // Three notes to search. Apollo embeds a section of Deploys.
-pub fn team_notes() -> List<(Str, Str)> {
+pub fn team_notes() -> List<(Text, Text)> {
   [
     (
       "Deploys.md",

@@ -71,7 +71,7 @@ test "the list's filter and tag neither affect the search nor are changed by it"
 
 test "Esc returns to the list with its focus and its scrolling" {
   files = List.filled_by(100, n => ("{n}.md", "#t{n}"))
-  var driver = Driver.new(files.map(file => (file.0[..], file.1[..])))
+  var driver = Driver.new(files)
   _ = driver.press(each("", "t", "/{escape}") + down.repeat(50) + up.repeat(5))
   before = driver.frame().runs()
   _ = driver.press("st1{down}\t{page_down}{escape}")
@@ -102,9 +102,8 @@ fn in_form(text: Str, is_composed: Bool) -> Text {
   if is_composed { unicode.nfc(text) } else { unicode.nfd(text) }
 }
 
-fn start_in_form(files: [(Str, Str)], is_composed: Bool) -> Driver {
-  saved = files.map(((path, text)) => (in_form(path, is_composed), in_form(text, is_composed)))
-  Driver.new(saved.map(file => (file.0[..], file.1[..])))
+fn start_in_form(files: [(Text, Text)], is_composed: Bool) -> Driver {
+  Driver.new(files.map(((path, text)) => (in_form(path, is_composed), in_form(text, is_composed))))
 }
 
 test "the filter and the search find decomposed text, and what's typed may be decomposed" {
@@ -181,7 +180,7 @@ test "Unicode's form makes no difference to what's listed or highlighted" (
   set_time_limit(120s)
   word = spelled([sought.0] + [sought.1].filter_map(choice => choice))
   text = spelled(before.first_items(20)) + word + spelled(after.first_items(20))
-  files = [("a{word.trim()}.md"[..], ""), ("b.md", text[..]), ("c.md", word[..])]
+  files: List<(Text, Text)> = [("a{word.trim()}.md", ""), ("b.md", text), ("c.md", word)]
   typed = word.replace("\n", " ")
   var usual = start_in_form(files, true)
   expected = screens(edit usual, unicode.nfc(typed))
