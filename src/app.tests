@@ -1,8 +1,7 @@
 // Reads the folder again with r.
 import extra/tui { Run }
-import ./driver { Driver, down, escape }
-
-const end = "\x1b[F"
+import /test/key_codes { backspace, clear, down, end, escape, home }
+import ./driver { Driver }
 
 fn start() -> Driver {
   Driver.new([
@@ -228,10 +227,10 @@ table Keys   | typed: Str {
   scroll     | " "
   side       | "\tj"
   back       | "b"
-  leave      | "\x1b"
-  tag        | "t\x1b[B\r"
-  find       | "/\x15o\x1b[B\r"
-  search     | "s\x15a\x1b[B\r"
+  leave      | escape
+  tag        | "t{down}\r"
+  find       | "/{clear}o{down}\r"
+  search     | "s{clear}a{down}\r"
   next_match | "]"
 }
 
@@ -377,7 +376,7 @@ test "going back after r finds my paragraph and my link, and so does the open no
   }
 
   driver.files["Log.md"] = "Newest.\n\n" + driver.files["Log.md"]
-  screen = driver.press("\x1b[Hr")
+  screen = driver.press("{home}r")
   expect screen.lines()[2].contains("Newest.") and not screen.contains("Log has changed")
 }
 
@@ -386,7 +385,7 @@ test "a step whose paragraph has gone says so, once, when it's next shown" {
   driver.files["Log.md"] = driver.files["Log.md"].replace("Entry 50 [[Ann]].\n\n", "")
   expect message(driver.press("r")) == "Read again: 0 new, 1 changed, 0 gone"
   driver.files["Ann.md"] = "Hello.\n\nAgain."
-  screen = driver.press(each("b", "rb", "t\x1b[H\r"))
+  screen = driver.press(each("b", "rb", "t{home}\r"))
   expect screen.lines()[2].contains("Entry 51 Ann.") and driver.highlighted() == ""
   expect message(screen) == "Log has changed."
   expect not driver.press("fb").contains("changed")
@@ -481,7 +480,7 @@ test "r's message has the counts, the dropped steps, what's left out and then my
   expect driver.press("r").lines()[22..].map(row => row.trim()).join(" ")
     == "Read again: 1 new, 1 changed, 1 gone. 1 step was dropped from the trail. "
       + "1 file is left out. Log has changed."
-  expect driver.press("\x7f").contains("╭ Ann")
+  expect driver.press(backspace).contains("╭ Ann")
 }
 
 test "r's message names the open note's file, if that has gone, right after the counts" {

@@ -8,10 +8,6 @@ import ./note
 import ./samples { library_of }
 import ./view
 
-pub const up = "\x1b[A"
-pub const down = "\x1b[B"
-pub const escape = "\x1b"
-
 pub data Driver {
   app: App,
   session: ui.Session,

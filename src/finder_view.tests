@@ -1,4 +1,5 @@
-import ./driver { Driver, down, escape, up }
+import /test/key_codes { down, escape, up }
+import ./driver { Driver }
 
 const files: List<(Text, Text)> = [
   ("Deploys.md", "#ops/deploys"),

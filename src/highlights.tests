@@ -1,5 +1,6 @@
 import extra/tui { Style }
-import ./driver { Driver, down, escape }
+import /test/key_codes { clear, down, end, escape, home }
+import ./driver { Driver }
 import ./samples { team_notes }
 
 test "a result opens with every match highlighted, in embeds too, and its own one current" {
@@ -30,7 +31,7 @@ test "the current match is in the note's own text, even if an embed shows it fir
   expect driver.matches() == ["yak", "Yak", "yak", "yak", "[Yak]", "yak"]
 
   // The captions and the notice aren't the note's text.
-  expect driver.press("s\x15end\r").count("End") > 4
+  expect driver.press("s{clear}end\r").count("End") > 4
   expect driver.matches() == ["[End]", "End", "End", "End"]
 }
 
@@ -55,7 +56,7 @@ test "a match far into a long sentence shows in the list, and then on the page" 
   expect driver.matches() == ["[zebra]"]
 
   // It can be scrolled away from, and is still the current one.
-  expect driver.press("\x1b[H").contains("A short one.") and driver.matches().is_empty()
+  expect driver.press(home).contains("A short one.") and driver.matches().is_empty()
   expect driver.app.reader?.visit.current_match == 0
 }
 
@@ -143,7 +144,7 @@ test "highlights belong to their step of the trail" {
   left = driver.frame().runs()[..23]
   _ = driver.press("s")
   expect driver.app.search.typed == "ship" and driver.highlighted().starts_with("Apollo")
-  expect driver.press("\x15reads\r").starts_with(" Apollo › Ann Okafor\n")
+  expect driver.press("{clear}reads\r").starts_with(" Apollo › Ann Okafor\n")
   _ = driver.press("b")
   expect driver.frame().runs()[1..23] == left[1..]
   expect driver.matches() == ["ship", "[ship]", "ship"]

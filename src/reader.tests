@@ -1,4 +1,4 @@
-import ./samples { id_of, library_of }
+import ./samples { library_of }
 
 // Opens a note of ten rows, in a pane of three.
 fn open() -> Reader {

@@ -1,4 +1,5 @@
-import ./driver { Driver, down, escape }
+import /test/key_codes { backspace, clear, down, end, escape, home, page_down, page_up }
+import ./driver { Driver }
 
 fn start() -> Driver {
   Driver.new([
@@ -40,13 +41,13 @@ test "the finder can be left and come back to" {
   expect driver.press("{escape}").contains("Notes: 1 of 5")
   expect driver.press("{escape}").contains("Ask Ann.")
   expect driver.press("/metal\r").contains("No note fits")
-  expect driver.press("\x15merc{down}\r").contains("fact")
+  expect driver.press("{clear}merc{down}\r").contains("fact")
 }
 
 test "a long note scrolls" {
   var driver = start()
   expect not driver.press("/log\r").contains("The end.")
-  screen = driver.press(each("   ", "\x1b[F"))
+  screen = driver.press(each("   ", end))
   expect screen.contains("The end.") and screen.contains("Log · 100%")
 }
 
@@ -60,7 +61,7 @@ test "Enter follows a link or a mention, and the trail goes both ways" {
   var driver = start()
   expect driver.press("\rn\r").starts_with(" Deploys › On call\n")
   expect driver.press("p\r").starts_with(" Deploys › On call › Deploys\n")
-  expect driver.press("b\x7f").contains("╭ Deploys") and driver.highlighted() == "On call"
+  expect driver.press("b{backspace}").contains("╭ Deploys") and driver.highlighted() == "On call"
   expect driver.press("b").contains("This is the start of the trail.")
   screen = driver.press("f")
   expect screen.contains("╭ On call") and not screen.contains("start of the trail")
@@ -113,7 +114,7 @@ test "the trail's list jumps either way, and keeps the whole trail" {
   var driver = start()
   _ = driver.press("\rn\r/log\rt")
   expect driver.highlighted().starts_with("Log")
-  screen = driver.press("\x1b[H\r")
+  screen = driver.press("{home}\r")
   expect screen.starts_with(" Deploys › On call › Log\n╭ Deploys")
     and driver.highlighted() == "On call"
   expect driver.press("t{down}{down}\r").contains("╭ Log")
@@ -349,7 +350,7 @@ test "the arrows, the page keys, Home and End scroll the note by its own height"
   )
   text = List.filled_by(100, n => "- Entry {n + 1}").join("\n")
   var driver = Driver.new([("Ann.md", "Hello."), ("Log.md", text)], (columns, 24))
-  for index, keys in ["{down}\r"[..], "\x1b[6~", "k", "\x1b[F", "\x1b[5~"] {
+  for index, keys in ["{down}\r"[..], page_down, "k", end, page_up] {
     (first, last) = views[index]
     screen = driver.press(keys)
     expect page_rows(screen) == List.filled_by(last + 1 - first, n => "• Entry {first + n}")

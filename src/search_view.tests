@@ -1,10 +1,7 @@
 import unicode
-import ./driver { Driver, down, escape, up }
+import /test/key_codes { backspace, clear, down, escape, page_down, page_up, up }
+import ./driver { Driver }
 import ./samples { team_notes }
-
-const clear = "\x15"
-const page_up = "\x1b[5~"
-const page_down = "\x1b[6~"
 
 // Returns the count and the results, without the border or the scrollbar.
 fn listed(screen: Str) -> List<Text> {
@@ -49,7 +46,7 @@ test "the arrows and the page keys select, and a new query selects its first res
   expect far > 20 and driver.highlighted().ends_with(" {far}")
   _ = driver.press(page_up)
   expect 1 < driver.app.search.selected < far - 5
-  _ = driver.press("\x7f")
+  _ = driver.press(backspace)
   expect driver.highlighted().ends_with(" 0")
 }
 

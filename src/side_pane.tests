@@ -1,4 +1,5 @@
-import ./driver { Driver, down }
+import /test/key_codes { down, end, home, page_down, page_up }
+import ./driver { Driver }
 
 fn start(more: Str = "") -> Driver {
   Driver.new([
@@ -94,13 +95,13 @@ test "the page keys move five entries, and Home and End go to the first and the 
   var driver = Driver.new([("Ann.md", "Hello."), ("Log.md", text)])
   _ = driver.press("\r\t")
   for (key, entry) in [
-    ("\x1b[6~", 6),
+    (page_down, 6),
     (" ", 11),
-    ("\x1b[6~", 12),
-    ("\x1b[5~", 7),
+    (page_down, 12),
+    (page_up, 7),
     ("k", 6),
-    ("\x1b[H", 1),
-    ("\x1b[F", 12),
+    (home, 1),
+    (end, 12),
   ] {
     _ = driver.press(key)
     expect driver.app.reader?.visit.backlink == entry - 1 and driver.highlighted() == "Log"

@@ -1,5 +1,6 @@
 import extra/tui { Run }
-import ./driver { Driver, down, escape, up }
+import /test/key_codes { clear, down, escape, home, up }
+import ./driver { Driver }
 
 // These have every kind of link, embed and mention, and are longer than a small screen.
 fn tangle(size: (Int, Int)) -> Driver {
@@ -145,7 +146,7 @@ test "back, forward and jumps agree with a plain list of screens" (steps: List<S
       :follow(_) => has_opened = follow_selected(edit driver)
       :find_note => has_opened = driver.press("/bee\r").contains("╭ Bee")
       :search(sought, row, opens) => {
-        _ = driver.press("s\x15{sought.typed}{down.repeat(row % 4)}")
+        _ = driver.press("s{clear}{sought.typed}{down.repeat(row % 4)}")
         _ = driver.press(if opens { "\r" } else { escape })
         has_opened = opens
       }
@@ -159,7 +160,7 @@ test "back, forward and jumps agree with a plain list of screens" (steps: List<S
       }
       :jump(row) => {
         position = row % screens.size
-        _ = driver.press("t\x1b[H{down.repeat(position)}\r")
+        _ = driver.press("t{home}{down.repeat(position)}\r")
       }
       :add_unrelated_note => {
         driver.files["Aa{driver.files.size}.md"] = ""  // It comes first, so every id changes.
