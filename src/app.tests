@@ -2,6 +2,7 @@
 import extra/tui { Run }
 import /test/key_codes { backspace, clear, down, end, escape, home }
 import ./driver { Driver }
+import ./screens { footer, list_rows, message, page_text, side_rows, tag_rows }
 
 fn start() -> Driver {
   Driver.new([
@@ -10,18 +11,6 @@ fn start() -> Driver {
     ("Deploys.md", "#ops\n\nShip small changes."),
   ])
 }
-
-fn message(screen: Str) -> Text { screen.lines()[23] }
-
-// The rows of a screen's left or right panel that aren't blank.
-fn panel(screen: Str, side: Size) -> List<Text> {
-  screen.lines()
-    .filter_map(line => line.split_text("│").get(1 + side * 2).map(row => "{row.trim()}"))
-    .filter(row => row != "")
-}
-
-// The list's rows, without its filter.
-fn listed(screen: Str) -> List<Text> { panel(screen, 1)[2..] }
 
 test "r with nothing changed keeps the selected link, and is only a letter in the filter" {
   var driver = start()
@@ -43,7 +32,7 @@ test "the side pane stays as it is until r" {
 
   screen = driver.press("r")
   expect message(screen) == "Read again: 0 new, 1 changed, 0 gone" and screen.contains("Links (2)")
-  expect panel(screen, 1)[1..5] == ["Apollo", "Ask Ann about Mercury.", "Deploys", "Tell Ann."]
+  expect side_rows(screen)[1..5] == ["Apollo", "Ask Ann about Mercury.", "Deploys", "Tell Ann."]
 }
 
 test "a new note is mentioned in the open one, and found by the search's query" {
@@ -71,7 +60,7 @@ test "the list keeps its selected file, and a tag that has gone gives way to all
   driver.files["Deploys.md"] = "Ship small changes."
   screen = driver.press("r")
   expect screen.contains("Notes: 4 of 4") and not screen.contains("#ops")
-  expect listed(screen).size == 4 and driver.highlighted() == "Deploys  Deploys.md"
+  expect list_rows(screen).size == 4 and driver.highlighted() == "Deploys  Deploys.md"
 }
 
 test "the open note is the same file under a new title" {
@@ -80,8 +69,8 @@ test "the open note is the same file under a new title" {
   driver.files["Ann.md"] = "# Okafor\nAnn reads the ledger."
   screen = driver.press("r")
   expect screen.contains("╭ Okafor") and screen.contains("Links (1)")
-  expect panel(screen, 1)[1..3] == ["Apollo", "Ask Ann about Mercury."]
-  expect listed(driver.press(escape))
+  expect side_rows(screen)[1..3] == ["Apollo", "Ask Ann about Mercury."]
+  expect list_rows(driver.press(escape))
     == ["Apollo  Apollo.md", "Deploys  Deploys.md", "Okafor  Ann.md"]
 }
 
@@ -90,7 +79,7 @@ test "if the open note's file has gone, the list is shown, and the message names
   _ = driver.press(each("\r", "\r{escape}"))
   driver.files["Bea.md"] = driver.files.swap_remove("Ann.md") else panic("it's there")
   screen = driver.press("r")
-  expect listed(screen) == ["Apollo  Apollo.md", "Bea  Bea.md", "Deploys  Deploys.md"]
+  expect list_rows(screen) == ["Apollo  Apollo.md", "Bea  Bea.md", "Deploys  Deploys.md"]
   expect message(screen) == "Read again: 1 new, 0 changed, 1 gone. Ann.md has gone."
   expect driver.press(escape).contains("Notes: 3 of 3")
   expect driver.press("\r").starts_with(" Apollo\n")
@@ -114,7 +103,7 @@ test "a page that has changed keeps its paragraph at the top, or else as many ro
   expect driver.press("r").lines()[2].contains("Entry 200.")
   expect driver.press(end).contains("Entry 501.")
   driver.files["Log.md"] = entries(3)
-  expect panel(driver.press("r"), 0) == ["Entry 1.", "Entry 2.", "Entry 3."]
+  expect page_text(driver.press("r")) == ["Entry 1.", "Entry 2.", "Entry 3."]
 }
 
 test "a step of the trail does too, even if r is typed before the last note is drawn" {
@@ -131,7 +120,7 @@ test "a list that was scrolled far shows all that's left of it" {
   _ = driver.press(each(end, "t{end}"))
   driver.files.retain((path, _) => path is "1.md" | "2.md")
   screen = driver.press("r")
-  expect listed(screen) == ["1  1.md", "2  2.md"] and panel(screen, 0).size == 3
+  expect list_rows(screen) == ["1  1.md", "2  2.md"] and tag_rows(screen).size == 3
 }
 
 test "if the folder can't be read, or has no notes, all is kept" {
@@ -315,13 +304,6 @@ test "r in a note says that a file is left out" {
   expect message(driver.press("r")) == "Read again: nothing has changed. 1 file is left out."
 }
 
-// All that's under the panels, with its rows joined.
-fn footer(screen: Str) -> Text {
-  rows = screen.lines()
-  bottom = rows.find_last_where(row => row.starts_with("╰")) else panic("it has a panel")
-  rows[bottom + 1..].map(row => row.trim()).join(" ")
-}
-
 test "on any screen and at any width, all of r's message shows, and counts what's left out" {
   var driver = start()
   driver.session.resize((each(20, 40, 80), 24))
@@ -341,11 +323,11 @@ test "on any screen and at any width, all of r's message shows, and counts what'
 test "a long message covers the page's last rows, and doesn't move it" {
   text = List.filled_by(50, n => "- [[x]] {n}\n").join("")
   var driver = Driver.new([("Log.md", text)], (22, 24))
-  before = panel(driver.press("\r" + "n".repeat(30)), 0)
+  before = page_text(driver.press("\r" + "n".repeat(30)))
   driver.problems = ["New.md: it's locked"]
   screen = driver.press("rr")
-  expect footer(screen).ends_with("1 file is left out.") and panel(screen, 0) == before[..18]
-  expect panel(driver.press("j"), 0)[..18] == before[1..]
+  expect footer(screen).ends_with("1 file is left out.") and page_text(screen) == before[..18]
+  expect page_text(driver.press("j"))[..18] == before[1..]
 }
 
 fn linked_entries() -> List<Text> { List.filled_by(100, n => "Entry {n + 1} [[Ann]].") }
@@ -360,19 +342,13 @@ fn leave_log() -> Driver {
   driver
 }
 
-// The text of the row that has the selection.
-fn selected_row(edit driver: Driver) -> Text? {
-  row = try driver.frame().runs().first_where(runs => runs.any(run => run.style.reverse))
-  panel(row.map(run => run.text).join(""), 0)[0]
-}
-
 test "going back after r finds my paragraph and my link, and so does the open note" {
   var driver = leave_log()
   for keys in ["rb", "r"] {
     driver.files["Log.md"] = (added(20) + [driver.files["Log.md"]]).join("\n\n")
     screen = driver.press(keys)
     expect screen.lines()[2].contains("Entry 50 Ann.") and not screen.contains("Log has changed")
-    expect selected_row(edit driver) == "Entry 50 Ann."
+    expect driver.selected_row() == "Entry 50 Ann."
   }
 
   driver.files["Log.md"] = "Newest.\n\n" + driver.files["Log.md"]
@@ -414,8 +390,8 @@ test "however a note is edited, I'm back at my text and my link, or am told that
 ) {
   var paragraphs = copy linked_entries()[..20]
   var driver = Driver.new([("Ann.md", "Hello."), ("Log.md", paragraphs.join("\n\n"))], (80, 12))
-  left = panel(driver.press("{down}\r{"j".repeat(scrolled % 24)}{"n".repeat(selections % 5)}"), 0)
-  (link, was_at_top) = (selected_row(edit driver), driver.app.reader?.top_row() == 0)
+  left = page_text(driver.press("{down}\r{"j".repeat(scrolled % 24)}{"n".repeat(selections % 5)}"))
+  (link, was_at_top) = (driver.selected_row(), driver.app.reader?.top_row() == 0)
   in_view = left.map(row => row.replace("Ann", "[[Ann]]")).join("\n\n")
   if not is_open { _ = driver.press("/ann\r") }
 
@@ -432,10 +408,10 @@ test "however a note is edited, I'm back at my text and my link, or am told that
   }
 
   screen = driver.press(if is_open { "" } else { "b" })
-  (shown, is_told) = (panel(screen, 0), screen.contains("Log has changed."))
+  (shown, is_told) = (page_text(screen), screen.contains("Log has changed."))
   has_stopped = driver.app.reader?.top_row() == 0 or screen.contains("100%")
-  is_back = (shown[0] == left[0] or (has_stopped and shown.has(left[0])))
-    and selected_row(edit driver) == link
+  is_back =
+    (shown[0] == left[0] or (has_stopped and shown.has(left[0]))) and driver.selected_row() == link
   expect is_back or is_told
   if was_at_top { expect driver.app.reader?.top_row() == 0 }
 
@@ -487,7 +463,7 @@ test "r's message names the open note's file, if that has gone, right after the 
   var driver = start_with_losses()
   _ = driver.files.swap_remove("Log.md")
   screen = driver.press("r")
-  expect listed(screen) == ["Ann  Ann.md"]
+  expect list_rows(screen) == ["Ann  Ann.md"]
   expect screen.lines()[22..].map(row => row.trim()).join(" ")
     == "Read again: 0 new, 0 changed, 2 gone. Log.md has gone. "
       + "1 step was dropped from the trail. 1 file is left out."

@@ -1,11 +1,12 @@
 // Types into the view, with no terminal.
 import io
 import extra/term_ui as ui
-import extra/tui { Frame, Style }
+import extra/tui { Frame, Run, Style }
 import ./app { App }
 import ./folder { Contents }
 import ./note
 import ./samples { library_of }
+import ./screens { page_text }
 import ./view
 
 pub data Driver {
@@ -42,17 +43,24 @@ pub fn Driver.press(edit self, keys: Str) -> Text {
 
 pub fn Driver.highlighted(edit self) -> Text { ui.highlighted_text(@frame()).trim() }
 
+// Returns the text of the page's row that has the selection.
+pub fn Driver.selected_row(edit self) -> Text? {
+  row = try @frame().runs().first_where(runs => runs.any(run => run.style.reverse))
+  page_text(row.map(run => run.text).join(""))[0]
+}
+
+// Returns each run on the screen whose style fits.
+pub fn Driver.runs(edit self, fits: fn(Style) -> Bool) -> List<Run> {
+  @frame().runs().flat_map(row => row).filter(run => fits(run.style))
+}
+
+pub fn Driver.styled(edit self, fits: fn(Style) -> Bool) -> List<Text> {
+  @runs(fits).map(run => run.text)
+}
+
 // Returns the text of each match on the screen, in a piece for each of its rows and styles. The
 // current one is in brackets.
 pub fn Driver.matches(edit self) -> List<Text> {
-  @frame().runs().flat_map(row => row).filter_map(run => match run.style.background {
-    :blue => run.text
-    :magenta => "[{run.text}]"
-    else => none
-  })
-}
-
-// Returns the text of each run on the screen whose style fits.
-pub fn Driver.styled(edit self, fits: fn(Style) -> Bool) -> List<Text> {
-  @frame().runs().flat_map(row => row).filter(run => fits(run.style)).map(run => run.text)
+  @runs(style => style.background is :blue | :magenta)
+    .map(run => if run.style.background is :magenta { "[{run.text}]" } else { run.text })
 }

@@ -1,5 +1,6 @@
 import /test/key_codes { down, escape, up }
 import ./driver { Driver }
+import ./screens { tag_rows }
 
 const files: List<(Text, Text)> = [
   ("Deploys.md", "#ops/deploys"),
@@ -49,6 +50,5 @@ test "a title of 6,000 words and a tag of 10,000 levels don't stall the start" {
   )
   screen = driver.press("")
   expect screen.contains("Deep.md") and screen.contains("word word")
-  tree = screen.lines().filter_map(line => line.split_text("│").get(1))
-  expect tree.count(row => row.trim_end().ends_with(" 1")) == 20
+  expect tag_rows(screen).count(row => row.ends_with(" 1")) == 20
 }

@@ -1,4 +1,3 @@
-import extra/tui { Style }
 import /test/key_codes { clear, down, end, escape, home }
 import ./driver { Driver }
 import ./samples { team_notes }
@@ -68,10 +67,6 @@ test "a match that starts inside a letter with marks highlights that letter" {
   expect driver.matches() == ["[กิ]"]
 }
 
-fn match_styles(edit driver: Driver) -> List<Style> {
-  driver.frame().runs().flat_map(row => row).filter(run => run.style.italic).map(run => run.style)
-}
-
 test "links and mentions can be told apart, selected and followed under a highlight" {
   var driver = Driver.new([
     ("a.md", "Yak. yaks [[Yak]] [[Two|yak]] [[Gone|yak]] Yak"),
@@ -80,7 +75,7 @@ test "links and mentions can be told apart, selected and followed under a highli
     ("y/Two.md", ""),
   ])
   _ = driver.press("syak\r")
-  styles = match_styles(edit driver)
+  styles = driver.runs(style => style.italic).map(run => run.style)
   expect styles.size == 6 and styles.all(style => styles.count(other => other == style) == 1)
   _ = driver.press("nn")
   expect driver.highlighted() == "Yak" and driver.matches().size == 6

@@ -1,5 +1,6 @@
 import /test/key_codes { backspace, clear, down, end, escape, home, page_down, page_up }
 import ./driver { Driver }
+import ./screens { page_rows, page_text }
 
 fn start() -> Driver {
   Driver.new([
@@ -144,10 +145,6 @@ test "notes that share a title show their whole paths, at any length and width" 
   }
 }
 
-fn page_rows(screen: Str) -> List<Text> {
-  screen.lines().filter_map(line => line.split_text("│").get(1).map(row => "{row.trim()}"))
-}
-
 test "a spaced line of marks is drawn as a rule" {
   var driver = Driver.new([("a.md", "One\n* * *\nTwo\n- - -\nThree\n_ _ _ _\n\n- - item")])
   rows = page_rows(driver.press("\r"))
@@ -219,7 +216,7 @@ test "indented commands are shown and searched as they're written, and their lin
 test "in a list, a command is indented beyond its item's text" {
   steps = "1. Clear the cache:\n\n       rm /a/*/b/*\n\n2. Tell people:\n\n    - *ask* [[Ann]]"
   var driver = Driver.new([("Ann.md", "Hello."), ("Steps.md", steps)])
-  expect page_rows(driver.press("{down}\r")).filter(row => row != "")
+  expect page_text(driver.press("{down}\r"))
     == ["1. Clear the cache:", "rm /a/*/b/*", "2. Tell people:", "• ask Ann"]
 }
 

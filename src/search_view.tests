@@ -2,16 +2,11 @@ import unicode
 import /test/key_codes { backspace, clear, down, escape, page_down, page_up, up }
 import ./driver { Driver }
 import ./samples { team_notes }
-
-// Returns the count and the results, without the border or the scrollbar.
-fn listed(screen: Str) -> List<Text> {
-  rows = screen.lines().map(line => "{line.replace("│", "").replace("┃", "").trim()}")
-  ([rows[2]] + rows[4..rows.size - 2]).filter(row => row != "")
-}
+import ./screens { result_rows }
 
 test "s opens the search from the list or a note, and an empty query lists nothing" {
   var driver = Driver.new(team_notes())
-  expect listed(driver.press(each("s", "ts", "\rs", "\r\ts", "sa{clear}", "s\"\" ")))
+  expect result_rows(driver.press(each("s", "ts", "\rs", "\r\ts", "sa{clear}", "s\"\" ")))
     == ["Type to search the text of every note."]
 }
 
@@ -22,24 +17,24 @@ test "an s that's typed in the filter stays there" {
 
 test "the results follow what's typed, with their matches highlighted" {
   var driver = Driver.new(team_notes())
-  expect listed(driver.press("sonce"))
+  expect result_rows(driver.press("sonce"))
     == ["1 result in 1 note", "Deploys  Deploys.md", "Run ship undo at once."]
-  expect listed(driver.press("{clear}ship undo"))[0] == "5 results in 2 notes"
+  expect result_rows(driver.press("{clear}ship undo"))[0] == "5 results in 2 notes"
   expect driver.matches() == ["Ship", "ship", "undo", "ship", "ship", "Undo"]
-  expect listed(driver.press("{clear}ship zebra")) == ["No results."]
+  expect result_rows(driver.press("{clear}ship zebra")) == ["No results."]
 }
 
 test "a note that fits by a name shows that name, and no sentence" {
   var driver = Driver.new(team_notes())
-  expect listed(driver.press("sokafor")) == ["1 result in 1 note", "Ann Okafor  Ann Okafor.md"]
+  expect result_rows(driver.press("sokafor")) == ["1 result in 1 note", "Ann Okafor  Ann Okafor.md"]
   expect driver.matches() == ["Okafor"]
-  expect listed(driver.press("{clear}bill"))
+  expect result_rows(driver.press("{clear}bill"))
     == ["1 result in 1 note", "Apollo (billing)  Apollo.md"]
 }
 
 test "the arrows and the page keys select, and a new query selects its first result" {
   var driver = Driver.new([("a.md", List.filled_by(2000, n => "- word {n}\n").join(""))])
-  expect listed(driver.press("sword{down}{down}{up}"))[0] == "2,000 results in 1 note"
+  expect result_rows(driver.press("sword{down}{down}{up}"))[0] == "2,000 results in 1 note"
   expect driver.highlighted().ends_with(" 1")
   _ = driver.press(page_down.repeat(3))
   far = driver.app.search.selected
@@ -62,7 +57,7 @@ test "the list's filter and tag neither affect the search nor are changed by it"
   var driver = Driver.new(team_notes())
   before = driver.press("t{down}\r/dep{escape}")
   expect before.contains("Notes in #ops: 1 of 3")
-  expect listed(driver.press("sledger"))[0] == "3 results in 3 notes"
+  expect result_rows(driver.press("sledger"))[0] == "3 results in 3 notes"
   expect driver.press(escape) == before
 }
 
@@ -79,7 +74,7 @@ test "other screens' keys are just text, and Esc returns to the note as it was" 
   var driver = Driver.new(team_notes())
   _ = driver.press("\r/dep\rn")
   (before, trail) = (driver.frame().runs(), driver.app.trail)
-  expect listed(driver.press("sq?b")) == ["No results."] and driver.app.search.typed == "q?b"
+  expect result_rows(driver.press("sq?b")) == ["No results."] and driver.app.search.typed == "q?b"
   _ = driver.press(escape)
   expect driver.frame().runs() == before and driver.highlighted() == "the lead"
   expect driver.app.trail == trail and not driver.session.has_quit()
@@ -118,18 +113,18 @@ test "the filter and the search find decomposed text, and what's typed may be de
   _ = driver.press(escape)
   expect unicode.nfc(driver.highlighted()) == "ガイド  ガイド.md"
 
-  expect listed(unicode.nfc(driver.press(in_form("s서울", not is_composed))))
+  expect result_rows(unicode.nfc(driver.press(in_form("s서울", not is_composed))))
     == ["2 results in 2 notes", "Trip  Trip.md", "Read ガイド in 서울 now.", "서울  서울.md"]
   _ = driver.press("\r")
   expect driver.matches() == [in_form("[서울]", is_composed)]
 
   _ = driver.press("s")
   for word in ["கொடி", "বোন"] {
-    expect listed(driver.press(clear + in_form(word, not is_composed)))[..2]
+    expect result_rows(driver.press(clear + in_form(word, not is_composed)))[..2]
       == ["1 result in 1 note", "Trip  Trip.md"]
   }
 
-  expect listed(driver.press(clear + each("カイト", "ガイト", "서우"))) == ["No results."]
+  expect result_rows(driver.press(clear + each("カイト", "ガイト", "서우"))) == ["No results."]
 }
 
 // Most have two forms. The others part or join them, or end a sentence.

@@ -1,5 +1,6 @@
 import /test/key_codes { down, end, home, page_down, page_up }
 import ./driver { Driver }
+import ./screens { side_rows }
 
 fn start(more: Str = "") -> Driver {
   Driver.new([
@@ -7,14 +8,6 @@ fn start(more: Str = "") -> Driver {
     ("Bee.md", "I saw an ant. It ran."),
     ("Cow.md", "- moo\n".repeat(50) + "\nFirst. Mind the [[Ant|little one]]. Last.\n{more}"),
   ])
-}
-
-// Returns the side pane's rows that have any text.
-fn side_rows(screen: Str) -> List<Text> {
-  screen.lines()
-    .filter_map(line => line.cut_text("││").1.map(side => side.replace("│", "").replace("─", "")))
-    .map(row => "{row.trim()}")
-    .filter(row => row != "")
 }
 
 test "links come first, and then mentions, each with its sentence" {
