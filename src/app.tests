@@ -2,6 +2,7 @@
 import extra/tui { Run }
 import /test/key_codes { backspace, clear, down, end, escape, home }
 import ./driver { Driver }
+import ./samples { entries, link_to_ann, log_of }
 import ./screens { footer, list_rows, message, page_text, side_rows, tag_rows }
 
 fn start() -> Driver {
@@ -94,22 +95,20 @@ test "the message names a file that has gone, however long its path" {
   expect screen.replace("\n", "").contains(path) and screen.contains("Notes: 1 of 1")
 }
 
-fn entries(count: Size) -> Text { List.filled_by(count, n => "Entry {n + 1}.").join("\n\n") }
-
 test "a page that has changed keeps its paragraph at the top, or else as many rows as it can" {
-  var driver = Driver.new([("Log.md", entries(500)), ("Zed.md", "")])
+  var driver = Driver.new([("Log.md", log_of(500)), ("Zed.md", "")])
   expect driver.press("\r" + " ".repeat(20) + "j".repeat(18)).lines()[2].contains("Entry 200.")
-  driver.files["Log.md"] = entries(501)
+  driver.files["Log.md"] = log_of(501)
   expect driver.press("r").lines()[2].contains("Entry 200.")
   expect driver.press(end).contains("Entry 501.")
-  driver.files["Log.md"] = entries(3)
+  driver.files["Log.md"] = log_of(3)
   expect page_text(driver.press("r")) == ["Entry 1.", "Entry 2.", "Entry 3."]
 }
 
 test "a step of the trail does too, even if r is typed before the last note is drawn" {
-  var driver = Driver.new([("Log.md", entries(500)), ("Zed.md", "")])
+  var driver = Driver.new([("Log.md", log_of(500)), ("Zed.md", "")])
   expect driver.press("\r j").lines()[2].contains("Entry 11.")
-  driver.files["Log.md"] = "New.\n\n" + entries(500)
+  driver.files["Log.md"] = "New.\n\n" + log_of(500)
   keys = each("/zed\rrb", "/zed\rbr", "/zed\r{escape}r{escape}b")
   expect driver.press(keys).lines()[2].contains("Entry 11.")
 }
@@ -330,13 +329,11 @@ test "a long message covers the page's last rows, and doesn't move it" {
   expect page_text(driver.press("j"))[..18] == before[1..]
 }
 
-fn linked_entries() -> List<Text> { List.filled_by(100, n => "Entry {n + 1} [[Ann]].") }
-
 fn added(count: Size) -> List<Text> { List.filled_by(count, n => "New {n + 1}.") }
 
 // Leaves Log with Entry 50 at the top, by that entry's link.
 fn leave_log() -> Driver {
-  var driver = Driver.new([("Ann.md", "Hello."), ("Log.md", linked_entries().join("\n\n"))])
+  var driver = Driver.new([("Ann.md", "Hello."), ("Log.md", log_of(100, link_to_ann))])
   expect driver.press("{down}\r{"j".repeat(98)}n").lines()[2].contains("Entry 50 Ann.")
   expect driver.press("\r").contains("╭ Ann")
   driver
@@ -388,7 +385,7 @@ test "however a note is edited, I'm back at my text and my link, or am told that
   rounds: [[Edit?; 4]; 2],
   is_open: Bool,
 ) {
-  var paragraphs = copy linked_entries()[..20]
+  var paragraphs = entries(20, link_to_ann)
   var driver = Driver.new([("Ann.md", "Hello."), ("Log.md", paragraphs.join("\n\n"))], (80, 12))
   left = page_text(driver.press("{down}\r{"j".repeat(scrolled % 24)}{"n".repeat(selections % 5)}"))
   (link, was_at_top) = (driver.selected_row(), driver.app.reader?.top_row() == 0)

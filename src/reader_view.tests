@@ -1,5 +1,6 @@
 import /test/key_codes { backspace, clear, down, end, escape, home, page_down, page_up }
 import ./driver { Driver }
+import ./samples { entries, log_of }
 import ./screens { page_rows, page_text }
 
 fn start() -> Driver {
@@ -154,8 +155,7 @@ test "a spaced line of marks is drawn as a rule" {
 }
 
 test "the title has its percentage at once after b, and after a resize" {
-  entries = List.filled_by(100, n => "Entry {n + 1}.").join("\n\n")
-  var driver = Driver.new([("Ann.md", "Hello."), ("Log.md", "[[Ann]]\n\n{entries}")])
+  var driver = Driver.new([("Ann.md", "Hello."), ("Log.md", "[[Ann]]\n\n{log_of(100)}")])
   expect driver.press("{down}\r").contains("╭ Log · 9% ─")
   expect driver.press("n\r").contains("╭ Ann ─")
   expect driver.press("b").contains("╭ Log · 9% ─")
@@ -171,24 +171,17 @@ const commands: List<Text> = [
   "tell [[Ann]]",
 ]
 
+// `above` opens the Rollback section, and `gap` is what ends its commands and its last paragraph.
+fn runbook(above: Str, indent: Str, gap: Str) -> Text {
+  block = commands.map(line => "{indent}{line}").join("\n")
+  "{above}{block}{gap}Then *restore* the database.{gap}## Contacts\n"
+}
+
 fn start_with_runbook(indent: Str) -> Driver {
-  runbook = """
-    # Release runbook
-
-    ## Rollback
-
-    Run this:
-
-    {commands.map(line => "{indent}{line}").join("\n")}
-
-    Then restore the database.
-
-    ## Contacts
-    """
   Driver.new([
     ("Ann.md", "Hello."),
     ("Oncall.md", "![[runbook#Rollback]]\n\nSee [[Release runbook]]."),
-    ("runbook.md", runbook),
+    ("runbook.md", runbook("# Release runbook\n\n## Rollback\n\nRun this:\n\n", indent, "\n\n")),
   ])
 }
 
@@ -228,20 +221,12 @@ fn opened(path: Str, text: Str, others: [(Text, Text)] = []) -> Driver {
 }
 
 test "commands directly under a heading are kept whole, in its note and in an embed" {
-  lines: List<Text> = [
-    "# stop the workers first",
-    "rm -rf /srv/*/tmp/*",
-    "cat __init__.py",
-    "tell [[Ann]]",
-  ]
-  (heading, indent) = (each("## Rollback", "Rollback\n--------"), each("    ", "\t"))
-  block = lines.map(line => "{indent}{line}\n").join("")
-  runbook = "{heading}\n{block}Then *restore* it.\n## Contacts\n"
-  var driver = opened("Oncall.md", "![[runbook#Rollback]]", [("runbook.md", runbook)])
-  expect page_rows(driver.press(""))[1..8]
-    == ["┃ Rollback"] + lines.map(line => "┃     {line}") + ["┃ Then restore it.", ""]
-  expect page_rows(driver.press("/runbook\r"))[..7]
-    == ["Rollback"] + lines + ["Then restore it.", "Contacts"]
+  text = runbook(each("## Rollback\n", "Rollback\n--------\n"), each("    ", "\t"), "\n")
+  var driver = opened("Oncall.md", "![[runbook#Rollback]]", [("runbook.md", text)])
+  expect page_rows(driver.press(""))[1..9]
+    == ["┃ Rollback"] + commands.map(line => "┃     {line}") + ["┃ Then restore the database.", ""]
+  expect page_rows(driver.press("/runbook\r"))[..8]
+    == ["Rollback"] + commands + ["Then restore the database.", "Contacts"]
 
   screen = driver.press("s__init__")
   expect screen.contains("1 result in 1 note") and screen.contains("  cat __init__.py ")
@@ -345,12 +330,12 @@ test "the arrows, the page keys, Home and End scroll the note by its own height"
     (80, [(1, 20), (20, 39), (19, 38), (81, 100), (62, 81)]),
     (60, [(1, 19), (19, 37), (18, 36), (82, 100), (64, 82)]),
   )
-  text = List.filled_by(100, n => "- Entry {n + 1}").join("\n")
+  text = entries(100, "").map(entry => "- {entry}").join("\n")
   var driver = Driver.new([("Ann.md", "Hello."), ("Log.md", text)], (columns, 24))
   for index, keys in ["{down}\r"[..], page_down, "k", end, page_up] {
     (first, last) = views[index]
     screen = driver.press(keys)
-    expect page_rows(screen) == List.filled_by(last + 1 - first, n => "• Entry {first + n}")
+    expect page_rows(screen) == entries(last, "")[first - 1..].map(entry => "• {entry}")
     expect screen.contains("╭ Log · {last}% ─")
   }
 }

@@ -47,3 +47,12 @@ pub fn team_notes() -> List<(Text, Text)> {
     ("Ann Okafor.md", "Ann reads the ledger."),
   ]
 }
+
+// The paragraphs "Entry 1.", "Entry 2." and so on, each with `ending` after its number.
+pub fn entries(count: Size, ending: Str = ".") -> List<Text> {
+  List.filled_by(count, n => "Entry {n + 1}{ending}")
+}
+
+pub fn log_of(count: Size, ending: Str = ".") -> Text { entries(count, ending).join("\n\n") }
+
+pub const link_to_ann = " [[Ann]]."

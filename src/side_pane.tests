@@ -1,5 +1,6 @@
 import /test/key_codes { down, end, home, page_down, page_up }
 import ./driver { Driver }
+import ./samples { link_to_ann, log_of }
 import ./screens { side_rows }
 
 fn start(more: Str = "") -> Driver {
@@ -84,8 +85,7 @@ test "a name in an e-mail address or a URL isn't listed, and etc. doesn't cut a 
 }
 
 test "the page keys move five entries, and Home and End go to the first and the last" {
-  text = List.filled_by(12, n => "Entry {n + 1} [[Ann]].").join("\n\n")
-  var driver = Driver.new([("Ann.md", "Hello."), ("Log.md", text)])
+  var driver = Driver.new([("Ann.md", "Hello."), ("Log.md", log_of(12, link_to_ann))])
   _ = driver.press("\r\t")
   for (key, entry) in [
     (page_down, 6),
