@@ -2,10 +2,11 @@
 import io
 import extra/term_ui as ui
 import extra/tui { Frame, Run, Style }
+import /test/key_codes { down }
 import ./app { App }
 import ./folder { Contents }
 import ./note
-import ./samples { library_of }
+import ./samples { library_of, link_to_ann, log_of }
 import ./screens { page_text }
 import ./view
 
@@ -63,4 +64,12 @@ pub fn Driver.styled(edit self, fits: fn(Style) -> Bool) -> List<Text> {
 pub fn Driver.matches(edit self) -> List<Text> {
   @runs(style => style.background is :blue | :magenta)
     .map(run => if run.style.background is :magenta { "[{run.text}]" } else { run.text })
+}
+
+// Leaves Log with Entry 50 at the top, by that entry's link.
+pub fn leave_log() -> Driver {
+  var driver = Driver.new([("Ann.md", "Hello."), ("Log.md", log_of(100, link_to_ann))])
+  expect driver.press("{down}\r{"j".repeat(98)}n").lines()[2].contains("Entry 50 Ann.")
+  expect driver.press("\r").contains("╭ Ann")
+  driver
 }

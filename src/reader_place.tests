@@ -1,4 +1,7 @@
-import ./samples { id_of, library_of }
+import /test/key_codes { down, end, escape, home }
+import ./driver { Driver, leave_log }
+import ./samples { entries, id_of, library_of, link_to_ann, log_of }
+import ./screens { message, page_text }
 
 // Opens Ant.md in a pane of three rows.
 fn open_among(files: [(Text, Text)], terms: List<Text> = []) -> Reader {
@@ -137,4 +140,101 @@ test "a side pane that's at its top stays there, unless it has the keys" {
   expect reader.carried_to(files).visit.backlink == 0
   reader.switch_pane()
   expect reader.carried_to(files).visit.backlink == 1
+}
+
+test "a page that has changed keeps its paragraph at the top, or else as many rows as it can" {
+  var driver = Driver.new([("Log.md", log_of(500)), ("Zed.md", "")])
+  expect driver.press("\r" + " ".repeat(20) + "j".repeat(18)).lines()[2].contains("Entry 200.")
+  driver.files["Log.md"] = log_of(501)
+  expect driver.press("r").lines()[2].contains("Entry 200.")
+  expect driver.press(end).contains("Entry 501.")
+  driver.files["Log.md"] = log_of(3)
+  expect page_text(driver.press("r")) == ["Entry 1.", "Entry 2.", "Entry 3."]
+}
+
+test "a step of the trail does too, even if r is typed before the last note is drawn" {
+  var driver = Driver.new([("Log.md", log_of(500)), ("Zed.md", "")])
+  expect driver.press("\r j").lines()[2].contains("Entry 11.")
+  driver.files["Log.md"] = "New.\n\n" + log_of(500)
+  keys = each("/zed\rrb", "/zed\rbr", "/zed\r{escape}r{escape}b")
+  expect driver.press(keys).lines()[2].contains("Entry 11.")
+}
+
+fn added(count: Size) -> List<Text> { List.filled_by(count, n => "New {n + 1}.") }
+
+test "going back after r finds my paragraph and my link, and so does the open note" {
+  var driver = leave_log()
+  for keys in ["rb", "r"] {
+    driver.files["Log.md"] = (added(20) + [driver.files["Log.md"]]).join("\n\n")
+    screen = driver.press(keys)
+    expect screen.lines()[2].contains("Entry 50 Ann.") and not screen.contains("Log has changed")
+    expect driver.selected_row() == "Entry 50 Ann."
+  }
+
+  driver.files["Log.md"] = "Newest.\n\n" + driver.files["Log.md"]
+  screen = driver.press("{home}r")
+  expect screen.lines()[2].contains("Newest.") and not screen.contains("Log has changed")
+}
+
+test "a step whose paragraph has gone says so, once, when it's next shown" {
+  var driver = leave_log()
+  driver.files["Log.md"] = driver.files["Log.md"].replace("Entry 50 [[Ann]].\n\n", "")
+  expect message(driver.press("r")) == "Read again: 0 new, 1 changed, 0 gone"
+  driver.files["Ann.md"] = "Hello.\n\nAgain."
+  screen = driver.press(each("b", "rb", "t{home}\r"))
+  expect screen.lines()[2].contains("Entry 51 Ann.") and driver.highlighted() == ""
+  expect message(screen) == "Log has changed."
+  expect not driver.press("fb").contains("changed")
+}
+
+type EditKind = insert | insert_long | delete | reword | move_to_end
+data Edit { kind: EditKind, at: u8 }
+
+// No two paragraphs are alike, before or after.
+fn Edit.apply(self, edit paragraphs: List<Text>, name: Str) {
+  at = @at % paragraphs.size
+  match @kind {
+    :insert => paragraphs.insert(at, "New {name}.")
+    :insert_long => paragraphs.insert(at, "Long {name}{" word".repeat(60)}.")
+    :delete => _ = paragraphs.remove(at)
+    :reword => paragraphs[at] = "Reworded {name} [[Ann]]."
+    :move_to_end => paragraphs.push(paragraphs.remove(at))
+  }
+}
+
+test "however a note is edited, I'm back at my text and my link, or am told that it has changed" (
+  scrolled: u8,
+  selections: u8,
+  rounds: [[Edit?; 4]; 2],
+  is_open: Bool,
+) {
+  var paragraphs = entries(20, link_to_ann)
+  var driver = Driver.new([("Ann.md", "Hello."), ("Log.md", paragraphs.join("\n\n"))], (80, 12))
+  left = page_text(driver.press("{down}\r{"j".repeat(scrolled % 24)}{"n".repeat(selections % 5)}"))
+  (link, was_at_top) = (driver.selected_row(), driver.app.reader?.top_row() == 0)
+  in_view = left.map(row => row.replace("Ann", "[[Ann]]")).join("\n\n")
+  if not is_open { _ = driver.press("/ann\r") }
+
+  var is_undisturbed = not was_at_top
+  for round, edits in rounds {
+    for index, change in edits {
+      if change is some(given) { given.apply(edit paragraphs, "{round}-{index}") }
+    }
+
+    driver.files["Log.md"] = paragraphs.join("\n\n")
+    if (driver.files["Log.md"].find_bytes(in_view) else 0) == 0 { is_undisturbed = false }
+    _ = driver.press("r")
+    if is_open { break }
+  }
+
+  screen = driver.press(if is_open { "" } else { "b" })
+  (shown, is_told) = (page_text(screen), screen.contains("Log has changed."))
+  has_stopped = driver.app.reader?.top_row() == 0 or screen.contains("100%")
+  is_back =
+    (shown[0] == left[0] or (has_stopped and shown.has(left[0]))) and driver.selected_row() == link
+  expect is_back or is_told
+  if was_at_top { expect driver.app.reader?.top_row() == 0 }
+
+  // Edits that are all above or below what I had in view cost me nothing, away from the top.
+  if is_undisturbed { expect is_back and not is_told }
 }

@@ -56,3 +56,12 @@ pub fn entries(count: Size, ending: Str = ".") -> List<Text> {
 pub fn log_of(count: Size, ending: Str = ".") -> Text { entries(count, ending).join("\n\n") }
 
 pub const link_to_ann = " [[Ann]]."
+
+// Three notes to change before `r`. Apollo links to Ann, and Deploys has a tag.
+pub fn changing_notes() -> List<(Text, Text)> {
+  [
+    ("Ann.md", "Ann reads the ledger."),
+    ("Apollo.md", "Ask [[Ann]] about Mercury."),
+    ("Deploys.md", "#ops\n\nShip small changes."),
+  ]
+}

@@ -34,7 +34,7 @@ pub fn result_rows(screen: Str) -> List<Text> {
 pub fn message(screen: Str) -> Text { screen.lines()[23] }
 
 // All that's under the panels, with its rows joined.
-pub fn footer(screen: Str) -> Text {
+pub fn footer_text(screen: Str) -> Text {
   rows = screen.lines()
   bottom = rows.find_last_where(row => row.starts_with("╰")) else panic("it has a panel")
   rows[bottom + 1..].map(row => row.trim()).join(" ")
