@@ -73,3 +73,10 @@ pub fn leave_log() -> Driver {
   expect driver.press("\r").contains("╭ Ann")
   driver
 }
+
+// Opens the first note, which is in a folder with Ann.
+pub fn opened(path: Str, text: Str, others: [(Text, Text)] = []) -> Driver {
+  var driver = Driver.new([(path, text), ("Ann.md", "Hello.")] + others)
+  _ = driver.press("/{path.cut('.').0}\r")
+  driver
+}

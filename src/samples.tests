@@ -65,3 +65,20 @@ pub fn changing_notes() -> List<(Text, Text)> {
     ("Deploys.md", "#ops\n\nShip small changes."),
   ]
 }
+
+// Five notes with links of every kind. Log and the planet Mercury are longer than a screen.
+pub fn linked_notes() -> List<(Text, Text)> {
+  [
+    (
+      "Deploys.md",
+      "Tell [[On call]] and [[Nobody]].\n\n![[On call#Hours]]\n\n[[Mercury#Size]] or the log.",
+    ),
+    (
+      "pager.md",
+      "---\nalias: Rota\n---\n# On call\nAsk Ann.\n## Hours\nNine to five. We watch deploys.",
+    ),
+    ("Log.md", "- entry\n".repeat(60) + "\nAt last [[Deploys]] ran. The end."),
+    ("metals/Mercury.md", "A liquid."),
+    ("planets/Mercury.md", "- fact\n".repeat(60) + "## Size\nSmall."),
+  ]
+}

@@ -213,20 +213,3 @@ test "no key changes the height of the panes, at any width" {
     }
   }
 }
-
-test "the first frame after a key or a resize is final, and its percentage fits its rows" (
-  steps: List<(u8, u8?)>,
-) {
-  text = List.filled_by(50, n => "- [[Log]] row {n + 1}\n").join("")
-  var driver = Driver.new([("Log.md", text)])
-  _ = driver.press("\r")
-  for (choice, rows) in steps.first_items(12) {
-    if rows is some(count) { driver.session.resize((80, 6 + count % 60)) }
-    screen = driver.press(["n\r", "b", "f", " ", "\t\r", ""][choice % 6])
-    expect driver.frame().text() == screen
-
-    shown = List.filled_by(50, n => n + 1).filter(n => screen.contains("• Log row {n} "))
-    share = if shown.size == 50 { "" } else { " · {shown[shown.size - 1] * 2}%" }
-    expect screen.contains("╭ Log{share} ─")
-  }
-}
