@@ -80,3 +80,22 @@ pub fn opened(path: Str, text: Str, others: [(Text, Text)] = []) -> Driver {
   _ = driver.press("/{path.cut('.').0}\r")
   driver
 }
+
+// These have every kind of link, embed and mention, and are longer than a small screen.
+pub fn tangle(size: (Int, Int)) -> Driver {
+  Driver.new(
+    [
+      (
+        "Ant.md",
+        "[[Bee#Far]] ![[Bee]] [[Cow]] [[Gone]] #a/b\n\n" + "- a cow 日本語 [[Ant]]\n".repeat(12),
+      ),
+      (
+        "Bee.md",
+        "> An ant.\n\n---\n" + "Buzz buzz. ".repeat(40) + "\n## Far\n![[Ant]] ![[Cow]] ![[#No]]",
+      ),
+      ("x/Cow.md", ""),
+      ("y/Cow.md", "---\nsee: [[Ant]]\n---\n\x1b[2J #c"),
+    ],
+    size,
+  )
+}

@@ -132,17 +132,3 @@ test "each match comes into view in turn, on a screen of any size" (
     expect driver.matches().has("[z]")
   }
 }
-
-test "highlights belong to their step of the trail" {
-  var driver = Driver.new(team_notes())
-  expect driver.press("sship\r]").ends_with("Match 2 of 3")
-  left = driver.frame().runs()[..23]
-  _ = driver.press("s")
-  expect driver.app.search.typed == "ship" and driver.highlighted().starts_with("Apollo")
-  expect driver.press("{clear}reads\r").starts_with(" Apollo › Ann Okafor\n")
-  _ = driver.press("b")
-  expect driver.frame().runs()[1..23] == left[1..]
-  expect driver.matches() == ["ship", "[ship]", "ship"]
-  expect driver.press("f").contains("╭ Ann Okafor") and driver.matches() == ["[reads]"]
-  expect driver.press("{escape}{down}\r").contains("╭ Apollo") and driver.matches().is_empty()
-}

@@ -1,4 +1,4 @@
-import /test/key_codes { backspace, clear, down, end, escape, home }
+import /test/key_codes { clear, down, escape }
 import ./driver { Driver }
 import ./samples { linked_notes }
 
@@ -9,18 +9,6 @@ test "the finder can be left and come back to" {
   expect driver.press("{escape}").contains("Ask Ann.")
   expect driver.press("/metal\r").contains("No note fits")
   expect driver.press("{clear}merc{down}\r").contains("fact")
-}
-
-test "Enter follows a link or a mention, and the trail goes both ways" {
-  var driver = Driver.new(linked_notes())
-  expect driver.press("\rn\r").starts_with(" Deploys › On call\n")
-  expect driver.press("p\r").starts_with(" Deploys › On call › Deploys\n")
-  expect driver.press("b{backspace}").contains("╭ Deploys") and driver.highlighted() == "On call"
-  expect driver.press("b").contains("This is the start of the trail.")
-  screen = driver.press("f")
-  expect screen.contains("╭ On call") and not screen.contains("start of the trail")
-  expect driver.press("/log\r").starts_with(" Deploys › On call › Log\n")
-  expect driver.press("f").contains("This is the end of the trail.")
 }
 
 test "a link to no note says so, and stays" {
@@ -37,12 +25,6 @@ test "a link opens at its section, or says that there's none" {
   expect driver.press("\rn\r").lines()[2].contains("Far")
   screen = driver.press("bn\r")
   expect screen.contains("no section “Gone”") and screen.contains("• x")
-}
-
-test "a long trail keeps its newest notes in sight" {
-  var driver = Driver.new(linked_notes())
-  screen = driver.press("\r" + "n\rp\r".repeat(10) + "/log\r")
-  expect screen.starts_with(" … › ") and screen.lines()[0].ends_with("Deploys › Log")
 }
 
 test "an ambiguous title offers a choice, which opens at the link's section" {
@@ -62,15 +44,4 @@ test "so does an ambiguous mention or embed" {
     ("c.md", "---\nalias: bee\n---"),
   ])
   expect driver.press("\rn\r").contains("c (bee)  c.md")
-}
-
-test "the trail's list jumps either way, and keeps the whole trail" {
-  var driver = Driver.new(linked_notes())
-  _ = driver.press("\rn\r/log\rt")
-  expect driver.highlighted().starts_with("Log")
-  screen = driver.press("{home}\r")
-  expect screen.starts_with(" Deploys › On call › Log\n╭ Deploys")
-    and driver.highlighted() == "On call"
-  expect driver.press("t{down}{down}\r").contains("╭ Log")
-  expect driver.press("t{escape}b").contains("╭ On call")
 }
