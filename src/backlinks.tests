@@ -1,15 +1,4 @@
-import ./samples { id_of, library_of }
-
-fn texts(library: Library, sentences: [Sentence]) -> List<Text> {
-  sentences.map(each => "{each.span.of(library.block(each.place).prose.text).trim()}")
-}
-
-// Returns the sentences that link to the first file, and those that mention it.
-fn backlinks_of(files: [(Text, Text)]) -> (List<Text>, List<Text>) {
-  library = library_of(files)
-  found = find(library, id_of(library, files[0].0))
-  (texts(library, found.linking), texts(library, found.mentioning))
-}
+import ./samples { backlinks_of, id_of, library_of }
 
 test "a sentence is listed once, and as a link if it has one" {
   text = "Cat is near. The cat, [[Cat]] and [[Cat#Gone|it]]. No pet. A cat or a cat.\n\n![[Cat]]"
@@ -80,15 +69,6 @@ test "from the files on, each link is a backlink of every note that has its name
         == source.links.count(((_, name)) => name == target.title or name == target.nickname)
     }
   }
-}
-
-test "code in an item or a quote holds no links, and hides none after it" {
-  code = each(
-    "- ```sh\n  make [[Cat]]\n  ```",
-    "> ~~~\n> [[Cat]]\n> ~~~",
-    "```md\n- a\n    ```\n    [[Cat]]\n    ```\n```",
-  )
-  expect backlinks_of([("Cat.md", ""), ("b.md", "{code}\n\nSee [[Cat]].")]) == (["See Cat."], [])
 }
 
 test "a quote's items are apart, and its paragraphs are whole" {
@@ -175,74 +155,4 @@ test "an e-mail address that has www. in it may be a nickname" {
   desk = ("Desk.md", "---\nalias: ann@www.example.org\n---")
   expect backlinks_of([desk, ("Ann.md", "Hello."), ("Prices.md", prices)])
     == ([], ["See ann@www.example.org now.", "Desk has them."])
-}
-
-const link_parts: List<Text> = [
-  "[[Big cat]]",
-  "![[Big\n    cat]]",
-  "[[Big cat|a\n    big\n    cat]]",
-  "`",
-  "a`b\n    c`",
-  "*",
-  "\\",
-  "[[",
-  "]]",
-  " ",
-  "\n    a",
-]
-
-test "an indented block loses no link that its lines have, alone or as a paragraph" (
-  choices: List<u8>,
-) {
-  text = link_text(choices)
-  for above in ["Run:\n\n", "# Run\n", "***\n", "```\n```\n", "Run:\n", "Don`t run [[this:\n"] {
-    count = link_count("{above}    {text}")
-    expect count >= link_count(text) and count <= text.count("[[Big")
-    expect count >= link_count(text.replace("\n    ", "\n\n"))
-  }
-}
-
-test "nor one that it would have if it were joined to the colon above" (
-  before: List<u8>,
-  after: List<u8>,
-) {
-  (first, second) = (link_text(before), link_text(after))
-  for (end, start) in [("", ""), ("[[Big cat|see", "this]]"), ("`b", "c`")] {
-    count = link_count("{first}{end}:\n    {start}{second}")
-    expect count >= link_count("{first}{end}: {start}{second}")
-    expect count <= "{first}{end}{second}".count("[[Big")
-  }
-}
-
-test "a link that wraps after a colon is listed on its first line, and its rest is no mention" {
-  text = "*See* [[Big cat]] and [[Project:\n    Cat]] now\n    rm /a/*/b/*"
-  files: List<(Text, Text)> = [("Project: Cat.md", ""), ("Cat.md", ""), ("b.md", text)]
-  expect backlinks_of(files) == (["See Big cat and [[Project:"], [])
-  expect backlinks_of(files[1..]) == ([], [])
-  expect library_of(files).notes[0].blocks[1..].map(block => block.prose.text)
-    == ["    Cat]] now", "    rm /a/*/b/*"]
-}
-
-// A letter after each part keeps backticks from making a fence.
-fn link_text(choices: [u8]) -> Text {
-  "a" + choices.map(choice => "{link_parts[choice % link_parts.size]}a").join("")
-}
-
-fn link_count(text: Str) -> Size {
-  library = library_of([("Big cat.md", ""), ("b.md", text)])
-  library.references.count(each => each.kind is not :mention and each.name == "big cat")
-}
-
-test "its tags and mentions count too, a line at a time, but not in a link or in backticks" {
-  text = """
-    Run:
-
-        feed cat. Then #ops *cat*
-        echo `cat [[Cat]] #no` [[Big
-        cat #not]] www.x.example/cat
-        see [[Cat|a cat]]
-    """
-  expect backlinks_of([("Cat.md", ""), ("b.md", text)])
-    == (["see [[Cat|a cat]]"], ["feed cat. Then #ops *cat*"])
-  expect library_of([("b.md", text)]).notes[0].tags == ["ops"]
 }

@@ -1,6 +1,4 @@
-fn outline(text: Str) -> List<(Kind, Text)> {
-  parse(text.lines()).map(block => (block.kind, block.prose.text))
-}
+import ./outlines { Container, outline }
 
 test "the lines of a paragraph are joined, so a link can wrap" {
   expect outline("\nSee [[On\ncall]] now.\n\n\nNext.\n\n")
@@ -31,31 +29,6 @@ test "each item and table row stands alone" {
 test "a quote has paragraphs too" {
   expect outline("> a\n> b\n>\n> c") == [(:paragraph, "a b"), (:blank, ""), (:paragraph, "c")]
   expect parse("> a\n> b\n>\n> c\n> > d".lines()).map(block => block.quotes) == [1, 1, 1, 2]
-}
-
-test "code ends with the quote that it's in" {
-  expect outline("> ```\n> a\n[[b]]") == [(:code, "a"), (:paragraph, "b")]
-}
-
-test "fenced code is kept as written, until a fence as long as its own" {
-  expect outline("````sh\n  # [[a]]\n```\n~~~~\n````\n[[b]]")
-    == [(:code, "  # [[a]]"), (:code, "```"), (:code, "~~~~"), (:paragraph, "b")]
-  expect outline("```a``` b\n# c") == [(:paragraph, "a b"), (:heading(1), "c")]
-}
-
-test "an empty note has no blocks" { expect outline(each("", "\n \n")).is_empty() }
-
-test "tildes fence code too, and backticks don't close it" {
-  expect outline("~~~\n[[a]]\n```\n~~~\n[[b]]")
-    == [(:code, "[[a]]"), (:code, "```"), (:paragraph, "b")]
-}
-
-// Each is written with `first` before its first line, and `rest` before the others.
-table Container | first: Str | rest: Str {
-  quoted        | "> "       | "> "
-  tight_quoted  | ">"        | ">"
-  bulleted      | "- "       | "  "
-  numbered      | "10. "     | "    "
 }
 
 // `shown` has the text of each block, with a ; after it, and with code in backticks.
@@ -173,147 +146,4 @@ test "three columns leave a heading as it is" {
   expect outline(each("   # b", "   b\n   ===", ">    # b", "   > # b")) == [(:heading(1), "b")]
 }
 
-const command_parts: List<Text> = [
-  "# ", "- ", "> ", "2. ", "| ", "---", "*a*", "__", "\\*", "`a", "[[a|b]]", "[[", "]]", "www.a",
-  "  ", "\n", "\n\n\n",
-]
-
-// What an indented block may come directly under, and the text of the blocks that it shows as.
-table Opener | source: Str     | shown: Str {
-  blank_line | "a\n\n"         | "a;;"
-  hashes     | "## a\n"        | "a;"
-  underline  | "a\n===\n"      | "a;"
-  rule       | "_ _ _\n"       | ";"
-  fence      | "~~~\n~~~\n"    | ""
-  colon      | "*a*\nb:\n"     | "a b:;"
-  spaces     | "a:\u{a0} \t\n" | "a:\u{a0};"
-  wide_colon | "実行：\n"      | "実行：;"
-}
-
-test "an indented block keeps every character, whatever it's under, inside any quotes and items" (
-  choices: List<u8>,
-  containers: [Container?; 3],
-  opener: Opener,
-) {
-  around = containers.filter_map(container => container)
-  (first, rest) = (around.map(each => each.first).join(""), around.map(each => each.rest).join(""))
-  if opener is :hashes | :underline and rest.contains("    ") { return }  // That's no heading.
-
-  lines = (
-    "x\n" + choices.map(choice => command_parts[choice % command_parts.size]).join("") + "x"
-  ).lines().map(line => if line.is_blank() { "" } else { "     {line}" })
-  above = opener.source.lines().map(line => "{rest}{line}\n").join("")
-  block = lines.map(line => "{rest}{line}").join("\n")
-
-  // The margin is left out as far as the last quote's mark, and the space after that.
-  margin = rest.cut_last('>').1 else " {rest}"
-  kept = lines.map(line => if line.is_empty() { ";" } else { "{"{margin}{line}"[1..]};" })
-  for (gap, blank) in [("\n", ""), ("\n\n", ";")] {
-    shown = outline("{first}Run:\n{rest}\n{above}{block}{gap}Done *now*.")
-    expect shown.map(each => "{each.1};").join("")
-      == "Run:;;{opener.shown}{kept.join("")}{blank}Done now.;"
-  }
-}
-
-test "a block reads the same whether its quotes start on its first line or above it" {
-  (opener, quotes) = (each(Opener.all), each("> ", ">> ", "  > > "))
-  (first, rest) = each(("", ""), ("- ", "  "), ("> ", "> "))
-  above = "{first}Run:\n{rest}\n{opener.source.lines().map(line => "{rest}{line}\n").join("")}"
-  for indent in 0..7 {
-    margin = "{rest}{quotes}{" ".repeat(indent)}"
-    block = "{margin}*a*\n{margin}> b\n{rest}{quotes}\n{margin}- c\n{rest}{quotes}*d*"
-    shown = parse("{above}{block}".lines())
-    count = if indent >= 4 { 5 } else { 4 }  // An item takes in the last line.
-    expect shown.last_items(count)
-      == parse("{above}{rest}{quotes}\n{block}".lines()).last_items(count)
-    expect shown.any(each => each.prose.text.contains("*a*")) == (indent >= 4)
-  }
-}
-
-fn is_as_written(text: Str) -> Bool { outline(text).last()?.1.contains("*a*") == true }
-
-test "it's four columns beyond the margin or its item's text" {
-  (above, margin) = each(
-    ("", 0),
-    ("b\n\n", 0),
-    ("- b\n\n", 2),
-    ("10. b\nlazy\n\n", 4),
-    ("1.\tb\n\n", 4),
-    ("- b\n  - c\n\n    d\n\n", 4),
-    ("- b\n  - c\n\n  d\n\n", 2),
-    ("- b\n\nc\n\n", 0),
-    ("- b\n# c\n\n", 0),
-    ("> - b\n\n", 0),
-    ("b\n80. c\n\n", 0),
-    ("- b\n# c\n", 0),
-    ("- b\n---\n", 0),
-    ("- b\n  # c\n", 2),
-    ("1. ```\n   b\n   ```\n", 3),
-    ("b\n    c:\n", 0),
-    ("> b:\n", 0),
-    ("- b\n  - c:\n", 4),
-    ("10. b\nlazy:\n", 4),
-    ("1.\tb:\n", 4),
-  )
-  for indent in 0..12 {
-    expect is_as_written("{above}{" ".repeat(indent)}*a*") == (indent >= margin + 4)
-    expect is_as_written("{above}{"\t".repeat(indent)}*a*") == (indent * 4 >= margin + 4)
-  }
-}
-
-test "other indented lines are text" {
-  above = each(
-    "b\n",
-    "- b\n",
-    "b:\nc\n",
-    "**b:**\n",
-    "| b |\n",
-    "| b:\n",
-    "b\n    1. c\n\n    2. ",
-    "b\n    > c\n    >\n    > ",
-  )
-  expect not is_as_written("{above}{if above.ends_with("\n") { "        " } else { "" }}*a*")
-}
-
-test "under a colon, a line that would start a list item or a quote does" {
-  (above, margin) = each(("b:\n", "    "), ("1. b:\n", "       "), ("> b:\n", ">     "))
-  for mark in ["- ", "* ", "1. ", "1) ", "> ", "> - "] {
-    all = parse("{above}{margin}{mark}*a*".lines())
-    expect all.size == 2 and all[1].prose.text == "a"
-  }
-
-  for mark in ["8080. ", "# ", "-", "--- "] { expect is_as_written("{above}{margin}{mark}*a*") }
-}
-
-test "under a heading, a rule or a fence, such a line is in the block" {
-  expect is_as_written("{each("# b", "***", "```\n```")}\n    {each("- ", "1. ", "> ")}*a*")
-}
-
-test "an indented fence or table row that follows no blank line starts no block" {
-  above = each("# b", "***", "```\nb\n```", "b:")
-  expect outline("{above}\n    | *a* |\n    | c |")[1..]
-    == [(:table_row, "| a |"), (:table_row, "| c |")]
-  expect outline("{above}\n    ```\n    a\n    ```\n    ~~~\nc")[1..]
-    == [(:code, "    a"), (:code, "c")]
-  expect outline("{above}\n    a\n    | *c* |\n    ~~~^^^")[1..]
-    == [(:indented, "    a"), (:indented, "    | *c* |"), (:indented, "    ~~~^^^")]
-}
-
-test "an indented fence is still a fence, and the block goes on after it" {
-  expect outline("a\n\n    ```\n    [[b]]\n    ```\n    *c*").map(each => each.1)
-    == ["a", "", "    [[b]]", "    *c*"]
-  expect parse("a\n\n    ```\n    [[b]]".lines())[2].kind is :code
-}
-
-test "but marks in the middle of a block, which nothing in it closes, are text" {
-  marks = each("~~~~^^^", "```", "> ~~~")
-  expect outline("    a\n    {marks}\n\n    b\n\n*c*\n~~~~\n```").map(each => each.1)
-    == ["    a", "    {marks}", "", "    b", "", "c", "```"]
-  expect outline("    a\n    ```\n\n    b\n    ```")[1..] == [(:code, ""), (:code, "    b")]
-}
-
-test "marks that one block left open may still be a fence in the next" {
-  expect outline("    a\n    ~~~^\n    ~~~^\nb:\n    c\n    ~~~\n    d\n    ~~~")
-      .map(each => each.0)
-    == [:indented, :indented, :indented, :paragraph, :indented, :code]
-}
+test "an empty note has no blocks" { expect outline(each("", "\n \n")).is_empty() }

@@ -1,6 +1,7 @@
 // Helpers that build a library for a test.
+import ./backlinks
 import ./directory { NoteId }
-import ./library { Library }
+import ./library { Library, Sentence }
 import ./note
 
 // Each file is a path and its text.
@@ -81,4 +82,15 @@ pub fn linked_notes() -> List<(Text, Text)> {
     ("metals/Mercury.md", "A liquid."),
     ("planets/Mercury.md", "- fact\n".repeat(60) + "## Size\nSmall."),
   ]
+}
+
+fn texts(library: Library, sentences: [Sentence]) -> List<Text> {
+  sentences.map(each => "{each.span.of(library.block(each.place).prose.text).trim()}")
+}
+
+// Returns the sentences that link to the first file, and those that mention it.
+pub fn backlinks_of(files: [(Text, Text)]) -> (List<Text>, List<Text>) {
+  library = library_of(files)
+  found = backlinks.find(library, id_of(library, files[0].0))
+  (texts(library, found.linking), texts(library, found.mentioning))
 }
