@@ -89,32 +89,6 @@ test "a link counts once in any field, however the value is written" {
   expect backlinks_of([("Big cat.md", ""), ("b.md", "---\n{name}:{value}\n---")]).0.size == 1
 }
 
-const mail = """
-  Write to support@example.org.
-
-  Try ann+x@example.org or ann-marie@example.org.
-
-  Or bob@support-desk.example.org.
-
-  Ask @Ann today.
-
-  Ann (ann@example.org) knows.
-  """
-
-test "part of an e-mail address is no mention" {
-  expect backlinks_of([("Support.md", ""), ("Ann.md", ""), ("Mail.md", mail)]) == ([], [])
-  expect backlinks_of([("Ann.md", ""), ("Support.md", ""), ("Mail.md", mail)])
-    == ([], ["Ask @Ann today.", "Ann (ann@example.org) knows."])
-}
-
-test "a whole e-mail address may be a nickname" {
-  desk = ("Desk.md", "---\nalias: support@example.org\n---")
-  support = ("Support.md", "")
-  expect backlinks_of([desk, support, ("Ann.md", ""), ("Mail.md", mail)])
-    == ([], ["Write to support@example.org."])
-  expect backlinks_of([support, desk, ("Ann.md", ""), ("Mail.md", mail)]) == ([], [])
-}
-
 // Each is two characters long as names are measured, whatever its bytes and its key.
 const name_parts: List<Text> = ["ab", "ßß", "e\u{301}é", "東京", " \u{a0} a", "-🙂"]
 
@@ -136,23 +110,4 @@ test "an overlong name isn't mentioned along with a shorter way to spell it" {
   (short, long) = ("# {name}", "# {"ss".repeat(101)}")
   expect backlinks_of([("a.md", short), ("b.md", long), ("c.md", name)]).1.has(name)
   expect backlinks_of([("b.md", long), ("a.md", short), ("c.md", name)]) == ([], [])
-}
-
-const prices = """
-  Prices etc. are with Ann at 5 p.m. on Jan. 5.
-
-  See ann@www.example.org now.
-
-  Buy pens etc. Desk has them.
-  """
-
-test "etc., p.m. and a month don't cut a sentence short" {
-  expect backlinks_of([("Ann.md", "Hello."), ("Prices.md", prices)])
-    == ([], ["Prices etc. are with Ann at 5 p.m. on Jan. 5."])
-}
-
-test "an e-mail address that has www. in it may be a nickname" {
-  desk = ("Desk.md", "---\nalias: ann@www.example.org\n---")
-  expect backlinks_of([desk, ("Ann.md", "Hello."), ("Prices.md", prices)])
-    == ([], ["See ann@www.example.org now.", "Desk has them."])
 }

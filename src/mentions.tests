@@ -1,21 +1,5 @@
-// Returns the words that mention one of these titles, in the order of the text.
-fn mentioned(titles: [Str], source: Str) -> List<Text> {
-  paragraph = prose.parse(source)
-  found = Vocabulary.new(titles.map(title => "{title}")).find(paragraph)
-  found.sorted_by(each => each.span.start).map(each => "{each.span.of(paragraph.text)}")
-}
-
-test "only whole words are mentions" {
-  expect mentioned(["Cat", "Don"], "cats concat cat_food cat9 caté cat.js don't").is_empty()
-  expect mentioned(["Cat"], "Cat, (CAT) cat's cat’s cat-like _cat_.")
-    == ["Cat", "CAT", "cat", "cat", "cat", "cat"]
-}
-
-test "an invisible joiner, or an accent on the s, makes a longer word" {
-  joiner = each("\u{ad}", "\u{200c}", "\u{200d}", "\u{2060}")
-  expect mentioned(["Cat"], "cat{joiner}alog bob{joiner}cat cat's\u{301}").is_empty()
-  expect mentioned(["Cat"], "cat{joiner} {joiner}Cat") == ["cat", "Cat"]
-}
+import ./samples { mentioned }
+import ./symbols { Symbol }
 
 test "a name with no letter or digit is never mentioned" {
   expect mentioned(["_", "-", "?!"], "a _ b - c ?!").is_empty()
@@ -85,27 +69,6 @@ test "it agrees with a plain version" (drafts: List<(Word, Word?, Word?)>, text_
   written = titles.map(title => spelled(title))
   expect mentioned(written.map(title => title[..]), spelled(text_words))
     == plainly_mentioned(titles, text_words)
-}
-
-// One character, which may be typed in either of two ways. The two have the same `meaning`.
-table Symbol  | meaning: Str | usual: Str | other: Str {
-  space       | " "          | " "        | " \u{a0}"
-  a           | "a"          | "a"        | "A"
-  s           | "s"          | "s"        | "S"
-  e           | "e"          | "e"        | "E"
-  accented_e  | "é"          | "é"        | "E\u{301}"
-  accented_s  | "ś"          | "ś"        | "s\u{301}"
-  sharp_s     | "ss"         | "ß"        | "ẞ"
-  cyrillic    | "я"          | "я"        | "Я"
-  digit       | "1"          | "1"        | "1"
-  underscore  | "_"          | "_"        | "_"
-  apostrophe  | "'"          | "'"        | "’"
-  stop        | "."          | "."        | "."
-  hyphen      | "-"          | "-"        | "-"
-  dash        | "—"          | "—"        | "—"
-  soft_hyphen | "\u{ad}"     | "\u{ad}"   | "\u{ad}"
-  ideograph   | "東"         | "東"       | "東"
-  katakana    | "ガ"         | "ガ"       | "カ\u{3099}"
 }
 
 fn is_letter_at(symbols: [Symbol], at: Int) -> Bool {
@@ -264,100 +227,4 @@ test "a URL hides all of itself, and nothing more" (start: u8, marks: List<u8>, 
   }
 
   expect mentioned(["Cat"], "**{url}**とCat") == ["Cat"]
-}
-
-test "a word isn't cut by two joiners, a direction mark, or a joiner before an accent" {
-  expect mentioned(["Cat"], "cat\u{ad}\u{ad}alog cat\u{feff}alog cat\u{200e}alog cat\u{ad}.js")
-    .is_empty()
-  expect mentioned(["র"], "র\u{200d}\u{9cd}যাব").is_empty()
-}
-
-fn visible_words(text: Str, unseen: Str) -> List<Text> {
-  words.split(text)
-    .map(piece => piece.of(text).replace(unseen, ""))
-    .filter(piece => not piece.is_blank())
-}
-
-test "what can't be seen never changes where words begin and end" (drawn: List<(Symbol, u8)>) {
-  for unseen in ["\u{ad}", "\u{200c}", "\u{200d}", "\u{200e}", "\u{2060}", "\u{feff}"] {
-    var text = ""
-    for (symbol, count) in drawn {
-      for c in symbol.other.chars { text.add("{c}{unseen.repeat(count % 3)}") }
-    }
-
-    expect visible_words(text, unseen) == visible_words(text.replace(unseen, ""), unseen)
-  }
-}
-
-test "a long run of joiners isn't read again for each of them" {
-  expect mentioned(["Cat"], "cat{"\u{ad}".repeat(300_000)} ") == ["cat"]
-}
-
-fn is_run(text: Str, marks: Str) -> Bool {
-  text.size > 0 and text.bytes.all(byte => byte.is_letter() or byte.is_digit() or marks.has(byte))
-}
-
-// A plain version, which asks of every stretch around the offset whether it's an e-mail address.
-fn cuts_email(text: Str, offset: Size) -> Bool {
-  any start in 0..offset, end in offset + 1..=text.size {
-    text.slice(start, end)?.cut('@') is some((mailbox, some(domain)))
-      and is_run(mailbox, "._%+-")
-      and domain.has('.')
-      and domain.split('.').all(label => is_run(label, "-"))
-  }
-}
-
-const email_parts: List<Text> = [
-  "Ann", "b2", "x.org", ".", "_", "%", "+", "-", "@", "'s", ",", "é", "ß", "東",
-]
-
-fn email_side(choices: [u8]) -> Text {
-  choices.first_items(4).map(choice => email_parts[choice % email_parts.size]).join("")
-}
-
-test "whole words are a mention just when neither end is inside an e-mail address" (
-  left: List<u8>,
-  right: List<u8>,
-) {
-  for middle in ["@", "@x", "@x.org", "a@x.org"] {
-    text = email_side(left) + middle + email_side(right)
-    pieces = words.split(text)
-    for index, first in pieces {
-      for last in pieces[index..] {
-        name = text[first.start..last.end]
-        if not words.has_word(name) { continue }
-        span = Span { start: first.start, end: last.end }
-        found = Vocabulary.new([name]).find(Prose { text })
-        if cuts_email(text, span.start) or cuts_email(text, span.end) {
-          expect found.all(each => each.span != span)
-        } else {
-          // A name that repeats itself may be found a little earlier.
-          expect found.any(each => each.span.overlaps(span))
-        }
-      }
-    }
-  }
-}
-
-test "a name that ends inside an e-mail address doesn't beat a shorter one" {
-  expect mentioned(["Ask Ann", "Ask"], "Ask ann@example.org") == ["Ask"]
-}
-
-test "a long run of @ signs or of an address's marks isn't read again for each" {
-  expect mentioned(["Cat"], "{each("a@", "a-", "a@b.").repeat(100_000)}x@y.z cat") == ["cat"]
-}
-
-test "an e-mail address is mentioned whatever its parts are, unless it's in a URL" (
-  is_www: [Bool; 4],
-) {
-  parts = is_www.map(each => if each { "www" } else { "ann" })
-  email = "{parts[0]}.{parts[1]}@{parts[2]}.{parts[3]}.org"
-  for (before, after) in [("", " "), ("\"", "\" "), ("**", "**,"), ("<", ">"), ("[", "];")] {
-    written = "{before}{email}{after}"
-    expect mentioned([email, "Cat"], "{written}{written}Cat") == [email, email, "Cat"]
-  }
-
-  for url in ["https://", "https://x.example/?to=", "www.x.example/"] {
-    expect mentioned([email, "Cat"], "{url}{email}/cat").is_empty()
-  }
 }

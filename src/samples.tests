@@ -2,7 +2,9 @@
 import ./backlinks
 import ./directory { NoteId }
 import ./library { Library, Sentence }
+import ./mentions { Vocabulary }
 import ./note
+import ./prose
 
 // Each file is a path and its text.
 pub fn library_of(files: [(Text, Text)]) -> Library {
@@ -94,3 +96,19 @@ pub fn backlinks_of(files: [(Text, Text)]) -> (List<Text>, List<Text>) {
   found = backlinks.find(library, id_of(library, files[0].0))
   (texts(library, found.linking), texts(library, found.mentioning))
 }
+
+// Returns the words that mention one of these titles, in the order of the text.
+pub fn mentioned(titles: [Str], source: Str) -> List<Text> {
+  paragraph = prose.parse(source)
+  found = Vocabulary.new(titles.map(title => "{title}")).find(paragraph)
+  found.sorted_by(each => each.span.start).map(each => "{each.span.of(paragraph.text)}")
+}
+
+// It has abbreviations, and an e-mail address that looks like a URL.
+pub const prices = """
+  Prices etc. are with Ann at 5 p.m. on Jan. 5.
+
+  See ann@www.example.org now.
+
+  Buy pens etc. Desk has them.
+  """

@@ -52,13 +52,3 @@ fn is_possessive(suffix: Str) -> Bool {
   first_visible(suffix) is some(('s' | 'S', rest))
     and not (first_visible(rest) is some((c, _)) and class_of(c) is :letter | :mark)
 }
-
-test "words, spaces and marks are told apart" {
-  text = "Don't  re\u{301}-use v1.2. O'Shea’s 'a_b' 東京タワーへ"
-  expect split(text).map(piece => piece.of(text)).join("|")
-    == "Don't|  |re\u{301}|-|use| |v1.2|.| |O'Shea|’|s| |'|a_b|'| |東|京|タワー|へ"
-}
-
-test "the pieces make up the text" (text: Text) {
-  expect split(text).map(piece => piece.of(text)).join("") == text
-}
