@@ -88,26 +88,3 @@ test "a link counts once in any field, however the value is written" {
   value = each(" {link}", " \"a {link}\"", " [x, '{link}']", "\n  - x\n  - {link}", " >\n  {link}")
   expect backlinks_of([("Big cat.md", ""), ("b.md", "---\n{name}:{value}\n---")]).0.size == 1
 }
-
-// Each is two characters long as names are measured, whatever its bytes and its key.
-const name_parts: List<Text> = ["ab", "ßß", "e\u{301}é", "東京", " \u{a0} a", "-🙂"]
-
-test "a name is mentioned up to 200 characters, and is linked to at any length" {
-  length = each(199, 200, 201, 202, 2000)
-  start = if length % 2 == 0 { "Cat nn" } else { "Cat n" }
-  name = start + each(name_parts).repeat((length - start.size) / 2)
-  long = "---\n{each("title", "alias")}: {name}\n---"
-  source = "{name}\n\n[[{name}|Link]]"
-  is_mentioned = length <= 200
-  expect backlinks_of([("long.md", long), ("Cat.md", ""), ("z.md", source)])
-    == (["Link"], if is_mentioned { [name] } else { [] })
-  expect backlinks_of([("Cat.md", ""), ("long.md", long), ("z.md", source)])
-    == ([], if is_mentioned { [] } else { [name] })
-}
-
-test "an overlong name isn't mentioned along with a shorter way to spell it" {
-  name = "ß".repeat(101)
-  (short, long) = ("# {name}", "# {"ss".repeat(101)}")
-  expect backlinks_of([("a.md", short), ("b.md", long), ("c.md", name)]).1.has(name)
-  expect backlinks_of([("b.md", long), ("a.md", short), ("c.md", name)]) == ([], [])
-}

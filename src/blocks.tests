@@ -85,7 +85,7 @@ test "a spaced line of one mark reads as *** does" (before: List<Gap>, after: Li
   }
 }
 
-test "a line with anything else in it is no rule, and nor is code" {
+test "mixed marks, marks with text, marks after a bullet and marks in code make no rule" {
   text = each("* - *", "* * * a", "+ + +", "= = =", "- * * *", "1. - - -", "```\n* * *")
   expect outline(text).all(((kind, _)) => kind is not :rule)
 }
@@ -110,7 +110,7 @@ test "a paragraph reads the same wherever it's wrapped" (
   expect parse(wrapped.lines()) == parse(whole.lines())
 }
 
-test "so it does without a quote's mark, and in an item that's written with tabs" {
+test "a wrapped number stays in its paragraph without a quote's mark, and after tabs" {
   text =
     each("> On\n80. a", "- > On\n  80. a", "1.\tOn\n\t80. a", "-\tOn\n\t80. a", "On\n    80. a")
   expect outline(text).map(block => block.1) == ["On 80. a"]
@@ -142,7 +142,7 @@ test "a line that's indented by four columns is never a heading, and underlines 
   }
 }
 
-test "three columns leave a heading as it is" {
+test "a heading may be indented by three columns" {
   expect outline(each("   # b", "   b\n   ===", ">    # b", "   > # b")) == [(:heading(1), "b")]
 }
 

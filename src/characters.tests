@@ -4,7 +4,7 @@ fn answers(c: Char) -> (Bool, Class, Bool, Bool) {
   (is_alphanumeric(c), class_of(c), is_attached(c), is_in_abbreviation(c))
 }
 
-test "the four questions about a character differ where their comments say so" {
+test "markup, words, folding and sentences each count letters and marks in their own way" {
   expect answers('é') == (true, :letter, false, true)
   expect answers('_') == (false, :letter, false, false)
   expect answers('.') == (false, :other, false, true)

@@ -16,17 +16,17 @@ fn kept_with(files: [(Text, Text)]) -> (Text?, Text?) {
   (next.tag(), next.chosen().map(id => after.notes[id].path))
 }
 
-test "the tag and the selected file are kept, wherever they move to" {
+test "after r, the tag and the selected file are kept, wherever they move to" {
   expect kept_with([bee, beetle]) == ("b/c", "Beetle.md")
   expect kept_with([ant, ("Bear.md", "#aa #b/c"), bee, beetle]) == ("b/c", "Beetle.md")
   expect kept_with([ant, bee, ("Beetle.md", "# Bean\n#b/c/d")]) == ("b/c", "Beetle.md")
 }
 
-test "a tag that has gone gives way to all notes, and not to its parent" {
+test "after r, a tag that has gone gives way to all notes, and not to its parent" {
   expect kept_with([ant, ("Bee.md", "#b"), ("Beetle.md", "#b/d")]) == (none, "Beetle.md")
 }
 
-test "a file that's no longer listed gives way to the first" {
+test "after r, a file that's no longer listed gives way to the first" {
   other = each(("Beet.md", "#b/c"), ("Beetle.md", "#b"), ("Beetle.md", "# Scarab\n#b/c"))
   expect kept_with([ant, ("Bear.md", "#b/c"), bee, other]) == ("b/c", "Bear.md")
   expect kept_with([ant]) == (none, none)

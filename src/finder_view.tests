@@ -10,7 +10,7 @@ const files: List<(Text, Text)> = [
 
 fn start() -> Driver { Driver.new(files) }
 
-test "it starts with every note, and the tree of tags" {
+test "the list starts with every note, and the tree of tags" {
   var driver = start()
   screen = driver.press("")
   expect screen.contains("Notes: 3 of 3") and screen.contains("On call (Rota)  ops/pager.md")

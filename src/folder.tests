@@ -113,7 +113,7 @@ test "a note in UTF-16 is read, even with an odd last byte, and its links are ba
   expect found.linking.size == 2 and found.mentioning.is_empty()
 }
 
-test "a file of the mark alone is an empty note" {
+test "a file of a byte order mark alone is an empty note" {
   empty = loaded(marked([], each(ByteOrder.all)))
   expect empty.title == "Win" and empty.blocks.is_empty()
 }
@@ -129,7 +129,7 @@ test "a note is the same in UTF-8 and in marked UTF-16" (rest: Text, order: Byte
 
 type Surrogate = u16 where 0xd800 <= it <= 0xdfff
 
-test "half a pair, or an odd last byte, spoils nothing else" (
+test "in UTF-16, half a surrogate pair, or an odd last byte, spoils nothing else" (
   before: Text,
   half: Surrogate,
   after: Text,
@@ -141,7 +141,7 @@ test "half a pair, or an odd last byte, spoils nothing else" (
   expect loaded(bytes + [odd_byte]) == loaded("{before}\u{fffd}{after}\u{fffd}")
 }
 
-test "a file without the mark is UTF-8" (rest: List<u8>) {
+test "a file without UTF-16's byte order mark is UTF-8" (rest: List<u8>) {
   starts: List<List<u8>> = [['A', 0], [0, 'A'], [0xff, 0xff], [0xfe, 0xfe], [' ', 0xff, 0xfe]]
   for start in starts {
     for bytes in [start + rest, copy start[..1]] {

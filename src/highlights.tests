@@ -94,7 +94,7 @@ test "] and [ move among the matches, and stay at either end" {
   expect driver.press("[").ends_with("Match 2 of 3")
 }
 
-test "with no current match they go to the first, and with no matches they say so" {
+test "] and [ go to the first match if none is current, and say so if there's none" {
   var driver = Driver.new([("Yak.md", "![[b]]"), ("b.md", "A yak, a yak.")])
   key = each("]", "[")
   expect driver.press("\r{key}").ends_with("No search has matches here.")

@@ -44,7 +44,7 @@ test "an indented block keeps every character, whatever it's under, inside any q
   }
 }
 
-test "a block reads the same whether its quotes start on its first line or above it" {
+test "an indented block reads the same whether its quotes start on its first line or above it" {
   (opener, quotes) = (each(Opener.all), each("> ", ">> ", "  > > "))
   (first, rest) = each(("", ""), ("- ", "  "), ("> ", "> "))
   above = "{first}Run:\n{rest}\n{opener.source.lines().map(line => "{rest}{line}\n").join("")}"
@@ -61,7 +61,7 @@ test "a block reads the same whether its quotes start on its first line or above
 
 fn is_as_written(text: Str) -> Bool { outline(text).last()?.1.contains("*a*") == true }
 
-test "it's four columns beyond the margin or its item's text" {
+test "an indented block is four columns beyond the margin or its item's text" {
   (above, margin) = each(
     ("", 0),
     ("b\n\n", 0),
@@ -90,7 +90,7 @@ test "it's four columns beyond the margin or its item's text" {
   }
 }
 
-test "other indented lines are text" {
+test "an indented line is joined under text or a table row, and in an indented list or quote" {
   above = each(
     "b\n",
     "- b\n",
@@ -104,7 +104,7 @@ test "other indented lines are text" {
   expect not is_as_written("{above}{if above.ends_with("\n") { "        " } else { "" }}*a*")
 }
 
-test "under a colon, a line that would start a list item or a quote does" {
+test "under a colon, an indented line that would start a list item or a quote does" {
   (above, margin) = each(("b:\n", "    "), ("1. b:\n", "       "), ("> b:\n", ">     "))
   for mark in ["- ", "* ", "1. ", "1) ", "> ", "> - "] {
     all = blocks.parse("{above}{margin}{mark}*a*".lines())
@@ -114,7 +114,7 @@ test "under a colon, a line that would start a list item or a quote does" {
   for mark in ["8080. ", "# ", "-", "--- "] { expect is_as_written("{above}{margin}{mark}*a*") }
 }
 
-test "under a heading, a rule or a fence, such a line is in the block" {
+test "under a heading, a rule or a fence, a bullet or a quote's mark is part of an indented block" {
   expect is_as_written("{each("# b", "***", "```\n```")}\n    {each("- ", "1. ", "> ")}*a*")
 }
 
@@ -163,7 +163,7 @@ test "an indented block loses no link that its lines have, alone or as a paragra
   }
 }
 
-test "nor one that it would have if it were joined to the colon above" (
+test "an indented block loses no link that it would have if it were joined to the colon above" (
   before: List<u8>,
   after: List<u8>,
 ) {
@@ -184,7 +184,7 @@ test "a link that wraps after a colon is listed on its first line, and its rest 
     == ["    Cat]] now", "    rm /a/*/b/*"]
 }
 
-test "its tags and mentions count too, a line at a time, but not in a link or in backticks" {
+test "an indented block's tags and mentions count, a line at a time, but not in a link or in backticks" {
   text = """
     Run:
 

@@ -61,7 +61,7 @@ test "commands directly under a heading are kept whole, in its note and in an em
   expect links.contains("Links (1)") and links.contains("│ tell [[Ann]] ")
 }
 
-test "so they are under a closing fence, a rule or a heading in a quote" {
+test "commands are kept whole under a closing fence, a rule or a heading in a quote" {
   (above, shown, mark) = each(
     ("```\nls\n```", "ls", ""),
     ("***", "─".repeat(46), ""),
@@ -72,7 +72,7 @@ test "so they are under a closing fence, a rule or a heading in a quote" {
     == [shown, "{mark}    rm /a/*/b/*".trim(), "{mark}    rm /c/*/d/*".trim(), ""]
 }
 
-test "so they are under a line that ends in a colon" {
+test "commands are kept whole under a line that ends in a colon" {
   steps = "Run this:{each("", "  ")}\n    rm /a/*/b/*\n    rm /c/*/d/*\nThen *restore* it.\n"
   var driver = opened("Steps.txt", steps)
   expect page_rows(driver.press(""))[..5]
@@ -119,7 +119,7 @@ test "an indented table row stays one directly under a heading, but not after a 
   expect driver.press("").contains(shown)
 }
 
-test "a sentence that wraps onto an indented line still reads as one" {
+test "a sentence that wraps onto an indented line reads as one" {
   net = "We copied that from Apollo\n    11 last *year*.\n"
   var driver = opened("Net.md", net, [("Apollo 11.md", "")])
   expect page_rows(driver.press(""))[..2] == ["We copied that from Apollo 11 last year.", ""]

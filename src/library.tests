@@ -26,7 +26,7 @@ test "a name that several notes have leads to them all, and a path to one" {
   expect resolve("[[/Mercury]]").0 == ["Mercury.md"]
 }
 
-test "a heading comes after the longest name" {
+test "in a link, the heading comes after the longest name that a note has" {
   expect resolve("[[C# style#Naming]]") == (["style.md"], "Naming")
   expect resolve("[[C#Calling F# code]]") == (["C.md"], "Calling F# code")
   expect resolve("[[#Top]]") == (["from.md"], "Top")

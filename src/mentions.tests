@@ -1,11 +1,11 @@
-import ./samples { mentioned }
+import ./samples { backlinks_of, mentioned }
 import ./symbols { Symbol }
 
 test "a name with no letter or digit is never mentioned" {
   expect mentioned(["_", "-", "?!"], "a _ b - c ?!").is_empty()
 }
 
-test "case, spacing and the way an accent is typed don't matter" {
+test "a mention ignores case, spacing and the way an accent is typed" {
   expect mentioned(["Café Menu"], "CAFE\u{301} \u{a0} menu, not cafe menu")
     == ["CAFE\u{301} \u{a0} menu"]
   expect mentioned(["Ann's list"], "On Ann’s **list**") == ["Ann’s list"]
@@ -23,11 +23,11 @@ test "the longest title wins, even if it starts later" {
     == ["New", "York Minster"]
 }
 
-test "of two that are as long, the earlier wins" {
+test "of two overlapping titles that are as long, the earlier wins" {
   expect mentioned(["bb cc", "aa bb"], "aa bb cc") == ["aa bb"]
 }
 
-test "length is in characters" {
+test "a title's length is in characters" {
   expect mentioned(["ééé x", "x abcd"], "ééé x abcd") == ["x abcd"]
   expect mentioned(["Maß ab", "ab cdef"], "Maß ab cdef") == ["ab cdef"]
   expect mentioned(["Mass ab", "Maß ab", "ab cdef"], "Mass ab cdef") == ["Mass ab"]
@@ -64,7 +64,10 @@ fn plainly_mentioned(titles: [List<Word>], text_words: [Word]) -> List<Text> {
 
 fn spelled(text_words: [Word]) -> Text { text_words.map(word => word.name).join(" ") }
 
-test "it agrees with a plain version" (drafts: List<(Word, Word?, Word?)>, text_words: List<Word>) {
+test "finding mentions agrees with a plain version" (
+  drafts: List<(Word, Word?, Word?)>,
+  text_words: List<Word>,
+) {
   titles = drafts.map(((first, second, third)) => [first, second, third].filter_map(word => word))
   written = titles.map(title => spelled(title))
   expect mentioned(written.map(title => title[..]), spelled(text_words))
@@ -181,7 +184,9 @@ fn expect_plain_mentions(drawn: [Written]) {
     })
 }
 
-test "it agrees with a plain version on punctuation, accents and links" (drawn: List<Written>) {
+test "finding mentions agrees with a plain version on punctuation, accents and links" (
+  drawn: List<Written>,
+) {
   expect_plain_mentions(drawn.first_items(30))
 }
 
@@ -227,4 +232,27 @@ test "a URL hides all of itself, and nothing more" (start: u8, marks: List<u8>, 
   }
 
   expect mentioned(["Cat"], "**{url}**とCat") == ["Cat"]
+}
+
+// Each is two characters long as names are measured, whatever its bytes and its key.
+const name_parts: List<Text> = ["ab", "ßß", "e\u{301}é", "東京", " \u{a0} a", "-🙂"]
+
+test "a name is mentioned up to 200 characters, and is linked to at any length" {
+  length = each(199, 200, 201, 202, 2000)
+  start = if length % 2 == 0 { "Cat nn" } else { "Cat n" }
+  name = start + each(name_parts).repeat((length - start.size) / 2)
+  long = "---\n{each("title", "alias")}: {name}\n---"
+  source = "{name}\n\n[[{name}|Link]]"
+  is_mentioned = length <= 200
+  expect backlinks_of([("long.md", long), ("Cat.md", ""), ("z.md", source)])
+    == (["Link"], if is_mentioned { [name] } else { [] })
+  expect backlinks_of([("Cat.md", ""), ("long.md", long), ("z.md", source)])
+    == ([], if is_mentioned { [] } else { [name] })
+}
+
+test "an overlong name isn't mentioned along with a shorter way to spell it" {
+  name = "ß".repeat(101)
+  (short, long) = ("# {name}", "# {"ss".repeat(101)}")
+  expect backlinks_of([("a.md", short), ("b.md", long), ("c.md", name)]).1.has(name)
+  expect backlinks_of([("b.md", long), ("a.md", short), ("c.md", name)]) == ([], [])
 }

@@ -18,7 +18,7 @@ test "tags come from the front matter and the text, once each" {
     == ["ops/pager", "new"]
 }
 
-test "a link in another field is part of the note" {
+test "a link in a field of the front matter is part of the note" {
   note = parse("a.md", "---\nowner: [[Ann]]\n---\nText")
   expect note.blocks.map(block => block.prose.text) == ["owner: Ann", "", "Text"]
   expect note.blocks[0].prose.links.size == 1

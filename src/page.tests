@@ -84,7 +84,7 @@ fn plainly_shown(embeds: [Embed?; 6], what: Embed, inside: [Int]) -> List<Text> 
   })
 }
 
-test "it agrees with a plain version" (embeds: [Embed?; 6]) {
+test "filling in embeds agrees with a plain version" (embeds: [Embed?; 6]) {
   files = Name.all.map(
     name => (
       "{name}.md",
@@ -163,7 +163,7 @@ fn PlainPage.admit(edit self, target: Target, inside: [Int]) -> Notice? {
   none
 }
 
-test "it agrees with a plain version on embeds side by side, notices and repeats" (
+test "filling in embeds agrees with a plain version on embeds side by side, notices and repeats" (
   paragraphs: [Paragraph; 6],
   max_repeated: u8,
 ) {

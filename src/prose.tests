@@ -32,11 +32,6 @@ test "code and escapes hide markup" {
   expect links_of("a ` alone [[b]]") == ["b>b"]
 }
 
-test "tags are nested, and start a word" {
-  expect parse("#ops/on-call, (#équipe) #v2/ and C# or a#b #12 # #").tags()
-    == ["ops/on-call", "équipe", "v2"]
-}
-
 test "a URL is literal" {
   expect marks_of("at https://x.example/#top or [docs](a/b.md).")
     == ["url https://x.example/#top", "url (a/b.md)"]
@@ -66,8 +61,6 @@ test "every span is in the text, and links are in order" (choices: List<u8>) {
   }
 }
 
-test "a tag may follow a wide space" { expect parse("会議\u{3000}#ops").tags() == ["ops"] }
-
 test "markup reads the same with any kind of space" {
   source = "a #b *c* https://d.example #e 2 * 3 [[f| ]]"
   for code in 0..0x10000 {
@@ -77,6 +70,22 @@ test "markup reads the same with any kind of space" {
     expect marks_of(respaced) == marks_of(source) and links_of(respaced) == links_of(source)
   }
 }
+
+test "emphasis and tags read the same beside a symbol in either of its forms" {
+  for code in 0x2190..0x2b00 {
+    symbol = "{Char.of(u32(code)) else continue}"
+    source = "{symbol}*a*{symbol} {symbol}_#b_"
+    expect unicode.nfc(parse(unicode.nfd(source)).text) == parse(unicode.nfc(source)).text
+    expect marks_of(unicode.nfd(source)) == marks_of(source)
+  }
+}
+
+test "tags are nested, and start a word" {
+  expect parse("#ops/on-call, (#équipe) #v2/ and C# or a#b #12 # #").tags()
+    == ["ops/on-call", "équipe", "v2"]
+}
+
+test "a tag may follow a wide space" { expect parse("会議\u{3000}#ops").tags() == ["ops"] }
 
 test "a joiner doesn't cut a tag" { expect parse("#a\u{200c}b\u{200e}").tags() == ["a\u{200c}b"] }
 
@@ -99,13 +108,4 @@ test "no tag ends in an underscore" (choices: List<u8>) {
 test "an underscore that's in a word, or escaped, starts no tag" {
   source = each("a_#no", "é__#no_", "1_#no", "a\u{ad}_#no", "\\_#no", "_#12_")
   expect parse(source).tags().is_empty()
-}
-
-test "emphasis and tags read the same beside a symbol in either of its forms" {
-  for code in 0x2190..0x2b00 {
-    symbol = "{Char.of(u32(code)) else continue}"
-    source = "{symbol}*a*{symbol} {symbol}_#b_"
-    expect unicode.nfc(parse(unicode.nfd(source)).text) == parse(unicode.nfc(source)).text
-    expect marks_of(unicode.nfd(source)) == marks_of(source)
-  }
 }

@@ -36,7 +36,7 @@ test "a selected mention that's now plain text is dropped, and the page doesn't 
   expect next.visit.drift is :lost
 }
 
-test "any other page keeps its top and its link where it can, and knows if it has lost either" {
+test "a changed page keeps its top and its link where it can, and knows if it has lost either" {
   var reader = open_among([("Ant.md", six_rows), ("Bee.md", "")])
   reader.select_next()
   (text, top, selected, is_lost) = each<(Text, Size, Size?, Bool)>(
@@ -73,7 +73,7 @@ test "a page reads differently if what it embeds does" {
 // Each word is a list item.
 fn items(words: Str) -> Text { words.words().map(word => "- {word}\n").join("") }
 
-test "of paragraphs that are alike it takes the nearest, and keeps the link with its top" {
+test "of paragraphs that are alike, the nearest is the top, and the link keeps with it" {
   var reader = open_among([("Ant.md", items("0 1 2 3 top [[x]] 6 7 8"))])
   reader.scroll_by(4)
   reader.select_next()
@@ -142,7 +142,7 @@ test "a side pane that's at its top stays there, unless it has the keys" {
   expect reader.carried_to(files).visit.backlink == 1
 }
 
-test "a page that has changed keeps its paragraph at the top, or else as many rows as it can" {
+test "after r, the open note keeps its paragraph at the top, or else as many rows as it can" {
   var driver = Driver.new([("Log.md", log_of(500)), ("Zed.md", "")])
   expect driver.press("\r" + " ".repeat(20) + "j".repeat(18)).lines()[2].contains("Entry 200.")
   driver.files["Log.md"] = log_of(501)
@@ -152,7 +152,7 @@ test "a page that has changed keeps its paragraph at the top, or else as many ro
   expect page_text(driver.press("r")) == ["Entry 1.", "Entry 2.", "Entry 3."]
 }
 
-test "a step of the trail does too, even if r is typed before the last note is drawn" {
+test "a step of the trail keeps its top, even if r is typed before the last note is drawn" {
   var driver = Driver.new([("Log.md", log_of(500)), ("Zed.md", "")])
   expect driver.press("\r j").lines()[2].contains("Entry 11.")
   driver.files["Log.md"] = "New.\n\n" + log_of(500)

@@ -37,7 +37,7 @@ test "an ambiguous title offers a choice, which opens at the link's section" {
   expect driver.press("\r{down}\r").contains("Small.")
 }
 
-test "so does an ambiguous mention or embed" {
+test "an ambiguous mention or embed offers a choice" {
   var driver = Driver.new([
     ("a.md", each("Bee", "![[Bee]]")),
     ("b.md", "# Bee"),

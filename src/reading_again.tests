@@ -26,7 +26,7 @@ test "r is only a letter in the search, and does nothing in a dialog" {
   expect driver.app.search.typed == if driver.app.is_searching { "r" } else { "" }
 }
 
-test "if the folder can't be read, or has no notes, all is kept" {
+test "if the folder can't be read, or has no notes, r keeps all that I had" {
   var driver = Driver.new(changing_notes())
   (before, files) = (driver.press("{down}\rn"), driver.files)
   (has_moved, problems, expected) = each<(Bool, List<Text>, Str)>(
@@ -43,7 +43,7 @@ test "if the folder can't be read, or has no notes, all is kept" {
   expect message(driver.press("r")) == "Read again: nothing has changed"
 }
 
-test "the list keeps its selected file, and a tag that has gone gives way to all notes" {
+test "after r, the list keeps its selected file, and a tag that has gone gives way to all notes" {
   var driver = Driver.new(changing_notes())
   _ = driver.press(down + down)
   driver.files["Aardvark.md"] = ""
@@ -57,7 +57,7 @@ test "the list keeps its selected file, and a tag that has gone gives way to all
   expect list_rows(screen).size == 4 and driver.highlighted() == "Deploys  Deploys.md"
 }
 
-test "a list that was scrolled far shows all that's left of it" {
+test "after r, a list that was scrolled far shows all that's left of it" {
   files = List.filled_by(100, n => ("{n}.md", "#t{n}"))
   var driver = Driver.new(files)
   _ = driver.press(each(end, "t{end}"))
@@ -66,7 +66,7 @@ test "a list that was scrolled far shows all that's left of it" {
   expect list_rows(screen) == ["1  1.md", "2  2.md"] and tag_rows(screen).size == 3
 }
 
-test "a new note is mentioned in the open one, and found by the search's query" {
+test "after r, a new note is mentioned in the open one, and found by the search's query" {
   var driver = Driver.new(changing_notes())
   expect driver.press("{down}\rsplanet").contains("No results.")
   driver.files["Mercury.md"] = "A small planet."
@@ -80,7 +80,7 @@ test "a new note is mentioned in the open one, and found by the search's query" 
   expect results.contains("│ planet") and results.contains("1 result in 1 note")
 }
 
-test "the search keeps its selected result only if nothing has changed" {
+test "after r, the search keeps its selected result only if nothing has changed" {
   var driver = Driver.new(changing_notes())
   _ = driver.press("sann{down}{escape}rs")
   expect driver.app.search.selected == 1
@@ -101,7 +101,7 @@ test "the side pane stays as it is until r" {
   expect side_rows(screen)[1..5] == ["Apollo", "Ask Ann about Mercury.", "Deploys", "Tell Ann."]
 }
 
-test "the open note is the same file under a new title" {
+test "after r, the open note is the same file under a new title" {
   var driver = Driver.new(changing_notes())
   _ = driver.press("\r")
   driver.files["Ann.md"] = "# Okafor\nAnn reads the ledger."
@@ -123,7 +123,7 @@ test "if the open note's file has gone, the list is shown, and the message names
   expect driver.press("\r").starts_with(" Apollo\n")
 }
 
-test "the trail follows its files, and keeps each step's selection and matches" {
+test "after r, the trail follows its files, and keeps each step's selection and matches" {
   var driver = Driver.new(changing_notes())
   _ = driver.press("sa{down}\r]n")
   matches = driver.matches()
@@ -136,7 +136,7 @@ test "the trail follows its files, and keeps each step's selection and matches" 
   expect driver.press("ff").contains("╭ Abc")
 }
 
-test "steps whose files have gone are dropped, and the nearest stands in for the open one" {
+test "r drops the steps whose files have gone, and the nearest stands in for the open one" {
   var driver = Driver.new(changing_notes())
   expect driver.press("\r/apo\r/dep\rb").starts_with(" Ann › Apollo › Deploys\n╭ Apollo")
   (gone, keys, top) = each<(List<Text>, Str, Str)>(

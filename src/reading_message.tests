@@ -39,7 +39,7 @@ test "r's message names the open note's file, if that has gone, right after the 
   expect driver.press(escape).contains("╭ Ann")
 }
 
-test "the message names a file that has gone, however long its path" {
+test "r's message names a file that has gone, however long its path" {
   path = "teams/platform/{"y".repeat(each(1, 30, 200))}/Quarterly-review.md"
   var driver = Driver.new([(path, ""), ("Zed.md", "")], (each(30, 80), 24))
   _ = driver.press("\r")
@@ -61,7 +61,7 @@ test "r counts the steps that it drops, and what's left out" {
   expect footer_text(driver.press("r")) == "Read again: nothing has changed. 1 file is left out."
 }
 
-test "it counts those on both sides, and names the open note's file" {
+test "r counts the dropped steps before and after the open note, and names that note's file" {
   var driver = Driver.new(changing_notes())
   expect driver.press("\r/dep\r/ann\r/ann\rb").starts_with(" Ann › Deploys › Ann › Ann\n")
   _ = driver.files.swap_remove("Ann.md")

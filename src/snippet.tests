@@ -8,7 +8,7 @@ test "a sentence that fits is whole" {
   expect cut("  one two six ", "six", 11) == ("one two six", ["six"])
 }
 
-test "a longer one is cut so that its first match shows" {
+test "a sentence that doesn't fit is cut so that its first match shows" {
   expect cut("one two six ten two", "two", 11) == ("one two si…", ["two"])
   expect cut("one two six ten two", "six", 11) == ("…wo six te…", ["six"])
   expect cut("one two six ten end", "end", 11) == ("…ix ten end", ["end"])

@@ -7,7 +7,7 @@ test "? lists the keys" {
   expect not driver.press(escape).contains("go back, go forward")
 }
 
-test "the help has the search's keys, and fits on 24 rows" {
+test "the help lists the search's keys, and fits on 24 rows" {
   var driver = tangle((80, 24))
   screen = driver.press("?")
   for text in [
@@ -21,7 +21,7 @@ test "the help has the search's keys, and fits on 24 rows" {
   }
 }
 
-test "the help has r" {
+test "the help says that r reads the folder again" {
   var driver = tangle((80, 24))
   expect driver.press("?").contains("r               read the folder again")
 }
@@ -32,7 +32,7 @@ test "the keys fit on one row of 80 columns" {
   expect screen.lines()[22].starts_with("╰") and screen.lines()[23].ends_with("q quit")
 }
 
-test "the keys under the list have s and r, and always fit on 80 columns" {
+test "the row of keys under the list offers search and reread, and always fits on 80 columns" {
   var driver = tangle((80, 24))
   (typed, own_keys) = each<(Text, Str)>(
     ("", "enter open  / filter  t tags"),

@@ -1,13 +1,13 @@
 import ./samples { mentioned }
 import ./symbols { Symbol }
 
-test "words, spaces and marks are told apart" {
+test "words, spaces and symbols are told apart" {
   text = "Don't  re\u{301}-use v1.2. O'Shea’s 'a_b' 東京タワーへ"
   expect split(text).map(piece => piece.of(text)).join("|")
     == "Don't|  |re\u{301}|-|use| |v1.2|.| |O'Shea|’|s| |'|a_b|'| |東|京|タワー|へ"
 }
 
-test "the pieces make up the text" (text: Text) {
+test "a text's words, spaces and symbols make up all of it" (text: Text) {
   expect split(text).map(piece => piece.of(text)).join("") == text
 }
 
@@ -17,7 +17,7 @@ test "only whole words are mentions" {
     == ["Cat", "CAT", "cat", "cat", "cat", "cat"]
 }
 
-test "an invisible joiner, or an accent on the s, makes a longer word" {
+test "an invisible joiner, or an accent on a possessive's s, makes a longer word" {
   joiner = each("\u{ad}", "\u{200c}", "\u{200d}", "\u{2060}")
   expect mentioned(["Cat"], "cat{joiner}alog bob{joiner}cat cat's\u{301}").is_empty()
   expect mentioned(["Cat"], "cat{joiner} {joiner}Cat") == ["cat", "Cat"]
