@@ -1,14 +1,52 @@
 # Linked Notes Reader
 
-Reads a folder of interlinked notes in the terminal. It filters them by title and nested tag, and
-shows a note with the sections that it embeds filled in. A side pane lists the sentences that link to
-the note, and then those that only mention it. You can follow either kind, and retrace your steps.
-It also searches the text of every note.
+This program is for reading a folder of notes that refer to each other, such as a team's handbook, in
+the terminal. You find a note by its title, its nickname or a nested tag, or by searching the text of
+every note. It's shown with the sections that it embeds filled in. A side pane lists the sentences that
+link to it, and then those that only mention it. You can follow either kind, and retrace your steps
+along a trail. The program never changes your notes.
+
+## Running it
+Build the program, and give it a folder of notes. `sample` is a small one to try.
 
     stet build
     tmp/main sample
 
-Give it your own folder in place of `sample`. It opens 5,000 notes (20 MB) in about a second.
+It starts with a list of the notes. It opens 5,000 of them (20 MB) in about a second.
+
+### An example
+1. Type `/deploys` and press Enter. That opens the note Deploys.
+2. Press `n` twice to select its link to On call, and Enter to follow that link.
+3. Press Tab to go to the side pane, and `m` to skip to the mentions. The first is in Ann Okafor, which
+   calls On call by its nickname. Press Enter to open that note, with the word "rota" selected.
+4. Press `b` twice to come back. The link to On call is still selected, and the top row shows your trail.
+
+On a terminal of 80 columns and 24 rows, the screen is now this. Press `q` to quit.
+
+     Deploys › On call › Ann Okafor
+    ╭ Deploys ───────────────────────────────────────╮╭ Backlinks ─────────────────╮
+    │ Deploys                                        ││ Links (2) ──────────────── │
+    │ #ops/deploys                                   ││ Apollo                     │
+    │                                                ││ Deploys#Rollback           │
+    │ Ship small changes, early in the day.          ││                            │
+    │                                                ││ On call                    │
+    │ Rollback                                       ││ Deploys#Afterward          │
+    │                                                ││                            │
+    │ • Run ship undo.                               ││ Mentions (2) ───────────── │
+    │ • Tell On call, even if it worked.             ││ Apollo Migration           │
+    │                                                ││ Until the Apollo Migration │
+    │ Afterward                                      ││ is over, the billing       │
+    │                                                ││ service has no deploys on  │
+    │ On call#Handover                               ││ Fridays.                   │
+    │ ┃ Handover                                     ││                            │
+    │ ┃                                              ││ Mercury                    │
+    │ ┃ Say what's still open, and then read this:   ││ Deploys start here.        │
+    │ ┃                                              ││                            │
+    │ ┃ Deploys#Afterward                            ││                            │
+    │ ┃ ┃ ↻ Stopped here: this embeds itself.        ││                            │
+    │                                                ││                            │
+    ╰────────────────────────────────────────────────╯╰────────────────────────────╯
+    tab pane  n next link  enter follow  b back  t trail  / find  ? keys  q quit
 
 ## Keys
 | Where | Key | Does |
@@ -30,6 +68,8 @@ Give it your own folder in place of `sample`. It opens 5,000 notes (20 MB) in ab
 | | Enter, Esc | Opens it; returns to where you were |
 
 ## Searching
+Press `s`, and type words, phrases in quotes or tags:
+
     ledger "ship undo" #ops
 
 A note fits if it's under every unquoted #tag, and every term is somewhere in its text, its title or a
@@ -65,12 +105,14 @@ A note is a `.md`, `.markdown` or `.txt` file, at any depth.
 
 Its title is the `title:` in its front matter, or else a `# heading` that comes first and is the only
 one of its level, or else the file's name. `aliases:` or `nicknames:` gives its nicknames. A link may
-use any of those names, or a path. `![[…]]` embeds a note or a section.
+use any of those names, or a path. `![[…]]` embeds a note or a section. A tag takes in those below it,
+so this note is under #ops.
 
 Text that's indented four columns beyond the margin, its quote's mark or its list item's text is shown
 and searched line by line, as it's written. It has to follow a blank line, a heading, a rule, a closing
 fence or a line that ends in a colon. Unlike in a fence, its links, embeds, tags and mentions count.
-A tag takes in those below it, so `#ops` finds the note above. NOTES.md has the finer rules.
+
+NOTES.md has the finer rules.
 
 ## Limits
 - A file is read as UTF-16 only if it begins with a UTF-16 byte order mark, of either order. Any other
@@ -105,64 +147,91 @@ A tag takes in those below it, so `#ops` finds the note above. NOTES.md has the 
   spaces or marks, and a hiragana one even inside a longer word.
 - With NO_COLOR set, matches are only in italics, and the current one is bold too.
 
-## What's proved
-The proofs start from the notes as they were parsed, and stop before anything is drawn. So reading a
-file is only tested: decoding it, splitting it into paragraphs and lists, telling its text from its
-markup, keeping indented blocks as they're written, and finding its links, headings, names and tags.
-So are which names count as the same, and how long a name is. The proofs don't rule out a crash, nor a
-hang anywhere but in filling in embeds.
+## What's proved and what's only tested
+A proved rule holds for every input, and a tested one for the inputs that were tried. A "plain version"
+is a second, simple program in the tests, whose answers are compared with the real ones.
 
-- **Backlinks.** No note is lost from the library. A paragraph has a sentence among a note's links
-  just when one of its own links leads to that note. Every mention that was found in another note is
-  listed too, unless its sentence already links, and nothing else is. Finding and recording mentions is
-  only tested, and so is where a sentence starts and ends.
-- **The side pane.** It holds the open note's backlinks, each once. Its numbering reaches them all,
-  links first, and each entry has a link or a mention of that note to show, as its group says.
-- **Ambiguity.** A link leads to all the notes that have its name, once each, and to no others. So
-  does a mention, by titles and nicknames of up to 200 characters alone. Following a name that has
-  several offers them all, and doesn't move. Choosing opens the note that was picked.
-  A link to a section that the note has opens at its heading, with or without a choice.
-- **Overlaps.** No two mentions that are found in a paragraph overlap. The step that decides between
-  them drops one only for another that overlaps it and is at least as long. That every title in the
-  text reaches that step is only tested, as are finding whole words, measuring titles and breaking
-  ties, against two plain versions, one with punctuation, accents and links.
-- **E-mail addresses.** No mention that's found in a paragraph starts or ends inside an address. That
-  a name beside an address, or one that takes in all of it, is still found is only tested.
-- **Embeds.** Filling them in never goes on for ever. A page is the note's own blocks in order, with
-  either a notice or the whole source inside each embed, and nothing else. The notice that something
-  embeds itself appears just where an embed leads back to one that it's inside. A missing note, a
-  missing section and an ambiguous name each get their own notice. Every other embed is filled in,
-  unless its source was filled in further up. That repeats stop only at 200 KB is only tested, against
-  a plain version, and so is where a section starts and ends.
-- **The trail.** Opening a note from the list, a link, a choice, the side pane or the search puts the
-  position that was left on the trail. Back, forward and a jump each give back that very position, with
-  its search terms and its current match, and lose no other. A page's matches depend only on its own
-  step, and only the search opens a note that has any. That the screen then looks the same is only
-  tested, against a plain list of screens.
-- **The filter.** It lists just the notes that are under the chosen tag and fit every word, once
-  each. A tag takes in those that continue it after a slash. The tree has every tag and its ancestors,
-  and each count is the number of notes that choosing the tag lists, with nothing typed. Splitting the
-  query into words, ignoring case, accents and Unicode's form, and the order of the list and the tree
-  are only tested, all but the form against plain versions.
-- **The search.** It lists just the notes that are under every tag and have every term. Of those, it
-  lists each sentence in which a match starts, once, and no other, or else the note alone. Every match
-  in their text starts in a listed sentence. The results are always those of what's typed. Reading the
-  query, ignoring case, accents and spacing, where a sentence starts and ends, the order of the results
-  and the count of notes are only tested, against a plain version. Which characters are highlighted, how
-  a sentence is cut, that the current match is its first and is in view, and that Unicode's form makes no
-  difference are only tested too.
-- **Reading again.** If `r` finds no notes, only the message changes. If it finds that any note is new,
-  changed or gone, then the list, the tags, the search and the open note all come from just the notes
-  that a fresh start would have. What's typed in the filter and the search is kept. Keeping all when the
-  folder can't be read is only tested, as are the message's counts.
-- **Keeping your place after `r`.** This is only tested as a whole, including the chosen tag, the
-  scrolling, what stays selected, and that nothing moves if nothing has changed. Some of its parts are
-  proved, but not that `r` puts them together rightly. Those parts find the open note's file again, drop
-  just the trail's steps whose files have gone, keep the current match on a page that reads as before,
-  and either keep a selection at the same spot of a paragraph that reads as before, or mark it as lost.
-  Finding the top paragraph again, and telling you of a loss, are only tested.
+The proofs start from the notes as they were parsed, and stop before anything is drawn. They don't rule
+out a crash, nor a hang anywhere but in filling in embeds. So all of this is only tested:
+- Every file is loaded or reported, even on a simulated disk that fails.
+- A file is decoded and split into blocks rightly, with its indented blocks as they're written.
+- Its markup, links, headings, names and tags are found, and so are its sections and sentences.
+- Names are compared and measured rightly, and case, accents, spacing and Unicode's form are ignored
+  where they should be.
+- The screen is drawn rightly, and each key does its job.
 
-The limits in package.stet, which are enforced as the program runs, let it read the folder and change
-nothing. That every note is loaded or reported is only tested, on a simulated disk that fails. Drawing,
-and which key does what, are only tested. The scripts in test/ run the built program on a terminal,
-once with 5,000 notes.
+The limits in package.stet let the program read the folder and change nothing. They're enforced as it
+runs.
+
+### Backlinks
+- **Proved:** No note that was read is lost.
+- **Proved:** A paragraph is listed among a note's links just when it has a link that leads there.
+- **Proved:** A note's mentions are just those that were found in other notes, in sentences that don't
+  also link to it.
+- **Proved:** The side pane has each of the open note's backlinks once, links first, and each can be
+  selected. Each entry has a link or a mention to show, as its group says.
+
+### Links and ambiguous names
+- **Proved:** A link leads to all the notes that have its name, once each, and to no others. So does a
+  mention, counting only titles and nicknames of up to 200 characters.
+- **Proved:** Following a name that fits several notes offers them all, and doesn't move. Choosing opens
+  the one that was picked.
+- **Proved:** A link to a section that the note has opens at its heading.
+
+### Mentions
+- **Proved:** No two mentions that are found in a paragraph overlap, and none starts or ends inside an
+  e-mail address.
+- **Proved:** The step that decides between overlapping titles drops one only for another that overlaps
+  it and is at least as long.
+- **Only tested:** Every mention is found and recorded, each is whole words, and the earlier of two as
+  long wins. Finding them is compared with two plain versions.
+
+### Embeds
+- **Proved:** Filling in embeds never goes on for ever.
+- **Proved:** A page is the note's own blocks in order, with a notice or the whole source in each embed.
+- **Proved:** An embed stops with the notice that it embeds itself just when it leads back to one that
+  it's inside. A missing note, a missing section and an ambiguous name each get their own notice.
+- **Proved:** Every other embed is filled in, unless its source was filled in further up.
+- **Only tested:** Repeats stop only at 200 KB. That's compared with a plain version.
+
+### The trail
+- **Proved:** However a note is opened, the position that you left goes on the trail.
+- **Proved:** Back, forward and a jump each give back that very position, with its search terms and its
+  current match, and lose no other.
+- **Proved:** A page's matches depend only on its own step, and only the search opens a note with any.
+- **Only tested:** The screen then looks as it did. That's compared with a plain list of screens.
+
+### The filter
+- **Proved:** It lists just the notes that are under the chosen tag and fit every word, once each.
+- **Proved:** The tree has every tag and its ancestors. Each count is the number of notes that choosing
+  the tag lists, with nothing typed.
+- **Only tested:** What's typed is split into words rightly, and the list and the tree are in order.
+  Those are compared with plain versions.
+
+### The search
+- **Proved:** It lists just the notes that are under every tag and have every term, and none for an
+  empty query.
+- **Proved:** In those notes, it lists each sentence in which a match starts, once, and no other. A note
+  with no such sentence is listed alone.
+- **Proved:** The results are never left over from an earlier query.
+- **Only tested:** The query is read rightly, the results are in order, and their notes are counted
+  rightly. Those are compared with a plain version.
+- **Only tested:** The right characters are highlighted, a long sentence is cut around its first match,
+  and opening it shows that match as the current one.
+
+### Reading again
+- **Proved:** If `r` finds no notes, only the message changes.
+- **Proved:** If any note is new, changed or gone, then the list, the tags, the search and the open note
+  all come from just the notes that a fresh start would have.
+- **Proved:** What's typed in the filter and the search is kept.
+- **Only tested:** You keep all that you had if the folder can't be read, and the message is right.
+- **Only tested:** You keep your place, or are told that it's lost. That includes the chosen tag, the top
+  paragraph and what's selected. Three steps of it are proved, but not that `r` puts them together
+  rightly, nor which text counts as reading as before:
+  - The open note's file is found again, and the trail loses just the steps whose files have gone.
+  - A page that reads as before keeps its current match.
+  - A selected link stays at the same spot of a paragraph that reads as before, or is marked as lost.
+
+### Checking it yourself
+`stet prove` checks the proofs, and `stet test --scripts` runs the tests. Those include the scripts in
+test/, which run the built program on a terminal, once with 5,000 notes.
