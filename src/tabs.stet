@@ -5,24 +5,23 @@
 // A tab that's measured as less than four: where its spaces end, and the column that it reaches.
 type ShortTab { end: Size, column: Size }
 
-pub type Expanded { pub readonly text: Text, short_tabs: List<ShortTab> = [] }
+pub type Expanded { pub readonly text: Text, short_tabs: List<ShortTab> }
 
 pub fn expand(written: Str) -> Expanded {
-  var line = Expanded { text: "" }, rest = written
+  var text = "", short_tabs = List<ShortTab>(), column: Size = 0, rest = written
+  text.reserve(written.size)
   while rest.cut('\t') is (before, some(after)) {
-    line.text.add(before)
-    column = line.column_at(line.text.size)
-    width = if line.text.ends_with(" ") { 4 } else { 4 - column % 4 }
-    line.text.add("    ")
-    if width < 4 {
-      line.short_tabs.push(ShortTab { end: line.text.size, column: column + width })
-    }
-
+    text.add(before)
+    column += before.size
+    width = if text.ends_with(" ") { 4 } else { 4 - column % 4 }
+    text.add("    ")
+    column += width
+    if width < 4 { short_tabs.push(ShortTab { end: text.size, column }) }
     rest = after
   }
 
-  line.text.add(rest)
-  line
+  text.add(rest)
+  Expanded { text, short_tabs }
 }
 
 // Returns the column in which a byte of the text is measured to be.
