@@ -153,7 +153,7 @@ is a second, simple program in the tests, whose answers are compared with the re
 
 The proofs start from the notes as they were parsed, and stop before anything is drawn. They don't rule
 out a crash, nor a hang anywhere but in filling in embeds. So all of this is only tested:
-- Every file is loaded or reported, even on a simulated disk that fails.
+- Every note is loaded or reported, even on a simulated disk that fails.
 - A file is decoded and split into blocks rightly, with its indented blocks as they're written.
 - Its markup, links, headings, names and tags are found, and so are its sections and sentences.
 - Names are compared and measured rightly, and case, accents, spacing and Unicode's form are ignored

@@ -1,4 +1,4 @@
-import /test/key_codes { clear, down, end, escape, home }
+import /test/key_codes { clear, down, escape, home }
 import ./driver { Driver }
 import ./samples { team_notes }
 

@@ -1,5 +1,5 @@
 import extra/tui { Run }
-import /test/key_codes { backspace, clear, down, end, escape, home }
+import /test/key_codes { backspace, clear, down, escape, home }
 import ./driver { Driver, tangle }
 import ./samples { linked_notes, team_notes }
 

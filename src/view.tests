@@ -1,4 +1,4 @@
-import /test/key_codes { clear, down, escape, up }
+import /test/key_codes { down, escape, up }
 import ./driver { tangle }
 
 test "? lists the keys" {
